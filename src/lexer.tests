@@ -1,0 +1,44 @@
+fn split(text: Str) -> List<Text> { split_statements("a.sql", text).map(source => source.sql) }
+
+test "a statement knows its file and its first line" {
+  expect split_statements("a.sql", "\u{feff}-- why\r\none\r\n two;;\n\n/* x */ three -- end") == [
+    Source { file: "a.sql", line: 2, sql: "one\r\n two" },
+    Source { file: "a.sql", line: 5, sql: "three" },
+  ]
+}
+
+test "a file of comments has no statements" {
+  expect split(each("", " ;\n; ", "-- a; b", "/* a; /* b; */ c; */")).is_empty()
+}
+
+test "each kind of token is told apart" {
+  tokens = tokenize(`naïve$1 "A b" 1.5 'it''s' <= ::`)
+  expect tokens.map(token => token.kind)
+    == [:word, :quoted_name, :number, :string, :operator, :punctuation]
+}
+
+test "what's never closed takes the rest of the file, so none of it is lost" {
+  rest = "{each("'", "\"", "$$", "$a$ $b$", "/* /* */", `E'\'`)} b; c;"
+  expect split("a; {rest}") == ["a", rest]
+  expect tokenize(rest).map(token => token.kind) == [:unclosed]
+}
+
+// Each of these could hide a semicolon that ends a statement, or show one that doesn't.
+table Piece       | sql: Str {
+  string          | "'a;''--'"
+  backslash       | `'a\'`
+  escaped         | `E'a\';'`
+  name            | `"a;""'"`
+  dollars         | "$$ a; ' $$"
+  tagged          | "$f$ $$; $f$"
+  dollars_in_word | "a$$"
+  parameter       | "$1"
+  block_comment   | "a /* ; /* ' */ ; */ b"
+  line_comment    | "a +-- ; '\n b"
+  old_mac_comment | "a -- ;\r b"
+}
+
+test "statements that are joined split back the same" (statements: List<(Piece, Piece)>) {
+  written = statements.map(((first, second)) => "{first.sql} {second.sql}")
+  expect split(written.join(";")) == written
+}
