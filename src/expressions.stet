@@ -1,0 +1,150 @@
+// Parses the expressions in defaults, checks and indexes. It keeps no tree, only the few facts that
+// decide whether a step is risky.
+import ./column_types { ColumnType, parse_type }
+import ./names { Name }
+import ./tokens { Tokens }
+
+pub type Shape = null | column(Text) | cast(column: Text, to: ColumnType) | other
+
+pub data Expression {
+  shape: Shape = :other,
+  columns: List<Text> = [],   // every column that it reads
+  required: List<Text> = [],  // the columns that make it false if they're null
+  is_volatile: Bool = false,  // whether it may give each row a different value
+}
+
+// Any other function is taken to be volatile, as PostgreSQL's are unless they say otherwise.
+const stable_functions: List<Text> = [
+  "now", "transaction_timestamp", "statement_timestamp", "timezone", "date_trunc", "lower", "upper",
+  "jsonb_build_object", "jsonb_build_array",
+]
+
+const constants: [Str] = [
+  "true", "false", "current_timestamp", "current_date", "current_time", "localtimestamp",
+  "localtime", "current_user", "session_user",
+]
+
+const word_operators: [Str] = [
+  "in",
+  "not in",
+  "like",
+  "not like",
+  "ilike",
+  "not ilike",
+  "is distinct from",
+  "is not distinct from",
+]
+
+// Makes this the result of some operator on itself and `operand`.
+fn Expression.combine(edit self, take operand: Expression = Expression {}) {
+  @shape = :other
+  @required.clear()
+  @is_volatile = @is_volatile or operand.is_volatile
+  @columns.append(operand.columns)
+}
+
+pub fn parse_expression(edit input: Tokens) -> Expression {
+  max_depth 500
+
+  var expression = parse_conjunction(edit input)
+  while input.eat("or") { expression.combine(parse_conjunction(edit input)) }
+  expression
+}
+
+fn parse_conjunction(edit input: Tokens) -> Expression {
+  var expression = parse_test(edit input)
+  while input.eat("and") {
+    next = parse_test(edit input)
+    required = expression.required + next.required
+    expression.combine(next)
+    expression.required = required
+  }
+
+  expression
+}
+
+fn parse_test(edit input: Tokens) -> Expression {
+  var is_negated = false
+  while input.eat("not") { is_negated = true }
+  var expression = parse_value(edit input)
+  if input.eat("is not null") {
+    tested = expression.shape
+    expression.combine()
+    if tested is :column(name) { expression.required.push(name) }
+  } else if input.eat_any(["is null", "is true", "is false", "is not true", "is not false"]) {
+    expression.combine()
+  } else if input.eat_any(word_operators) {
+    expression.combine(parse_value(edit input))
+  } else if input.eat_any(["between", "not between"]) {
+    expression.combine(parse_value(edit input))
+    input.need("and")
+    expression.combine(parse_value(edit input))
+  }
+
+  if is_negated { expression.combine() }
+  expression
+}
+
+// An expression with no AND, OR, NOT or IS outside parentheses, which is what DEFAULT takes.
+pub fn parse_value(edit input: Tokens) -> Expression {
+  var expression = parse_operand(edit input)
+  while input.eat_kind(:operator) or input.eat("at time zone") {
+    expression.combine(parse_operand(edit input))
+  }
+
+  expression
+}
+
+fn parse_operand(edit input: Tokens) -> Expression {
+  is_signed = input.eat_any(["-", "+"])
+  var expression = parse_primary(edit input)
+  while input.eat("::") {
+    to = parse_type(edit input)
+    expression.shape = match expression.shape {
+      :null => :null
+      :column(name) => :cast(name, to)
+      :cast(_, _) | :other => :other
+    }
+  }
+
+  if is_signed { expression.combine() }
+  expression
+}
+
+fn parse_primary(edit input: Tokens) -> Expression {
+  if input.eat("null") { return Expression { shape: :null } }
+  if input.eat_kind(:number) or input.eat_kind(:string) { return Expression {} }
+  if input.eat_any(["(", "any (", "all ("]) { return parse_list(edit input, ")") }
+  if input.eat_any(constants) {
+    if input.eat("(") { _ = parse_list(edit input, ")") }  // A precision.
+    return Expression {}
+  }
+
+  var expression = Expression {}
+  if input.eat("array [") {
+    expression.combine(parse_list(edit input, "]"))
+    return expression
+  }
+
+  name = input.name()
+  if input.eat_kind(:string) { return expression }  // A typed constant, such as interval '1 day'.
+  if not input.eat("(") {
+    return Expression { shape: :column(name.local), columns: [name.local] }
+  }
+
+  expression.is_volatile = not is_stable(name)
+  expression.combine(parse_list(edit input, ")"))
+  expression
+}
+
+fn is_stable(function: Name) -> Bool {
+  function.space is "public" | "pg_catalog" and stable_functions.has(function.local)
+}
+
+fn parse_list(edit input: Tokens, close: Str) -> Expression {
+  if input.eat(close) { return Expression {} }
+  var expression = parse_expression(edit input)
+  while input.eat(",") { expression.combine(parse_expression(edit input)) }
+  input.need(close)
+  expression
+}
