@@ -1,0 +1,159 @@
+// Parses one statement. Every token has to be understood, or the whole statement is refused.
+import ./column_types { IntegerType, parse_type }
+import ./expressions { parse_expression, parse_value }
+import ./names { Name }
+import ./syntax { Action, ColumnDefinition, Fill, Statement }
+import ./tokens { Tokens, Unparsed }
+
+pub type Parsed = parsed(Statement) | unparsed(reason: Text)
+
+pub fn parse(sql: Str) -> Parsed {
+  statement = parse_whole(sql) catch e {
+    return match e {
+      Unparsed(problem) => :unparsed(problem.reason)
+      TooDeep(_) => :unparsed("an expression is nested too deeply")
+    }
+  }
+
+  :parsed(statement)
+}
+
+fn parse_whole(sql: Str) -> Statement {
+  var input = Tokens(sql)
+  statement = parse_statement(edit input)
+  input.need_end()
+  statement
+}
+
+fn parse_statement(edit input: Tokens) -> Statement {
+  if input.eat("create table") { return parse_create_table(edit input) }
+  if input.eat("alter table") { return parse_alter_table(edit input) }
+  if input.eat("drop table") {
+    if_exists = input.eat("if exists")
+    dropped = parse_names(edit input)
+    skip_drop_behavior(edit input)
+    return :drop_tables(dropped, if_exists)
+  }
+
+  // TRUNCATE's CASCADE is left unparsed, since it empties tables that the statement doesn't name.
+  if input.eat_any(["truncate table", "truncate"]) { return :truncate(parse_names(edit input)) }
+  fail Unparsed { reason: "the checker can't parse this kind of statement" }
+}
+
+fn parse_names(edit input: Tokens) -> List<Name> {
+  var list: List<Name> = [input.name()]
+  while input.eat(",") { list.push(input.name()) }
+  list
+}
+
+fn skip_drop_behavior(edit input: Tokens) { _ = input.eat_any(["cascade", "restrict"]) }
+
+fn parse_create_table(edit input: Tokens) -> Statement {
+  if_missing = input.eat("if not exists")
+  name = input.name()
+  var contents = List<Action>()
+  input.need("(")
+  while not input.eat(")") {
+    if not contents.is_empty() { input.need(",") }
+    contents.push(parse_column(edit input, if_missing: false))
+  }
+
+  :create_table(name, contents, if_missing)
+}
+
+fn parse_alter_table(edit input: Tokens) -> Statement {
+  input.skip("if exists")
+  input.skip("only")
+  name = input.name()
+  if input.eat("rename to") {
+    return :rename_table(name, Name { ..name, local: input.identifier() })
+  }
+
+  if input.eat("rename") {
+    input.skip("column")
+    column = input.identifier()
+    input.need("to")
+    return :alter_table(name, [:rename_column(column, input.identifier())])
+  }
+
+  var actions: List<Action> = [parse_action(edit input)]
+  while input.eat(",") { actions.push(parse_action(edit input)) }
+  :alter_table(name, actions)
+}
+
+fn parse_action(edit input: Tokens) -> Action {
+  if input.eat_any(["add column", "add"]) {
+    if_missing = input.eat("if not exists")
+    return parse_column(edit input, if_missing)
+  }
+
+  if input.eat_any(["drop column", "drop"]) {
+    if_exists = input.eat("if exists")
+    name = input.identifier()
+    skip_drop_behavior(edit input)
+    return :drop_column(name, if_exists)
+  }
+
+  input.need("alter")
+  input.skip("column")
+  column = input.identifier()
+  if input.eat("set not null") { return :set_not_null(column) }
+  if input.eat("drop not null") { return :drop_not_null(column) }
+  if input.eat("set default") { return :set_default(column, parse_default(edit input)) }
+  if input.eat("drop default") { return :set_default(column, :null) }
+  input.skip("set data")
+  input.need("type")
+  parse_new_type(edit input, column)
+}
+
+fn parse_new_type(edit input: Tokens, column: Str) -> Action {
+  to = parse_type(edit input)
+  if not input.eat("using") { return :set_type(column, to, none) }
+  start = input.at
+  shape = parse_expression(edit input).shape
+  is_cast = shape == :column(column) or shape == :cast(column, to)
+  :set_type(column, to, if is_cast { none } else { input.sql_since(start) })
+}
+
+fn parse_column(edit input: Tokens, if_missing: Bool) -> Action {
+  name = input.identifier()
+  var column = if parse_serial(edit input) is some(kind) {
+    ColumnDefinition { name, column_type: :integer(kind), is_not_null: true, fill: :generated }
+  } else {
+    ColumnDefinition { name, column_type: parse_type(edit input) }
+  }
+
+  loop {
+    if input.eat("not null") {
+      column.is_not_null = true
+    } else if column.fill is :null and input.eat("default") {
+      column.fill = parse_default(edit input)
+    } else if input.eat_any(["generated always as identity", "generated by default as identity"]) {
+      column.fill = :generated
+      column.is_not_null = true
+    } else if input.eat("generated always as (") {
+      _ = parse_expression(edit input)
+      input.need(") stored")
+      column.fill = :generated
+    } else if input.eat("collate") {
+      _ = input.name()
+    } else if not input.eat("null") {
+      return :add_column(column, if_missing)
+    }
+  }
+}
+
+fn parse_serial(edit input: Tokens) -> IntegerType? {
+  if input.eat_any(["smallserial", "serial2"]) { return :smallint }
+  if input.eat_any(["serial", "serial4"]) { return :integer }
+  if input.eat_any(["bigserial", "serial8"]) { return :bigint }
+  none
+}
+
+fn parse_default(edit input: Tokens) -> Fill {
+  start = input.at
+  value = parse_value(edit input)
+  if value.shape is :null { return :null }
+  sql = input.sql_since(start)
+  if value.is_volatile { :volatile(sql) } else { :constant(sql) }
+}
