@@ -1,0 +1,43 @@
+// What a statement turned out to do, given the schema that it met. The model reports these facts,
+// and src/risks.stet judges them.
+import ./column_types { ColumnType }
+import ./names { Name }
+import ./syntax { Fill }
+
+// A live table was there before the release, under the name by which its rows were counted.
+pub type Origin = new | live(counted_as: Name)
+
+pub data Column {
+  name: Text,
+  column_type: ColumnType,
+  is_not_null: Bool,
+  fill: Fill,
+  is_live: Bool = false,  // whether it was there before the release
+}
+
+pub data Effect { table: Name, origin: Origin, change: Change }
+
+// A column that a change alters is given as it was beforehand.
+pub type Change =
+  | table_dropped
+  | table_emptied
+  | table_renamed(to: Name)
+  | column_added(Column)
+  | column_dropped(Column)
+  | column_renamed(column: Column, to: Text)
+  | type_changed(TypeChange)
+  | not_null_set(column: Column)
+  | required_default_dropped(Column)
+
+pub data TypeChange { column: Column, to: ColumnType, formula: Text? }
+
+// A statement that doesn't fit the schema, so that there's no telling what it does.
+pub data Mismatch { reason: Text }
+
+pub fn missing(kind: Str, name: Str) -> Mismatch {
+  Mismatch { reason: "the earlier statements leave no {kind} {name}" }
+}
+
+pub fn duplicate(kind: Str, name: Str) -> Mismatch {
+  Mismatch { reason: "{kind} {name} already exists" }
+}

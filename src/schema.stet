@@ -1,0 +1,72 @@
+// The model of the whole database, as each statement leaves it.
+import ./changes { Change, Effect, duplicate, missing }
+import ./names { Name }
+import ./syntax { Action, Statement }
+import ./tables { Table }
+
+pub type Schema { pub readonly tables: Map<Name, Table> = Map() }
+
+pub fn Schema.new() -> Schema { Schema {} }
+
+// Marks all that exists as live: it holds data, and running code uses it.
+pub fn Schema.begin_release(edit self) {
+  for name, edit table in @tables {
+    table.origin = :live(name)
+    for _, edit column in table.columns { column.is_live = true }
+  }
+}
+
+// Fails with a Mismatch if the statement doesn't fit.
+pub fn Schema.apply(edit self, statement: Statement) -> List<Effect> {
+  // As in the database, a statement happens entirely or not at all.
+  claim if fails { identical(self, old self) }
+
+  match statement {
+    :create_table(name, contents, if_missing) => {
+      if not (if_missing and @tables.has(name)) { @create_table(name, contents) }
+      []
+    }
+    :drop_tables(dropped, if_exists) => @drop_tables(dropped, if_exists)
+    :truncate(emptied) => emptied.map(name => @effect(name, :table_emptied))
+    :rename_table(name, to) => [@rename_table(name, to)]
+    :alter_table(name, actions) => @alter_table(name, actions)
+  }
+}
+
+fn Schema.table(self, name: Name) -> read Table {
+  @tables.get(name) else fail missing("table", "{name}")
+}
+
+fn Schema.effect(self, name: Name, change: Change) -> Effect {
+  Effect { table: name, origin: @table(name).origin, change }
+}
+
+fn Schema.create_table(edit self, name: Name, contents: [Action]) {
+  if @tables.has(name) { fail duplicate("table", "{name}") }
+  var table = Table {}
+  _ = table.alter(contents)
+  @tables[name] = table
+}
+
+fn Schema.drop_tables(edit self, named: [Name], if_exists: Bool) -> List<Effect> {
+  dropped = named.filter(name => @tables.has(name) or not if_exists)
+  effects = dropped.map(name => @effect(name, :table_dropped))
+  for name in dropped { @tables.swap_remove(name) }
+  effects
+}
+
+fn Schema.rename_table(edit self, name: Name, to: Name) -> Effect {
+  effect = @effect(name, :table_renamed(to))
+  if @tables.has(to) { fail duplicate("table", "{to}") }
+  table = @tables.swap_remove(name) else panic("the table was just found")
+  @tables[to] = table
+  effect
+}
+
+fn Schema.alter_table(edit self, name: Name, actions: [Action]) -> List<Effect> {
+  var table: Table = @table(name)  // A copy, in case a later action doesn't fit.
+  made = table.alter(actions)
+  effects = made.map(change => Effect { table: name, origin: table.origin, change })
+  @tables[name] = table
+  effects
+}
