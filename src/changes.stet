@@ -27,6 +27,8 @@ pub type Change =
   | column_renamed(column: Column, to: Text)
   | type_changed(TypeChange)
   | not_null_set(column: Column)
+  | not_null_dropped
+  | default_changed
   | required_default_dropped(Column)
 
 pub data TypeChange { column: Column, to: ColumnType, formula: Text? }

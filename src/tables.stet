@@ -20,7 +20,7 @@ pub fn Table.alter(edit self, actions: [Action]) -> List<Change> {
 
 fn is_drop(action: Action) -> Bool { action is :drop_column(_, _) | :drop_not_null(_) }
 
-// Returns none for an action that does nothing, or that can't hurt on any table.
+// Returns none for an action that has nothing to do.
 fn Table.apply(edit self, action: Action) -> Change? {
   match action {
     :add_column(definition, if_missing) => {
@@ -40,7 +40,7 @@ fn Table.apply(edit self, action: Action) -> Change? {
     :set_not_null(name) => @set_not_null(name)
     :drop_not_null(name) => {
       @columns[name] = Column { ..@column(name), is_not_null: false }
-      none
+      :not_null_dropped
     }
     :set_default(name, fill) => @set_default(name, fill)
   }
@@ -82,9 +82,13 @@ fn Table.set_not_null(edit self, name: Str) -> Change? {
   :not_null_set(column)
 }
 
-fn Table.set_default(edit self, name: Str, fill: Fill) -> Change? {
+fn Table.set_default(edit self, name: Str, fill: Fill) -> Change {
   column = @column(name)
   @columns[name].fill = fill
   loses_default = fill is :null and column.fill is not :null
-  if loses_default and column.is_not_null { :required_default_dropped(column) } else { none }
+  if loses_default and column.is_not_null {
+    :required_default_dropped(column)
+  } else {
+    :default_changed
+  }
 }

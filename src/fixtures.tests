@@ -1,0 +1,42 @@
+// A small deployed schema, for the tests of several modules.
+import ./lexer { split_statements }
+import ./policy { Policy }
+import ./review { Review, Verdict }
+
+const history = """
+  create table big (id int not null, name varchar(20), plan text not null default 'free');
+  create table small (id int, name varchar(20));
+  create table uncounted (id int);
+  """
+
+pub fn review_of(release: Str, deployed: Str = "", blocking: Str = "") -> Review {
+  rules = Policy {
+    rows: policy.parse_row_counts("table,rows\nbig,5000000\nsmall,0\nstray,5000000"),
+    blocking: policy.parse_blocking("operation,blocks_writes\n{blocking}"),
+  }
+
+  review.check_release(
+    split_statements("old.sql", history + deployed),
+    split_statements("new.sql", release),
+    rules,
+  )
+}
+
+pub fn summary(verdict: Verdict) -> Text {
+  findings = match verdict {
+    :safe => return "safe"
+    :unchecked(_) => return "unchecked"
+    :risky(found) => found
+  }
+
+  var words = List<Str>()
+  if findings.any(finding => finding.risks.loses_data) { words.push("loses") }
+  if findings.any(finding => finding.risks.blocks_writes) { words.push("blocks") }
+  if findings.any(finding => finding.risks.breaks_code) { words.push("breaks") }
+  words.join(" ")
+}
+
+// Returns each statement's verdict, as in "safe; loses breaks".
+pub fn verdicts(release: Str, deployed: Str = "", blocking: Str = "") -> Text {
+  review_of(release, deployed, blocking).release.map(judged => summary(judged.verdict)).join("; ")
+}

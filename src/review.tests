@@ -1,0 +1,76 @@
+import ./fixtures { review_of, verdicts }
+
+test "drops lose data, whatever the row count" {
+  name = each("big", "small", "uncounted")
+  expect verdicts("drop table {name}") == "loses breaks"
+  expect verdicts("alter table {name} drop id") == "loses breaks"
+  expect verdicts("truncate {name}") == "loses"
+}
+
+test "renames break running code" {
+  expect verdicts("alter table small rename {each("to tiny", "name to title")}") == "breaks"
+}
+
+test "a change of type is judged by what it does to the values and the rows" {
+  expect verdicts("alter table big alter name type varchar(19)") == "loses blocks breaks"
+  expect verdicts("alter table small alter name type varchar(19)") == "loses breaks"
+  expect verdicts("alter table big alter name type text") == "safe"
+  expect verdicts("alter table big alter name type text using left(name, 1)")
+    == "loses blocks breaks"
+  expect verdicts("alter table {each("big", "uncounted")} alter id type bigint") == "blocks"
+  expect verdicts("alter table small alter id type bigint") == "safe"
+  expect verdicts("alter table small alter id type text") == "breaks"
+}
+
+test "a required column breaks running code unless something fills it" {
+  expect verdicts("alter table small add a int not null {each("", "default null")}") == "breaks"
+  expect verdicts("alter table big add a int {each("", "not null default 0")}") == "safe"
+  expect verdicts("alter table big add a {each("serial", "real default random()")}") == "blocks"
+  expect verdicts("alter table big alter name set not null") == "blocks breaks"
+  expect verdicts("alter table big alter plan drop default") == "breaks"
+}
+
+test "a column that's made required in two steps is caught too" {
+  expect verdicts("alter table small add a int; alter table small alter a set not null")
+    == "safe; breaks"
+  expect verdicts("alter table small add a int default 0, alter a set not null") == "safe"
+  expect verdicts(
+    "alter table big add a int not null default 0; alter table big alter a drop default"
+  ) == "safe; breaks"
+}
+
+test "a column added in this release has no data or code to lose, but its table is still large" {
+  add = "alter table big add a int"
+  expect verdicts("{add}; alter table big {each("drop a", "rename a to b")}") == "safe; safe"
+  expect verdicts("{add}; alter table big alter a type smallint") == "safe; blocks"
+}
+
+test "each statement meets the schema that the earlier ones left" {
+  expect verdicts(
+    "alter table small alter name type text; alter table small alter name type varchar(50)"
+  ) == "safe; loses breaks"
+  expect verdicts(
+    "drop table small; alter table big rename to small; alter table small alter id type int8"
+  ) == "loses breaks; breaks; blocks"
+  expect verdicts("alter table big drop name; alter table big drop name")
+    == "loses breaks; unchecked"
+}
+
+test "a table created in this release never blocks, even under a name that was counted" {
+  expect verdicts("create table stray (id int); alter table stray alter id type int8")
+    == "safe; safe"
+  expect verdicts("drop table big; create table big (id int); alter table big alter id type int8")
+    == "loses breaks; safe; safe"
+}
+
+test "the supplied table decides what blocks" {
+  expect verdicts("alter table big add a int default 0", blocking: "add_column_with_default,yes")
+    == "blocks"
+  expect verdicts("alter table big alter id type int8", blocking: "rewrite_type,no") == "safe"
+}
+
+test "an unparsed statement fails the release, and the rest is still checked" {
+  expect verdicts("vacuum full big; drop table big") == "unchecked; loses breaks"
+  expect not review_of("vacuum full big").passes()
+  expect review_of("alter table big add a int", deployed: "vacuum full big").passes()
+}

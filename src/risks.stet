@@ -1,0 +1,93 @@
+// The rules that say which changes are risky.
+import ./changes { Change, Column, Effect, TypeChange }
+import ./column_types { Conversion, conversion }
+import ./policy { Operation, Policy }
+
+pub data Risks { loses_data: Bool = false, blocks_writes: Bool = false, breaks_code: Bool = false }
+
+pub fn Risks.any(self) -> Bool { @loses_data or @blocks_writes or @breaks_code }
+
+pub fn assess(effect: Effect, rules: Policy) -> Risks {
+  // A table created in this release never draws a warning, whatever the user supplied.
+  claim if effect.origin is :new { result == Risks {} }
+
+  // On any other table, a blocking operation is passed only if the table was counted as small.
+  claim if effect.origin is :live(name) {
+    operation = operation_of(effect.change)
+    is_small = rules.rows.get(name) is some(rows) and rows < rules.large
+    is_blocking = rules.blocking.get(operation) else operation.blocks_by_default
+    result.blocks_writes == (is_blocking and not is_small)
+  }
+
+  // Nothing from before the release disappears unannounced, however few rows were counted.
+  claim if effect.origin is :live(_) {
+    match effect.change {
+      :table_dropped => result.loses_data and result.breaks_code
+      :table_emptied => result.loses_data
+      :table_renamed(_) => result.breaks_code
+      :column_dropped(column) if column.is_live => result.loses_data and result.breaks_code
+      :column_renamed(column, _) if column.is_live => result.breaks_code
+      :type_changed(retype) if retype.column.is_live =>
+        result.loses_data or conversion(retype.column.column_type, retype.to).keeps_values
+      else => true
+    }
+  }
+
+  :live(counted_as) = effect.origin else return Risks {}
+  Risks {
+    loses_data: loses_data(effect.change),
+    blocks_writes: rules.blocks(operation_of(effect.change)) and rules.is_large(counted_as),
+    breaks_code: breaks_code(effect.change),
+  }
+}
+
+// A formula can do anything to the values.
+pub fn conversion_of(retype: TypeChange) -> Conversion {
+  if retype.formula is none { conversion(retype.column.column_type, retype.to) } else { :unknown }
+}
+
+pub fn operation_of(change: Change) -> Operation {
+  match change {
+    :table_dropped => :drop_table
+    :table_emptied => :truncate
+    :table_renamed(_) => :rename_table
+    :column_added(column) => match column.fill {
+      :null => :add_column
+      :constant(_) => :add_column_with_default
+      :volatile(_) | :generated => :add_computed_column
+    }
+    :column_dropped(_) => :drop_column
+    :column_renamed(_, _) => :rename_column
+    :type_changed(retype) if conversion_of(retype) is not :relaxed => :rewrite_type
+    :type_changed(_) => :relax_type
+    :not_null_set(_) => :set_not_null
+    :not_null_dropped => :drop_not_null
+    :default_changed | :required_default_dropped(_) => :alter_default
+  }
+}
+
+fn loses_data(change: Change) -> Bool {
+  match change {
+    :table_dropped | :table_emptied => true
+    :column_dropped(column) => column.is_live
+    :type_changed(retype) => retype.column.is_live and not conversion_of(retype).keeps_values
+    :table_renamed(_) | :column_added(_) | :column_renamed(_, _) => false
+    :not_null_set(_) | :not_null_dropped | :default_changed | :required_default_dropped(_) => false
+  }
+}
+
+// Running code was written for the schema from before the release, and may use all of it.
+fn breaks_code(change: Change) -> Bool {
+  match change {
+    :table_dropped | :table_renamed(_) | :required_default_dropped(_) => true
+    :column_added(column) => column.is_not_null and may_get_null(column)
+    :column_dropped(column) | :column_renamed(column, _) => column.is_live
+    :type_changed(retype) =>
+      retype.column.is_live and conversion_of(retype) is not :relaxed | :widened
+    :not_null_set(column) => may_get_null(column)
+    :table_emptied | :not_null_dropped | :default_changed => false
+  }
+}
+
+// Running code may write a null to a column that it knows, and leaves out one that it doesn't.
+fn may_get_null(column: Column) -> Bool { column.is_live or column.fill is :null }
