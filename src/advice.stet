@@ -1,0 +1,171 @@
+// The safer sequence for each kind of risky change.
+import ./changes { Column, Effect, TypeChange }
+import ./names { Name, quoted }
+import ./policy { Operation }
+
+pub data Step { text: Text, command: Command? = none }
+pub data Command { operation: Operation, sql: Text }
+
+fn manual(text: Str) -> Step { Step { text } }
+
+fn run(text: Str, operation: Operation, sql: Str) -> Step {
+  Step { text, command: Command { operation, sql } }
+}
+
+pub fn safer_sequence(effect: Effect) -> List<Step> {
+  claim not result.is_empty()
+
+  table = effect.table
+  match effect.change {
+    :table_dropped => retire("{table}", :drop_table, "DROP TABLE {table}")
+    :table_emptied => [
+      manual("Back up {table}."),
+      manual("Delete the rows that you no longer need in small batches, outside the migration."),
+    ]
+    :table_renamed(to) => move_table(table, to)
+    :column_added(column) => add_gradually(table, column)
+    :column_dropped(column) => retire_column(table, column)
+    :column_renamed(column, to) =>
+      replace_column(table, column, Column { ..column, name: to }, none)
+    :type_changed(retype) => change_type(table, retype)
+    :not_null_set(column) => [always_write(column.name)] + require_gradually(table, column.name)
+    :required_default_dropped(column) => [
+      always_write(column.name),
+      run(
+        "Drop the default in a later release.",
+        :alter_default,
+        "{alter_column(table, column.name)} DROP DEFAULT",
+      ),
+    ]
+    :not_null_dropped | :default_changed => at_a_quiet_time()
+  }
+}
+
+// For a change that has no gentler form, and is only risky because the user's table says so.
+fn at_a_quiet_time() -> List<Step> {
+  [
+    manual("Move this change to a migration of its own."),
+    manual("Run that migration in a maintenance window."),
+  ]
+}
+
+fn alter_column(table: Name, column: Str) -> Text {
+  "ALTER TABLE {table} ALTER COLUMN {quoted(column)}"
+}
+
+// Leaves room for the suffix, so that PostgreSQL doesn't cut it off.
+fn with_suffix(name: Str, suffix: Str) -> Text {
+  name.first_bytes(names.max_name_bytes - suffix.size) + suffix
+}
+
+fn always_write(column: Str) -> Step {
+  manual("Deploy code that always writes a value to {quoted(column)}.")
+}
+
+fn backfill(column: Str) -> Step {
+  manual("Fill in {quoted(column)} where it's null, in small batches.")
+}
+
+fn retire(name: Str, operation: Operation, sql: Str) -> List<Step> {
+  [
+    manual("Deploy code that no longer uses {name}."),
+    manual("Back up any data in {name} that you may need."),
+    run("Drop it in a later release, once the old code has stopped.", operation, sql),
+  ]
+}
+
+fn retire_column(table: Name, column: Column) -> List<Step> {
+  name = quoted(column.name)
+  steps = retire(name, :drop_column, "ALTER TABLE {table} DROP COLUMN {name}")
+  if not column.is_not_null or column.fill is not :null { return steps }
+  sql = "{alter_column(table, column.name)} DROP NOT NULL"
+  [run("Let inserts leave {name} out.", :drop_not_null, sql)] + steps
+}
+
+fn move_table(table: Name, to: Name) -> List<Step> {
+  [
+    manual("In one transaction, rename {table} and create a view of {to} under the old name."),
+    manual("Deploy code that uses {to}."),
+    manual("Drop the view in a later release, once the old code has stopped."),
+  ]
+}
+
+fn add_empty(table: Name, column: Column) -> Step {
+  sql = "ALTER TABLE {table} ADD COLUMN {quoted(column.name)} {column.column_type}"
+  run("Add {quoted(column.name)} as a plain column that allows nulls.", :add_column, sql)
+}
+
+fn add_gradually(table: Name, column: Column) -> List<Step> {
+  fill_new_rows = match column.fill {
+    :null => always_write(column.name)
+    :generated => manual("Fill it for new rows from a sequence or a trigger.")
+    :constant(sql) | :volatile(sql) => run(
+      "Set the default, which only new rows get.",
+      :alter_default,
+      "{alter_column(table, column.name)} SET DEFAULT {sql}",
+    )
+  }
+
+  var steps: List<Step> = [add_empty(table, column), fill_new_rows]
+  steps += if column.is_not_null {
+    require_gradually(table, column.name)
+  } else {
+    [backfill(column.name)]
+  }
+
+  steps
+}
+
+fn require_gradually(table: Name, column: Str) -> List<Step> {
+  check = with_suffix(column, "_required")
+  finish = run(
+    "Set NOT NULL, which the valid check makes quick.",
+    :set_not_null_checked,
+    "{alter_column(table, column)} SET NOT NULL",
+  )
+
+  [backfill(column)]
+    + add_then_validate(table, check, "CHECK ({quoted(column)} IS NOT NULL)")
+    + [finish]
+}
+
+fn add_then_validate(table: Name, name: Str, definition: Str) -> List<Step> {
+  sql = "ALTER TABLE {table} ADD CONSTRAINT {quoted(name)} {definition} NOT VALID"
+  [
+    run("Enforce the rule for new writes only.", :add_constraint_not_valid, sql),
+    validate(table, name),
+  ]
+}
+
+fn validate(table: Name, name: Str) -> Step {
+  run(
+    "Check the old rows in a separate migration, which lets writes go on.",
+    :validate_constraint,
+    "ALTER TABLE {table} VALIDATE CONSTRAINT {quoted(name)}",
+  )
+}
+
+fn change_type(table: Name, retype: TypeChange) -> List<Step> {
+  TypeChange { column, to, formula } = retype
+  if not column.is_live {
+    return [
+      manual("Give {quoted(column.name)} the type {to} in the statement that adds it."),
+      manual("Remove this change."),
+    ]
+  }
+
+  successor = Column { ..column, name: with_suffix(column.name, "_new"), column_type: to }
+  replace_column(table, column, successor, formula)
+}
+
+fn replace_column(table: Name, column: Column, successor: Column, formula: Text?) -> List<Step> {
+  name = quoted(successor.name)
+  [
+    add_empty(table, successor),
+    manual("Deploy code that writes to both columns."),
+    manual(
+      "Copy {formula else quoted(column.name)} to {name} in small batches, and check that every value arrives intact."
+    ),
+    manual("Give {name} the old column's default, constraints and indexes."),
+  ] + retire_column(table, column)
+}
