@@ -9,16 +9,18 @@ const history = """
   create table uncounted (id int);
   """
 
-pub fn review_of(release: Str, deployed: Str = "", blocking: Str = "") -> Review {
-  rules = Policy {
+pub fn policy_with(blocking: Str) -> Policy {
+  Policy {
     rows: policy.parse_row_counts("table,rows\nbig,5000000\nsmall,0\nstray,5000000"),
     blocking: policy.parse_blocking("operation,blocks_writes\n{blocking}"),
   }
+}
 
+pub fn review_of(release: Str, deployed: Str = "", blocking: Str = "") -> Review {
   review.check_release(
     split_statements("old.sql", history + deployed),
     split_statements("new.sql", release),
-    rules,
+    policy_with(blocking),
   )
 }
 

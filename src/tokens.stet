@@ -4,9 +4,9 @@ import ./names { Name }
 
 pub data Unparsed { reason: Text }
 
-pub type Tokens { sql: Str, tokens: List<Token>, pub readonly at: Int = 0 }
+pub type Tokens { tokens: List<Token>, pub readonly at: Int = 0 }
 
-pub fn Tokens.new(sql: Str) -> Tokens { Tokens { sql, tokens: lexer.tokenize(sql) } }
+pub fn Tokens.new(sql: Str) -> Tokens { Tokens { tokens: lexer.tokenize(sql) } }
 
 // Says whether these keywords or symbols, which have spaces between them, come next.
 pub fn Tokens.is_at(self, phrase: Str) -> Bool {
@@ -81,9 +81,15 @@ pub fn Tokens.name(edit self) -> Name {
   if @eat(".") { Name { space: first, local: @identifier() } } else { Name { local: first } }
 }
 
-// Returns the SQL that has been read since `at` was `start`.
+// Returns the SQL that has been read since `at` was `start`, on one line and without comments.
 pub fn Tokens.sql_since(self, start: Int) -> Text {
-  @sql[@tokens[start].start..@tokens[@at - 1].end()]
+  var sql = ""
+  for at in start..@at {
+    if at > start and @tokens[at].start > @tokens[at - 1].end() { sql += " " }
+    sql += @tokens[at].text
+  }
+
+  sql
 }
 
 pub fn Tokens.unexpected(self) -> Unparsed {

@@ -1,0 +1,51 @@
+import ./fixtures { policy_with, review_of }
+
+fn report_on(release: Str, deployed: Str = "", blocking: Str = "") -> Text {
+  render(review_of(release, deployed, blocking), policy_with(blocking))
+}
+
+fn says(report: Str, sentence: Str) -> Bool { report.words().list().join(" ").contains(sentence) }
+
+test "a report names each statement that isn't safe" {
+  release = "alter table big add a int;\nalter table big\n  drop name;\nvacuum full big;"
+  expect report_on(release, deployed: "create view v as select 1") == """
+    Already deployed but unchecked, so the schema may be incomplete:
+      old.sql:3: create view v as select 1
+
+    new.sql:2: alter table big drop name
+      LOSES DATA, BREAKS RUNNING CODE: It drops name with all its values.
+      Safer:
+        1. Deploy code that no longer uses name.
+        2. Back up any data in name that you may need.
+        3. Drop it in a later release, once the old code has stopped.
+             ALTER TABLE big DROP COLUMN name;
+
+    new.sql:4: vacuum full big
+      UNCHECKED: the checker can't parse this kind of statement. Review it by hand.
+
+    3 statements in this release: 1 risky, 1 unchecked, 1 safe.
+
+    """
+}
+
+test "a blocking finding says why the table counts as large" {
+  expect says(
+    report_on("alter table big alter id type int8"),
+    "rewrite_type blocks writes, and big has a row count of 5,000,000.",
+  )
+  expect says(report_on("alter table uncounted alter id type int8"), "uncounted has no row count")
+}
+
+test "an advised step that blocks by the user's table says so" {
+  expect says(report_on("alter table big add a serial", blocking: "add_column,yes"), "blocks too")
+  expect not says(report_on("alter table big add a serial"), "blocks too")
+}
+
+test "advised SQL is put on one line" {
+  expect report_on("alter table big add a real default 1 + -- jitter\n random()")
+    .contains("SET DEFAULT 1 + random();")
+}
+
+test "a migration can't send control characters to the terminal" {
+  expect not report_on("select '\u{1b}[2J'").contains("\u{1b}")
+}
