@@ -1,0 +1,70 @@
+// Finds the migration files, puts them in order, and divides them at the start of the release.
+import cli
+import io
+import ./lexer { Source }
+
+pub data Migration { path: Text, statements: List<Source> }
+
+pub data BadInput { problem: Text }
+
+// The operands keep the order that they were given in.
+pub fn load(operands: [cli.File]) -> List<Migration> {
+  var loaded = List<Migration>()
+  for operand in operands {
+    if io.stat(operand.path())?.kind != :folder {
+      loaded.push(read(operand.path(), operand.text()))
+      continue
+    }
+
+    names = in_order(io.list_names(operand.path()))
+    if names.is_empty() {
+      fail BadInput { problem: "{operand.text()} has no .sql files" }
+    }
+
+    for name in names {
+      loaded.push(read("{operand.path()}/{name}", "{operand.text().trim_suffix("/")}/{name}"))
+    }
+  }
+
+  loaded
+}
+
+fn read(file: Path, path: Str) -> Migration {
+  Migration { path, statements: lexer.split_statements(path, io.read_text(file)) }
+}
+
+// Picks the migrations from a folder's names, and sorts them so that 2 comes before 10.
+fn in_order(names: [Text]) -> List<Text> {
+  names.filter(name => is_migration(name)).sorted().sorted_by(name => version(name))
+}
+
+fn is_migration(name: Str) -> Bool {
+  lower = name.lower_ascii()
+  lower.ends_with(".sql") and not ".{lower}".ends_with(".down.sql")
+}
+
+// Returns the numbers that begin a name such as V1.10__add.sql. Each is kept as its length and its
+// digits, which sort as the number does however long it is.
+fn version(name: Str) -> List<(Int, Text)> {
+  var numbers = List<(Int, Text)>()
+  for piece in name.trim_prefix("V").trim_prefix("v").split_in(ascii_set("._-")) {
+    count = piece.skip(0, ascii_set("0123456789"))
+    digits = piece[piece.skip(0, "0")..count]
+    if count > 0 { numbers.push((digits.size, digits)) }
+    if count == 0 or count < piece.size { break }
+  }
+
+  numbers
+}
+
+// Returns the position of the one migration whose path is `first`, or ends with it.
+pub fn release_start(all: [Migration], first: Str) -> Int {
+  if all.count(migration => migration.is_named(first)) > 1 {
+    fail BadInput { problem: "more than one migration is named {first}" }
+  }
+
+  all.find_where(migration => migration.is_named(first))
+    else fail BadInput { problem: "none of the migrations is named {first}" }
+}
+
+fn Migration.is_named(self, name: Str) -> Bool { "/{@path}".ends_with("/{name}") }
