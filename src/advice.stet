@@ -37,6 +37,14 @@ pub fn safer_sequence(effect: Effect) -> List<Step> {
         "{alter_column(table, column.name)} DROP DEFAULT",
       ),
     ]
+    :index_created(_, definition) if definition.is_concurrent => at_a_quiet_time()
+    :index_created(name, definition) =>
+      build_concurrently(table, name, definition.is_unique, definition.sql)
+    :index_dropped(index, _) => retire_key(
+      index.name,
+      :drop_index_concurrently,
+      "DROP INDEX CONCURRENTLY {Name { ..table, local: index.name }}",
+    )
     :not_null_dropped | :default_changed => at_a_quiet_time()
   }
 }
@@ -146,7 +154,7 @@ fn validate(table: Name, name: Str) -> Step {
 }
 
 fn change_type(table: Name, retype: TypeChange) -> List<Step> {
-  TypeChange { column, to, formula } = retype
+  TypeChange { column, to, formula, is_rechecked: _ } = retype
   if not column.is_live {
     return [
       manual("Give {quoted(column.name)} the type {to} in the statement that adds it."),
@@ -168,4 +176,20 @@ fn replace_column(table: Name, column: Column, successor: Column, formula: Text?
     ),
     manual("Give {name} the old column's default, constraints and indexes."),
   ] + retire_column(table, column)
+}
+
+fn build_concurrently(table: Name, name: Str, is_unique: Bool, definition: Str) -> List<Step> {
+  kind = if is_unique { "UNIQUE INDEX" } else { "INDEX" }
+  sql = "CREATE {kind} CONCURRENTLY {quoted(name)} ON {table} {definition}"
+  [
+    run("Build the index concurrently, outside any transaction.", :create_index_concurrently, sql),
+    manual("If that fails, drop the invalid index that it leaves, and try again."),
+  ]
+}
+
+fn retire_key(name: Str, operation: Operation, sql: Str) -> List<Step> {
+  [
+    manual("Deploy code that doesn't rely on {quoted(name)}, as an ON CONFLICT clause may."),
+    run("Drop it in a later release, once the old code has stopped.", operation, sql),
+  ]
 }

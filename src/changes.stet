@@ -2,7 +2,7 @@
 // and src/risks.stet judges them.
 import ./column_types { ColumnType }
 import ./names { Name }
-import ./syntax { Fill }
+import ./syntax { Fill, IndexDefinition }
 
 // A live table was there before the release, under the name by which its rows were counted.
 pub type Origin = new | live(counted_as: Name)
@@ -13,6 +13,15 @@ pub data Column {
   is_not_null: Bool,
   fill: Fill,
   is_live: Bool = false,  // whether it was there before the release
+}
+
+pub data Index {
+  name: Text,
+  is_unique: Bool,
+  keys: List<Text>,
+  computed_from: List<Text> = [],
+  included: List<Text> = [],
+  is_live: Bool = false,
 }
 
 pub data Effect { table: Name, origin: Origin, change: Change }
@@ -30,8 +39,16 @@ pub type Change =
   | not_null_dropped
   | default_changed
   | required_default_dropped(Column)
+  | index_created(name: Text, definition: IndexDefinition)
+  | index_dropped(index: Index, is_concurrent: Bool)
 
-pub data TypeChange { column: Column, to: ColumnType, formula: Text? }
+pub data TypeChange {
+  column: Column,
+  to: ColumnType,
+  formula: Text?,
+  // whether something that's computed from the column has to read every row again
+  is_rechecked: Bool,
+}
 
 // A statement that doesn't fit the schema, so that there's no telling what it does.
 pub data Mismatch { reason: Text }

@@ -37,6 +37,29 @@ pub fn quoted(name: Str) -> Text {
   if is_plain and not is_reserved(name) { name } else { `"` + name.replace(`"`, `""`) + `"` }
 }
 
+// The name that PostgreSQL makes up for an index or a constraint, such as users_email_key.
+pub fn generate(table: Str, columns: [Text], suffix: Str, is_taken: fn(Str) -> Bool) -> Text {
+  var name = join_to_fit(table, columns.join("_"), suffix), attempt = 0
+  while is_taken(name) {
+    attempt += 1
+    name = join_to_fit(table, columns.join("_"), "{suffix}{attempt}")
+  }
+
+  name
+}
+
+fn join_to_fit(table: Str, columns: Str, suffix: Str) -> Text {
+  var first: Text = table, second: Text = columns
+  room = max_name_bytes - suffix.size - if columns.is_empty() { 1 } else { 2 }
+  while first.size + second.size > room {
+    _ = if first.size > second.size { first.pop() } else { second.pop() }
+  }
+
+  if columns.is_empty() { "{first}_{suffix}" } else { "{first}_{second}_{suffix}" }
+}
+
+expect generate("t", ["a", "b"], "idx", name => name == "t_a_b_idx") == "t_a_b_idx1"
+expect generate("t".repeat(60), ["a"], "key", _ => false) == "t".repeat(57) + "_a_key"
 expect quoted("user_id") == "user_id"
 expect quoted("order") == `"order"`
 expect quoted("2fa") == `"2fa"`

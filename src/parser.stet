@@ -2,7 +2,7 @@
 import ./column_types { IntegerType, parse_type }
 import ./expressions { parse_expression, parse_value }
 import ./names { Name }
-import ./syntax { Action, ColumnDefinition, Fill, Statement }
+import ./syntax { Action, ColumnDefinition, Fill, IndexDefinition, Statement }
 import ./tokens { Tokens, Unparsed }
 
 pub type Parsed = parsed(Statement) | unparsed(reason: Text)
@@ -33,6 +33,16 @@ fn parse_statement(edit input: Tokens) -> Statement {
     dropped = parse_names(edit input)
     skip_drop_behavior(edit input)
     return :drop_tables(dropped, if_exists)
+  }
+
+  if input.eat("create index") { return parse_create_index(edit input, is_unique: false) }
+  if input.eat("create unique index") { return parse_create_index(edit input, is_unique: true) }
+  if input.eat("drop index") {
+    is_concurrent = input.eat("concurrently")
+    if_exists = input.eat("if exists")
+    dropped = parse_names(edit input)
+    skip_drop_behavior(edit input)
+    return :drop_indexes(dropped, if_exists, is_concurrent)
   }
 
   // TRUNCATE's CASCADE is left unparsed, since it empties tables that the statement doesn't name.
@@ -156,4 +166,49 @@ fn parse_default(edit input: Tokens) -> Fill {
   if value.shape is :null { return :null }
   sql = input.sql_since(start)
   if value.is_volatile { :volatile(sql) } else { :constant(sql) }
+}
+
+fn parse_create_index(edit input: Tokens, is_unique: Bool) -> Statement {
+  is_concurrent = input.eat("concurrently")
+  if_missing = input.eat("if not exists")
+  name: Text? = if input.is_at("on") { none } else { input.identifier() }
+  input.need("on")
+  table = input.name()
+
+  start = input.at
+  if input.eat("using") { _ = input.identifier() }
+  input.need("(")
+  var keys = List<Text>(), computed_from = List<Text>()
+  loop {
+    key = parse_value(edit input)
+    if key.shape is :column(column) { keys.push(column) } else { computed_from += key.columns }
+    skip_key_options(edit input)
+    if not input.eat(",") { break }
+  }
+
+  input.need(")")
+  included: List<Text> = if input.eat("include") { input.column_list() } else { [] }
+  if input.eat("where") { computed_from += parse_expression(edit input).columns }
+  sql = input.sql_since(start)
+  :create_index(IndexDefinition {
+    name,
+    table,
+    is_unique,
+    is_concurrent,
+    if_missing,
+    keys,
+    computed_from,
+    included,
+    sql,
+  })
+}
+
+fn skip_key_options(edit input: Tokens) {
+  if input.eat("collate") { _ = input.name() }
+  if not [",", ")", "asc", "desc", "nulls"].any(word => input.is_at(word)) {
+    _ = input.name()  // An operator class.
+  }
+
+  _ = input.eat_any(["asc", "desc"])
+  _ = input.eat_any(["nulls first", "nulls last"])
 }

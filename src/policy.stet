@@ -6,23 +6,28 @@ import ./tokens { Tokens }
 
 // By default, an operation blocks if PostgreSQL holds up writes for a time that grows with the
 // table. The others hold them up for a moment at most.
-pub table Operation        | blocks_by_default: Bool {
-  drop_table               | false
-  truncate                 | false
-  rename_table             | false
-  add_column               | false
-  add_column_with_default  | false
-  add_computed_column      | true
-  drop_column              | false
-  rename_column            | false
-  relax_type               | false
-  rewrite_type             | true
-  set_not_null             | true
-  set_not_null_checked     | false
-  alter_default            | false
-  drop_not_null            | false
-  add_constraint_not_valid | false
-  validate_constraint      | false
+pub table Operation         | blocks_by_default: Bool {
+  drop_table                | false
+  truncate                  | false
+  rename_table              | false
+  add_column                | false
+  add_column_with_default   | false
+  add_computed_column       | true
+  drop_column               | false
+  rename_column             | false
+  relax_type                | false
+  relax_type_with_recheck   | true
+  rewrite_type              | true
+  set_not_null              | true
+  set_not_null_checked      | false
+  alter_default             | false
+  drop_not_null             | false
+  create_index              | true
+  create_index_concurrently | false
+  drop_index                | false
+  drop_index_concurrently   | false
+  add_constraint_not_valid  | false
+  validate_constraint       | false
 }
 
 pub type RowCount = Int where it >= 0

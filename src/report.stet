@@ -89,6 +89,9 @@ fn describe(effect: Effect) -> Text {
     :column_renamed(column, to) => "It renames {quoted(column.name)} to {quoted(to)}."
     :type_changed(retype) => describe_type_change(retype)
     :not_null_set(column) => "It makes {quoted(column.name)} required, so a null there is refused."
+    :index_created(name, _) => "It builds the index {quoted(name)} from every row."
+    :index_dropped(index, _) =>
+      "It drops the {if index.is_unique { "unique " } else { "" }}index {quoted(index.name)}."
     :not_null_dropped => "It lets a column be null."
     :default_changed => "It changes a column's default."
     :required_default_dropped(column) => "It drops the default of {quoted(column.name)}, which is required, so an insert that leaves it out fails."
@@ -98,6 +101,8 @@ fn describe(effect: Effect) -> Text {
 fn describe_type_change(retype: TypeChange) -> Text {
   column = retype.column
   consequence = match conversion_of(retype) {
+    :relaxed if retype.is_rechecked =>
+      ", so the checks and indexes that compute from it read every row"
     :relaxed | :widened => ""
     :recast => ", which code reads as another kind of value"
     :narrowed => ", which can't hold every value"

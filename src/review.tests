@@ -74,3 +74,40 @@ test "an unparsed statement fails the release, and the rest is still checked" {
   expect not review_of("vacuum full big").passes()
   expect review_of("alter table big add a int", deployed: "vacuum full big").passes()
 }
+
+test "an index on a large table has to be built concurrently" {
+  expect verdicts("create index on big (name)") == "blocks"
+  expect verdicts(
+    "create unique index i on big using btree (lower(name) text_ops desc nulls last) include (id) where id > 0"
+  ) == "blocks"
+  expect verdicts("create index concurrently i on big (name)") == "safe"
+  expect verdicts("create index on small (name)") == "safe"
+  expect verdicts("create table stray (a int); create index on stray (a)") == "safe; safe"
+  expect verdicts("create table if not exists big (id int); create index on big (id)")
+    == "safe; blocks"
+  expect verdicts("create index concurrently on {each("big (nope)", "nope (id)")}") == "unchecked"
+}
+
+test "running code may need a unique index" {
+  indexes = "create unique index on big (id); create index on big (name)"
+  expect verdicts("drop index big_name_idx; drop index concurrently big_id_idx", indexes)
+    == "safe; breaks"
+  expect verdicts("create unique index i on small (id); drop index i; drop index i")
+    == "safe; safe; unchecked"
+}
+
+test "an index follows its column and its table" {
+  index = "create index if not exists i on big (name)"
+  again = "create index if not exists i on large (id)"
+  moved = "alter table big rename name to title; alter table big rename to large"
+  expect verdicts("{moved}; {again}", index) == "breaks; breaks; safe"
+  expect verdicts("{moved}; alter table large drop title; {again}", index).ends_with("; blocks")
+  expect verdicts("create index i on small (id)", index) == "unchecked"
+}
+
+test "a looser limit still rebuilds an index that's computed from the column" {
+  relax = "alter table big alter name type text"
+  expect verdicts(relax, "create index on big (name)") == "safe"
+  expect verdicts(relax, "create index on big {each("(lower(name))", "(id) where name > ''")}")
+    == "blocks"
+}

@@ -59,10 +59,18 @@ pub fn operation_of(change: Change) -> Operation {
     :column_dropped(_) => :drop_column
     :column_renamed(_, _) => :rename_column
     :type_changed(retype) if conversion_of(retype) is not :relaxed => :rewrite_type
-    :type_changed(_) => :relax_type
+    :type_changed(retype) => if retype.is_rechecked {
+      :relax_type_with_recheck
+    } else {
+      :relax_type
+    }
     :not_null_set(_) => :set_not_null
     :not_null_dropped => :drop_not_null
     :default_changed | :required_default_dropped(_) => :alter_default
+    :index_created(_, definition) if definition.is_concurrent => :create_index_concurrently
+    :index_created(_, _) => :create_index
+    :index_dropped(_, true) => :drop_index_concurrently
+    :index_dropped(_, false) => :drop_index
   }
 }
 
@@ -73,6 +81,7 @@ fn loses_data(change: Change) -> Bool {
     :type_changed(retype) => retype.column.is_live and not conversion_of(retype).keeps_values
     :table_renamed(_) | :column_added(_) | :column_renamed(_, _) => false
     :not_null_set(_) | :not_null_dropped | :default_changed | :required_default_dropped(_) => false
+    :index_created(_, _) | :index_dropped(_, _) => false
   }
 }
 
@@ -85,7 +94,8 @@ fn breaks_code(change: Change) -> Bool {
     :type_changed(retype) =>
       retype.column.is_live and conversion_of(retype) is not :relaxed | :widened
     :not_null_set(column) => may_get_null(column)
-    :table_emptied | :not_null_dropped | :default_changed => false
+    :index_dropped(index, _) => index.is_live and index.is_unique  // ON CONFLICT needs it.
+    :table_emptied | :not_null_dropped | :default_changed | :index_created(_, _) => false
   }
 }
 

@@ -1,7 +1,7 @@
 // The model of the whole database, as each statement leaves it.
-import ./changes { Change, Effect, duplicate, missing }
+import ./changes { Change, Effect, Index, duplicate, missing }
 import ./names { Name }
-import ./syntax { Action, Statement }
+import ./syntax { Action, IndexDefinition, Statement }
 import ./tables { Table }
 
 pub type Schema { pub readonly tables: Map<Name, Table> = Map() }
@@ -13,6 +13,7 @@ pub fn Schema.begin_release(edit self) {
   for name, edit table in @tables {
     table.origin = :live(name)
     for _, edit column in table.columns { column.is_live = true }
+    for _, edit index in table.indexes { index.is_live = true }
   }
 }
 
@@ -30,6 +31,9 @@ pub fn Schema.apply(edit self, statement: Statement) -> List<Effect> {
     :truncate(emptied) => emptied.map(name => @effect(name, :table_emptied))
     :rename_table(name, to) => [@rename_table(name, to)]
     :alter_table(name, actions) => @alter_table(name, actions)
+    :create_index(definition) => @create_index(definition)
+    :drop_indexes(dropped, if_exists, is_concurrent) =>
+      @drop_indexes(dropped, if_exists, is_concurrent)
   }
 }
 
@@ -68,5 +72,49 @@ fn Schema.alter_table(edit self, name: Name, actions: [Action]) -> List<Effect> 
   made = table.alter(actions)
   effects = made.map(change => Effect { table: name, origin: table.origin, change })
   @tables[name] = table
+  effects
+}
+
+// An index is in its table's space, and no other index there has its name.
+fn Schema.owner_of(self, index: Name) -> Name? {
+  for name, table in @tables {
+    if name.space == index.space and table.indexes.has(index.local) { return name }
+  }
+
+  none
+}
+
+fn Schema.has_index(self, space: Str, local: Str) -> Bool {
+  @owner_of(Name { space, local }) is not none
+}
+
+fn Schema.create_index(edit self, definition: IndexDefinition) -> List<Effect> {
+  IndexDefinition { table, is_unique, keys, computed_from, included, .. } = definition
+  name = definition.name
+    else names.generate(table.local, keys + included, "idx", each => @has_index(table.space, each))
+  effect = @effect(table, :index_created(name, definition))
+  if @has_index(table.space, name) {
+    if definition.if_missing { return [] }
+    fail duplicate("index", names.quoted(name))
+  }
+
+  @table(table).need_columns(keys + computed_from + included)
+  @tables[table].indexes[name] = Index { name, is_unique, keys, computed_from, included }
+  [effect]
+}
+
+fn Schema.drop_indexes(
+  edit self,
+  named: [Name],
+  if_exists: Bool,
+  is_concurrent: Bool,
+) -> List<Effect> {
+  dropped = named.filter(name => @has_index(name.space, name.local) or not if_exists)
+  effects = dropped.map(name => {
+    table = @owner_of(name) else fail missing("index", "{name}")
+    @effect(table, :index_dropped(@tables[table].indexes[name.local], is_concurrent))
+  })
+
+  for at, name in dropped { @tables[effects[at].table].indexes.swap_remove(name.local) }
   effects
 }

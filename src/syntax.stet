@@ -8,6 +8,8 @@ pub type Statement =
   | truncate(names: List<Name>)
   | rename_table(name: Name, to: Name)
   | alter_table(name: Name, actions: List<Action>)
+  | create_index(IndexDefinition)
+  | drop_indexes(names: List<Name>, if_exists: Bool, is_concurrent: Bool)
 
 // One of the parts of an ALTER TABLE or a CREATE TABLE.
 pub type Action =
@@ -32,3 +34,15 @@ pub type Fill =
   | constant(sql: Text)
   | volatile(sql: Text)
   | generated  // A serial, an identity or a stored expression.
+
+pub data IndexDefinition {
+  name: Text?,
+  table: Name,
+  is_unique: Bool,
+  is_concurrent: Bool,
+  if_missing: Bool,
+  keys: List<Text>,           // the keys that are plain columns
+  computed_from: List<Text>,  // the columns that its expressions and its WHERE read
+  included: List<Text>,
+  sql: Text,  // all that follows the table's name
+}

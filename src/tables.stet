@@ -1,9 +1,13 @@
 // The model of one table.
-import ./changes { Change, Column, Origin, TypeChange, duplicate, missing }
+import ./changes { Change, Column, Index, Origin, TypeChange, duplicate, missing }
 import ./names { quoted }
 import ./syntax { Action, ColumnDefinition, Fill }
 
-pub data Table { origin: Origin = :new, columns: Map<Text, Column> = Map() }
+pub data Table {
+  origin: Origin = :new,
+  columns: Map<Text, Column> = Map(),
+  indexes: Map<Text, Index> = Map(),
+}
 
 pub fn Table.alter(edit self, actions: [Action]) -> List<Change> {
   claim @origin == old @origin
@@ -35,7 +39,7 @@ fn Table.apply(edit self, action: Action) -> Change? {
     :set_type(name, to, formula) => {
       column = @column(name)
       @columns[name].column_type = to
-      :type_changed(TypeChange { column, to, formula })
+      :type_changed(TypeChange { column, to, formula, is_rechecked: @computes_from(name) })
     }
     :set_not_null(name) => @set_not_null(name)
     :drop_not_null(name) => {
@@ -48,6 +52,10 @@ fn Table.apply(edit self, action: Action) -> Change? {
 
 fn Table.column(self, name: Str) -> Column {
   @columns.get(name) else fail missing("column", quoted(name))
+}
+
+pub fn Table.need_columns(self, needed: [Text]) {
+  for name in needed { _ = @column(name) }
 }
 
 fn Table.insert_column(edit self, column: Column) {
@@ -65,6 +73,11 @@ fn Table.add_column(edit self, definition: ColumnDefinition) -> Change {
 fn Table.drop_column(edit self, name: Str) -> Change {
   column = @column(name)
   @columns.swap_remove(name)
+  @indexes.retain(
+    (_, index) => not (index.keys.has(name)
+      or index.computed_from.has(name)
+      or index.included.has(name))
+  )
   :column_dropped(column)
 }
 
@@ -72,7 +85,23 @@ fn Table.rename_column(edit self, name: Str, to: Str) -> Change {
   column = @column(name)
   @insert_column(Column { ..column, name: to })
   @columns.swap_remove(name)
+  for _, edit index in @indexes {
+    rename_in(edit index.keys, name, to)
+    rename_in(edit index.computed_from, name, to)
+    rename_in(edit index.included, name, to)
+  }
+
   :column_renamed(column, to)
+}
+
+fn rename_in(edit columns: List<Text>, name: Str, to: Str) {
+  for edit column in columns {
+    if column == name { column = to }
+  }
+}
+
+fn Table.computes_from(self, column: Str) -> Bool {
+  @indexes.any((_, index) => index.computed_from.has(column))
 }
 
 fn Table.set_not_null(edit self, name: Str) -> Change? {

@@ -81,6 +81,14 @@ pub fn Tokens.name(edit self) -> Name {
   if @eat(".") { Name { space: first, local: @identifier() } } else { Name { local: first } }
 }
 
+pub fn Tokens.column_list(edit self) -> List<Text> {
+  @need("(")
+  var columns: List<Text> = [@identifier()]
+  while @eat(",") { columns.push(@identifier()) }
+  @need(")")
+  columns
+}
+
 // Returns the SQL that has been read since `at` was `start`, on one line and without comments.
 pub fn Tokens.sql_since(self, start: Int) -> Text {
   var sql = ""
