@@ -1,5 +1,5 @@
 // The safer sequence for each kind of risky change.
-import ./changes { Column, Effect, TypeChange }
+import ./changes { Column, Effect, NewConstraint, TypeChange }
 import ./names { Name, quoted }
 import ./policy { Operation }
 
@@ -28,7 +28,8 @@ pub fn safer_sequence(effect: Effect) -> List<Step> {
     :column_renamed(column, to) =>
       replace_column(table, column, Column { ..column, name: to }, none)
     :type_changed(retype) => change_type(table, retype)
-    :not_null_set(column) => [always_write(column.name)] + require_gradually(table, column.name)
+    :not_null_set(_, :all_rows) => at_a_quiet_time()
+    :not_null_set(column, _) => [always_write(column.name)] + require_gradually(table, column.name)
     :required_default_dropped(column) => [
       always_write(column.name),
       run(
@@ -45,7 +46,10 @@ pub fn safer_sequence(effect: Effect) -> List<Step> {
       :drop_index_concurrently,
       "DROP INDEX CONCURRENTLY {Name { ..table, local: index.name }}",
     )
-    :not_null_dropped | :default_changed => at_a_quiet_time()
+    :constraint_added(added) => constrain_gradually(table, added)
+    :constraint_dropped(name, _) =>
+      retire_key(name, :drop_constraint, "ALTER TABLE {table} DROP CONSTRAINT {quoted(name)}")
+    :constraint_validated(_) | :not_null_dropped | :default_changed => at_a_quiet_time()
   }
 }
 
@@ -192,4 +196,28 @@ fn retire_key(name: Str, operation: Operation, sql: Str) -> List<Step> {
     manual("Deploy code that doesn't rely on {quoted(name)}, as an ON CONFLICT clause may."),
     run("Drop it in a later release, once the old code has stopped.", operation, sql),
   ]
+}
+
+fn constrain_gradually(table: Name, added: NewConstraint) -> List<Step> {
+  definition = added.definition
+  var steps = List<Step>()
+  for column in added.newly_required {
+    steps.push(always_write(column.name))
+    steps += if definition.rule is :check(_) {
+      [backfill(column.name)]
+    } else {
+      require_gradually(table, column.name)
+    }
+  }
+
+  :unique(is_primary, using_index) = definition.rule else return steps
+    + add_then_validate(table, added.name, "{definition.sql} {definition.timing}".trim())
+  if using_index is none {
+    steps += build_concurrently(table, added.name, true, names.quoted_list(definition.columns))
+  }
+
+  kind = if is_primary { "PRIMARY KEY" } else { "UNIQUE" }
+  rule = "{kind} USING INDEX {quoted(using_index else added.name)} {definition.timing}"
+  sql = "ALTER TABLE {table} ADD CONSTRAINT {quoted(added.name)} {rule.trim()}"
+  steps + [run("Turn the index into the constraint.", :add_unique_using_index, sql)]
 }

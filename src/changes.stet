@@ -2,7 +2,7 @@
 // and src/risks.stet judges them.
 import ./column_types { ColumnType }
 import ./names { Name }
-import ./syntax { Fill, IndexDefinition }
+import ./syntax { ConstraintDefinition, Fill, IndexDefinition }
 
 // A live table was there before the release, under the name by which its rows were counted.
 pub type Origin = new | live(counted_as: Name)
@@ -35,12 +35,25 @@ pub type Change =
   | column_dropped(Column)
   | column_renamed(column: Column, to: Text)
   | type_changed(TypeChange)
-  | not_null_set(column: Column)
+  | not_null_set(column: Column, check: NullCheck)
   | not_null_dropped
   | default_changed
   | required_default_dropped(Column)
   | index_created(name: Text, definition: IndexDefinition)
   | index_dropped(index: Index, is_concurrent: Bool)
+  | constraint_added(NewConstraint)
+  | constraint_validated(name: Text)
+  | constraint_dropped(name: Text, index: Index?)
+
+// Whether a CHECK already keeps nulls out of a column.
+pub type NullCheck = absent | new_rows_only | all_rows
+
+pub data NewConstraint {
+  name: Text,
+  definition: ConstraintDefinition,
+  newly_required: List<Column>,
+  reads_rows: Bool,
+}
 
 pub data TypeChange {
   column: Column,

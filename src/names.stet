@@ -37,6 +37,8 @@ pub fn quoted(name: Str) -> Text {
   if is_plain and not is_reserved(name) { name } else { `"` + name.replace(`"`, `""`) + `"` }
 }
 
+pub fn quoted_list(columns: [Text]) -> Text { "({columns.map(name => quoted(name)).join(", ")})" }
+
 // The name that PostgreSQL makes up for an index or a constraint, such as users_email_key.
 pub fn generate(table: Str, columns: [Text], suffix: Str, is_taken: fn(Str) -> Bool) -> Text {
   var name = join_to_fit(table, columns.join("_"), suffix), attempt = 0

@@ -1,5 +1,6 @@
 // Parses one statement. Every token has to be understood, or the whole statement is refused.
 import ./column_types { IntegerType, parse_type }
+import ./constraint_parser { is_at_constraint, parse_constraint }
 import ./expressions { parse_expression, parse_value }
 import ./names { Name }
 import ./syntax { Action, ColumnDefinition, Fill, IndexDefinition, Statement }
@@ -65,7 +66,7 @@ fn parse_create_table(edit input: Tokens) -> Statement {
   input.need("(")
   while not input.eat(")") {
     if not contents.is_empty() { input.need(",") }
-    contents.push(parse_column(edit input, if_missing: false))
+    contents.push(parse_addition(edit input))
   }
 
   :create_table(name, contents, if_missing)
@@ -92,9 +93,14 @@ fn parse_alter_table(edit input: Tokens) -> Statement {
 }
 
 fn parse_action(edit input: Tokens) -> Action {
-  if input.eat_any(["add column", "add"]) {
-    if_missing = input.eat("if not exists")
-    return parse_column(edit input, if_missing)
+  if input.eat("add column") { return parse_column(edit input) }
+  if input.eat("add") { return parse_addition(edit input) }
+  if input.eat("validate constraint") { return :validate_constraint(input.identifier()) }
+  if input.eat("drop constraint") {
+    if_exists = input.eat("if exists")
+    name = input.identifier()
+    skip_drop_behavior(edit input)
+    return :drop_constraint(name, if_exists)
   }
 
   if input.eat_any(["drop column", "drop"]) {
@@ -125,7 +131,13 @@ fn parse_new_type(edit input: Tokens, column: Str) -> Action {
   :set_type(column, to, if is_cast { none } else { input.sql_since(start) })
 }
 
-fn parse_column(edit input: Tokens, if_missing: Bool) -> Action {
+fn parse_addition(edit input: Tokens) -> Action {
+  if is_at_constraint(input) { return :add_constraint(parse_constraint(edit input, none)) }
+  parse_column(edit input)
+}
+
+fn parse_column(edit input: Tokens) -> Action {
+  if_missing = input.eat("if not exists")
   name = input.identifier()
   var column = if parse_serial(edit input) is some(kind) {
     ColumnDefinition { name, column_type: :integer(kind), is_not_null: true, fill: :generated }
@@ -145,6 +157,8 @@ fn parse_column(edit input: Tokens, if_missing: Bool) -> Action {
       _ = parse_expression(edit input)
       input.need(") stored")
       column.fill = :generated
+    } else if is_at_constraint(input) {
+      column.constraints.push(parse_constraint(edit input, name))
     } else if input.eat("collate") {
       _ = input.name()
     } else if not input.eat("null") {

@@ -26,8 +26,13 @@ pub table Operation         | blocks_by_default: Bool {
   create_index_concurrently | false
   drop_index                | false
   drop_index_concurrently   | false
+  add_unique                | true
+  add_unique_using_index    | false
+  add_check                 | true
+  add_foreign_key           | true
   add_constraint_not_valid  | false
   validate_constraint       | false
+  drop_constraint           | false
 }
 
 pub type RowCount = Int where it >= 0

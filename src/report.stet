@@ -88,10 +88,17 @@ fn describe(effect: Effect) -> Text {
     :column_dropped(column) => "It drops {quoted(column.name)} with all its values."
     :column_renamed(column, to) => "It renames {quoted(column.name)} to {quoted(to)}."
     :type_changed(retype) => describe_type_change(retype)
-    :not_null_set(column) => "It makes {quoted(column.name)} required, so a null there is refused."
+    :not_null_set(column, _) =>
+      "It makes {quoted(column.name)} required, so a null there is refused."
     :index_created(name, _) => "It builds the index {quoted(name)} from every row."
     :index_dropped(index, _) =>
       "It drops the {if index.is_unique { "unique " } else { "" }}index {quoted(index.name)}."
+    :constraint_added(added) => {
+      required = added.newly_required.map(column => " It makes {quoted(column.name)} required.")
+      "It adds the constraint {quoted(added.name)}." + required.join("")
+    }
+    :constraint_validated(name) => "It checks every row against {quoted(name)}."
+    :constraint_dropped(name, _) => "It drops the constraint {quoted(name)}."
     :not_null_dropped => "It lets a column be null."
     :default_changed => "It changes a column's default."
     :required_default_dropped(column) => "It drops the default of {quoted(column.name)}, which is required, so an insert that leaves it out fails."

@@ -111,3 +111,57 @@ test "a looser limit still rebuilds an index that's computed from the column" {
   expect verdicts(relax, "create index on big {each("(lower(name))", "(id) where name > ''")}")
     == "blocks"
 }
+
+test "a constraint blocks if it has to read the rows" {
+  rule = each("check (id > 0)", "foreign key (id) references small (id) on delete set null")
+  expect verdicts("alter table big add {rule}") == "blocks"
+  expect verdicts("alter table big add constraint c {rule} not valid") == "safe"
+  expect verdicts(
+    "alter table big validate constraint c",
+    "alter table big add constraint c {rule} not valid",
+  ) == "safe"
+  expect verdicts("alter table big alter name type text", "alter table big add check (name > '')")
+    == "blocks"
+}
+
+test "a key blocks unless its index is already built" {
+  key = each("unique", "primary key")
+  expect verdicts("alter table big add {key} (id) deferrable") == "blocks"
+  expect verdicts("alter table big add {key} using index i", "create unique index i on big (id)")
+    == "safe"
+  expect verdicts(
+    "alter table big add primary key using index i",
+    "create unique index i on big (name)",
+  ) == "blocks breaks"
+}
+
+test "a new column's constraints are judged too" {
+  expect verdicts(
+    "alter table big add a int {each("unique", "check (a > 0)", "default 1 references small")}"
+  ) == "blocks"
+  expect verdicts("alter table big add a int references small") == "safe"
+  expect verdicts("alter table small add a int primary key") == "breaks"
+  expect verdicts("alter table big add if not exists id int unique") == "safe"
+  expect verdicts("create table t (check (a > 0), a int primary key check (a < b), b int)")
+    == "safe"
+}
+
+test "a check for nulls makes a column required" {
+  check = "alter table big add constraint c check (name is not null)"
+  set = "alter table big alter name set not null"
+  expect verdicts("{check} not valid") == "breaks"
+  expect verdicts(set, "{check} not valid") == "blocks"
+  expect verdicts(set, check) == "safe"
+  expect verdicts("{set}, drop constraint c", check) == "blocks breaks"
+  expect verdicts(set, "{check}; alter table big rename name to a; alter table big add name text")
+    == "blocks breaks"
+  expect verdicts("alter table big alter name drop default", "{check}, alter name set default ''")
+    == "breaks"
+}
+
+test "a constraint with no name gets PostgreSQL's" {
+  created = "create table t (a int primary key, b int unique references big check (b > 0))"
+  expect verdicts("alter table t drop constraint {each("t_pkey", "t_b_key")}", created) == "breaks"
+  expect verdicts("alter table t drop constraint {each("t_b_fkey", "t_b_check")}", created)
+    == "safe"
+}

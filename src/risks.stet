@@ -2,6 +2,7 @@
 import ./changes { Change, Column, Effect, TypeChange }
 import ./column_types { Conversion, conversion }
 import ./policy { Operation, Policy }
+import ./syntax { Rule }
 
 pub data Risks { loses_data: Bool = false, blocks_writes: Bool = false, breaks_code: Bool = false }
 
@@ -64,14 +65,27 @@ pub fn operation_of(change: Change) -> Operation {
     } else {
       :relax_type
     }
-    :not_null_set(_) => :set_not_null
+    :not_null_set(_, :all_rows) => :set_not_null_checked
+    :not_null_set(_, :absent | :new_rows_only) => :set_not_null
     :not_null_dropped => :drop_not_null
     :default_changed | :required_default_dropped(_) => :alter_default
     :index_created(_, definition) if definition.is_concurrent => :create_index_concurrently
     :index_created(_, _) => :create_index
     :index_dropped(_, true) => :drop_index_concurrently
     :index_dropped(_, false) => :drop_index
+    :constraint_added(added) => adding(added.definition.rule, added.reads_rows)
+    :constraint_validated(_) => :validate_constraint
+    :constraint_dropped(_, _) => :drop_constraint
   }
+}
+
+table adding(rule: Rule, reads_rows: Bool) -> Operation {
+  :check(_)                    | true  => :add_check
+  :foreign_key(_)              | true  => :add_foreign_key
+  :check(_) or :foreign_key(_) | false => :add_constraint_not_valid
+  :unique(_, none)             | _     => :add_unique
+  :unique(_, some(_))          | true  => :set_not_null  // A primary key has to look for nulls.
+  :unique(_, some(_))          | false => :add_unique_using_index
 }
 
 fn loses_data(change: Change) -> Bool {
@@ -80,8 +94,10 @@ fn loses_data(change: Change) -> Bool {
     :column_dropped(column) => column.is_live
     :type_changed(retype) => retype.column.is_live and not conversion_of(retype).keeps_values
     :table_renamed(_) | :column_added(_) | :column_renamed(_, _) => false
-    :not_null_set(_) | :not_null_dropped | :default_changed | :required_default_dropped(_) => false
+    :not_null_set(_, _) | :not_null_dropped | :default_changed | :required_default_dropped(_) =>
+      false
     :index_created(_, _) | :index_dropped(_, _) => false
+    :constraint_added(_) | :constraint_validated(_) | :constraint_dropped(_, _) => false
   }
 }
 
@@ -93,7 +109,10 @@ fn breaks_code(change: Change) -> Bool {
     :column_dropped(column) | :column_renamed(column, _) => column.is_live
     :type_changed(retype) =>
       retype.column.is_live and conversion_of(retype) is not :relaxed | :widened
-    :not_null_set(column) => may_get_null(column)
+    :not_null_set(column, check) => check is :absent and may_get_null(column)
+    :constraint_added(added) => added.newly_required.any(column => may_get_null(column))
+    :constraint_validated(_) => false
+    :constraint_dropped(_, index) => index?.is_live == true
     :index_dropped(index, _) => index.is_live and index.is_unique  // ON CONFLICT needs it.
     :table_emptied | :not_null_dropped | :default_changed | :index_created(_, _) => false
   }

@@ -47,7 +47,7 @@ fn Schema.effect(self, name: Name, change: Change) -> Effect {
 
 fn Schema.create_table(edit self, name: Name, contents: [Action]) {
   if @tables.has(name) { fail duplicate("table", "{name}") }
-  var table = Table {}
+  var table = Table { local_name: name.local }
   _ = table.alter(contents)
   @tables[name] = table
 }
@@ -63,7 +63,7 @@ fn Schema.rename_table(edit self, name: Name, to: Name) -> Effect {
   effect = @effect(name, :table_renamed(to))
   if @tables.has(to) { fail duplicate("table", "{to}") }
   table = @tables.swap_remove(name) else panic("the table was just found")
-  @tables[to] = table
+  @tables[to] = Table { ..table, local_name: to.local }
   effect
 }
 

@@ -20,12 +20,16 @@ pub type Action =
   | set_not_null(column: Text)
   | drop_not_null(column: Text)
   | set_default(column: Text, fill: Fill)
+  | add_constraint(ConstraintDefinition)
+  | validate_constraint(name: Text)
+  | drop_constraint(name: Text, if_exists: Bool)
 
 pub data ColumnDefinition {
   name: Text,
   column_type: ColumnType,
   is_not_null: Bool = false,
   fill: Fill = :null,
+  constraints: List<ConstraintDefinition> = [],
 }
 
 // What a column gets when an INSERT leaves it out.
@@ -46,3 +50,21 @@ pub data IndexDefinition {
   included: List<Text>,
   sql: Text,  // all that follows the table's name
 }
+
+pub data ConstraintDefinition {
+  name: Text? = none,
+  rule: Rule,
+  columns: List<Text>,
+  is_valid: Bool = true,    // false after NOT VALID
+  is_inline: Bool = false,  // whether it's part of a column's definition
+  sql: Text,                // as it would follow ADD CONSTRAINT and a name
+  timing: Text = "",        // DEFERRABLE and the like
+}
+
+pub type Rule =
+  | check(required: List<Text>)
+  | foreign_key(Reference)
+  | unique(is_primary: Bool, using_index: Text?)
+
+// With no columns, it refers to the primary key.
+pub data Reference { table: Name, columns: List<Text> }

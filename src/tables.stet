@@ -1,28 +1,56 @@
 // The model of one table.
-import ./changes { Change, Column, Index, Origin, TypeChange, duplicate, missing }
+part constraints
+
+import ./changes {
+  Change, Column, Index, NewConstraint, NullCheck, Origin, TypeChange, duplicate, missing,
+}
 import ./names { quoted }
-import ./syntax { Action, ColumnDefinition, Fill }
+import ./syntax { Action, ColumnDefinition, ConstraintDefinition, Fill, Rule }
 
 pub data Table {
+  local_name: Text,
   origin: Origin = :new,
   columns: Map<Text, Column> = Map(),
   indexes: Map<Text, Index> = Map(),
+  constraints: Map<Text, Constraint> = Map(),
 }
 
 pub fn Table.alter(edit self, actions: [Action]) -> List<Change> {
   claim @origin == old @origin
 
-  var made = List<Change>()
-
-  // PostgreSQL does all of a statement's drops first, wherever they're written.
-  for action in actions.sorted_by(action => not is_drop(action)) {
-    if @apply(action) is some(change) { made.push(change) }
-  }
-
+  // PostgreSQL does a statement's drops first and its constraints last, wherever they're written.
+  var made = @apply_all(actions.filter(action => phase(action) is :drops))
+  constraints = actions.flat_map(action => @constraints_in(action))
+  made += @apply_all(actions.filter(action => phase(action) is :columns))
+  made += @apply_all(constraints)
+  made += @apply_all(actions.filter(action => phase(action) is :validation))
   made
 }
 
-fn is_drop(action: Action) -> Bool { action is :drop_column(_, _) | :drop_not_null(_) }
+type Phase = drops | columns | constraints | validation
+
+fn phase(action: Action) -> Phase {
+  match action {
+    :drop_column(_, _) | :drop_not_null(_) | :drop_constraint(_, _) => :drops
+    :add_column(_, _) | :rename_column(_, _) | :set_type(_, _, _) => :columns
+    :set_not_null(_) | :set_default(_, _) => :columns
+    :add_constraint(_) => :constraints
+    :validate_constraint(_) => :validation
+  }
+}
+
+fn Table.constraints_in(self, action: Action) -> List<Action> {
+  match action {
+    :add_constraint(_) => [action]
+    :add_column(column, _) if not @columns.has(column.name) =>
+      column.constraints.map(definition => Action.add_constraint(definition))
+    else => []
+  }
+}
+
+fn Table.apply_all(edit self, actions: [Action]) -> List<Change> {
+  actions.filter_map(action => @apply(action))
+}
 
 // Returns none for an action that has nothing to do.
 fn Table.apply(edit self, action: Action) -> Change? {
@@ -47,6 +75,12 @@ fn Table.apply(edit self, action: Action) -> Change? {
       :not_null_dropped
     }
     :set_default(name, fill) => @set_default(name, fill)
+    :add_constraint(definition) => @add_constraint(definition)
+    :validate_constraint(name) => @validate_constraint(name)
+    :drop_constraint(name, if_exists) => {
+      if if_exists and not @constraints.has(name) { return none }
+      @drop_constraint(name)
+    }
   }
 }
 
@@ -64,7 +98,7 @@ fn Table.insert_column(edit self, column: Column) {
 }
 
 fn Table.add_column(edit self, definition: ColumnDefinition) -> Change {
-  ColumnDefinition { name, column_type, is_not_null, fill } = definition
+  ColumnDefinition { name, column_type, is_not_null, fill, constraints: _ } = definition
   column = Column { name, column_type, is_not_null, fill }
   @insert_column(column)
   :column_added(column)
@@ -73,6 +107,7 @@ fn Table.add_column(edit self, definition: ColumnDefinition) -> Change {
 fn Table.drop_column(edit self, name: Str) -> Change {
   column = @column(name)
   @columns.swap_remove(name)
+  @constraints.retain((_, constraint) => not constraint.columns.has(name))
   @indexes.retain(
     (_, index) => not (index.keys.has(name)
       or index.computed_from.has(name)
@@ -91,6 +126,11 @@ fn Table.rename_column(edit self, name: Str, to: Str) -> Change {
     rename_in(edit index.included, name, to)
   }
 
+  for _, edit constraint in @constraints {
+    rename_in(edit constraint.columns, name, to)
+    if edit constraint.rule is :check(required) { rename_in(edit required, name, to) }
+  }
+
   :column_renamed(column, to)
 }
 
@@ -102,22 +142,22 @@ fn rename_in(edit columns: List<Text>, name: Str, to: Str) {
 
 fn Table.computes_from(self, column: Str) -> Bool {
   @indexes.any((_, index) => index.computed_from.has(column))
+    or @constraints.any(
+      (_, each) => each.rule is :check(_) and each.is_valid and each.columns.has(column)
+    )
 }
 
 fn Table.set_not_null(edit self, name: Str) -> Change? {
   column = @column(name)
   if column.is_not_null { return none }
   @columns[name].is_not_null = true
-  :not_null_set(column)
+  :not_null_set(column, @null_check(name))
 }
 
 fn Table.set_default(edit self, name: Str, fill: Fill) -> Change {
   column = @column(name)
   @columns[name].fill = fill
   loses_default = fill is :null and column.fill is not :null
-  if loses_default and column.is_not_null {
-    :required_default_dropped(column)
-  } else {
-    :default_changed
-  }
+  is_required = column.is_not_null or @null_check(name) is not :absent
+  if loses_default and is_required { :required_default_dropped(column) } else { :default_changed }
 }

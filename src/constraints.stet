@@ -1,0 +1,90 @@
+// The model of a table's constraints.
+part of tables
+
+// A unique constraint also has an index of the same name.
+pub data Constraint { rule: Rule, columns: List<Text>, is_valid: Bool }
+
+fn Table.null_check(self, column: Str) -> NullCheck {
+  checks = @constraints.filter((_, each) => each.rule is :check(required) and required.has(column))
+  if checks.is_empty() { return :absent }
+  if checks.any((_, each) => each.is_valid) { :all_rows } else { :new_rows_only }
+}
+
+fn Table.add_constraint(edit self, definition: ConstraintDefinition) -> Change {
+  rule = definition.rule
+  name = definition.name else @default_name(definition)
+  if @constraints.has(name) { fail duplicate("constraint", quoted(name)) }
+  @need_columns(definition.columns)
+  var columns = definition.columns
+  if rule is :unique(_, using_index) { columns = @attach_index(name, columns, using_index) }
+
+  nullable =
+    required_by(rule, columns).map(each => @column(each)).filter(column => not column.is_not_null)
+  newly_required = nullable.filter(column => @null_check(column.name) is :absent)
+  reads_rows = match rule {
+    // PostgreSQL knows that a column which it has just added with no default holds only nulls.
+    :foreign_key(_) if definition.is_inline => columns.any(each => @column(each).fill is not :null)
+    :foreign_key(_) | :check(_) => definition.is_valid
+    :unique(_, none) => true
+    :unique(_, some(_)) => nullable.any(column => @null_check(column.name) is not :all_rows)
+  }
+
+  @constraints[name] = Constraint { rule, columns, is_valid: definition.is_valid }
+  if rule is :unique(true, _) {
+    for column in nullable { @columns[column.name].is_not_null = true }
+  }
+
+  :constraint_added(NewConstraint { name, definition, newly_required, reads_rows })
+}
+
+fn required_by(rule: Rule, columns: [Text]) -> List<Text> {
+  match rule {
+    :check(required) => required
+    :unique(true, _) => columns
+    :unique(false, _) | :foreign_key(_) => []
+  }
+}
+
+// Gives a unique constraint a new index or the one that it names, and returns that index's keys.
+fn Table.attach_index(edit self, name: Str, keys: [Text], existing: Str?) -> List<Text> {
+  index = if existing is some(old_name) {
+    @indexes.swap_remove(old_name) else fail missing("index", quoted(old_name))
+  } else {
+    Index { name, is_unique: true, keys }
+  }
+
+  if @indexes.has(name) { fail duplicate("index", quoted(name)) }
+  @indexes[name] = Index { ..index, name }
+  index.keys
+}
+
+fn Table.default_name(self, definition: ConstraintDefinition) -> Text {
+  columns = definition.columns
+  match definition.rule {
+    :unique(_, some(index)) => index
+    :unique(true, none) => @unused_name([], "pkey")
+    :unique(false, none) => @unused_name(columns, "key")
+    :foreign_key(_) => @unused_name(columns, "fkey")
+    :check(_) if columns.size == 1 => @unused_name(columns, "check")
+    :check(_) => @unused_name([], "check")
+  }
+}
+
+fn Table.unused_name(self, columns: [Text], suffix: Str) -> Text {
+  names.generate(@local_name, columns, suffix, name => @constraints.has(name) or @indexes.has(name))
+}
+
+fn Table.validate_constraint(edit self, name: Str) -> Change? {
+  edit constraint = @constraints.get(name) else fail missing("constraint", quoted(name))
+  if constraint.is_valid { return none }
+  constraint.is_valid = true
+  :constraint_validated(name)
+}
+
+fn Table.drop_constraint(edit self, name: Str) -> Change {
+  constraint = @constraints.swap_remove(name) else fail missing("constraint", quoted(name))
+  :constraint_dropped(
+    name,
+    if constraint.rule is :unique(_, _) { @indexes.swap_remove(name) } else { none },
+  )
+}
