@@ -49,6 +49,10 @@ pub fn safer_sequence(effect: Effect) -> List<Step> {
     :constraint_added(added) => constrain_gradually(table, added)
     :constraint_dropped(name, _) =>
       retire_key(name, :drop_constraint, "ALTER TABLE {table} DROP CONSTRAINT {quoted(name)}")
+    :validated_under_lock(name) => [
+      manual("End this migration before the validation, so that its locks are released."),
+      validate(table, name),
+    ]
     :constraint_validated(_) | :not_null_dropped | :default_changed => at_a_quiet_time()
   }
 }

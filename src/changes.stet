@@ -43,6 +43,7 @@ pub type Change =
   | index_dropped(index: Index, is_concurrent: Bool)
   | constraint_added(NewConstraint)
   | constraint_validated(name: Text)
+  | validated_under_lock(name: Text)
   | constraint_dropped(name: Text, index: Index?)
 
 // Whether a CHECK already keeps nulls out of a column.

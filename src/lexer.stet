@@ -15,7 +15,7 @@ pub data Token { kind: TokenKind, text: Str, start: Size }
 pub fn Token.end(self) -> Int { @start + @text.size }
 
 // One statement as it was written, without its semicolon or the comments around it.
-pub data Source { file: Text, line: Int, sql: Text }
+pub data Source { file: Text, line: Int, sql: Text, opens_file: Bool }
 
 const digits = ascii_set("0123456789")
 const spaces = ascii_set(" \t\r\n\u{c}")
@@ -36,7 +36,12 @@ pub fn split_statements(file: Str, contents: Str) -> List<Source> {
     if first.text == ";" { continue }
     var end = first.end()
     while next_token(edit input) is some(token) and token.text != ";" { end = token.end() }
-    sources.push(Source { file, line: lines.line_at(first.start), sql: text[first.start..end] })
+    sources.push(Source {
+      file,
+      line: lines.line_at(first.start),
+      sql: text[first.start..end],
+      opens_file: sources.is_empty(),
+    })
   }
 
   sources

@@ -2,8 +2,8 @@ fn split(text: Str) -> List<Text> { split_statements("a.sql", text).map(source =
 
 test "a statement knows its file and its first line" {
   expect split_statements("a.sql", "\u{feff}-- why\r\none\r\n two;;\n\n/* x */ three -- end") == [
-    Source { file: "a.sql", line: 2, sql: "one\r\n two" },
-    Source { file: "a.sql", line: 5, sql: "three" },
+    Source { file: "a.sql", line: 2, sql: "one\r\n two", opens_file: true },
+    Source { file: "a.sql", line: 5, sql: "three", opens_file: false },
   ]
 }
 

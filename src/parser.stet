@@ -48,7 +48,19 @@ fn parse_statement(edit input: Tokens) -> Statement {
 
   // TRUNCATE's CASCADE is left unparsed, since it empties tables that the statement doesn't name.
   if input.eat_any(["truncate table", "truncate"]) { return :truncate(parse_names(edit input)) }
+  if input.eat_any(["begin transaction", "begin", "start transaction"]) { return :begin }
+  if input.eat_any(["commit transaction", "commit"]) { return :commit }
+  if input.eat_any(["set local", "set"]) { return parse_setting(edit input) }
   fail Unparsed { reason: "the checker can't parse this kind of statement" }
+}
+
+// Other settings, such as search_path, can change what later statements mean.
+fn parse_setting(edit input: Tokens) -> Statement {
+  is_timeout = input.eat_any(["lock_timeout", "statement_timeout"])
+    and input.eat_any(["=", "to"])
+    and (input.eat_kind(:string) or input.eat_kind(:number))
+  if not is_timeout { fail input.unexpected() }
+  :set_timeout
 }
 
 fn parse_names(edit input: Tokens) -> List<Name> {

@@ -32,6 +32,7 @@ pub table Operation         | blocks_by_default: Bool {
   add_foreign_key           | true
   add_constraint_not_valid  | false
   validate_constraint       | false
+  validate_under_lock       | true
   drop_constraint           | false
 }
 

@@ -98,6 +98,8 @@ fn describe(effect: Effect) -> Text {
       "It adds the constraint {quoted(added.name)}." + required.join("")
     }
     :constraint_validated(name) => "It checks every row against {quoted(name)}."
+    :validated_under_lock(name) =>
+      "It checks every row against {quoted(name)} while its transaction holds another step's lock."
     :constraint_dropped(name, _) => "It drops the constraint {quoted(name)}."
     :not_null_dropped => "It lets a column be null."
     :default_changed => "It changes a column's default."

@@ -26,14 +26,15 @@ pub fn Review.passes(self) -> Bool { @release.all(judged => judged.verdict is :s
 fn judge_all(edit model: Schema, sources: [Source], rules: Policy) -> List<Judged> {
   var judged = List<Judged>()
   for source in sources {
-    judged.push(Judged { source, verdict: judge(edit model, source.sql, rules) })
+    judged.push(Judged { source, verdict: judge(edit model, source, rules) })
   }
 
   judged
 }
 
-fn judge(edit model: Schema, sql: Str, rules: Policy) -> Verdict {
-  statement = match parse(sql) {
+fn judge(edit model: Schema, source: Source, rules: Policy) -> Verdict {
+  if source.opens_file { model.end_transaction() }
+  statement = match parse(source.sql) {
     :parsed(understood) => understood
     :unparsed(reason) => return :unchecked(reason)
   }

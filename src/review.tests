@@ -165,3 +165,24 @@ test "a constraint with no name gets PostgreSQL's" {
   expect verdicts("alter table t drop constraint {each("t_b_fkey", "t_b_check")}", created)
     == "safe"
 }
+
+test "validation blocks while the transaction holds a lock" {
+  add = "alter table big add constraint c check (id > 0) not valid"
+  validate = "alter table big validate constraint c"
+  expect verdicts("{add}, validate constraint c") == "blocks"
+  expect verdicts("{add}; {validate}") == "safe; blocks"
+  expect verdicts("begin; {add}; commit; {validate}") == "safe; safe; safe; safe"
+  expect verdicts("set local lock_timeout = '5s'; {validate}", add) == "safe; safe"
+
+  in_two_files = lexer.split_statements("1.sql", add) + lexer.split_statements("2.sql", validate)
+  expect check_release(
+    lexer.split_statements("0.sql", "create table big (id int)"),
+    in_two_files,
+    Policy {},
+  ).passes()
+}
+
+test "what the checker can't follow about a session is unchecked" {
+  expect verdicts("begin; create index concurrently on big (id)") == "safe; unchecked"
+  expect verdicts(each("rollback", "set search_path = app", "commit and chain")) == "unchecked"
+}

@@ -75,6 +75,7 @@ pub fn operation_of(change: Change) -> Operation {
     :index_dropped(_, false) => :drop_index
     :constraint_added(added) => adding(added.definition.rule, added.reads_rows)
     :constraint_validated(_) => :validate_constraint
+    :validated_under_lock(_) => :validate_under_lock
     :constraint_dropped(_, _) => :drop_constraint
   }
 }
@@ -97,7 +98,8 @@ fn loses_data(change: Change) -> Bool {
     :not_null_set(_, _) | :not_null_dropped | :default_changed | :required_default_dropped(_) =>
       false
     :index_created(_, _) | :index_dropped(_, _) => false
-    :constraint_added(_) | :constraint_validated(_) | :constraint_dropped(_, _) => false
+    :constraint_added(_) | :constraint_dropped(_, _) => false
+    :constraint_validated(_) | :validated_under_lock(_) => false
   }
 }
 
@@ -111,7 +113,7 @@ fn breaks_code(change: Change) -> Bool {
       retype.column.is_live and conversion_of(retype) is not :relaxed | :widened
     :not_null_set(column, check) => check is :absent and may_get_null(column)
     :constraint_added(added) => added.newly_required.any(column => may_get_null(column))
-    :constraint_validated(_) => false
+    :constraint_validated(_) | :validated_under_lock(_) => false
     :constraint_dropped(_, index) => index?.is_live == true
     :index_dropped(index, _) => index.is_live and index.is_unique  // ON CONFLICT needs it.
     :table_emptied | :not_null_dropped | :default_changed | :index_created(_, _) => false

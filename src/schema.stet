@@ -1,10 +1,14 @@
 // The model of the whole database, as each statement leaves it.
-import ./changes { Change, Effect, Index, duplicate, missing }
+import ./changes { Change, Effect, Index, Mismatch, duplicate, missing }
 import ./names { Name }
 import ./syntax { Action, IndexDefinition, Statement }
 import ./tables { Table }
 
-pub type Schema { pub readonly tables: Map<Name, Table> = Map() }
+pub type Schema {
+  pub readonly tables: Map<Name, Table> = Map(),
+  has_begun: Bool = false,  // whether a BEGIN is open
+  holds_lock: Bool = false,
+}
 
 pub fn Schema.new() -> Schema { Schema {} }
 
@@ -17,12 +21,52 @@ pub fn Schema.begin_release(edit self) {
   }
 }
 
+// Most tools run each file as one transaction, so this is also for the end of a file.
+pub fn Schema.end_transaction(edit self) {
+  @has_begun = false
+  @holds_lock = false
+}
+
 // Fails with a Mismatch if the statement doesn't fit.
 pub fn Schema.apply(edit self, statement: Statement) -> List<Effect> {
   // As in the database, a statement happens entirely or not at all.
   claim if fails { identical(self, old self) }
 
+  if @has_begun and is_concurrent(statement) {
+    fail Mismatch { reason: "CONCURRENTLY can't run inside a transaction" }
+  }
+
+  is_locked = @holds_lock or takes_lock(statement)
+  effects = @carry_out(statement, is_locked)
+
+  // A concurrent statement shows that the file isn't being run as one transaction.
+  if statement is :commit or is_concurrent(statement) {
+    @end_transaction()
+  } else {
+    @holds_lock = is_locked
+  }
+
+  if statement is :begin { @has_begun = true }
+  effects
+}
+
+fn is_concurrent(statement: Statement) -> Bool {
+  statement is :drop_indexes(_, _, true)
+    or (statement is :create_index(index) and index.is_concurrent)
+}
+
+// Even a quick change takes a lock that holds up writes until its transaction ends.
+fn takes_lock(statement: Statement) -> Bool {
   match statement {
+    :begin | :commit | :set_timeout => false
+    :alter_table(_, actions) => actions.any(action => action is not :validate_constraint(_))
+    else => not is_concurrent(statement)
+  }
+}
+
+fn Schema.carry_out(edit self, statement: Statement, is_locked: Bool) -> List<Effect> {
+  match statement {
+    :begin | :commit | :set_timeout => []
     :create_table(name, contents, if_missing) => {
       if not (if_missing and @tables.has(name)) { @create_table(name, contents) }
       []
@@ -30,10 +74,10 @@ pub fn Schema.apply(edit self, statement: Statement) -> List<Effect> {
     :drop_tables(dropped, if_exists) => @drop_tables(dropped, if_exists)
     :truncate(emptied) => emptied.map(name => @effect(name, :table_emptied))
     :rename_table(name, to) => [@rename_table(name, to)]
-    :alter_table(name, actions) => @alter_table(name, actions)
+    :alter_table(name, actions) => @alter_table(name, actions, is_locked)
     :create_index(definition) => @create_index(definition)
-    :drop_indexes(dropped, if_exists, is_concurrent) =>
-      @drop_indexes(dropped, if_exists, is_concurrent)
+    :drop_indexes(dropped, if_exists, concurrently) =>
+      @drop_indexes(dropped, if_exists, concurrently)
   }
 }
 
@@ -67,9 +111,15 @@ fn Schema.rename_table(edit self, name: Name, to: Name) -> Effect {
   effect
 }
 
-fn Schema.alter_table(edit self, name: Name, actions: [Action]) -> List<Effect> {
+fn Schema.alter_table(edit self, name: Name, actions: [Action], is_locked: Bool) -> List<Effect> {
   var table: Table = @table(name)  // A copy, in case a later action doesn't fit.
-  made = table.alter(actions)
+  var made = table.alter(actions)
+  for edit change in made {
+    if is_locked and change is :constraint_validated(constraint) {
+      change = :validated_under_lock(constraint)
+    }
+  }
+
   effects = made.map(change => Effect { table: name, origin: table.origin, change })
   @tables[name] = table
   effects

@@ -10,6 +10,9 @@ pub type Statement =
   | alter_table(name: Name, actions: List<Action>)
   | create_index(IndexDefinition)
   | drop_indexes(names: List<Name>, if_exists: Bool, is_concurrent: Bool)
+  | begin
+  | commit
+  | set_timeout
 
 // One of the parts of an ALTER TABLE or a CREATE TABLE.
 pub type Action =
