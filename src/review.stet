@@ -17,7 +17,7 @@ pub data Review { deployed: List<Judged>, release: List<Judged> }
 pub fn check_release(deployed: [Source], release: [Source], rules: Policy) -> Review {
   var model = Schema()
   history = judge_all(edit model, deployed, rules)
-  model.begin_release()
+  model.begin_release(rules.rows.keys())
   Review { deployed: history, release: judge_all(edit model, release, rules) }
 }
 
@@ -34,7 +34,13 @@ fn judge_all(edit model: Schema, sources: [Source], rules: Policy) -> List<Judge
 
 fn judge(edit model: Schema, source: Source, rules: Policy) -> Verdict {
   if source.opens_file { model.end_transaction() }
-  statement = match parse(source.sql) {
+  verdict = judge_sql(edit model, source.sql, rules)
+  if verdict is :unchecked(_) { model.note_unchecked(source.sql) }
+  verdict
+}
+
+fn judge_sql(edit model: Schema, sql: Str, rules: Policy) -> Verdict {
+  statement = match parse(sql) {
     :parsed(understood) => understood
     :unparsed(reason) => return :unchecked(reason)
   }

@@ -186,3 +186,18 @@ test "what the checker can't follow about a session is unchecked" {
   expect verdicts("begin; create index concurrently on big (id)") == "safe; unchecked"
   expect verdicts(each("rollback", "set search_path = app", "commit and chain")) == "unchecked"
 }
+
+test "IF EXISTS isn't trusted about what an unchecked statement may have made" {
+  hidden = "create table Copy as select 1; do $$ begin alter table big add note text; end $$"
+  expect verdicts("drop table if exists copy", hidden) == "unchecked"
+  expect verdicts("alter table big drop if exists note", hidden) == "unchecked"
+  expect verdicts("create table if not exists copy (a int); create index on copy (a)", hidden)
+    == "unchecked; unchecked"
+  expect verdicts("drop table if exists other; create table if not exists other ()", hidden)
+    == "safe; safe"
+}
+
+test "IF EXISTS isn't trusted about a table that only the row counts know" {
+  expect verdicts(each("drop table if exists stray", "create table if not exists stray ()"))
+    == "unchecked"
+}

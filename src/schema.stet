@@ -3,9 +3,12 @@ import ./changes { Change, Effect, Index, Mismatch, duplicate, missing }
 import ./names { Name }
 import ./syntax { Action, IndexDefinition, Statement }
 import ./tables { Table }
+import ./unseen { Unseen }
 
 pub type Schema {
   pub readonly tables: Map<Name, Table> = Map(),
+  unseen: Unseen = Unseen(),
+  is_in_release: Bool = false,
   has_begun: Bool = false,  // whether a BEGIN is open
   holds_lock: Bool = false,
 }
@@ -13,13 +16,20 @@ pub type Schema {
 pub fn Schema.new() -> Schema { Schema {} }
 
 // Marks all that exists as live: it holds data, and running code uses it.
-pub fn Schema.begin_release(edit self) {
+pub fn Schema.begin_release(edit self, counted: [Name]) {
+  @is_in_release = true
+  for name in counted {
+    if not @tables.has(name) { @unseen.add_names_in(name.local) }
+  }
+
   for name, edit table in @tables {
     table.origin = :live(name)
     for _, edit column in table.columns { column.is_live = true }
     for _, edit index in table.indexes { index.is_live = true }
   }
 }
+
+pub fn Schema.note_unchecked(edit self, sql: Str) { @unseen.add_names_in(sql) }
 
 // Most tools run each file as one transaction, so this is also for the end of a file.
 pub fn Schema.end_transaction(edit self) {
@@ -36,6 +46,12 @@ pub fn Schema.apply(edit self, statement: Statement) -> List<Effect> {
     fail Mismatch { reason: "CONCURRENTLY can't run inside a transaction" }
   }
 
+  doubted = @taken_as_absent(statement).filter(name => @unseen.may_have(name))
+  if @is_in_release and not doubted.is_empty() {
+    name = names.quoted(doubted[0])
+    fail Mismatch { reason: "{name} may exist, going by the row counts or an unchecked statement" }
+  }
+
   is_locked = @holds_lock or takes_lock(statement)
   effects = @carry_out(statement, is_locked)
 
@@ -48,6 +64,19 @@ pub fn Schema.apply(edit self, statement: Statement) -> List<Effect> {
 
   if statement is :begin { @has_begun = true }
   effects
+}
+
+// Returns the names whose absence from the model is what makes the statement look harmless.
+fn Schema.taken_as_absent(self, statement: Statement) -> List<Text> {
+  match statement {
+    :create_table(name, _, true) if not @tables.has(name) => [name.local]
+    :drop_tables(named, true) => named.filter(name => not @tables.has(name)).map(name => name.local)
+    :drop_indexes(named, true, _) =>
+      named.filter(name => @owner_of(name) is none).map(name => name.local)
+    :alter_table(name, actions) if @tables.has(name) =>
+      actions.filter_map(action => @tables[name].skipped_drop(action))
+    else => []
+  }
 }
 
 fn is_concurrent(statement: Statement) -> Bool {

@@ -19,7 +19,7 @@ fn Schema.run(edit self, sql: Str) -> List<Effect> {
 fn live(sql: Str) -> Schema {
   var model = Schema()
   _ = model.run(sql)
-  model.begin_release()
+  model.begin_release([])
   model
 }
 

@@ -52,17 +52,24 @@ fn Table.apply_all(edit self, actions: [Action]) -> List<Change> {
   actions.filter_map(action => @apply(action))
 }
 
+// Returns the name in a DROP ... IF EXISTS that finds nothing to drop.
+pub fn Table.skipped_drop(self, action: Action) -> Text? {
+  match action {
+    :drop_column(name, true) if not @columns.has(name) => name
+    :drop_constraint(name, true) if not @constraints.has(name) => name
+    else => none
+  }
+}
+
 // Returns none for an action that has nothing to do.
 fn Table.apply(edit self, action: Action) -> Change? {
+  if @skipped_drop(action) is not none { return none }
   match action {
     :add_column(definition, if_missing) => {
       if if_missing and @columns.has(definition.name) { return none }
       @add_column(definition)
     }
-    :drop_column(name, if_exists) => {
-      if if_exists and not @columns.has(name) { return none }
-      @drop_column(name)
-    }
+    :drop_column(name, _) => @drop_column(name)
     :rename_column(name, to) => @rename_column(name, to)
     :set_type(name, to, formula) => {
       column = @column(name)
@@ -77,10 +84,7 @@ fn Table.apply(edit self, action: Action) -> Change? {
     :set_default(name, fill) => @set_default(name, fill)
     :add_constraint(definition) => @add_constraint(definition)
     :validate_constraint(name) => @validate_constraint(name)
-    :drop_constraint(name, if_exists) => {
-      if if_exists and not @constraints.has(name) { return none }
-      @drop_constraint(name)
-    }
+    :drop_constraint(name, _) => @drop_constraint(name)
   }
 }
 
