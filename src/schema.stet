@@ -1,7 +1,9 @@
 // The model of the whole database, as each statement leaves it.
+part foreign_keys
+
 import ./changes { Change, Effect, Index, Mismatch, duplicate, missing }
 import ./names { Name }
-import ./syntax { Action, IndexDefinition, Statement }
+import ./syntax { Action, IndexDefinition, Reference, Statement }
 import ./tables { Table }
 import ./unseen { Unseen }
 
@@ -54,6 +56,7 @@ pub fn Schema.apply(edit self, statement: Statement) -> List<Effect> {
 
   is_locked = @holds_lock or takes_lock(statement)
   effects = @carry_out(statement, is_locked)
+  for effect in effects { @update_foreign_keys(effect) }
 
   // A concurrent statement shows that the file isn't being run as one transaction.
   if statement is :commit or is_concurrent(statement) {

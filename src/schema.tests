@@ -71,3 +71,13 @@ test "a statement that doesn't fit is refused, with the reason" {
   )
   expect model.run(sql) fails Mismatch(problem) and problem.reason == reason
 }
+
+test "a foreign key survives renames, and goes when its key is dropped" {
+  var model = live("create table p (a int primary key, b int)")
+  _ = model.run("create table t (x int references p {each("", "(a)")})")
+  _ = model.run("alter table p rename to u; alter table u rename a to id; alter table u drop b")
+  expect model.tables[t].constraints.keys() == ["t_x_fkey"]
+  drop = each("drop table u", "alter table u drop id", "alter table u drop constraint p_pkey")
+  _ = model.run("{drop} cascade")
+  expect model.tables[t].constraints.is_empty()
+}

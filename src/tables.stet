@@ -138,7 +138,7 @@ fn Table.rename_column(edit self, name: Str, to: Str) -> Change {
   :column_renamed(column, to)
 }
 
-fn rename_in(edit columns: List<Text>, name: Str, to: Str) {
+pub fn rename_in(edit columns: List<Text>, name: Str, to: Str) {
   for edit column in columns {
     if column == name { column = to }
   }

@@ -1,0 +1,50 @@
+// Keeps foreign keys in step with the tables that they refer to.
+part of schema
+
+fn Schema.update_foreign_keys(edit self, effect: Effect) {
+  match effect.change {
+    :table_renamed(to) => @edit_references(effect.table, target => target.table = to)
+    :column_renamed(column, to) => @edit_references(
+      effect.table,
+      target => tables.rename_in(edit target.columns, column.name, to),
+    )
+    :table_dropped | :column_dropped(_) | :index_dropped(_, _) | :constraint_dropped(_, some(_)) =>
+      @drop_dangling(effect.table)
+    else => {}
+  }
+}
+
+fn Schema.edit_references(edit self, name: Name, change: fn(edit Reference)) {
+  for _, edit table in @tables {
+    for _, edit constraint in table.constraints {
+      if edit constraint.rule is :foreign_key(target) and target.table == name {
+        change(edit target)
+      }
+    }
+  }
+}
+
+// A drop that succeeds takes with it the foreign keys that relied on what it dropped.
+fn Schema.drop_dangling(edit self, name: Name) {
+  var dangling = List<(Name, Text)>()
+  for owner, table in @tables {
+    for key, constraint in table.constraints {
+      if constraint.rule is :foreign_key(target) and target.table == name and not @has_key(target) {
+        dangling.push((owner, key))
+      }
+    }
+  }
+
+  for (owner, key) in dangling { @tables[owner].constraints.swap_remove(key) }
+}
+
+fn Schema.has_key(self, target: Reference) -> Bool {
+  table = @tables.get(target.table) else return false
+  if target.columns.is_empty() {
+    return table.constraints.any((_, each) => each.rule is :unique(true, _))
+  }
+
+  table.indexes.any(
+    (_, index) => index.is_unique and index.keys.sorted() == target.columns.sorted()
+  )
+}
