@@ -15,21 +15,58 @@ pub data Judged { source: Source, verdict: Verdict }
 pub data Review { deployed: List<Judged>, release: List<Judged> }
 
 pub fn check_release(deployed: [Source], release: [Source], rules: Policy) -> Review {
+  // Every statement gets a verdict, and one that can't be parsed is unchecked.
+  claim accounts_for(result.deployed, deployed) and accounts_for(result.release, release)
+
+  // A release with such a statement doesn't pass.
+  claim every source in release {
+    if parse(source.sql) is :unparsed(_) { not result.passes() }
+  }
+
   var model = Schema()
   history = judge_all(edit model, deployed, rules)
   model.begin_release(rules.rows.keys())
   Review { deployed: history, release: judge_all(edit model, release, rules) }
 }
 
+spec fn accounts_for(judged: [Judged], sources: [Source]) -> Bool {
+  judged.size == sources.size and every at, source in sources {
+    judged[at].source == source
+      and (parse(source.sql) is :parsed(_) or judged[at].verdict is :unchecked(_))
+  }
+}
+
 pub fn Review.passes(self) -> Bool { @release.all(judged => judged.verdict is :safe) }
 
 fn judge_all(edit model: Schema, sources: [Source], rules: Policy) -> List<Judged> {
+  claim accounts_for(result, sources)
+
+  // Each statement is judged against the schema left by all earlier ones.
+  claim identical(model, left_by(old model, sources, rules))
+  claim every at, source in sources {
+    result[at].verdict == step(left_by(old model, sources[..at], rules), source, rules).1
+  }
+
   var judged = List<Judged>()
-  for source in sources {
+  for done, source in sources {
+    invariant identical(model, left_by(old model, sources[..done], rules))
+
     judged.push(Judged { source, verdict: judge(edit model, source, rules) })
   }
 
   judged
+}
+
+spec fn left_by(start: Schema, sources: [Source], rules: Policy) -> Schema {
+  last = sources.last() else return start
+  step(left_by(start, sources[..sources.size - 1], rules), last, rules).0
+}
+
+// `judge` in a form that claims can call.
+fn step(start: Schema, source: Source, rules: Policy) -> (Schema, Verdict) {
+  var model = start
+  verdict = judge(edit model, source, rules)
+  (model, verdict)
 }
 
 fn judge(edit model: Schema, source: Source, rules: Policy) -> Verdict {
