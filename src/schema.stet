@@ -97,6 +97,21 @@ fn takes_lock(statement: Statement) -> Bool {
 }
 
 fn Schema.carry_out(edit self, statement: Statement, is_locked: Bool) -> List<Effect> {
+  claim if fails { identical(self, old self) }
+
+  // A change is judged by the origin of the table that it's made to.
+  claim if succeeds {
+    every effect in result { (old @tables).get(effect.table)?.origin == effect.origin }
+  }
+
+  // A table is new when it's created, and keeps its origin from then on, even if it's renamed.
+  claim if succeeds {
+    every name, table in @tables {
+      former = if statement is :rename_table(from, to) and to == name { from } else { name }
+      table.origin == ((old @tables).get(former)?.origin else :new)
+    }
+  }
+
   match statement {
     :begin | :commit | :set_timeout => []
     :create_table(name, contents, if_missing) => {
