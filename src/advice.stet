@@ -205,6 +205,10 @@ fn retire_key(name: Str, operation: Operation, sql: Str) -> List<Step> {
 fn constrain_gradually(table: Name, added: NewConstraint) -> List<Step> {
   definition = added.definition
   var steps = List<Step>()
+  if definition.is_inline {
+    steps.push(manual("Add the column without this constraint."))
+  }
+
   for column in added.newly_required {
     steps.push(always_write(column.name))
     steps += if definition.rule is :check(_) {

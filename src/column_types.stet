@@ -115,7 +115,10 @@ pub fn parse_type(edit tokens: Tokens) -> ColumnType {
     tokens.need(")")
   }
 
-  if tokens.eat("with time zone") { name += "tz" } else { tokens.skip("without time zone") }
+  if name is "time" | "timestamp" {
+    if tokens.eat("with time zone") { name += "tz" } else { tokens.skip("without time zone") }
+  }
+
   base = named_type(name, sizes)
   if tokens.eat("[ ]") { :other("{base}[]") } else { base }
 }

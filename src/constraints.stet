@@ -4,6 +4,10 @@ part of tables
 // A unique constraint also has an index of the same name.
 pub data Constraint { rule: Rule, columns: List<Text>, is_valid: Bool }
 
+pub fn Table.has_primary_key(self) -> Bool {
+  @constraints.any((_, each) => each.rule is :unique(true, _))
+}
+
 fn Table.null_check(self, column: Str) -> NullCheck {
   checks = @constraints.filter((_, each) => each.rule is :check(required) and required.has(column))
   if checks.is_empty() { return :absent }
@@ -14,6 +18,10 @@ fn Table.add_constraint(edit self, definition: ConstraintDefinition) -> Change {
   rule = definition.rule
   name = definition.name else @default_name(definition)
   if @constraints.has(name) { fail duplicate("constraint", quoted(name)) }
+  if rule is :unique(true, _) and @has_primary_key() {
+    fail duplicate("a primary key of", quoted(@local_name))
+  }
+
   @need_columns(definition.columns)
   var columns = definition.columns
   if rule is :unique(_, using_index) { columns = @attach_index(name, columns, using_index) }
@@ -53,6 +61,7 @@ fn Table.attach_index(edit self, name: Str, keys: [Text], existing: Str?) -> Lis
     Index { name, is_unique: true, keys }
   }
 
+  if not index.is_unique { fail missing("unique index", quoted(index.name)) }
   if @indexes.has(name) { fail duplicate("index", quoted(name)) }
   @indexes[name] = Index { ..index, name }
   index.keys

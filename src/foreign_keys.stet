@@ -40,10 +40,7 @@ fn Schema.drop_dangling(edit self, name: Name) {
 
 fn Schema.has_key(self, target: Reference) -> Bool {
   table = @tables.get(target.table) else return false
-  if target.columns.is_empty() {
-    return table.constraints.any((_, each) => each.rule is :unique(true, _))
-  }
-
+  if target.columns.is_empty() { return table.has_primary_key() }
   table.indexes.any(
     (_, index) => index.is_unique and index.keys.sorted() == target.columns.sorted()
   )

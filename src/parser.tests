@@ -59,6 +59,7 @@ test "a statement that's only partly understood is refused" {
     "ALTER TABLE t ADD a text DEFAULT 'open",
     "ALTER TABLE t ALTER a TYPE text COLLATE \"C\"",
     "ALTER TABLE t ADD a int DEFAULT {"(".repeat(1000)}",
+    "ALTER TABLE t ADD a int WITH TIME ZONE",
     "ALTER TABLE t",
   )
   expect parse(sql) is :unparsed(_)

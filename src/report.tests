@@ -49,3 +49,7 @@ test "advised SQL is put on one line" {
 test "a migration can't send control characters to the terminal" {
   expect not report_on("select '\u{1b}[2J'").contains("\u{1b}")
 }
+
+test "the advice for a new column's constraint begins with the column" {
+  expect says(report_on("alter table big add a int unique"), "1. Add the column without")
+}

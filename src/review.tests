@@ -201,3 +201,13 @@ test "IF EXISTS isn't trusted about a table that only the row counts know" {
   expect verdicts(each("drop table if exists stray", "create table if not exists stray ()"))
     == "unchecked"
 }
+
+test "a change to keys that PostgreSQL would refuse isn't passed" {
+  keys = "alter table small add primary key (id); create index i on small (name)"
+  sql = each(
+    "alter table small add primary key (id)",
+    "alter table small add unique using index i",
+    "drop index small_pkey",
+  )
+  expect verdicts(sql, keys) == "unchecked"
+}

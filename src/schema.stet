@@ -209,6 +209,10 @@ fn Schema.drop_indexes(
   dropped = named.filter(name => @has_index(name.space, name.local) or not if_exists)
   effects = dropped.map(name => {
     table = @owner_of(name) else fail missing("index", "{name}")
+    if @tables[table].constraints.has(name.local) {
+      fail Mismatch { reason: "{name} belongs to a constraint, so it takes DROP CONSTRAINT" }
+    }
+
     @effect(table, :index_dropped(@tables[table].indexes[name.local], is_concurrent))
   })
 
