@@ -26,9 +26,9 @@ pub fn render(outcome: Review, rules: Policy) -> Text {
 }
 
 fn totals(release: [Judged]) -> Text {
-  risky = release.count(judged => judged.verdict is :risky(_))
-  unchecked = release.count(judged => judged.verdict is :unchecked(_))
-  safe = release.count(judged => judged.verdict is :safe)
+  risky = release.count(judged => judged.verdict is :risky(_)).with_commas()
+  unchecked = release.count(judged => judged.verdict is :unchecked(_)).with_commas()
+  safe = release.count(judged => judged.verdict is :safe).with_commas()
   statements = release.size.with_noun("statement", "statements")
   "{statements} in this release: {risky} risky, {unchecked} unchecked, {safe} safe."
 }

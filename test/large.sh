@@ -1,0 +1,27 @@
+#!/bin/sh
+# Runs the built program on a long history, and on statements that are huge or deeply nested.
+set -e
+
+mkdir db
+awk 'BEGIN {
+  for (i = 1; i <= 5000; i++) {
+    file = "db/" i "_table.sql"
+    print "CREATE TABLE t" i " (id serial PRIMARY KEY, a text, b int REFERENCES t1);" > file
+    print "CREATE INDEX ON t" i " (a);" > file
+    close(file)
+    print "CREATE INDEX ON t" i " (b); ALTER TABLE t" i " DROP a;" > "db/5001_release.sql"
+  }
+
+  file = "db/5002_odd.sql"
+  printf "INSERT INTO t1 (b) VALUES (0)" > file
+  for (i = 1; i <= 1000000; i++) printf ", (%d)", i > file
+  printf "; ALTER TABLE t1 ADD c int DEFAULT 0" > file
+  for (i = 1; i <= 1000000; i++) printf " + 1" > file
+  printf "; ALTER TABLE t1 ADD d int DEFAULT " > file
+  for (i = 1; i <= 1000000; i++) printf "(" > file
+}'
+
+code=0
+"$PROGRAM" db --from 5001_release.sql > out || code=$?
+test "$code" = 1
+test "$(tail -n 1 out)" = '10,003 statements in this release: 10,000 risky, 2 unchecked, 1 safe.'
