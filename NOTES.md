@@ -5,6 +5,8 @@
 - **Where does a release begin?** The user has to say, with `--from`. There's no default, since taking the whole history as one release would make every table new and every step safe.
 - **How large is large?** 100,000 rows or more, unless `--large` says otherwise.
 - **Should an unchecked statement that's already deployed fail the check?** It's reported as unchecked, but leaves the exit code alone. Otherwise one old `CREATE FUNCTION` would fail every later release.
+- **How does a developer accept a finding?** There's no way to. The checker can't see the code, so the last step of a safer sequence, such as the drop itself, is flagged in its own release too.
+- **Does every new constraint break running code?** Only one that makes a column required is flagged that way. Other checks, unique keys and foreign keys are judged for blocking alone.
 
 ## Rules that must always hold
 1. A statement that the checker can't parse is reported as unchecked, and never passed as safe.
@@ -14,3 +16,14 @@
 5. I'm always warned before data from before the release is dropped, or put in a type that can't hold it.
 6. I'm always warned when running code would lose a name that it uses, or have to fill a column that it needn't fill today.
 7. Each finding names its statement and gives a safer sequence.
+
+## Other rules
+- Running code is taken to use all of the schema from before the release, and none of what the release adds. So dropping or renaming a column added in the same release is safe.
+- A drop is flagged even if the table's row count is 0, since counts go stale.
+- Row counts use the names from before the release, spelled as in SQL, and follow a table through renames. A name with no schema is in `public`.
+- A folder's files are sorted by the numbers that begin their names, after an optional V, so 2 comes before 10. Its subfolders, `down.sql` and `*.down.sql` are skipped. Everything in a file counts, including any "down" section.
+- `--from` matches a migration's path as the report prints it, or its last parts, and has to match exactly one.
+- A lock is taken to last until `COMMIT`, a `CONCURRENTLY` statement or the end of the file. `CONCURRENTLY` after `BEGIN` is unchecked, and so is `ROLLBACK`.
+- A default that calls a function which the checker doesn't know is taken to be volatile. A `USING` that's more than a cast, or a change between types that it can't compare, is taken to lose data.
+- `DROP … IF EXISTS` and `CREATE TABLE IF NOT EXISTS` are unchecked if the model lacks the name, but the row counts or an unchecked statement mention it. `ALTER TABLE IF EXISTS` on an unknown table is always unchecked.
+- An expression that's nested hundreds deep is unchecked.

@@ -1,0 +1,3 @@
+table,rows
+users,40000
+orders,12000000
