@@ -44,6 +44,14 @@ pub fn Schema.apply(edit self, statement: Statement) -> List<Effect> {
   // As in the database, a statement happens entirely or not at all.
   claim if fails { identical(self, old self) }
 
+  // A table is new when it's created, and keeps its origin from then on, even if it's renamed.
+  claim if succeeds {
+    every name, table in @tables {
+      former = if statement is :rename_table(from, to) and to == name { from } else { name }
+      table.origin == ((old @tables).get(former)?.origin else :new)
+    }
+  }
+
   if @has_begun and is_concurrent(statement) {
     fail Mismatch { reason: "CONCURRENTLY can't run inside a transaction" }
   }
@@ -102,14 +110,6 @@ fn Schema.carry_out(edit self, statement: Statement, is_locked: Bool) -> List<Ef
   // A change is judged by the origin of the table that it's made to.
   claim if succeeds {
     every effect in result { (old @tables).get(effect.table)?.origin == effect.origin }
-  }
-
-  // A table is new when it's created, and keeps its origin from then on, even if it's renamed.
-  claim if succeeds {
-    every name, table in @tables {
-      former = if statement is :rename_table(from, to) and to == name { from } else { name }
-      table.origin == ((old @tables).get(former)?.origin else :new)
-    }
   }
 
   match statement {
