@@ -1,0 +1,158 @@
+// Draws migrations that have rollbacks in them, and expects just what runs to be judged.
+import ./fixtures { policy_with, review_of, verdicts }
+import ./lexer { Source }
+import ./report
+
+table Tool    | up: Str       | down: Str {
+  goose       | "+goose Up"   | "+goose Down"
+  sql_migrate | "+migrate Up" | "+migrate Down"
+  dbmate      | "migrate:up"  | "migrate:down"
+}
+
+type Spelling = usual | tight | loose | with_options
+
+fn marker(words: Str, spelling: Spelling) -> Text {
+  match spelling {
+    :usual => "-- {words}"
+    :tight => "--{words.lower_ascii()}"
+    :loose => " \t--  {words.upper_ascii().replace(" ", "\t ")} "
+    :with_options => "-- {words} transaction:false; it's /* so"
+  }
+}
+
+// Statements, most of which hold a marker's text where it isn't a marker.
+table Sample     | sql: Str {
+  plain          | "truncate big"
+  string         | "a '\n-- +goose Down\n' '\n-- +goose Up\n'"
+  escaped        | "a E'\\'\n-- migrate:down\n'"
+  name           | "a \"\n-- +migrate Down\n\""
+  dollars        | "a $$\n-- migrate:up\n$$"
+  down_after_sql | "a -- +goose Down\nb"
+  up_after_quote | "a '\n' -- +goose Up\nb"
+}
+
+// Text that's neither a statement nor a marker.
+table Decoy       | text: Str {
+  blank           | ""
+  empty           | "--"
+  bare            | "-- down"
+  longer_down     | "-- migrate:downtime"
+  longer_up       | "-- +goose Upgrade"
+  half            | "-- +goose\n-- Down"
+  joined          | "-- +gooseDown"
+  parted          | "-- migrate: down"
+  not_first       | "-- see +goose Down"
+  three_dashes    | "--- +migrate Down"
+  other_directive | "-- +goose StatementBegin"
+  in_comment      | "/* /* */\n-- +goose Down\n*/"
+  after_comment   | "/*\n*/ -- migrate:down"
+  after_semicolon | "; -- migrate:up"
+}
+
+type Line =
+  | marker(Tool, Spelling, is_down: Bool)
+  | statement(Sample, omits_semicolon: Bool)
+  | decoy(Decoy)
+
+test "every statement outside a rollback gets a verdict, and no other does" (
+  lines: List<Line>,
+  is_from_windows: Bool,
+) {
+  var file = if is_from_windows { "\u{feff}" } else { "" }
+  var is_rollback = false, expected = List<Source>()
+  for at, line in lines {
+    match line {
+      :marker(tool, spelling, is_down) => {
+        file += marker(if is_down { tool.down } else { tool.up }, spelling)
+        is_rollback = is_down
+      }
+      :statement(sample, omits_semicolon) => {
+        if not is_rollback {
+          expected.push(Source {
+            file: "new.sql",
+            line: file.count("\n") + 1,
+            sql: sample.sql,
+            opens_file: expected.is_empty(),
+          })
+        }
+
+        file += sample.sql
+        ends_anyway = at + 1 == lines.size or lines[at + 1] is :marker(_, _, _)
+        if not (omits_semicolon and ends_anyway) { file += ";" }
+      }
+      :decoy(decoy) => file += decoy.text
+    }
+
+    file += if is_from_windows { "\r\n" } else { "\n" }
+  }
+
+  expect review_of(file).release.map(judged => judged.source) == expected
+}
+
+// Between them, these change and read all that the checker remembers: tables, columns, indexes,
+// constraints, the transaction, and the names in unchecked statements.
+table Move     | sql: Str {
+  create_table | "create table if not exists uncounted (id int)"
+  drop_table   | "drop table if exists uncounted"
+  rename_table | "alter table small rename to uncounted"
+  add_column   | "alter table big add bio text"
+  drop_column  | "alter table big drop if exists bio"
+  widen        | "alter table big alter name type text"
+  narrow       | "alter table big alter name type varchar(20)"
+  create_index | "create unique index concurrently by_id on big (id)"
+  drop_index   | "drop index if exists by_id"
+  add_check    | "alter table big add constraint c check (id > 0) not valid"
+  validate     | "alter table big validate constraint c"
+  begin        | "begin"
+  commit       | "commit"
+  unparsed     | "update uncounted set bio = by_id"
+}
+
+type Stretch { tool: Tool, rollback: List<Move>, runs: Move }
+
+fn with_rollbacks(file: [Stretch]) -> Text {
+  var text = ""
+  for stretch in file {
+    rollback = stretch.rollback.map(move => move.sql).join("; ")
+    text += "-- {stretch.tool.down}\n{rollback}\n-- {stretch.tool.up}\n{stretch.runs.sql};\n"
+  }
+
+  text
+}
+
+// Blank lines stand in for each rollback and its markers, so that the line numbers are the same.
+fn without_rollbacks(file: [Stretch]) -> Text {
+  file.map(stretch => "\n\n\n{stretch.runs.sql};\n").join("")
+}
+
+test "what a rollback would do never changes the report or whether it passes" (
+  deployed: List<Stretch>,
+  release: List<Stretch>,
+) {
+  outcome = review_of(with_rollbacks(release), "\n" + with_rollbacks(deployed))
+  expected = review_of(without_rollbacks(release), "\n" + without_rollbacks(deployed))
+  expect report.render(outcome, policy_with("")) == report.render(expected, policy_with(""))
+  expect outcome.passes() == expected.passes()
+}
+
+test "what's never closed is unchecked even in a rollback" {
+  start = "{each("", "drop table big ")}{each("'", "\"", "$$", "/*")}"
+  unclosed = "{start}\n-- +goose Up\ntruncate big;"
+  file = "\n-- +goose Down\ndrop table small;\n{unclosed}"
+  expect verdicts(file) == "unchecked"
+  expect review_of(file).release[0].source
+    == Source { file: "new.sql", line: 4, sql: unclosed, opens_file: true }
+  expect review_of("", file).deployed.count(judged => judged.verdict is :unchecked(_)) == 1
+  expect verdicts("drop table if exists small", file) == "loses breaks"
+}
+
+test "IF EXISTS isn't trusted about what a rollback's stray quote may hide" {
+  // The stray quote pairs with the next, so the up section comes before the one that's left open.
+  hidden = "\n-- migrate:down\nselect 'a;\n-- migrate:up\ncreate table t (a text default 'b');"
+  expect verdicts("drop table if exists t", hidden) == "unchecked"
+}
+
+test "a marker's line may end with a lone CR, or with the file" {
+  expect verdicts("truncate big\r-- migrate:down\rbegin\r-- migrate:up\rcommit\r-- migrate:down")
+    == "loses; safe"
+}
