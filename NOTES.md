@@ -1,27 +1,28 @@
 # Notes
 
 ## Open questions about the spec
-- **Which database?** The spec doesn't say. The SQL and the built-in blocking table are those of PostgreSQL 12 and later.
-- **Where does a release begin?** The user has to say, with `--from`. There's no default, since taking the whole history as one release would make every table new and every step safe.
-- **How large is large?** 100,000 rows or more, unless `--large` says otherwise.
-- **Should an unchecked statement that's already deployed fail the check?** It's reported as unchecked, but leaves the exit code alone. Otherwise one old `CREATE FUNCTION` would fail every later release.
 - **How does a developer accept a finding?** There's no way to. The checker can't see the code, so the last step of a safer sequence, such as the drop itself, is flagged in its own release too.
-- **Does every new constraint break running code?** Only one that makes a column required is flagged that way. Other checks, unique keys and foreign keys are judged for blocking alone.
 
 ## Rules that must always hold
-1. A statement that the checker can't parse is reported as unchecked, and never passed as safe.
+1. Outside a rollback, a statement that the checker can't parse is reported as unchecked, and never passed as safe.
 2. Each statement is judged against the schema left by all earlier ones.
 3. A table created in the same release never draws a blocking warning.
 4. I'm always warned of a step that blocks writes to a large table, or to one whose size I didn't give.
 5. I'm always warned before data from before the release is dropped, or put in a type that can't hold it.
 6. I'm always warned when running code would lose a name that it uses, or have to fill a column that it needn't fill today.
 7. Each finding names its statement and gives a safer sequence.
+8. What a rollback would do never changes a verdict, a total or the exit code.
+9. Every statement outside a rollback gets a verdict.
 
 ## Other rules
+- The SQL and the built-in blocking table are those of PostgreSQL 12 and later.
+- An unchecked statement that's already deployed is listed, but leaves the exit code alone.
+- A new constraint breaks running code only if it makes a column required. Other checks, unique keys and foreign keys are judged for blocking alone.
 - Running code is taken to use all of the schema from before the release, and none of what the release adds. So dropping or renaming a column added in the same release is safe.
 - A drop is flagged even if the table's row count is 0, since counts go stale.
 - Row counts use the names from before the release, spelled as in SQL, and follow a table through renames. A name with no schema is in `public`.
-- A folder's files are sorted by the numbers that begin their names, after an optional V, so 2 comes before 10. Its subfolders, `down.sql` and `*.down.sql` are skipped. Everything in a file counts, including any "down" section.
+- A folder's files are sorted by the numbers that begin their names, after an optional V, so 2 comes before 10. Its subfolders, `down.sql` and `*.down.sql` are skipped.
+- A rollback's statement with a quote or a comment that's never closed is unchecked from its first word to the end of the file, and counts like any other unchecked statement. A stray quote pairs with the next one, so an up section may be hidden anywhere in it.
 - `--from` matches a migration's path as the report prints it, or its last parts, and has to match exactly one.
 - A lock is taken to last until `COMMIT`, a `CONCURRENTLY` statement or the end of the file. `CONCURRENTLY` after `BEGIN` is unchecked, and so is `ROLLBACK`.
 - A default that calls a function which the checker doesn't know is taken to be volatile. A `USING` that's more than a cast, or a change between types that it can't compare, is taken to lose data.

@@ -48,9 +48,24 @@ It reads the common forms of `CREATE TABLE`, `DROP TABLE`, `TRUNCATE`, `CREATE I
 
 Anything else, including `INSERT`, `UPDATE` and `DELETE`, is reported as unchecked, and so is a statement that doesn't fit the schema. The checker can't know what such a statement did, so later ones are judged as if it hadn't run. If it changed a table, check later verdicts on that table by hand.
 
+## Rollbacks
+A migration may keep its rollback in the same file, under these markers:
+
+| Tool | Up | Down |
+|-|-|-|
+| goose | `-- +goose Up` | `-- +goose Down` |
+| sql-migrate | `-- +migrate Up` | `-- +migrate Down` |
+| dbmate | `-- migrate:up` | `-- migrate:down` |
+
+A marker is a `--` comment that's alone on its line. Letter case and the space around its words don't matter, and more words may follow, such as `transaction:false`. It ends a statement that lacks its semicolon.
+
+A rollback runs from a down marker to the next up marker or the end of its file. Its statements aren't judged, listed or counted, whether they're deployed or in the release. All else counts, including what precedes the first marker. A statement with a quote or a comment that's never closed is reported as unchecked even in a rollback, since it may hide an up section.
+
+A rollback marked in any other way, such as by `-- down`, is judged as if it ran. Files named `down.sql` or `*.down.sql` are skipped in a folder, but judged if you name them on the command line.
+
 ## What's proved, and what's tested
 Proved, for runs that finish:
-- Every statement gets a verdict. One that the parser refuses is unchecked, and its release doesn't pass.
+- Every statement that's found outside a rollback gets a verdict. One that the parser refuses is unchecked, and its release doesn't pass. Finding them is only tested.
 - The deployed statements, and the release's, are each judged against the model as the earlier ones left it. A statement that doesn't fit changes no table.
 - A table is marked as new when it's created, and no statement changes that mark, not even a rename. A change to a new table is never assessed as a risk of any kind.
 - On any other table, a blocking operation is assessed as blocking unless the table was counted as small.
@@ -59,6 +74,7 @@ Proved, for runs that finish:
 
 Only tested:
 - Ordering the files, splitting them into statements, and what the parser accepts.
+- Telling a rollback from the rest of its file, and that what it would do changes nothing in the report. Both are tried on generated migrations.
 - Marking what's deployed when the release begins, what each statement does to the model, which operation it counts as, and gathering its risks into a verdict. For tables, columns and building indexes, this is compared with a plain model on generated histories.
 - The rules for required columns, constraints and transactions.
 - That the advised SQL draws no blocking warning from the checker itself.

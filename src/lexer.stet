@@ -1,5 +1,7 @@
-// Cuts SQL into tokens, and a migration file into statements.
+// Cuts SQL into tokens, and a migration file into the statements that deploying it runs.
 import scan
+
+pub type Section = up | rollback
 
 pub type TokenKind =
   | word
@@ -8,17 +10,21 @@ pub type TokenKind =
   | string
   | operator
   | punctuation
-  | unclosed  // A quote or a comment that never ends. It takes the rest of the text.
+  | marker(Section)  // A comment such as `-- +goose Down`, which begins a section.
+  | unclosed         // A quote or a comment that never ends. It takes the rest of the text.
 
 pub data Token { kind: TokenKind, text: Str, start: Size }
 
 pub fn Token.end(self) -> Int { @start + @text.size }
+
+fn Token.ends_statement(self) -> Bool { @text == ";" or @kind is :marker(_) }
 
 // One statement as it was written, without its semicolon or the comments around it.
 pub data Source { file: Text, line: Int, sql: Text, opens_file: Bool }
 
 const digits = ascii_set("0123456789")
 const spaces = ascii_set(" \t\r\n\u{c}")
+const indentation = ascii_set(" \t\u{c}")
 const line_ends = ascii_set("\r\n")
 const operator_bytes = ascii_set("+-*/<>=~!@#%^&|?")
 
@@ -28,18 +34,28 @@ pub fn tokenize(sql: Str) -> List<Token> {
   tokens
 }
 
+// Leaves out the statements in a rollback, so that nothing later can judge or count them.
 pub fn split_statements(file: Str, contents: Str) -> List<Source> {
   text = contents.trim_prefix("\u{feff}")
   lines = scan.LineIndex.new(text)
-  var input = scan.new(text), sources = List<Source>()
-  while next_token(edit input) is some(first) {
-    if first.text == ";" { continue }
-    var end = first.end()
-    while next_token(edit input) is some(token) and token.text != ";" { end = token.end() }
+  var input = scan.new(text), sources = List<Source>(), section = Section.up
+  var next = next_token(edit input)
+  while next is some(first) {
+    next = next_token(edit input)
+    if first.kind is :marker(begun) { section = begun }
+    if first.ends_statement() { continue }
+    var last = first
+    while next is some(token) and not token.ends_statement() {
+      last = token
+      next = next_token(edit input)
+    }
+
+    // What's never closed may hide an up section, so it's kept for the parser to refuse.
+    if section is :rollback and last.kind is not :unclosed { continue }
     sources.push(Source {
       file,
       line: lines.line_at(first.start),
-      sql: text[first.start..end],
+      sql: text[first.start..last.end()],
       opens_file: sources.is_empty(),
     })
   }
@@ -52,7 +68,10 @@ fn next_token(edit input: scan.Scanner) -> Token? {
     input.skip_while(spaces)
     start = input.offset()
     if input.eat("--") {
-      _ = input.eat_until_one_of(line_ends)
+      comment = input.eat_until_one_of(line_ends)
+      if section_named(comment) is some(section) and begins_line(input.text, start) {
+        return Token { kind: :marker(section), text: input.text_since(start), start }
+      }
     } else if input.eat("/*") {
       if not close_comment(edit input) {
         return Token { kind: :unclosed, text: input.text_since(start), start }
@@ -62,6 +81,27 @@ fn next_token(edit input: scan.Scanner) -> Token? {
       return Token { kind, text: input.text_since(start), start }
     }
   }
+}
+
+fn section_named(comment: Str) -> Section? {
+  first = (try comment.words().first()).lower_ascii()
+  direction: Text = if first is "+goose" | "+migrate" {
+    (try comment.words().get(1)).lower_ascii()
+  } else {
+    try first.strip_prefix("migrate:")
+  }
+
+  match direction {
+    "up" => :up
+    "down" => :rollback
+    else => none
+  }
+}
+
+// Says whether only indentation comes before `start` on its line.
+fn begins_line(text: Str, start: Size) -> Bool {
+  previous = text.bytes[..start].last_where(byte => not indentation.has(byte)) else return true
+  line_ends.has(previous)
 }
 
 fn read_token(edit input: scan.Scanner) -> TokenKind? {
