@@ -1,5 +1,6 @@
 #!/bin/sh
-# Runs the built program on a long history, and on statements that are huge or deeply nested.
+# Runs the built program on a long history with many rollbacks, and on statements that are huge or
+# deeply nested.
 set -e
 
 mkdir db
@@ -8,11 +9,13 @@ awk 'BEGIN {
     file = "db/" i "_table.sql"
     print "CREATE TABLE t" i " (id serial PRIMARY KEY, a text, b int REFERENCES t1);" > file
     print "CREATE INDEX ON t" i " (a);" > file
+    print "-- +goose Down\nDROP TABLE t" i ";" > file
     close(file)
     print "CREATE INDEX ON t" i " (b); ALTER TABLE t" i " DROP a;" > "db/5001_release.sql"
   }
 
   file = "db/5002_odd.sql"
+  for (i = 1; i <= 100000; i++) print "-- migrate:down\nDROP TABLE t1\n-- migrate:up" > file
   printf "INSERT INTO t1 (b) VALUES (0)" > file
   for (i = 1; i <= 1000000; i++) printf ", (%d)", i > file
   printf "; ALTER TABLE t1 ADD c int DEFAULT 0" > file
