@@ -27,4 +27,7 @@
 - A lock is taken to last until `COMMIT`, a `CONCURRENTLY` statement or the end of the file. `CONCURRENTLY` after `BEGIN` is unchecked, and so is `ROLLBACK`.
 - A default that calls a function which the checker doesn't know is taken to be volatile. A `USING` that's more than a cast, or a change between types that it can't compare, is taken to lose data.
 - `DROP … IF EXISTS` and `CREATE TABLE IF NOT EXISTS` are unchecked if the model lacks the name, but the row counts or an unchecked statement mention it. `ALTER TABLE IF EXISTS` on an unknown table is always unchecked.
+- An unchecked statement puts things in doubt if it has `ALTER`, `CREATE` or `DROP`, and `TABLE` or `INDEX`, even in a string, unless it's an `INSERT`, `UPDATE`, `DELETE`, `COPY`, `COMMENT`, `GRANT` or `REVOKE`. If it renames anything, or drops what could be a table, all of each table that it names is in doubt.
+- A doubt follows its column, index or constraint through renames, and lasts until that's dropped. What's added later isn't in doubt.
+- `CREATE INDEX IF NOT EXISTS` on an index that's in doubt is unchecked even if it's deployed, since it may have built another.
 - An expression that's nested hundreds deep is unchecked.

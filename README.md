@@ -46,7 +46,7 @@ These don't block by default: `drop_table`, `truncate`, `rename_table`, `add_col
 ## The SQL that it reads
 It reads the common forms of `CREATE TABLE`, `DROP TABLE`, `TRUNCATE`, `CREATE INDEX`, `DROP INDEX`, `BEGIN`, `COMMIT`, `SET lock_timeout` and `SET statement_timeout`. With `ALTER TABLE` it reads renames, adding and dropping columns and constraints, `VALIDATE CONSTRAINT`, and changes to a column's type, default and `NOT NULL`.
 
-Anything else, including `INSERT`, `UPDATE` and `DELETE`, is reported as unchecked, and so is a statement that doesn't fit the schema. The checker can't know what such a statement did, so later ones are judged as if it hadn't run. If it changed a table, check later verdicts on that table by hand.
+Anything else, including `INSERT`, `UPDATE` and `DELETE`, is reported as unchecked, and so is a statement that doesn't fit the schema. The checker can't know what such a statement did, so it goes by its words. If they could alter a table or an index, then the columns, indexes and constraints that they name are *in doubt* from then on. A later step is unchecked too if something in doubt makes it look less risky than it may be, such as loosening a type that may have changed, or `SET NOT NULL` on a column that may allow nulls again. Other steps are judged as usual.
 
 ## Rollbacks
 A migration may keep its rollback in the same file, under these markers:

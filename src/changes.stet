@@ -12,7 +12,8 @@ pub data Column {
   column_type: ColumnType,
   is_not_null: Bool,
   fill: Fill,
-  is_live: Bool = false,  // whether it was there before the release
+  is_live: Bool = false,     // whether it was there before the release
+  is_doubted: Bool = false,  // whether an unchecked statement may have changed it
 }
 
 pub data Index {
@@ -22,6 +23,11 @@ pub data Index {
   computed_from: List<Text> = [],
   included: List<Text> = [],
   is_live: Bool = false,
+  is_doubted: Bool = false,
+}
+
+pub fn Index.reads(self, column: Str) -> Bool {
+  @keys.has(column) or @computed_from.has(column) or @included.has(column)
 }
 
 pub data Effect { table: Name, origin: Origin, change: Change }
@@ -73,4 +79,8 @@ pub fn missing(kind: Str, name: Str) -> Mismatch {
 
 pub fn duplicate(kind: Str, name: Str) -> Mismatch {
   Mismatch { reason: "{kind} {name} already exists" }
+}
+
+pub fn doubted(kind: Str, name: Str) -> Mismatch {
+  Mismatch { reason: "an unchecked statement may have changed the {kind} {name}" }
 }

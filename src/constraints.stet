@@ -2,7 +2,7 @@
 part of tables
 
 // A unique constraint also has an index of the same name.
-pub data Constraint { rule: Rule, columns: List<Text>, is_valid: Bool }
+pub data Constraint { rule: Rule, columns: List<Text>, is_valid: Bool, is_doubted: Bool = false }
 
 pub fn Table.has_primary_key(self) -> Bool {
   @constraints.any((_, each) => each.rule is :unique(true, _))

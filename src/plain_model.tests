@@ -48,6 +48,7 @@ type PlainColumn {
   is_required: Bool = false,
   has_default: Bool = false,
   is_old: Bool = false,
+  is_doubted: Bool = false,
 }
 
 type PlainTable {
@@ -70,6 +71,28 @@ fn PlainTable.verdict(
 }
 
 fn play(edit database: Map<TableName, PlainTable>, name: TableName, move: Move) -> Text {
+  verdict = attempt(edit database, name, move)
+  if verdict != "unchecked" { return verdict }
+
+  // It may have run all the same, and changed the columns that it names. A drop or a rename may
+  // have replaced its table.
+  named: List<ColumnName> = match move {
+    :create => [:a, :b]
+    :add(column, _, _, _) | :touch(column, :resize(_) | :forbid_null | :index(_)) => [column]
+    :drop | :rename(_) | :touch(_, :remove | :rename(_)) => ColumnName.all
+  }
+
+  for each, edit table in database {
+    if each != name and move != :rename(each) { continue }
+    for key, edit column in table.columns {
+      if named.has(key) { column.is_doubted = true }
+    }
+  }
+
+  verdict
+}
+
+fn attempt(edit database: Map<TableName, PlainTable>, name: TableName, move: Move) -> Text {
   if database.has(name) == (move is :create) { return "unchecked" }
   match move {
     :create => {
@@ -101,6 +124,14 @@ fn play(edit database: Map<TableName, PlainTable>, name: TableName, move: Move) 
 
 fn PlainTable.touch(edit self, name: ColumnName, touch: Touch) -> Text {
   was = @columns.get(name) else return "unchecked"
+  is_already_worst = match touch {
+    :remove | :rename(_) => was.is_old
+    :resize(width) => was.is_old and width.limit < was.width.limit
+    :forbid_null => was.is_old and not was.is_required
+    :index(_) => true
+  }
+
+  if @is_old and was.is_doubted and not is_already_worst { return "unchecked" }
   match touch {
     :remove => {
       @columns.swap_remove(name)
@@ -126,12 +157,20 @@ fn PlainTable.touch(edit self, name: ColumnName, touch: Touch) -> Text {
   }
 }
 
+fn fits(database: Map<TableName, PlainTable>, name: TableName, move: Move) -> Bool {
+  var trial = database
+  attempt(edit trial, name, move) != "unchecked"
+}
+
 test "the checker agrees with a plain model" (
   earlier: List<(TableName, Move)>,
   moves: List<(TableName, Move)>,
+  // Most long histories have a misfit, whose doubts would hide other verdicts.
+  skips_misfits: Bool,
 ) {
   var database = Map<TableName, PlainTable>(), deployed = "", release = "", expected = List<Text>()
   for (name, move) in TableName.all.map(each => (each, Move.create)) + earlier {
+    if skips_misfits and not fits(database, name, move) { continue }
     _ = play(edit database, name, move)
     deployed += "{to_sql(name, move)};"
   }
@@ -143,6 +182,7 @@ test "the checker agrees with a plain model" (
   }
 
   for (name, move) in moves {
+    if skips_misfits and not fits(database, name, move) { continue }
     expected.push(play(edit database, name, move))
     release += "{to_sql(name, move)};"
   }

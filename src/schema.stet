@@ -1,8 +1,9 @@
 // The model of the whole database, as each statement leaves it.
 part foreign_keys
 
-import ./changes { Change, Effect, Index, Mismatch, duplicate, missing }
+import ./changes { Change, Effect, Index, Mismatch, doubted, duplicate, missing }
 import ./names { Name }
+import ./reach { Reach }
 import ./syntax { Action, IndexDefinition, Reference, Statement }
 import ./tables { Table }
 import ./unseen { Unseen }
@@ -31,7 +32,11 @@ pub fn Schema.begin_release(edit self, counted: [Name]) {
   }
 }
 
-pub fn Schema.note_unchecked(edit self, sql: Str) { @unseen.add_names_in(sql) }
+pub fn Schema.note_unchecked(edit self, sql: Str) {
+  @unseen.add_names_in(sql)
+  reach = Reach.of(sql) else return
+  for _, edit table in @tables { table.doubt(reach) }
+}
 
 // Most tools run each file as one transaction, so this is also for the end of a file.
 pub fn Schema.end_transaction(edit self) {
@@ -56,9 +61,9 @@ pub fn Schema.apply(edit self, statement: Statement) -> List<Effect> {
     fail Mismatch { reason: "CONCURRENTLY can't run inside a transaction" }
   }
 
-  doubted = @taken_as_absent(statement).filter(name => @unseen.may_have(name))
-  if @is_in_release and not doubted.is_empty() {
-    name = names.quoted(doubted[0])
+  uncertain = @taken_as_absent(statement).filter(name => @unseen.may_have(name))
+  if @is_in_release and not uncertain.is_empty() {
+    name = names.quoted(uncertain[0])
     fail Mismatch { reason: "{name} may exist, going by the row counts or an unchecked statement" }
   }
 
@@ -190,9 +195,12 @@ fn Schema.create_index(edit self, definition: IndexDefinition) -> List<Effect> {
   name = definition.name
     else names.generate(table.local, keys + included, "idx", each => @has_index(table.space, each))
   effect = @effect(table, :index_created(name, definition))
-  if @has_index(table.space, name) {
-    if definition.if_missing { return [] }
-    fail duplicate("index", names.quoted(name))
+  if @owner_of(Name { ..table, local: name }) is some(owner) {
+    if not definition.if_missing { fail duplicate("index", names.quoted(name)) }
+
+    // If the old one is gone, this builds an index that the model wouldn't have.
+    if @tables[owner].indexes[name].is_doubted { fail doubted("index", names.quoted(name)) }
+    return []
   }
 
   @table(table).need_columns(keys + computed_from + included)
@@ -213,7 +221,12 @@ fn Schema.drop_indexes(
       fail Mismatch { reason: "{name} belongs to a constraint, so it takes DROP CONSTRAINT" }
     }
 
-    @effect(table, :index_dropped(@tables[table].indexes[name.local], is_concurrent))
+    index = @tables[table].indexes[name.local]
+    if @is_in_release and index.is_doubted and not (index.is_live and index.is_unique) {
+      fail doubted("index", "{name}")
+    }
+
+    @effect(table, :index_dropped(index, is_concurrent))
   })
 
   for at, name in dropped { @tables[effects[at].table].indexes.swap_remove(name.local) }

@@ -1,10 +1,12 @@
 // The model of one table.
-part constraints
+part constraints, doubts
 
 import ./changes {
-  Change, Column, Index, NewConstraint, NullCheck, Origin, TypeChange, duplicate, missing,
+  Change, Column, Index, NewConstraint, NullCheck, Origin, TypeChange, doubted, duplicate, missing,
 }
+import ./column_types { conversion }
 import ./names { quoted }
+import ./reach { Reach }
 import ./syntax { Action, ColumnDefinition, ConstraintDefinition, Fill, Rule }
 
 pub data Table {
@@ -64,6 +66,7 @@ pub fn Table.skipped_drop(self, action: Action) -> Text? {
 // Returns none for an action that has nothing to do.
 fn Table.apply(edit self, action: Action) -> Change? {
   if @skipped_drop(action) is not none { return none }
+  if @origin is :live(_) { @need_certainty(action) }
   match action {
     :add_column(definition, if_missing) => {
       if if_missing and @columns.has(definition.name) { return none }
@@ -112,11 +115,7 @@ fn Table.drop_column(edit self, name: Str) -> Change {
   column = @column(name)
   @columns.swap_remove(name)
   @constraints.retain((_, constraint) => not constraint.columns.has(name))
-  @indexes.retain(
-    (_, index) => not (index.keys.has(name)
-      or index.computed_from.has(name)
-      or index.included.has(name))
-  )
+  @indexes.retain((_, index) => not index.reads(name))
   :column_dropped(column)
 }
 

@@ -1,0 +1,86 @@
+// Marks what an unchecked statement may have changed, so that no later verdict rests on it.
+part of tables
+
+// A column, and the indexes and constraints that read it, are changed by way of each other.
+pub fn Table.doubt(edit self, reach: Reach) {
+  is_named = reach.mentions(@local_name)
+  if not is_named and not reach.mentions_indexes { return }
+
+  is_replaced = is_named and reach.replaces_tables
+  var named = List<Text>(), affected = List<Text>()
+  if is_named {
+    named = @columns.keys().filter(name => is_replaced or reach.mentions(name))
+    for name, edit constraint in @constraints {
+      if reach.mentions(name) { affected += constraint.columns }
+      if is_replaced
+          or reach.mentions(name)
+          or constraint.columns.any(column => named.has(column)) {
+        constraint.is_doubted = true
+      }
+    }
+  }
+
+  // A statement can change an index without naming its table.
+  for name, edit index in @indexes {
+    if reach.mentions(name) {
+      affected += index.keys + index.computed_from
+      index.is_doubted = true
+    }
+
+    if is_replaced or named.any(column => index.reads(column)) { index.is_doubted = true }
+  }
+
+  for name in named + affected {
+    if edit @columns.get(name) is some(column) { column.is_doubted = true }
+  }
+}
+
+// Fails if something that's in doubt makes the action look less risky than it may be.
+fn Table.need_certainty(self, action: Action) {
+  match action {
+    :add_column(definition, if_missing) => if if_missing { @need_certain_column(definition.name) }
+    :drop_column(name, _) | :rename_column(name, _) => if not @column(name).is_live {
+      @need_certain_column(name)
+    }
+    :set_type(name, to, formula) => {
+      column = @column(name)
+      looks_lossless = formula is none and conversion(column.column_type, to).keeps_values
+      if looks_lossless or not column.is_live { @need_certain_column(name) }
+    }
+    :set_not_null(name) => @need_certain_nulls(name)
+    :set_default(name, fill) => if fill is :null { @need_certain_column(name) }
+    :add_constraint(definition) => {
+      var columns = definition.columns
+      if definition.rule is :unique(_, some(name)) and @indexes.get(name) is some(index) {
+        if index.is_doubted { fail doubted("index", quoted(name)) }
+        columns = index.keys
+      }
+
+      for name in required_by(definition.rule, columns) { @need_certain_nulls(name) }
+    }
+    :validate_constraint(name) => if @constraints.get(name)?.is_valid == true {
+      @need_certain_constraint(name)
+    }
+    :drop_constraint(name, _) => if @indexes.get(name)?.is_live != true {
+      @need_certain_constraint(name)
+    }
+    :drop_not_null(_) => {}
+  }
+}
+
+// A live column that's taken to allow nulls is already the worst case.
+fn Table.need_certain_nulls(self, name: Str) {
+  column = @column(name)
+  if column.is_not_null or not column.is_live { @need_certain_column(name) }
+  for key, constraint in @constraints {
+    if constraint.rule is :check(required) and required.has(name) { @need_certain_constraint(key) }
+  }
+}
+
+fn Table.need_certain_column(self, name: Str) {
+  if @columns.get(name)?.is_doubted == true { fail doubted("column", quoted(name)) }
+}
+
+fn Table.need_certain_constraint(self, name: Str) {
+  if @constraints.get(name)?.is_doubted == true { fail doubted("constraint", quoted(name)) }
+}

@@ -1,0 +1,44 @@
+// What an unchecked statement may have changed. The checker can't parse it, so it goes by its
+// words, and errs on the side of too much.
+import ./lexer
+import ./unseen { Unseen, words_in }
+
+pub type Reach {
+  names: Unseen,
+  pub readonly mentions_indexes: Bool,
+  // whether it may have put another table in the place of one that it names
+  pub readonly replaces_tables: Bool,
+}
+
+// Returns none for a statement that leaves every table's definition alone.
+pub fn Reach.of(sql: Str) -> Reach? {
+  lower_case = sql.lower_ascii()
+  words = words_in(lower_case)
+  is_definition = has_any(words, ["alter", "create", "drop"]) and has_any(words, ["table", "index"])
+  if not is_definition or only_holds_text(words[0], sql) { return none }
+
+  var names = Unseen()
+  names.add_names_in(sql)
+  Reach { names, mentions_indexes: words.has("index"), replaces_tables: may_replace_tables(words) }
+}
+
+pub fn Reach.mentions(self, name: Str) -> Bool { @names.may_have(name) }
+
+fn has_any(words: [Str], wanted: [Str]) -> Bool { wanted.any(word => words.has(word)) }
+
+// These don't run the SQL in their strings, but a quote that's never closed may hide a statement.
+fn only_holds_text(first_word: Str, sql: Str) -> Bool {
+  first_word is "insert" | "update" | "delete" | "copy" | "comment" | "grant" | "revoke"
+    and lexer.tokenize(sql).last()?.kind != :unclosed
+}
+
+// What can follow a DROP that leaves its table in place.
+const lesser_drops: [Str] = ["column", "constraint", "default", "index", "not", "policy", "trigger"]
+
+fn may_replace_tables(words: [Str]) -> Bool {
+  for at in 1..words.size {
+    if words[at - 1] == "drop" and not lesser_drops.has(words[at]) { return true }
+  }
+
+  has_any(words, ["rename", "schema"])
+}
