@@ -24,10 +24,11 @@
 - A folder's files are sorted by the numbers that begin their names, after an optional V, so 2 comes before 10. Its subfolders, `down.sql` and `*.down.sql` are skipped.
 - A rollback's statement with a quote or a comment that's never closed is unchecked from its first word to the end of the file, and counts like any other unchecked statement. A stray quote pairs with the next one, so an up section may be hidden anywhere in it.
 - `--from` matches a migration's path as the report prints it, or its last parts, and has to match exactly one.
-- A lock is taken to last until `COMMIT`, a `CONCURRENTLY` statement or the end of the file. `CONCURRENTLY` after `BEGIN` is unchecked, and so is `ROLLBACK`.
+- An unchecked statement counts as taking a lock. A lock is taken to last until `COMMIT`, a `CONCURRENTLY` statement or the end of the file. `CONCURRENTLY` after `BEGIN` is unchecked, and so is `ROLLBACK`.
 - A default that calls a function which the checker doesn't know is taken to be volatile. A `USING` that's more than a cast, or a change between types that it can't compare, is taken to lose data.
-- `DROP … IF EXISTS` and `CREATE TABLE IF NOT EXISTS` are unchecked if the model lacks the name, but the row counts or an unchecked statement mention it. `ALTER TABLE IF EXISTS` on an unknown table is always unchecked.
+- `DROP … IF EXISTS` and `CREATE TABLE IF NOT EXISTS` are unchecked if the model lacks the name, but the row counts or an unchecked statement mention it, or it's one that PostgreSQL may have made up for such a statement's key or index, or its table may have been replaced. `ALTER TABLE IF EXISTS` on an unknown table is always unchecked.
 - An unchecked statement puts things in doubt if it has `ALTER`, `CREATE` or `DROP`, and `TABLE` or `INDEX`, even in a string, unless it's an `INSERT`, `UPDATE`, `DELETE`, `COPY`, `COMMENT`, `GRANT` or `REVOKE`. If it renames anything, or drops what could be a table, all of each table that it names is in doubt.
-- A doubt follows its column, index or constraint through renames, and lasts until that's dropped. What's added later isn't in doubt.
+- After an unchecked statement in the release that may rename a table, every step on the table with the new name is unchecked, since its size and its age are unknown.
+- A doubt follows its column, index or constraint through renames, and lasts until that's dropped. What's added later is in doubt only if its name may already be taken: it has `IF NOT EXISTS` and a name that such a statement mentions, or it has no name and reads a column that's in doubt.
 - `CREATE INDEX IF NOT EXISTS` on an index that's in doubt is unchecked even if it's deployed, since it may have built another.
 - An expression that's nested hundreds deep is unchecked.

@@ -37,7 +37,9 @@ fn Table.add_constraint(edit self, definition: ConstraintDefinition) -> Change {
     :unique(_, some(_)) => nullable.any(column => @null_check(column.name) is not :all_rows)
   }
 
-  @constraints[name] = Constraint { rule, columns, is_valid: definition.is_valid }
+  // The name that it would get may belong to a constraint that the model lacks.
+  is_doubted = definition.name is none and @doubts_any(columns)
+  @constraints[name] = Constraint { rule, columns, is_valid: definition.is_valid, is_doubted }
   if rule is :unique(true, _) {
     for column in nullable { @columns[column.name].is_not_null = true }
   }

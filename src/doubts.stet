@@ -4,17 +4,15 @@ part of tables
 // A column, and the indexes and constraints that read it, are changed by way of each other.
 pub fn Table.doubt(edit self, reach: Reach) {
   is_named = reach.mentions(@local_name)
+  if is_named and reach.replaces_tables { return @doubt_all() }
   if not is_named and not reach.mentions_indexes { return }
 
-  is_replaced = is_named and reach.replaces_tables
   var named = List<Text>(), affected = List<Text>()
   if is_named {
-    named = @columns.keys().filter(name => is_replaced or reach.mentions(name))
+    named = @columns.keys().filter(name => reach.mentions(name))
     for name, edit constraint in @constraints {
       if reach.mentions(name) { affected += constraint.columns }
-      if is_replaced
-          or reach.mentions(name)
-          or constraint.columns.any(column => named.has(column)) {
+      if reach.mentions(name) or constraint.columns.any(column => named.has(column)) {
         constraint.is_doubted = true
       }
     }
@@ -22,12 +20,9 @@ pub fn Table.doubt(edit self, reach: Reach) {
 
   // A statement can change an index without naming its table.
   for name, edit index in @indexes {
-    if reach.mentions(name) {
-      affected += index.keys + index.computed_from
-      index.is_doubted = true
-    }
-
-    if is_replaced or named.any(column => index.reads(column)) { index.is_doubted = true }
+    is_index_named = reach.mentions(name)
+    if is_index_named { affected += index.keys + index.computed_from }
+    if is_index_named or named.any(column => index.reads(column)) { index.is_doubted = true }
   }
 
   for name in named + affected {
@@ -35,11 +30,26 @@ pub fn Table.doubt(edit self, reach: Reach) {
   }
 }
 
+pub fn Table.doubt_all(edit self) {
+  @is_doubted = true
+  for _, edit column in @columns { column.is_doubted = true }
+  for _, edit index in @indexes { index.is_doubted = true }
+  for _, edit constraint in @constraints { constraint.is_doubted = true }
+}
+
+pub fn Table.doubts_any(self, columns: [Text]) -> Bool {
+  columns.any(name => @columns.get(name)?.is_doubted == true)
+}
+
 // Fails if something that's in doubt makes the action look less risky than it may be.
 fn Table.need_certainty(self, action: Action) {
+  if @is_doubted and @skipped_drop(action) is not none {
+    fail doubted("table", quoted(@local_name))
+  }
+
   match action {
     :add_column(definition, if_missing) => if if_missing { @need_certain_column(definition.name) }
-    :drop_column(name, _) | :rename_column(name, _) => if not @column(name).is_live {
+    :drop_column(name, _) | :rename_column(name, _) => if @columns.get(name)?.is_live == false {
       @need_certain_column(name)
     }
     :set_type(name, to, formula) => {

@@ -64,3 +64,56 @@ test "a rollback's stray quote may hide a change, whatever its statement begins 
   hidden = "\n-- migrate:down\ndelete from t where a = 'b;\n-- migrate:up\nalter table big alter name type text;"
   expect verdicts(relax, hidden) == "unchecked"
 }
+
+test "IF EXISTS isn't trusted about a name that PostgreSQL may have made up" {
+  hidden = hide("alter table big add unique (id); create unique index on big (name)")
+  expect verdicts("alter table big drop constraint if exists big_id_key", hidden) == "unchecked"
+  expect verdicts("drop index if exists big_name_idx1", hidden) == "unchecked"
+  expect verdicts("drop index if exists small_name_idx, big_by_name", hidden) == "safe"
+}
+
+test "a key with no name may not get the one that the model gives it" {
+  add = "alter table big add unique (id)"
+  expect verdicts("{add}; alter table big drop constraint big_id_key", hide(add))
+    == "blocks; unchecked"
+}
+
+test "IF EXISTS isn't trusted about a table that may have been replaced" {
+  hidden = hide("drop table uncounted; alter table big rename to uncounted")
+  expect verdicts("alter table uncounted drop if exists plan", hidden) == "unchecked"
+}
+
+test "what IF NOT EXISTS may have found already there is in doubt" {
+  hidden = hide(
+    "alter table big add note text; create table t (a text); create unique index i on big (id)"
+  )
+  expect verdicts("alter table big add if not exists note text; alter table big drop note", hidden)
+    == "safe; unchecked"
+  expect verdicts("create index concurrently if not exists i on big (id); drop index i", hidden)
+    == "safe; unchecked"
+  expect verdicts(
+    "alter table t alter a type varchar(9)",
+    "{hidden} create table if not exists t (a varchar(5))",
+  ) == "unchecked"
+  expect verdicts(
+    "alter table big add if not exists a text; alter table big drop a",
+    "update t set a = 1",
+  ) == "safe; safe"
+}
+
+test "an unchecked statement may hold a lock through a validation" {
+  added = "alter table big add constraint c check (id > 0) not valid"
+  expect verdicts("lock table big; alter table big validate constraint c", added)
+    == "unchecked; blocks"
+}
+
+test "a table that the release may have swapped isn't taken to be small or new" {
+  swap = hide("drop table small; alter table big rename to small")
+  expect verdicts("{swap} create index on small (id)") == "unchecked; unchecked"
+  expect verdicts("create index on small (id)", swap) == "safe"
+  created = "create table t (id int);"
+  expect verdicts(created + hide("drop table t; alter table big rename to t") + "drop table t")
+    == "safe; unchecked; unchecked"
+  expect verdicts("{created} alter table t rename constraint c to d; create index on t (id)")
+    == "safe; unchecked; safe"
+}

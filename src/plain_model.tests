@@ -55,6 +55,7 @@ type PlainTable {
   columns: Map<ColumnName, PlainColumn>,
   is_old: Bool = false,
   is_large: Bool = false,
+  may_be_swapped: Bool = false,
 }
 
 fn PlainTable.verdict(
@@ -84,6 +85,7 @@ fn play(edit database: Map<TableName, PlainTable>, name: TableName, move: Move) 
 
   for each, edit table in database {
     if each != name and move != :rename(each) { continue }
+    if move == :rename(each) { table.may_be_swapped = true }
     for key, edit column in table.columns {
       if named.has(key) { column.is_doubted = true }
     }
@@ -94,6 +96,7 @@ fn play(edit database: Map<TableName, PlainTable>, name: TableName, move: Move) 
 
 fn attempt(edit database: Map<TableName, PlainTable>, name: TableName, move: Move) -> Text {
   if database.has(name) == (move is :create) { return "unchecked" }
+  if database.get(name)?.may_be_swapped == true { return "unchecked" }
   match move {
     :create => {
       var columns = Map<ColumnName, PlainColumn>()
@@ -172,6 +175,7 @@ test "the checker agrees with a plain model" (
   for (name, move) in TableName.all.map(each => (each, Move.create)) + earlier {
     if skips_misfits and not fits(database, name, move) { continue }
     _ = play(edit database, name, move)
+    for _, edit table in database { table.may_be_swapped = false }  // Rows are counted afterward.
     deployed += "{to_sql(name, move)};"
   }
 

@@ -5,6 +5,7 @@ import ./unseen { Unseen, words_in }
 
 pub type Reach {
   names: Unseen,
+  new_names: Unseen,  // those that it may have moved a table to
   pub readonly mentions_indexes: Bool,
   // whether it may have put another table in the place of one that it names
   pub readonly replaces_tables: Bool,
@@ -17,9 +18,17 @@ pub fn Reach.of(sql: Str) -> Reach? {
   is_definition = has_any(words, ["alter", "create", "drop"]) and has_any(words, ["table", "index"])
   if not is_definition or only_holds_text(words[0], sql) { return none }
 
-  var names = Unseen()
-  names.add_names_in(sql)
-  Reach { names, mentions_indexes: words.has("index"), replaces_tables: may_replace_tables(words) }
+  first_new_name = if words.has("schema") { 0 } else { words.find("rename") else words.size }
+  Reach {
+    names: Unseen.of(words),
+    new_names: Unseen.of(words[first_new_name..]),
+    mentions_indexes: words.has("index"),
+    replaces_tables: may_replace_tables(words),
+  }
+}
+
+pub fn Reach.may_rename_to(self, name: Str) -> Bool {
+  @replaces_tables and @new_names.may_have(name)
 }
 
 pub fn Reach.mentions(self, name: Str) -> Bool { @names.may_have(name) }

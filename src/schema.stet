@@ -11,6 +11,7 @@ import ./unseen { Unseen }
 pub type Schema {
   pub readonly tables: Map<Name, Table> = Map(),
   unseen: Unseen = Unseen(),
+  redefined: Unseen = Unseen(),  // just the names in unchecked statements that may change a table
   is_in_release: Bool = false,
   has_begun: Bool = false,  // whether a BEGIN is open
   holds_lock: Bool = false,
@@ -33,9 +34,14 @@ pub fn Schema.begin_release(edit self, counted: [Name]) {
 }
 
 pub fn Schema.note_unchecked(edit self, sql: Str) {
+  @holds_lock = true
   @unseen.add_names_in(sql)
   reach = Reach.of(sql) else return
-  for _, edit table in @tables { table.doubt(reach) }
+  @redefined.add_names_in(sql)
+  for _, edit table in @tables {
+    table.doubt(reach)
+    if @is_in_release and reach.may_rename_to(table.local_name) { table.may_be_swapped = true }
+  }
 }
 
 // Most tools run each file as one transaction, so this is also for the end of a file.
@@ -61,7 +67,8 @@ pub fn Schema.apply(edit self, statement: Statement) -> List<Effect> {
     fail Mismatch { reason: "CONCURRENTLY can't run inside a transaction" }
   }
 
-  uncertain = @taken_as_absent(statement).filter(name => @unseen.may_have(name))
+  uncertain = @taken_as_absent(statement)
+    .filter(name => @unseen.may_have(name) or @redefined.may_have_generated(name))
   if @is_in_release and not uncertain.is_empty() {
     name = names.quoted(uncertain[0])
     fail Mismatch { reason: "{name} may exist, going by the row counts or an unchecked statement" }
@@ -120,7 +127,7 @@ fn Schema.carry_out(edit self, statement: Statement, is_locked: Bool) -> List<Ef
   match statement {
     :begin | :commit | :set_timeout => []
     :create_table(name, contents, if_missing) => {
-      if not (if_missing and @tables.has(name)) { @create_table(name, contents) }
+      if not (if_missing and @tables.has(name)) { @create_table(name, contents, if_missing) }
       []
     }
     :drop_tables(dropped, if_exists) => @drop_tables(dropped, if_exists)
@@ -134,17 +141,20 @@ fn Schema.carry_out(edit self, statement: Statement, is_locked: Bool) -> List<Ef
 }
 
 fn Schema.table(self, name: Name) -> read Table {
-  @tables.get(name) else fail missing("table", "{name}")
+  table = @tables.get(name) else fail missing("table", "{name}")
+  if table.may_be_swapped { fail doubted("table", "{name}") }
+  table
 }
 
 fn Schema.effect(self, name: Name, change: Change) -> Effect {
   Effect { table: name, origin: @table(name).origin, change }
 }
 
-fn Schema.create_table(edit self, name: Name, contents: [Action]) {
+fn Schema.create_table(edit self, name: Name, contents: [Action], if_missing: Bool) {
   if @tables.has(name) { fail duplicate("table", "{name}") }
   var table = Table { local_name: name.local }
-  _ = table.alter(contents)
+  _ = table.alter(contents, @redefined)
+  if if_missing and @unseen.may_have(name.local) { table.doubt_all() }
   @tables[name] = table
 }
 
@@ -165,7 +175,7 @@ fn Schema.rename_table(edit self, name: Name, to: Name) -> Effect {
 
 fn Schema.alter_table(edit self, name: Name, actions: [Action], is_locked: Bool) -> List<Effect> {
   var table: Table = @table(name)  // A copy, in case a later action doesn't fit.
-  var made = table.alter(actions)
+  var made = table.alter(actions, @redefined)
   for edit change in made {
     if is_locked and change is :constraint_validated(constraint) {
       change = :validated_under_lock(constraint)
@@ -204,7 +214,23 @@ fn Schema.create_index(edit self, definition: IndexDefinition) -> List<Effect> {
   }
 
   @table(table).need_columns(keys + computed_from + included)
-  @tables[table].indexes[name] = Index { name, is_unique, keys, computed_from, included }
+
+  // The name may belong to an index that the model lacks.
+  is_doubted = if definition.name is none {
+    @table(table).doubts_any(keys + included)
+  } else {
+    definition.if_missing and (@redefined.may_have(name) or @redefined.may_have_generated(name))
+  }
+
+  @tables[table].indexes[name] = Index {
+    name,
+    is_unique,
+    keys,
+    computed_from,
+    included,
+    is_doubted,
+  }
+
   [effect]
 }
 

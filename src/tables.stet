@@ -8,6 +8,7 @@ import ./column_types { conversion }
 import ./names { quoted }
 import ./reach { Reach }
 import ./syntax { Action, ColumnDefinition, ConstraintDefinition, Fill, Rule }
+import ./unseen { Unseen }
 
 pub data Table {
   local_name: Text,
@@ -15,17 +16,20 @@ pub data Table {
   columns: Map<Text, Column> = Map(),
   indexes: Map<Text, Index> = Map(),
   constraints: Map<Text, Constraint> = Map(),
+  is_doubted: Bool = false,  // whether it may be another table, which could have any names in it
+  may_be_swapped: Bool = false,  // whether that happened in this release, so its origin is unknown
 }
 
-pub fn Table.alter(edit self, actions: [Action]) -> List<Change> {
+// `redefined` has the names that unchecked statements may have given to columns.
+pub fn Table.alter(edit self, actions: [Action], redefined: Unseen) -> List<Change> {
   claim @origin == old @origin
 
   // PostgreSQL does a statement's drops first and its constraints last, wherever they're written.
-  var made = @apply_all(actions.filter(action => phase(action) is :drops))
+  var made = @apply_all(actions.filter(action => phase(action) is :drops), redefined)
   constraints = actions.flat_map(action => @constraints_in(action))
-  made += @apply_all(actions.filter(action => phase(action) is :columns))
-  made += @apply_all(constraints)
-  made += @apply_all(actions.filter(action => phase(action) is :validation))
+  made += @apply_all(actions.filter(action => phase(action) is :columns), redefined)
+  made += @apply_all(constraints, redefined)
+  made += @apply_all(actions.filter(action => phase(action) is :validation), redefined)
   made
 }
 
@@ -50,8 +54,8 @@ fn Table.constraints_in(self, action: Action) -> List<Action> {
   }
 }
 
-fn Table.apply_all(edit self, actions: [Action]) -> List<Change> {
-  actions.filter_map(action => @apply(action))
+fn Table.apply_all(edit self, actions: [Action], redefined: Unseen) -> List<Change> {
+  actions.filter_map(action => @apply(action, redefined))
 }
 
 // Returns the name in a DROP ... IF EXISTS that finds nothing to drop.
@@ -64,13 +68,14 @@ pub fn Table.skipped_drop(self, action: Action) -> Text? {
 }
 
 // Returns none for an action that has nothing to do.
-fn Table.apply(edit self, action: Action) -> Change? {
-  if @skipped_drop(action) is not none { return none }
+fn Table.apply(edit self, action: Action, redefined: Unseen) -> Change? {
   if @origin is :live(_) { @need_certainty(action) }
+  if @skipped_drop(action) is not none { return none }
   match action {
     :add_column(definition, if_missing) => {
       if if_missing and @columns.has(definition.name) { return none }
-      @add_column(definition)
+      may_exist = if_missing and (@is_doubted or redefined.may_have(definition.name))
+      @add_column(definition, is_doubted: may_exist)
     }
     :drop_column(name, _) => @drop_column(name)
     :rename_column(name, to) => @rename_column(name, to)
@@ -104,9 +109,9 @@ fn Table.insert_column(edit self, column: Column) {
   @columns[column.name] = column
 }
 
-fn Table.add_column(edit self, definition: ColumnDefinition) -> Change {
+fn Table.add_column(edit self, definition: ColumnDefinition, is_doubted: Bool) -> Change {
   ColumnDefinition { name, column_type, is_not_null, fill, constraints: _ } = definition
-  column = Column { name, column_type, is_not_null, fill }
+  column = Column { name, column_type, is_not_null, fill, is_doubted }
   @insert_column(column)
   :column_added(column)
 }

@@ -1,0 +1,123 @@
+// Hides some of a history's statements in DO blocks, and expects that to hide no warning. The same
+// history in plain sight says what the warnings should be.
+import ./fixtures { summary }
+import ./lexer { split_statements }
+import ./policy { Policy }
+import ./review { Verdict }
+
+const start = """
+  create table t (a varchar(5) not null default 'x', b varchar(5), constraint c check (b is not null));
+  create unique index i on t (a);
+  create index j on t (b);
+  create table u (a text, b text);
+  """
+
+const column_moves: [Str] = [
+  "alter table t add @ varchar(5)",
+  "alter table t add if not exists @ varchar(5) default 'x'",
+  "alter table t drop column @",
+  "alter table t drop if exists @",
+  "alter table t rename @ to e",
+  "alter table t alter @ type varchar(9)",
+  "alter table t alter @ type text",
+  "alter table t alter @ set not null",
+  "alter table t alter @ drop not null",
+  "alter table t alter @ set default 'x'",
+  "alter table t alter @ drop default",
+  "alter table t add constraint c check (@ is not null) not valid",
+  "alter table t add constraint d check (@ is not null and b > '')",
+  "alter table t add unique (@)",
+  "create unique index on t (@)",
+  "create index concurrently on t (@)",
+  "create index if not exists i on t (lower(@))",
+  "create unique index concurrently if not exists k on t (@)",
+]
+
+const other_moves: [Str] = [
+  "alter table t drop constraint c",
+  "alter table t drop constraint if exists d",
+  "alter table t drop constraint if exists t_a_key",
+  "alter table t validate constraint c",
+  "alter table t add constraint d primary key using index i",
+  "alter table t add constraint c unique using index k",
+  "drop index i",
+  "drop index j",
+  "drop index if exists k",
+  "drop index if exists t_a_idx",
+  "drop table t",
+  "drop table t; alter table u rename to t",
+  "drop index j; create unique index j on t (a)",
+  "alter table t rename to v",
+  "create table if not exists t (a varchar(5) not null, b varchar(5))",
+  "create table if not exists v (a varchar(5))",
+  "alter table v alter a type varchar(9)",
+]
+
+const moves: List<Text> = all_moves()
+
+fn all_moves() -> List<Text> {
+  columns: [Str] = ["a", "b", "e"]
+  column_moves.flat_map(sql => columns.map(column => sql.replace("@", column)))
+    + other_moves.map(sql => "{sql}")
+}
+
+type Step { move: u8, is_hidden: Bool }
+type History = List<Step> where it.size <= 6
+
+// The same statements, as the database runs them and as the checker gets them.
+type Migration { plain: Text = "", disguised: Text = "" }
+
+fn Migration.add(edit self, sql: Str, is_hidden: Bool) {
+  @plain += "{sql};"
+  @disguised += if is_hidden { "do $$ begin {sql}; end $$;" } else { "{sql};" }
+}
+
+fn verdicts_of(deployed: Str, release: Str) -> List<Verdict> {
+  outcome = review.check_release(
+    split_statements("1", start + deployed),
+    split_statements("2", release),
+    Policy {},
+  )
+  outcome.release.map(judged => judged.verdict)
+}
+
+fn last_verdict(deployed: Str, release: Str) -> Verdict {
+  verdicts_of(deployed, release).last() else panic("the release has a statement")
+}
+
+// Leaves out the steps that the database would refuse.
+fn migration_of(steps: [Step], after: Str) -> Migration {
+  var migration = Migration {}
+  for step in steps {
+    sql = moves[step.move % moves.size]
+    fits = verdicts_of(after, migration.plain + sql).all(verdict => verdict is not :unchecked(_))
+    if fits { migration.add(sql, step.is_hidden) }
+  }
+
+  migration
+}
+
+fn expect_no_warning_lost(deployed: Migration, release: Migration) {
+  for sql in moves {
+    owed = last_verdict(deployed.plain, release.plain + sql)
+    if owed is not :risky(_) { continue }
+    given = last_verdict(deployed.disguised, release.disguised + sql)
+    if given is :unchecked(_) { continue }
+    lost = summary(owed).words().filter(warning => not summary(given).contains(warning))
+    expect lost.map(each => "{deployed.disguised} | {release.disguised} {sql}: {each}") == []
+  }
+}
+
+test "hiding any one change hides no warning" {
+  set_time_limit(120s)
+  for move in 0..moves.size {
+    hidden = migration_of([Step { move: u8(move), is_hidden: true }], "")
+    expect_no_warning_lost(hidden, Migration {})
+  }
+}
+
+test "hiding changes in a history hides no warning" (earlier: History, later: History) {
+  set_time_limit(120s)
+  deployed = migration_of(earlier, "")
+  expect_no_warning_lost(deployed, migration_of(later, deployed.plain))
+}
