@@ -4,7 +4,7 @@ part of tables
 // A column, and the indexes and constraints that read it, are changed by way of each other.
 pub fn Table.doubt(edit self, reach: Reach) {
   is_named = reach.mentions(@local_name)
-  if is_named and reach.replaces_tables { return @doubt_all() }
+  if reach.is_unbounded or (is_named and reach.replaces_tables) { return @doubt_all() }
   if not is_named and not reach.mentions_indexes { return }
 
   var named = List<Text>(), affected = List<Text>()

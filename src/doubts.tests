@@ -117,3 +117,30 @@ test "a table that the release may have swapped isn't taken to be small or new" 
   expect verdicts("{created} alter table t rename constraint c to d; create index on t (id)")
     == "safe; unchecked; safe"
 }
+
+test "a statement that can change tables without naming them puts them all in doubt" {
+  deployed = each(
+    hide("execute format('alter table %I alter %I type text', t, c)"),
+    "drop extension pg_trgm cascade",
+    "alter schema public rename to old",
+  )
+  expect verdicts(relax, deployed) == "unchecked"
+  expect verdicts(
+    "create index if not exists i on big (id)",
+    "create index i on big (id); {deployed}",
+  ) == "unchecked"
+  expect verdicts("alter table big add a int; create index on small (id)", deployed) == "safe; safe"
+}
+
+test "a statement that only looks like one of those leaves no doubt" {
+  deployed = each(
+    hide("execute format('create table %I partition of t default', p)"),
+    hide(
+      "alter table small add a int; create trigger g after insert on small execute function f()"
+    ),
+    "drop function f",
+    "drop view v cascade",
+    "insert into notes values ('drop schema app cascade')",
+  )
+  expect verdicts(relax, deployed) == "safe"
+}

@@ -9,6 +9,7 @@ pub type Reach {
   pub readonly mentions_indexes: Bool,
   // whether it may have put another table in the place of one that it names
   pub readonly replaces_tables: Bool,
+  pub readonly is_unbounded: Bool,  // whether it may have changed tables that it doesn't name
 }
 
 // Returns none for a statement that leaves every table's definition alone.
@@ -16,7 +17,8 @@ pub fn Reach.of(sql: Str) -> Reach? {
   lower_case = sql.lower_ascii()
   words = words_in(lower_case)
   is_definition = has_any(words, ["alter", "create", "drop"]) and has_any(words, ["table", "index"])
-  if not is_definition or only_holds_text(words[0], sql) { return none }
+  is_unbounded = (is_definition and builds_sql(words)) or changes_what_tables_use(words)
+  if not (is_definition or is_unbounded) or only_holds_text(words[0], sql) { return none }
 
   first_new_name = if words.has("schema") { 0 } else { words.find("rename") else words.size }
   Reach {
@@ -24,6 +26,7 @@ pub fn Reach.of(sql: Str) -> Reach? {
     new_names: Unseen.of(words[first_new_name..]),
     mentions_indexes: words.has("index"),
     replaces_tables: may_replace_tables(words),
+    is_unbounded,
   }
 }
 
@@ -50,4 +53,31 @@ fn may_replace_tables(words: [Str]) -> Bool {
   }
 
   has_any(words, ["rename", "schema"])
+}
+
+// An EXECUTE may take its names from anywhere, unless it's the one in a trigger's definition.
+fn builds_sql(words: [Str]) -> Bool {
+  if not has_any(words, ["alter", "drop", "index"]) { return false }
+  for at in 1..words.size {
+    if words[at - 1] == "execute" and words[at] is not "function" | "procedure" { return true }
+  }
+
+  false
+}
+
+// Dropping one of these with CASCADE drops the columns, defaults, checks and indexes that use it.
+const used_by_tables: [Str] = [
+  "collation", "domain", "extension", "function", "operator", "owned", "routine", "schema",
+  "sequence", "type",
+]
+
+fn changes_what_tables_use(words: [Str]) -> Bool {
+  cascades = words.has("cascade")
+  renames = words.has("rename")
+  for at in 1..words.size {
+    if cascades and words[at - 1] == "drop" and used_by_tables.has(words[at]) { return true }
+    if renames and words[at - 1] == "alter" and words[at] == "schema" { return true }
+  }
+
+  false
 }

@@ -1,6 +1,6 @@
 #!/bin/sh
-# Runs the built program on a long history with many rollbacks, and on statements that are huge or
-# deeply nested.
+# Runs the built program on a long history with many rollbacks and unchecked statements, and on
+# statements that are huge or deeply nested.
 set -e
 
 mkdir db
@@ -9,6 +9,7 @@ awk 'BEGIN {
     file = "db/" i "_table.sql"
     print "CREATE TABLE t" i " (id serial PRIMARY KEY, a text, b int REFERENCES t1);" > file
     print "CREATE INDEX ON t" i " (a);" > file
+    print "ALTER TABLE t" i " OWNER TO app;" > file
     print "-- +goose Down\nDROP TABLE t" i ";" > file
     close(file)
     print "CREATE INDEX ON t" i " (b); ALTER TABLE t" i " DROP a;" > "db/5001_release.sql"
