@@ -2,6 +2,7 @@
 
 ## Open questions about the spec
 - **How does a developer accept a finding?** There's no way to. The checker can't see the code, so the last step of a safer sequence, such as the drop itself, is flagged in its own release too.
+- **Which of rules 3 and 4 wins when a new table's key is rewritten, and a large table already refers to it?** PostgreSQL locks and reads the large table. The spec says that a new table never draws a blocking warning, so there's none.
 
 ## Rules that must always hold
 1. Outside a rollback, a statement that the checker can't parse is reported as unchecked, and never passed as safe.

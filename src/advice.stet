@@ -53,6 +53,15 @@ pub fn safer_sequence(effect: Effect) -> List<Step> {
       manual("End this migration before the validation, so that its locks are released."),
       validate(table, name),
     ]
+    :foreign_key_rechecked(name) => [
+      run(
+        "Drop the foreign key before the change.",
+        :drop_constraint,
+        "ALTER TABLE {table} DROP CONSTRAINT {quoted(name)}",
+      ),
+      manual("Add it again after the change, with NOT VALID."),
+      validate(table, name),
+    ]
     :constraint_validated(_) | :not_null_dropped | :default_changed => at_a_quiet_time()
   }
 }

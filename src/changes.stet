@@ -1,6 +1,6 @@
 // What a statement turned out to do, given the schema that it met. The model reports these facts,
 // and src/risks.stet judges them.
-import ./column_types { ColumnType }
+import ./column_types { ColumnType, Conversion, conversion }
 import ./names { Name }
 import ./syntax { ConstraintDefinition, Fill, IndexDefinition }
 
@@ -51,6 +51,7 @@ pub type Change =
   | constraint_validated(name: Text)
   | validated_under_lock(name: Text)
   | constraint_dropped(name: Text, index: Index?)
+  | foreign_key_rechecked(name: Text)  // The column that it refers to was rewritten.
 
 // Whether a CHECK already keeps nulls out of a column.
 pub type NullCheck = absent | new_rows_only | all_rows
@@ -68,6 +69,11 @@ pub data TypeChange {
   formula: Text?,
   // whether something that's computed from the column has to read every row again
   is_rechecked: Bool,
+}
+
+// A formula can do anything to the values.
+pub fn conversion_of(retype: TypeChange) -> Conversion {
+  if retype.formula is none { conversion(retype.column.column_type, retype.to) } else { :unknown }
 }
 
 // A statement that doesn't fit the schema, so that there's no telling what it does.

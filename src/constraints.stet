@@ -8,6 +8,15 @@ pub fn Table.has_primary_key(self) -> Bool {
   @constraints.any((_, each) => each.rule is :unique(true, _))
 }
 
+// Returns no columns for a table that has none.
+pub fn Table.primary_key(self) -> List<Text> {
+  for _, constraint in @constraints {
+    if constraint.rule is :unique(true, _) { return constraint.columns }
+  }
+
+  []
+}
+
 fn Table.null_check(self, column: Str) -> NullCheck {
   checks = @constraints.filter((_, each) => each.rule is :check(required) and required.has(column))
   if checks.is_empty() { return :absent }

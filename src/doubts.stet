@@ -10,6 +10,7 @@ pub fn Table.doubt(edit self, reach: Reach) {
   var named = List<Text>(), affected = List<Text>()
   if is_named {
     named = @columns.keys().filter(name => reach.mentions(name))
+    if reach.mentions("references") { affected += @primary_key() }
     for name, edit constraint in @constraints {
       if reach.mentions(name) { affected += constraint.columns }
       if reach.mentions(name) or constraint.columns.any(column => named.has(column)) {

@@ -45,3 +45,25 @@ fn Schema.has_key(self, target: Reference) -> Bool {
     (_, index) => index.is_unique and index.keys.sorted() == target.columns.sorted()
   )
 }
+
+// When a column is rewritten, the other tables whose foreign keys refer to it are locked and read.
+fn Schema.rechecks(self, name: Name, column: Str) -> List<Effect> {
+  is_primary = @tables.get(name)?.primary_key().has(column) == true
+  var effects = List<Effect>()
+  for owner, table in @tables {
+    for key, constraint in table.constraints {
+      :foreign_key(target) = constraint.rule else continue
+      refers = target.table == name
+        and (target.columns.has(column) or (target.columns.is_empty() and is_primary))
+      if refers and owner != name and (constraint.is_valid or constraint.is_doubted) {
+        effects.push(Effect {
+          table: owner,
+          origin: table.origin,
+          change: :foreign_key_rechecked(key),
+        })
+      }
+    }
+  }
+
+  effects
+}

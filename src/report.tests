@@ -36,6 +36,15 @@ test "a blocking finding says why the table counts as large" {
   expect says(report_on("alter table uncounted alter id type int8"), "uncounted has no row count")
 }
 
+test "a foreign key that's checked again is named, with its own table" {
+  report = report_on(
+    "alter table small alter id type int8",
+    "alter table small add primary key (id); alter table big add foreign key (id) references small",
+  )
+  expect says(report, "big_id_fkey refers to, so every row of big is checked again.")
+  expect says(report, "ALTER TABLE big DROP CONSTRAINT big_id_fkey; 2. Add it again")
+}
+
 test "an advised step that blocks by the user's table says so" {
   expect says(report_on("alter table big add a serial", blocking: "add_column,yes"), "blocks too")
   expect not says(report_on("alter table big add a serial"), "blocks too")

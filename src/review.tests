@@ -124,6 +124,20 @@ test "a constraint blocks if it has to read the rows" {
     == "blocks"
 }
 
+test "rewriting a small table's key blocks the large table that refers to it" {
+  key = "alter table small add primary key (id), add unique (name);"
+  refer = "{key} alter table big add foreign key (id) references small {each("", "(id)")}"
+  widen = "alter table small alter id type bigint"
+  expect verdicts(widen, refer) == "blocks"
+  expect verdicts(widen, "{refer} not valid") == "safe"
+  expect verdicts(widen, "{refer} match full") == "unchecked"
+  expect verdicts("alter table small alter name type varchar(5)", refer) == "loses breaks"
+  expect verdicts(
+    "alter table small alter name type text",
+    "{key} alter table big add foreign key (name) references small (name)",
+  ) == "safe"
+}
+
 test "a key blocks unless its index is already built" {
   key = each("unique", "primary key")
   expect verdicts("alter table big add {key} (id) deferrable") == "blocks"

@@ -1,7 +1,7 @@
 // The model of the whole database, as each statement leaves it.
 part foreign_keys
 
-import ./changes { Change, Effect, Index, Mismatch, doubted, duplicate, missing }
+import ./changes { Change, Effect, Index, Mismatch, conversion_of, doubted, duplicate, missing }
 import ./names { Name }
 import ./reach { Reach }
 import ./syntax { Action, IndexDefinition, Reference, Statement }
@@ -182,7 +182,15 @@ fn Schema.alter_table(edit self, name: Name, actions: [Action], is_locked: Bool)
     }
   }
 
-  effects = made.map(change => Effect { table: name, origin: table.origin, change })
+  var effects = made.map(change => Effect { table: name, origin: table.origin, change })
+  for change in made {
+    if table.origin is :live(_)
+        and change is :type_changed(retype)
+        and conversion_of(retype) is not :relaxed {
+      effects += @rechecks(name, retype.column.name)
+    }
+  }
+
   @tables[name] = table
   effects
 }
