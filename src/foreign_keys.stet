@@ -47,7 +47,12 @@ fn Schema.has_key(self, target: Reference) -> Bool {
 }
 
 // When a column is rewritten, the other tables whose foreign keys refer to it are locked and read.
-fn Schema.rechecks(self, name: Name, column: Str) -> List<Effect> {
+fn Schema.rechecks(self, name: Name, change: Change) -> List<Effect> {
+  claim every effect in result { @tables.get(effect.table)?.origin == effect.origin }
+
+  :type_changed(retype) = change else return []
+  if conversion_of(retype) is :relaxed { return [] }
+  column = retype.column.name
   is_primary = @tables.get(name)?.primary_key().has(column) == true
   var effects = List<Effect>()
   for owner, table in @tables {

@@ -23,6 +23,11 @@ pub fn check_release(deployed: [Source], release: [Source], rules: Policy) -> Re
     if parse(source.sql) is :unparsed(_) { not result.passes() }
   }
 
+  // The history is judged from an empty schema, and the release from the schema that it left.
+  claim is_judged_from(Schema(), deployed, rules, result.deployed)
+  claim is_judged_from(at_release(deployed, rules), release, rules, result.release)
+  claim schema.is_deployed(left_by(Schema(), deployed, rules), at_release(deployed, rules))
+
   var model = Schema()
   history = judge_all(edit model, deployed, rules)
   model.begin_release(rules.rows.keys())
@@ -43,9 +48,7 @@ fn judge_all(edit model: Schema, sources: [Source], rules: Policy) -> List<Judge
 
   // Each statement is judged against the schema left by all earlier ones.
   claim identical(model, left_by(old model, sources, rules))
-  claim every at, source in sources {
-    result[at].verdict == step(left_by(old model, sources[..at], rules), source, rules).1
-  }
+  claim is_judged_from(old model, sources, rules, result)
 
   var judged = List<Judged>()
   for done, source in sources {
@@ -55,6 +58,23 @@ fn judge_all(edit model: Schema, sources: [Source], rules: Policy) -> List<Judge
   }
 
   judged
+}
+
+spec fn is_judged_from(start: Schema, sources: [Source], rules: Policy, judged: [Judged]) -> Bool {
+  judged.size == sources.size and every at, source in sources {
+    judged[at].verdict == step(left_by(start, sources[..at], rules), source, rules).1
+  }
+}
+
+spec fn at_release(deployed: [Source], rules: Policy) -> Schema {
+  released(left_by(Schema(), deployed, rules), rules)
+}
+
+// `begin_release` in a form that claims can call.
+fn released(deployed: Schema, rules: Policy) -> Schema {
+  var model = deployed
+  model.begin_release(rules.rows.keys())
+  model
 }
 
 spec fn left_by(start: Schema, sources: [Source], rules: Policy) -> Schema {

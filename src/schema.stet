@@ -21,16 +21,23 @@ pub fn Schema.new() -> Schema { Schema {} }
 
 // Marks all that exists as live: it holds data, and running code uses it.
 pub fn Schema.begin_release(edit self, counted: [Name]) {
+  claim is_deployed(old self, self)
+
   @is_in_release = true
   for name in counted {
     if not @tables.has(name) { @unseen.add_names_in(name.local) }
   }
 
-  for name, edit table in @tables {
-    table.origin = :live(name)
-    for _, edit column in table.columns { column.is_live = true }
-    for _, edit index in table.indexes { index.is_live = true }
-  }
+  for name, edit table in @tables { table.mark_live(name) }
+}
+
+// Says that `after` has just the tables of `before`, and that all of each is marked as live.
+pub spec fn is_deployed(before: Schema, after: Schema) -> Bool {
+  after.is_in_release
+    and (every name, _ in after.tables { before.tables.has(name) })
+    and every name, table in before.tables {
+      after.tables.get(name) is some(marked) and tables.is_marked_live(table, marked, name)
+    }
 }
 
 pub fn Schema.note_unchecked(edit self, sql: Str) {
@@ -183,14 +190,7 @@ fn Schema.alter_table(edit self, name: Name, actions: [Action], is_locked: Bool)
   }
 
   var effects = made.map(change => Effect { table: name, origin: table.origin, change })
-  for change in made {
-    if table.origin is :live(_)
-        and change is :type_changed(retype)
-        and conversion_of(retype) is not :relaxed {
-      effects += @rechecks(name, retype.column.name)
-    }
-  }
-
+  if table.origin is :live(_) { effects += made.flat_map(change => @rechecks(name, change)) }
   @tables[name] = table
   effects
 }

@@ -5,7 +5,7 @@ import ./changes {
   Change, Column, Index, NewConstraint, NullCheck, Origin, TypeChange, doubted, duplicate, missing,
 }
 import ./column_types { conversion }
-import ./names { quoted }
+import ./names { Name, quoted }
 import ./reach { Reach }
 import ./syntax { Action, ColumnDefinition, ConstraintDefinition, Fill, Rule }
 import ./unseen { Unseen }
@@ -18,6 +18,32 @@ pub data Table {
   constraints: Map<Text, Constraint> = Map(),
   is_doubted: Bool = false,  // whether it may be another table, which could have any names in it
   may_be_swapped: Bool = false,  // whether that happened in this release, so its origin is unknown
+}
+
+pub fn Table.mark_live(edit self, name: Name) {
+  claim is_marked_live(old self, self, name)
+
+  @origin = :live(name)
+  for _, edit column in @columns { column.is_live = true }
+  for _, edit index in @indexes { index.is_live = true }
+}
+
+// Says that the table and each of its columns and indexes is marked, and nothing else has changed.
+pub spec fn is_marked_live(before: Table, after: Table, name: Name) -> Bool {
+  identical(after, Table {
+    ..before,
+    origin: :live(name),
+    columns: after.columns,
+    indexes: after.indexes,
+  })
+    and (every key, _ in after.columns { before.columns.has(key) })
+    and (every key, _ in after.indexes { before.indexes.has(key) })
+    and (every key, column in before.columns {
+      after.columns.get(key) == Column { ..column, is_live: true }
+    })
+    and (every key, index in before.indexes {
+      after.indexes.get(key) == Index { ..index, is_live: true }
+    })
 }
 
 // `redefined` has the names that unchecked statements may have given to columns.
