@@ -1,6 +1,7 @@
 // Takes the statements through the model in order, and gives each one a verdict.
 import ./changes { Effect }
 import ./lexer { Source }
+import ./names { Name }
 import ./parser { parse }
 import ./policy { Policy }
 import ./risks { Risks, assess }
@@ -28,6 +29,15 @@ pub fn check_release(deployed: [Source], release: [Source], rules: Policy) -> Re
   claim is_judged_from(at_release(deployed, rules), release, rules, result.release)
   claim schema.is_deployed(left_by(Schema(), deployed, rules), at_release(deployed, rules))
 
+  // A statement about tables that are new in this release is never risky. A table is new unless
+  // it was deployed under its name, or the release gives that name to another table.
+  claim spares_new_tables(at_release(deployed, rules), release, rules, result.release)
+  claim every name: Name {
+    if not left_by(Schema(), deployed, rules).tables.has(name) and never_renames_to(release, name) {
+      stays_new(at_release(deployed, rules), release, rules, name)
+    }
+  }
+
   var model = Schema()
   history = judge_all(edit model, deployed, rules)
   model.begin_release(rules.rows.keys())
@@ -41,7 +51,11 @@ spec fn accounts_for(judged: [Judged], sources: [Source]) -> Bool {
   }
 }
 
-pub fn Review.passes(self) -> Bool { @release.all(judged => judged.verdict is :safe) }
+pub fn Review.passes(self) -> Bool {
+  claim result == every judged in @release { judged.verdict is :safe }
+
+  @release.all(judged => judged.verdict is :safe)
+}
 
 fn judge_all(edit model: Schema, sources: [Source], rules: Policy) -> List<Judged> {
   claim accounts_for(result, sources)
@@ -49,10 +63,28 @@ fn judge_all(edit model: Schema, sources: [Source], rules: Policy) -> List<Judge
   // Each statement is judged against the schema left by all earlier ones.
   claim identical(model, left_by(old model, sources, rules))
   claim is_judged_from(old model, sources, rules, result)
+  claim spares_new_tables(old model, sources, rules, result)
+  claim every name: Name {
+    if (old model).origin_of(name) is :new and never_renames_to(sources, name) {
+      stays_new(old model, sources, rules, name)
+    }
+  }
 
   var judged = List<Judged>()
   for done, source in sources {
     invariant identical(model, left_by(old model, sources[..done], rules))
+    invariant judged.size == done
+    invariant every at in 0..done {
+      is_spared(left_by(old model, sources[..at], rules), sources[at].sql, judged[at].verdict)
+    }
+
+    invariant every name: Name {
+      if (old model).origin_of(name) is :new and never_renames_to(sources, name) {
+        every at in 0..=done {
+          left_by(old model, sources[..at], rules).origin_of(name) is :new
+        }
+      }
+    }
 
     judged.push(Judged { source, verdict: judge(edit model, source, rules) })
   }
@@ -64,6 +96,37 @@ spec fn is_judged_from(start: Schema, sources: [Source], rules: Policy, judged: 
   judged.size == sources.size and every at, source in sources {
     judged[at].verdict == step(left_by(start, sources[..at], rules), source, rules).1
   }
+}
+
+spec fn spares_new_tables(
+  start: Schema,
+  sources: [Source],
+  rules: Policy,
+  judged: [Judged],
+) -> Bool {
+  judged.size == sources.size and every at, source in sources {
+    is_spared(left_by(start, sources[..at], rules), source.sql, judged[at].verdict)
+  }
+}
+
+spec fn is_spared(model: Schema, sql: Str, verdict: Verdict) -> Bool {
+  if parse(sql) is :parsed(statement) and model.is_all_new(statement) {
+    verdict is not :risky(_)
+  } else {
+    true
+  }
+}
+
+spec fn stays_new(start: Schema, sources: [Source], rules: Policy, name: Name) -> Bool {
+  every at in 0..=sources.size { left_by(start, sources[..at], rules).origin_of(name) is :new }
+}
+
+spec fn never_renames_to(sources: [Source], name: Name) -> Bool {
+  every source in sources { former_name(source.sql, name) == name }
+}
+
+spec fn former_name(sql: Str, name: Name) -> Name {
+  if parse(sql) is :parsed(:rename_table(from, to)) and to == name { from } else { name }
 }
 
 spec fn at_release(deployed: [Source], rules: Policy) -> Schema {
@@ -90,6 +153,14 @@ fn step(start: Schema, source: Source, rules: Policy) -> (Schema, Verdict) {
 }
 
 fn judge(edit model: Schema, source: Source, rules: Policy) -> Verdict {
+  claim is_spared(old model, source.sql, result)
+
+  // A table becomes live only by the renaming of one that was, whether or not this is unchecked.
+  claim every name: Name {
+    former = if result is :unchecked(_) { name } else { former_name(source.sql, name) }
+    not model.tables.has(name) or model.origin_of(name) == (old model).origin_of(former)
+  }
+
   if source.opens_file { model.end_transaction() }
   verdict = judge_sql(edit model, source.sql, rules)
   if verdict is :unchecked(_) { model.note_unchecked(source.sql) }
@@ -97,6 +168,12 @@ fn judge(edit model: Schema, source: Source, rules: Policy) -> Verdict {
 }
 
 fn judge_sql(edit model: Schema, sql: Str, rules: Policy) -> Verdict {
+  claim if effects_of(old model, sql) is some(effects) {
+    is_verdict_on(effects, rules, result)
+  } else {
+    result is :unchecked(_)
+  }
+
   statement = match parse(sql) {
     :parsed(understood) => understood
     :unparsed(reason) => return :unchecked(reason)
@@ -107,4 +184,28 @@ fn judge_sql(edit model: Schema, sql: Str, rules: Policy) -> Verdict {
     .map(effect => Finding { effect, risks: assess(effect, rules) })
     .filter(finding => finding.risks.any())
   if findings.is_empty() { :safe } else { :risky(findings) }
+}
+
+// Any risky effect makes its statement risky, and is one of its findings. Nothing else does.
+spec fn is_verdict_on(effects: [Effect], rules: Policy, verdict: Verdict) -> Bool {
+  match verdict {
+    :unchecked(_) => false
+    :safe => every effect in effects { assess(effect, rules) == Risks {} }
+    :risky(findings) => not findings.is_empty()
+      and (every effect in effects {
+        assess(effect, rules) == Risks {} or any finding in findings { finding.effect == effect }
+      })
+      and every finding in findings {
+        effects.has(finding.effect)
+          and finding.risks == assess(finding.effect, rules)
+          and finding.risks != Risks {}
+      }
+  }
+}
+
+// What a statement does, for claims. It's none if the statement can't be parsed, or doesn't fit.
+fn effects_of(start: Schema, sql: Str) -> List<Effect>? {
+  :parsed(statement) = parse(sql) else return none
+  var model = start
+  model.apply(statement) catch _ { return none }
 }

@@ -1,7 +1,9 @@
 // The model of the whole database, as each statement leaves it.
 part foreign_keys
 
-import ./changes { Change, Effect, Index, Mismatch, conversion_of, doubted, duplicate, missing }
+import ./changes {
+  Change, Effect, Index, Mismatch, Origin, conversion_of, doubted, duplicate, missing,
+}
 import ./names { Name }
 import ./reach { Reach }
 import ./syntax { Action, IndexDefinition, Reference, Statement }
@@ -41,6 +43,8 @@ pub spec fn is_deployed(before: Schema, after: Schema) -> Bool {
 }
 
 pub fn Schema.note_unchecked(edit self, sql: Str) {
+  claim every name: Name { @origin_of(name) == (old self).origin_of(name) }
+
   @holds_lock = true
   @unseen.add_names_in(sql)
   reach = Reach.of(sql) else return
@@ -57,6 +61,24 @@ pub fn Schema.end_transaction(edit self) {
   @holds_lock = false
 }
 
+pub spec fn Schema.origin_of(self, name: Name) -> Origin { @tables.get(name)?.origin else :new }
+
+// Says that no table which the statement names, or whose index it names, is from before the
+// release.
+pub spec fn Schema.is_all_new(self, statement: Statement) -> Bool {
+  match statement {
+    :begin | :commit | :set_timeout | :create_table(_, _, _) => true
+    :drop_tables(named, _) | :truncate(named) => every name in named { @origin_of(name) is :new }
+    :rename_table(name, _) | :alter_table(name, _) => @origin_of(name) is :new
+    :create_index(definition) => @origin_of(definition.table) is :new
+    :drop_indexes(named, _, _) => every index in named {
+      every name, table in @tables {
+        if name.space == index.space and table.indexes.has(index.local) { table.origin is :new }
+      }
+    }
+  }
+}
+
 // Fails with a Mismatch if the statement doesn't fit.
 pub fn Schema.apply(edit self, statement: Statement) -> List<Effect> {
   // As in the database, a statement happens entirely or not at all.
@@ -68,6 +90,10 @@ pub fn Schema.apply(edit self, statement: Statement) -> List<Effect> {
       former = if statement is :rename_table(from, to) and to == name { from } else { name }
       table.origin == ((old @tables).get(former)?.origin else :new)
     }
+  }
+
+  claim if succeeds and (old self).is_all_new(statement) {
+    every effect in result { effect.origin is :new }
   }
 
   if @has_begun and is_concurrent(statement) {
@@ -129,6 +155,10 @@ fn Schema.carry_out(edit self, statement: Statement, is_locked: Bool) -> List<Ef
   // A change is judged by the origin of the table that it's made to.
   claim if succeeds {
     every effect in result { (old @tables).get(effect.table)?.origin == effect.origin }
+  }
+
+  claim if succeeds and (old self).is_all_new(statement) {
+    every effect in result { effect.origin is :new }
   }
 
   match statement {
