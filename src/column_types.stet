@@ -45,9 +45,7 @@ pub table Conversion | keeps_values: Bool {
 
 pub fn conversion(before: ColumnType, after: ColumnType) -> Conversion {
   // A change that's said to keep the values has room for every one of them.
-  claim every value: Value {
-    if result.keeps_values and holds(before, value) { holds(after, value) }
-  }
+  claim if result.keeps_values { has_room_for(after, before) }
 
   claim if before == after { result is :relaxed }
 
@@ -78,6 +76,12 @@ type Value =
   | float(needs_double: Bool)
   | characters(count: Size)
   | opaque(type_name: Text)
+
+pub spec fn has_room_for(after: ColumnType, before: ColumnType) -> Bool {
+  every value: Value {
+    if holds(before, value) { holds(after, value) }
+  }
+}
 
 spec fn holds(column_type: ColumnType, value: Value) -> Bool {
   match (column_type, value) {

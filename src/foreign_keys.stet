@@ -1,7 +1,28 @@
 // Keeps foreign keys in step with the tables that they refer to.
 part of schema
 
-fn Schema.update_foreign_keys(edit self, effect: Effect) {
+fn Schema.update_foreign_keys(edit self, effects: [Effect]) {
+  claim has_same_columns(old self, self)
+
+  for effect in effects {
+    invariant has_same_columns(old self, self)
+
+    @follow(effect)
+  }
+}
+
+spec fn has_same_columns(before: Schema, after: Schema) -> Bool {
+  (every name, _ in after.tables { before.tables.has(name) })
+    and every name, table in before.tables {
+      after.tables.get(name) is some(kept)
+        and kept.origin == table.origin
+        and identical(kept.columns, table.columns)
+    }
+}
+
+fn Schema.follow(edit self, effect: Effect) {
+  claim has_same_columns(old self, self)
+
   match effect.change {
     :table_renamed(to) => @edit_references(effect.table, target => target.table = to)
     :column_renamed(column, to) => @edit_references(

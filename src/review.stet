@@ -1,5 +1,6 @@
 // Takes the statements through the model in order, and gives each one a verdict.
 import ./changes { Effect }
+import ./harms { keeps_tables }
 import ./lexer { Source }
 import ./names { Name }
 import ./parser { parse }
@@ -38,6 +39,12 @@ pub fn check_release(deployed: [Source], release: [Source], rules: Policy) -> Re
     }
   }
 
+  // A release that passes leaves every deployed table and column, with room for all of its values.
+  claim if result.passes() {
+    start = at_release(deployed, rules)
+    keeps_tables(start, left_by(start, release, rules))
+  }
+
   var model = Schema()
   history = judge_all(edit model, deployed, rules)
   model.begin_release(rules.rows.keys())
@@ -70,10 +77,13 @@ fn judge_all(edit model: Schema, sources: [Source], rules: Policy) -> List<Judge
     }
   }
 
+  claim if every each in result { each.verdict is :safe } { keeps_tables(old model, model) }
+
   var judged = List<Judged>()
   for done, source in sources {
     invariant identical(model, left_by(old model, sources[..done], rules))
     invariant judged.size == done
+    invariant if every each in judged { each.verdict is :safe } { keeps_tables(old model, model) }
     invariant every at in 0..done {
       is_spared(left_by(old model, sources[..at], rules), sources[at].sql, judged[at].verdict)
     }
@@ -154,6 +164,7 @@ fn step(start: Schema, source: Source, rules: Policy) -> (Schema, Verdict) {
 
 fn judge(edit model: Schema, source: Source, rules: Policy) -> Verdict {
   claim is_spared(old model, source.sql, result)
+  claim if result is :safe { keeps_tables(old model, model) }
 
   // A table becomes live only by the renaming of one that was, whether or not this is unchecked.
   claim every name: Name {

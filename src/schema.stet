@@ -4,6 +4,7 @@ part foreign_keys
 import ./changes {
   Change, Effect, Index, Mismatch, Origin, conversion_of, doubted, duplicate, missing,
 }
+import ./harms { any_destructive, keeps_tables }
 import ./names { Name }
 import ./reach { Reach }
 import ./syntax { Action, IndexDefinition, Reference, Statement }
@@ -79,22 +80,26 @@ pub spec fn Schema.is_all_new(self, statement: Statement) -> Bool {
   }
 }
 
+pub spec fn keeps_origins(before: Schema, after: Schema, statement: Statement) -> Bool {
+  every name, table in after.tables {
+    former = if statement is :rename_table(from, to) and to == name { from } else { name }
+    table.origin == before.origin_of(former)
+  }
+}
+
 // Fails with a Mismatch if the statement doesn't fit.
 pub fn Schema.apply(edit self, statement: Statement) -> List<Effect> {
   // As in the database, a statement happens entirely or not at all.
   claim if fails { identical(self, old self) }
 
   // A table is new when it's created, and keeps its origin from then on, even if it's renamed.
-  claim if succeeds {
-    every name, table in @tables {
-      former = if statement is :rename_table(from, to) and to == name { from } else { name }
-      table.origin == ((old @tables).get(former)?.origin else :new)
-    }
-  }
+  claim if succeeds { keeps_origins(old self, self, statement) }
 
   claim if succeeds and (old self).is_all_new(statement) {
     every effect in result { effect.origin is :new }
   }
+
+  claim if succeeds { keeps_tables(old self, self) or any_destructive(result) }
 
   if @has_begun and is_concurrent(statement) {
     fail Mismatch { reason: "CONCURRENTLY can't run inside a transaction" }
@@ -109,7 +114,7 @@ pub fn Schema.apply(edit self, statement: Statement) -> List<Effect> {
 
   is_locked = @holds_lock or takes_lock(statement)
   effects = @carry_out(statement, is_locked)
-  for effect in effects { @update_foreign_keys(effect) }
+  @update_foreign_keys(effects)
 
   // A concurrent statement shows that the file isn't being run as one transaction.
   if statement is :commit or is_concurrent(statement) {
@@ -151,6 +156,7 @@ fn takes_lock(statement: Statement) -> Bool {
 
 fn Schema.carry_out(edit self, statement: Statement, is_locked: Bool) -> List<Effect> {
   claim if fails { identical(self, old self) }
+  claim if succeeds { keeps_origins(old self, self, statement) }
 
   // A change is judged by the origin of the table that it's made to.
   claim if succeeds {
@@ -160,6 +166,8 @@ fn Schema.carry_out(edit self, statement: Statement, is_locked: Bool) -> List<Ef
   claim if succeeds and (old self).is_all_new(statement) {
     every effect in result { effect.origin is :new }
   }
+
+  claim if succeeds { keeps_tables(old self, self) or any_destructive(result) }
 
   match statement {
     :begin | :commit | :set_timeout => []
@@ -211,6 +219,8 @@ fn Schema.rename_table(edit self, name: Name, to: Name) -> Effect {
 }
 
 fn Schema.alter_table(edit self, name: Name, actions: [Action], is_locked: Bool) -> List<Effect> {
+  claim if succeeds { keeps_tables(old self, self) or any_destructive(result) }
+
   var table: Table = @table(name)  // A copy, in case a later action doesn't fit.
   var made = table.alter(actions, @redefined)
   for edit change in made {

@@ -5,6 +5,7 @@ import ./changes {
   Change, Column, Index, NewConstraint, NullCheck, Origin, TypeChange, doubted, duplicate, missing,
 }
 import ./column_types { conversion }
+import ./harms { is_destructive, keeps_columns }
 import ./names { Name, quoted }
 import ./reach { Reach }
 import ./syntax { Action, ColumnDefinition, ConstraintDefinition, Fill, Rule }
@@ -49,6 +50,9 @@ pub spec fn is_marked_live(before: Table, after: Table, name: Name) -> Bool {
 // `redefined` has the names that unchecked statements may have given to columns.
 pub fn Table.alter(edit self, actions: [Action], redefined: Unseen) -> List<Change> {
   claim @origin == old @origin
+  claim if succeeds {
+    keeps_columns(old self, self) or any change in result { is_destructive(change) }
+  }
 
   // PostgreSQL does a statement's drops first and its constraints last, wherever they're written.
   var made = @apply_all(actions.filter(action => phase(action) is :drops), redefined)
@@ -81,7 +85,18 @@ fn Table.constraints_in(self, action: Action) -> List<Action> {
 }
 
 fn Table.apply_all(edit self, actions: [Action], redefined: Unseen) -> List<Change> {
-  actions.filter_map(action => @apply(action, redefined))
+  claim if succeeds {
+    keeps_columns(old self, self) or any change in result { is_destructive(change) }
+  }
+
+  var made = List<Change>()
+  for action in actions {
+    invariant keeps_columns(old self, self) or any change in made { is_destructive(change) }
+
+    if @apply(action, redefined) is some(change) { made.push(change) }
+  }
+
+  made
 }
 
 // Returns the name in a DROP ... IF EXISTS that finds nothing to drop.
@@ -95,6 +110,10 @@ pub fn Table.skipped_drop(self, action: Action) -> Text? {
 
 // Returns none for an action that has nothing to do.
 fn Table.apply(edit self, action: Action, redefined: Unseen) -> Change? {
+  claim if succeeds {
+    keeps_columns(old self, self) or (result is some(change) and is_destructive(change))
+  }
+
   if @origin is :live(_) { @need_certainty(action) }
   if @skipped_drop(action) is not none { return none }
   match action {
