@@ -4,6 +4,10 @@ part of tables
 // A unique constraint also has an index of the same name.
 pub data Constraint { rule: Rule, columns: List<Text>, is_valid: Bool, is_doubted: Bool = false }
 
+fn Constraint.requires(self, column: Str) -> Bool {
+  @rule is :check(required) and required.has(column)
+}
+
 pub fn Table.has_primary_key(self) -> Bool {
   @constraints.any((_, each) => each.rule is :unique(true, _))
 }
@@ -18,9 +22,13 @@ pub fn Table.primary_key(self) -> List<Text> {
 }
 
 fn Table.null_check(self, column: Str) -> NullCheck {
-  checks = @constraints.filter((_, each) => each.rule is :check(required) and required.has(column))
-  if checks.is_empty() { return :absent }
-  if checks.any((_, each) => each.is_valid) { :all_rows } else { :new_rows_only }
+  claim (result is not :absent) == any _, each in @constraints { each.requires(column) }
+  claim (result is :all_rows)
+    == any _, each in @constraints { each.requires(column) and each.is_valid }
+
+  if not @constraints.any((_, each) => each.requires(column)) { return :absent }
+  is_valid = @constraints.any((_, each) => each.requires(column) and each.is_valid)
+  if is_valid { :all_rows } else { :new_rows_only }
 }
 
 fn Table.add_constraint(edit self, definition: ConstraintDefinition) -> Change {

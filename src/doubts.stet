@@ -81,10 +81,14 @@ fn Table.need_certainty(self, action: Action) {
 
 // A live column that's taken to allow nulls is already the worst case.
 fn Table.need_certain_nulls(self, name: Str) {
+  claim if succeeds {
+    every _, each in @constraints { not (each.requires(name) and each.is_doubted) }
+  }
+
   column = @column(name)
   if column.is_not_null or not column.is_live { @need_certain_column(name) }
   for key, constraint in @constraints {
-    if constraint.rule is :check(required) and required.has(name) { @need_certain_constraint(key) }
+    if constraint.requires(name) { @need_certain_constraint(key) }
   }
 }
 

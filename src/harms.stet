@@ -1,8 +1,11 @@
 // What must never pass as safe. It's said here in terms of the schema and the SQL, and without the
 // rules in src/risks.stet, so that claims can hold those rules to it.
-import ./changes { Change, Effect, conversion_of }
-import ./column_types { has_room_for }
+import ./changes { Change, Effect, Origin, conversion_of }
+import ./column_types { conversion, has_room_for }
+import ./policy { Operation, Policy }
+import ./risks { breaks_code, operation_of }
 import ./schema { Schema }
+import ./syntax { Action, IndexDefinition, Statement }
 import ./tables { Table }
 
 // Every live table and column is still there under its name, with room for all of its values.
@@ -36,4 +39,93 @@ pub spec fn is_destructive(change: Change) -> Bool {
 
 pub spec fn any_destructive(effects: [Effect]) -> Bool {
   any effect in effects { effect.origin is :live(_) and is_destructive(effect.change) }
+}
+
+// Statements that mustn't pass, whatever an unchecked one may have changed. Of the ALTER TABLEs,
+// this covers those that have one action.
+pub spec fn needs_warning(model: Schema, statement: Statement, rules: Policy) -> Bool {
+  match statement {
+    :truncate(named) => any name in named { model.origin_of(name) is :live(_) }
+    :create_index(definition) => not definition.is_concurrent
+      and not (definition.if_missing and may_skip(model, definition))
+      and blocks_large(model.origin_of(definition.table), :create_index, rules)
+    :alter_table(name, [action]) => model.tables.get(name) is some(table)
+      and table.origin is :live(_)
+      and (demands_value(table, action)
+        or (row_scan(table, action) is some(operation)
+          and blocks_large(table.origin, operation, rules)))
+    else => false
+  }
+}
+
+spec fn blocks_large(origin: Origin, operation: Operation, rules: Policy) -> Bool {
+  :live(name) = origin else return false
+  is_small = rules.rows.get(name) is some(rows) and rows < rules.large
+  (rules.blocking.get(operation) else true) and not is_small
+}
+
+// IF NOT EXISTS builds nothing only if an index of that name is certain to be there.
+pub spec fn may_skip(model: Schema, definition: IndexDefinition) -> Bool {
+  name = definition.name else return true
+  any owner, table in model.tables {
+    owner.space == definition.table.space and table.indexes.get(name)?.is_doubted == false
+  }
+}
+
+// The operation by which an action may read every row while it holds the table's lock.
+pub spec fn row_scan(table: Table, action: Action) -> Operation? {
+  match action {
+    :add_column(definition, false) if definition.fill is :volatile(_) | :generated =>
+      :add_computed_column
+    :set_type(name, to, formula)
+      if table.columns.get(name) is some(column)
+        and (column.is_doubted
+          or formula is not none
+          or conversion(column.column_type, to) is not :relaxed) => :rewrite_type
+    :set_not_null(name)
+      if may_be_null(table, name) and not has_check(table, name, must_be_valid: true) =>
+        :set_not_null
+    :add_constraint(definition) => match definition.rule {
+      :check(_) if definition.is_valid => :add_check
+      :foreign_key(_) if definition.is_valid and not definition.is_inline => :add_foreign_key
+      :unique(_, none) => :add_unique
+      else => none
+    }
+    else => none
+  }
+}
+
+// Says that an insert or an update which works today may be refused for a null.
+pub spec fn demands_value(table: Table, action: Action) -> Bool {
+  match action {
+    :add_column(definition, false) => definition.is_not_null and definition.fill is :null
+    :set_not_null(name) => table.columns.get(name)?.is_live == true
+      and may_be_null(table, name)
+      and not has_check(table, name, must_be_valid: false)
+    :set_default(name, :null) => table.columns.get(name) is some(column)
+      and (column.is_doubted or (column.is_not_null and column.fill is not :null))
+    else => false
+  }
+}
+
+spec fn may_be_null(table: Table, name: Str) -> Bool {
+  table.columns.get(name) is some(column) and (column.is_doubted or not column.is_not_null)
+}
+
+// Says that a CHECK which isn't in doubt keeps nulls out of the column.
+spec fn has_check(table: Table, name: Str, must_be_valid: Bool) -> Bool {
+  any _, constraint in table.constraints {
+    constraint.rule is :check(required)
+      and required.has(name)
+      and not constraint.is_doubted
+      and (constraint.is_valid or not must_be_valid)
+  }
+}
+
+// Says that the changes show what the action may do to a live table, for the rules to judge.
+pub spec fn reveals(changes: [Change], table: Table, action: Action) -> Bool {
+  table.origin is :new
+    or ((not demands_value(table, action) or any change in changes { breaks_code(change) })
+      and (row_scan(table, action) is none
+        or any change in changes { row_scan(table, action) == operation_of(change) }))
 }

@@ -1,6 +1,6 @@
 // Takes the statements through the model in order, and gives each one a verdict.
 import ./changes { Effect }
-import ./harms { keeps_tables }
+import ./harms { keeps_tables, needs_warning }
 import ./lexer { Source }
 import ./names { Name }
 import ./parser { parse }
@@ -45,6 +45,9 @@ pub fn check_release(deployed: [Source], release: [Source], rules: Policy) -> Re
     keeps_tables(start, left_by(start, release, rules))
   }
 
+  // Nor does a statement pass if it empties a live table, scans a large one or demands a new value.
+  claim warns_of_harm(at_release(deployed, rules), release, rules, result.release)
+
   var model = Schema()
   history = judge_all(edit model, deployed, rules)
   model.begin_release(rules.rows.keys())
@@ -71,6 +74,7 @@ fn judge_all(edit model: Schema, sources: [Source], rules: Policy) -> List<Judge
   claim identical(model, left_by(old model, sources, rules))
   claim is_judged_from(old model, sources, rules, result)
   claim spares_new_tables(old model, sources, rules, result)
+  claim warns_of_harm(old model, sources, rules, result)
   claim every name: Name {
     if (old model).origin_of(name) is :new and never_renames_to(sources, name) {
       stays_new(old model, sources, rules, name)
@@ -86,6 +90,15 @@ fn judge_all(edit model: Schema, sources: [Source], rules: Policy) -> List<Judge
     invariant if every each in judged { each.verdict is :safe } { keeps_tables(old model, model) }
     invariant every at in 0..done {
       is_spared(left_by(old model, sources[..at], rules), sources[at].sql, judged[at].verdict)
+    }
+
+    invariant every at in 0..done {
+      is_warned(
+        left_by(old model, sources[..at], rules),
+        sources[at].sql,
+        rules,
+        judged[at].verdict,
+      )
     }
 
     invariant every name: Name {
@@ -127,6 +140,17 @@ spec fn is_spared(model: Schema, sql: Str, verdict: Verdict) -> Bool {
   }
 }
 
+spec fn warns_of_harm(start: Schema, sources: [Source], rules: Policy, judged: [Judged]) -> Bool {
+  judged.size == sources.size and every at, source in sources {
+    is_warned(left_by(start, sources[..at], rules), source.sql, rules, judged[at].verdict)
+  }
+}
+
+spec fn is_warned(model: Schema, sql: Str, rules: Policy, verdict: Verdict) -> Bool {
+  :parsed(statement) = parse(sql) else return verdict is :unchecked(_)
+  verdict is not :safe or not needs_warning(model, statement, rules)
+}
+
 spec fn stays_new(start: Schema, sources: [Source], rules: Policy, name: Name) -> Bool {
   every at in 0..=sources.size { left_by(start, sources[..at], rules).origin_of(name) is :new }
 }
@@ -164,6 +188,7 @@ fn step(start: Schema, source: Source, rules: Policy) -> (Schema, Verdict) {
 
 fn judge(edit model: Schema, source: Source, rules: Policy) -> Verdict {
   claim is_spared(old model, source.sql, result)
+  claim is_warned(old model, source.sql, rules, result)
   claim if result is :safe { keeps_tables(old model, model) }
 
   // A table becomes live only by the renaming of one that was, whether or not this is unchecked.

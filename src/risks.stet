@@ -100,7 +100,7 @@ fn loses_data(change: Change) -> Bool {
 }
 
 // Running code was written for the schema from before the release, and may use all of it.
-fn breaks_code(change: Change) -> Bool {
+pub fn breaks_code(change: Change) -> Bool {
   match change {
     :table_dropped | :table_renamed(_) | :required_default_dropped(_) => true
     :column_added(column) => column.is_not_null and may_get_null(column)

@@ -4,9 +4,11 @@ part foreign_keys
 import ./changes {
   Change, Effect, Index, Mismatch, Origin, conversion_of, doubted, duplicate, missing,
 }
-import ./harms { any_destructive, keeps_tables }
+import ./harms { any_destructive, keeps_tables, needs_warning }
 import ./names { Name }
+import ./policy { Policy }
 import ./reach { Reach }
+import ./risks { assess }
 import ./syntax { Action, IndexDefinition, Reference, Statement }
 import ./tables { Table }
 import ./unseen { Unseen }
@@ -87,6 +89,14 @@ pub spec fn keeps_origins(before: Schema, after: Schema, statement: Statement) -
   }
 }
 
+pub spec fn shows_risks(before: Schema, statement: Statement, effects: [Effect]) -> Bool {
+  every rules: Policy {
+    if needs_warning(before, statement, rules) {
+      any effect in effects { assess(effect, rules).any() }
+    }
+  }
+}
+
 // Fails with a Mismatch if the statement doesn't fit.
 pub fn Schema.apply(edit self, statement: Statement) -> List<Effect> {
   // As in the database, a statement happens entirely or not at all.
@@ -100,6 +110,7 @@ pub fn Schema.apply(edit self, statement: Statement) -> List<Effect> {
   }
 
   claim if succeeds { keeps_tables(old self, self) or any_destructive(result) }
+  claim if succeeds { shows_risks(old self, statement, result) }
 
   if @has_begun and is_concurrent(statement) {
     fail Mismatch { reason: "CONCURRENTLY can't run inside a transaction" }
@@ -168,6 +179,7 @@ fn Schema.carry_out(edit self, statement: Statement, is_locked: Bool) -> List<Ef
   }
 
   claim if succeeds { keeps_tables(old self, self) or any_destructive(result) }
+  claim if succeeds { shows_risks(old self, statement, result) }
 
   match statement {
     :begin | :commit | :set_timeout => []

@@ -5,7 +5,7 @@ import ./changes {
   Change, Column, Index, NewConstraint, NullCheck, Origin, TypeChange, doubted, duplicate, missing,
 }
 import ./column_types { conversion }
-import ./harms { is_destructive, keeps_columns }
+import ./harms { is_destructive, keeps_columns, reveals }
 import ./names { Name, quoted }
 import ./reach { Reach }
 import ./syntax { Action, ColumnDefinition, ConstraintDefinition, Fill, Rule }
@@ -54,6 +54,8 @@ pub fn Table.alter(edit self, actions: [Action], redefined: Unseen) -> List<Chan
     keeps_columns(old self, self) or any change in result { is_destructive(change) }
   }
 
+  claim if succeeds and actions is [action] { reveals(result, old self, action) }
+
   // PostgreSQL does a statement's drops first and its constraints last, wherever they're written.
   var made = @apply_all(actions.filter(action => phase(action) is :drops), redefined)
   constraints = actions.flat_map(action => @constraints_in(action))
@@ -89,8 +91,13 @@ fn Table.apply_all(edit self, actions: [Action], redefined: Unseen) -> List<Chan
     keeps_columns(old self, self) or any change in result { is_destructive(change) }
   }
 
+  claim if actions.is_empty() { identical(self, old self) }
+  claim if succeeds and actions is [action] { reveals(result, old self, action) }
+
   var made = List<Change>()
-  for action in actions {
+  for done, action in actions {
+    invariant if done == 0 { identical(self, old self) }
+    invariant if done > 0 { reveals(made, old self, actions[0]) }
     invariant keeps_columns(old self, self) or any change in made { is_destructive(change) }
 
     if @apply(action, redefined) is some(change) { made.push(change) }
@@ -112,6 +119,10 @@ pub fn Table.skipped_drop(self, action: Action) -> Text? {
 fn Table.apply(edit self, action: Action, redefined: Unseen) -> Change? {
   claim if succeeds {
     keeps_columns(old self, self) or (result is some(change) and is_destructive(change))
+  }
+
+  claim if succeeds {
+    reveals(if result is some(change) { [change] } else { [] }, old self, action)
   }
 
   if @origin is :live(_) { @need_certainty(action) }
