@@ -1,4 +1,6 @@
 // Cuts SQL into tokens, and a migration file into the statements that deploying it runs.
+part lexer_claims
+
 import scan
 
 pub type Section = up | rollback
@@ -36,22 +38,41 @@ pub fn tokenize(sql: Str) -> List<Token> {
 
 // Leaves out the statements in a rollback, so that nothing later can judge or count them.
 pub fn split_statements(file: Str, contents: Str) -> List<Source> {
+  claim {
+    whole = contents.trim_prefix("\u{feff}")
+    spell_all(result, statements_in(tokens_from(scan.new(whole)), :up), whole)
+  }
+
   text = contents.trim_prefix("\u{feff}")
   lines = scan.LineIndex.new(text)
   var input = scan.new(text), sources = List<Source>(), section = Section.up
+  spec all = statements_in(tokens_from(input), :up)
+  spec var done: [[Token]] = []
   var next = next_token(edit input)
   while next is some(first) {
+    invariant spell_all(sources, done, text)
+    invariant all == done + statements_in(with_next(next, input), section)
+
+    spec ahead = with_next(next, input)
     next = next_token(edit input)
     if first.kind is :marker(begun) { section = begun }
     if first.ends_statement() { continue }
     var last = first
+    spec var size = 1
     while next is some(token) and not token.ends_statement() {
+      invariant 1 <= size <= ahead.size
+        and ahead[size..] == with_next(next, input)
+        and ahead[size - 1] == last
+      invariant 1 + statement_size(ahead[1..]) == size + statement_size(ahead[size..])
+
+      spec size += 1
       last = token
       next = next_token(edit input)
     }
 
     // What's never closed may hide an up section, so it's kept for the parser to refuse.
     if section is :rollback and last.kind is not :unclosed { continue }
+    spec done += [ahead[..size]]
     sources.push(Source {
       file,
       line: lines.line_at(first.start),
@@ -64,7 +85,11 @@ pub fn split_statements(file: Str, contents: Str) -> List<Source> {
 }
 
 fn next_token(edit input: scan.Scanner) -> Token? {
+  claim result is none or input.remaining() < old input.remaining()
+
   loop {
+    invariant input.remaining() <= old input.remaining()
+
     input.skip_while(spaces)
     start = input.offset()
     if input.eat("--") {
