@@ -31,9 +31,20 @@ const line_ends = ascii_set("\r\n")
 const operator_bytes = ascii_set("+-*/<>=~!@#%^&|?")
 
 pub fn tokenize(sql: Str) -> List<Token> {
+  claim result == tokens_from(scan.new(sql))
+  claim cover(result, sql.bytes, 0)
+
   var input = scan.new(sql), tokens = List<Token>()
-  while next_token(edit input) is some(token) { tokens.push(token) }
-  tokens
+  loop {
+    invariant scans(input, sql)
+    invariant tokens_from(scan.new(sql)) == tokens + tokens_from(input)
+    invariant if cover(tokens_from(input), sql.bytes, input.offset()) {
+      cover(tokens_from(scan.new(sql)), sql.bytes, 0)
+    }
+
+    token = next_token(edit input) else return tokens
+    tokens.push(token)
+  }
 }
 
 // Leaves out the statements in a rollback, so that nothing later can judge or count them.
@@ -86,14 +97,23 @@ pub fn split_statements(file: Str, contents: Str) -> List<Source> {
 
 fn next_token(edit input: scan.Scanner) -> Token? {
   claim result is none or input.remaining() < old input.remaining()
+  claim if scans(old input, old input.text) {
+    scans(input, old input.text) and match result {
+      some(token) => is_next(token, input.text.bytes, old input.offset())
+        and token.start + token.text.size == input.offset()
+      none => is_blank(input.text.bytes, old input.offset(), input.text.size)
+    }
+  }
 
   loop {
-    invariant input.remaining() <= old input.remaining()
+    invariant skips_blanks(old input, input)
 
-    input.skip_while(spaces)
+    skip_spaces(edit input)
+    spec before = input
     start = input.offset()
     if input.eat("--") {
-      comment = input.eat_until_one_of(line_ends)
+      comment = rest_of_line(edit input)
+      prove skips_blanks(before, input)
       if section_named(comment) is some(section) and begins_line(input.text, start) {
         return Token { kind: :marker(section), text: input.text_since(start), start }
       }
@@ -101,11 +121,31 @@ fn next_token(edit input: scan.Scanner) -> Token? {
       if not close_comment(edit input) {
         return Token { kind: :unclosed, text: input.text_since(start), start }
       }
+
+      prove skips_blanks(before, input)
     } else {
       kind = try read_token(edit input)
       return Token { kind, text: input.text_since(start), start }
     }
   }
+}
+
+fn skip_spaces(edit input: scan.Scanner) {
+  claim skips_blanks(old input, input)
+
+  input.skip_while(spaces)
+  proof if scans(old input, old input.text) {
+    spaces_are_blank(input.text.bytes, old input.offset(), input.offset())
+  }
+}
+
+fn rest_of_line(edit input: scan.Scanner) -> Str {
+  claim moves_on(old input, input)
+  claim if scans(old input, old input.text) {
+    input.offset() == line_end(input.text.bytes, old input.offset())
+  }
+
+  input.eat_until_one_of(line_ends)
 }
 
 fn section_named(comment: Str) -> Section? {
@@ -130,17 +170,18 @@ fn begins_line(text: Str, start: Size) -> Bool {
 }
 
 fn read_token(edit input: scan.Scanner) -> TokenKind? {
+  claim moves_on(old input, input)
+  claim (result is none) == (old input.remaining() == 0)
+  claim result is none or input.remaining() < old input.remaining()
+  claim result is not some(:marker(_))
+
   if input.eat("'") { return close_quote(edit input, "'", :string) }
   if input.eat("\"") { return close_quote(edit input, "\"", :quoted_name) }
   if input.eat("E'") or input.eat("e'") {
     return close_quote(edit input, "'", :string, has_escapes: true)
   }
 
-  if dollar_tag(input.rest) is some(tag) {
-    _ = input.eat(tag)
-    _ = input.eat_until_text(tag)
-    return if input.eat(tag) { :string } else { :unclosed }
-  }
+  if dollar_tag(input.rest) is some(tag) { return read_dollar_quote(edit input, tag) }
 
   if input.eat("::") { return :punctuation }
   if not input.eat_while(digits).is_empty() {
@@ -149,7 +190,12 @@ fn read_token(edit input: scan.Scanner) -> TokenKind? {
   }
 
   if is_at_operator(input.rest) {
-    while is_at_operator(input.rest) { _ = input.next() }
+    while is_at_operator(input.rest) {
+      invariant moves_on(old input, input)
+
+      _ = input.next()
+    }
+
     return :operator
   }
 
@@ -176,6 +222,14 @@ fn dollar_tag(text: Str) -> Str? {
   if input.eat("$") { input.text_since(0) } else { none }
 }
 
+fn read_dollar_quote(edit input: scan.Scanner, tag: Str) -> TokenKind {
+  claim moves_on(old input, input)
+
+  _ = input.eat(tag)
+  _ = input.eat_until_text(tag)
+  if input.eat(tag) { :string } else { :unclosed }
+}
+
 // Reads past the closing quote. A doubled quote stands for itself.
 fn close_quote(
   edit input: scan.Scanner,
@@ -183,7 +237,11 @@ fn close_quote(
   kind: TokenKind,
   has_escapes: Bool = false,
 ) -> TokenKind {
+  claim moves_on(old input, input)
+
   loop {
+    invariant moves_on(old input, input)
+
     if input.eat(quote) {
       if not input.eat(quote) { return kind }
     } else {
@@ -195,8 +253,19 @@ fn close_quote(
 
 // Reads past the end of a block comment, which may nest. Returns false if it never ends.
 fn close_comment(edit input: scan.Scanner) -> Bool {
+  claim if scans(old input, old input.text) {
+    scans(input, old input.text)
+      and (not result or comment_end(input.text.bytes, old input.offset(), 1) == input.offset())
+  }
+
   var depth = 1
   while depth > 0 {
+    invariant if scans(old input, old input.text) {
+      scans(input, old input.text)
+        and comment_end(input.text.bytes, old input.offset(), 1)
+          == comment_end(input.text.bytes, input.offset(), depth)
+    }
+
     if input.eat("*/") {
       depth -= 1
     } else if input.eat("/*") {
