@@ -3,32 +3,53 @@ part of tables
 
 // A column, and the indexes and constraints that read it, are changed by way of each other.
 pub fn Table.doubt(edit self, reach: Reach) {
+  // No doubt is lost, and a column is doubted if it's named along with its table.
+  claim every name, column in old @columns {
+    if column.is_doubted or (reach.mentions(@local_name) and reach.mentions(name)) {
+      @columns.get(name)?.is_doubted == true
+    }
+  }
+
   is_named = reach.mentions(@local_name)
   if reach.is_unbounded or (is_named and reach.replaces_tables) { return @doubt_all() }
   if not is_named and not reach.mentions_indexes { return }
 
-  var named = List<Text>(), affected = List<Text>()
+  named = @columns.keys().filter(name => is_named and reach.mentions(name))
+  var affected = @doubt_indexes(reach, named)
   if is_named {
-    named = @columns.keys().filter(name => reach.mentions(name))
+    affected += @doubt_constraints(reach, named)
     if reach.mentions("references") { affected += @primary_key() }
-    for name, edit constraint in @constraints {
-      if reach.mentions(name) { affected += constraint.columns }
-      if reach.mentions(name) or constraint.columns.any(column => named.has(column)) {
-        constraint.is_doubted = true
-      }
+  }
+
+  for name, edit column in @columns {
+    if named.has(name) or affected.has(name) { column.is_doubted = true }
+  }
+}
+
+// Returns the columns of the indexes that are named, which they can be without their table.
+fn Table.doubt_indexes(edit self, reach: Reach, columns: [Text]) -> List<Text> {
+  var affected = List<Text>()
+  for name, edit index in @indexes {
+    is_named = reach.mentions(name)
+    if is_named { affected += index.keys + index.computed_from }
+    if is_named or columns.any(column => index.reads(column)) { index.is_doubted = true }
+  }
+
+  affected
+}
+
+// Returns the columns of the constraints that are named.
+fn Table.doubt_constraints(edit self, reach: Reach, columns: [Text]) -> List<Text> {
+  var affected = List<Text>()
+  for name, edit constraint in @constraints {
+    is_named = reach.mentions(name)
+    if is_named { affected += constraint.columns }
+    if is_named or constraint.columns.any(column => columns.has(column)) {
+      constraint.is_doubted = true
     }
   }
 
-  // A statement can change an index without naming its table.
-  for name, edit index in @indexes {
-    is_index_named = reach.mentions(name)
-    if is_index_named { affected += index.keys + index.computed_from }
-    if is_index_named or named.any(column => index.reads(column)) { index.is_doubted = true }
-  }
-
-  for name in named + affected {
-    if edit @columns.get(name) is some(column) { column.is_doubted = true }
-  }
+  affected
 }
 
 pub fn Table.doubt_all(edit self) {

@@ -21,6 +21,9 @@ type Operands = List<cli.File> where it.size > 0
 Options is cli.Cli { migrations as "MIGRATIONS", first as "--from NAME" }
 
 fn main() -> u8 {
+  // Unless it only printed its help, it exits with 0 only for a release that passed.
+  claim if result == 0 and run called { run returned true }
+
   options = cli.read<Options>("migcheck") catch e { return cli.report(e) }
   passes = run(options) catch e {
     message = match e {
@@ -36,11 +39,13 @@ fn main() -> u8 {
 
 // Prints the report, and returns whether the whole release is safe.
 fn run(options: Options) -> Bool {
+  claim if succeeds {
+    any review.check_release returned outcome { result == outcome.passes() }
+  }
+
   rules = read_policy(options)
   all = migrations.load(options.migrations)
-  start = migrations.release_start(all, options.first)
-  deployed = all[..start].flat_map(migration => migration.statements)
-  release = all[start..].flat_map(migration => migration.statements)
+  (deployed, release) = migrations.divide(all, options.first)
   outcome = review.check_release(deployed, release, rules)
   io.write_stdout(report.render(outcome, rules))
   outcome.passes()

@@ -57,8 +57,22 @@ fn version(name: Str) -> List<(Int, Text)> {
   numbers
 }
 
+// Returns the statements that are deployed, and those of the release that begins with `first`.
+pub fn divide(all: [Migration], first: Str) -> (List<Source>, List<Source>) {
+  claim if succeeds {
+    any start, migration in all {
+      migration.is_named(first)
+        and result.0 == all[..start].flat_map(each => each.statements)
+        and result.1 == all[start..].flat_map(each => each.statements)
+    }
+  }
+
+  start = release_start(all, first)
+  (all[..start].flat_map(each => each.statements), all[start..].flat_map(each => each.statements))
+}
+
 // Returns the position of the one migration whose path is `first`, or ends with it.
-pub fn release_start(all: [Migration], first: Str) -> Int {
+fn release_start(all: [Migration], first: Str) -> Int {
   if all.count(migration => migration.is_named(first)) > 1 {
     fail BadInput { problem: "more than one migration is named {first}" }
   }

@@ -45,6 +45,41 @@ test "a foreign key that's checked again is named, with its own table" {
   expect says(report, "ALTER TABLE big DROP CONSTRAINT big_id_fkey; 2. Add it again")
 }
 
+test "every kind of finding names its statement, and gives a safer sequence" {
+  deployed = """
+    create unique index i on big (id);
+    alter table big add a int, add constraint c check (a is not null), add constraint d check (a > 0) not valid
+    """
+  sql = each(
+    "drop table big",
+    "truncate big",
+    "alter table big rename to large",
+    "alter table big add b int",
+    "alter table big add b int default 0",
+    "alter table big drop name",
+    "alter table big rename name to title",
+    "alter table big alter name type text",
+    "alter table big alter name type text using upper(name)",
+    "alter table big add b int, alter b type int8",
+    "alter table big alter name set not null",
+    "alter table big alter a set not null",
+    "alter table big alter id drop not null",
+    "alter table big alter id set default 0",
+    "alter table big alter plan drop default",
+    "create index concurrently on big (name)",
+    "drop index i",
+    "alter table big add unique using index i",
+    "alter table big validate constraint d",
+    "alter table big drop constraint c",
+  )
+  everything = policy.Operation.all.map(operation => "{operation.name},yes").join("\n")
+  report = report_on(sql, deployed, blocking: everything)
+  :risky(findings) = review_of(sql, deployed, everything).release[0].verdict else panic("it blocks")
+  expect report.starts_with("new.sql:1: {sql}\n")
+  expect report.count("BLOCKS WRITES") == findings.size
+  expect report.count("\n  Safer:\n    1. ") == findings.size
+}
+
 test "an advised step that blocks by the user's table says so" {
   expect says(report_on("alter table big add a serial", blocking: "add_column,yes"), "blocks too")
   expect not says(report_on("alter table big add a serial"), "blocks too")

@@ -39,6 +39,26 @@ test "a column that's made required in two steps is caught too" {
   ) == "safe; breaks"
 }
 
+test "an action is judged the same beside another" {
+  action = each(
+    "drop name",
+    "add a int not null",
+    "add a serial",
+    "alter id type int8",
+    "alter name type varchar(5)",
+    "alter name set not null",
+    "alter plan drop default",
+    "add check (name is not null) not valid",
+    "add unique (id)",
+    "add foreign key (id) references small",
+  )
+  other =
+    each("add z int", "drop if exists z", "alter id set default 0", "add check (id > 0) not valid")
+  alone = verdicts("alter table big {action}")
+  expect alone is not "safe" | "unchecked"
+  expect verdicts("alter table big {each("{action}, {other}", "{other}, {action}")}") == alone
+}
+
 test "a column added in this release has no data or code to lose, but its table is still large" {
   add = "alter table big add a int"
   expect verdicts("{add}; alter table big {each("drop a", "rename a to b")}") == "safe; safe"
