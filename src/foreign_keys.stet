@@ -4,11 +4,7 @@ part of schema
 fn Schema.update_foreign_keys(edit self, effects: [Effect]) {
   claim has_same_columns(old self, self)
 
-  for effect in effects {
-    invariant has_same_columns(old self, self)
-
-    @follow(effect)
-  }
+  for effect in effects { @follow(effect) }
 }
 
 spec fn has_same_columns(before: Schema, after: Schema) -> Bool {

@@ -36,7 +36,6 @@ pub fn tokenize(sql: Str) -> List<Token> {
 
   var input = scan.new(sql), tokens = List<Token>()
   loop {
-    invariant scans(input, sql)
     invariant tokens_from(scan.new(sql)) == tokens + tokens_from(input)
     invariant if cover(tokens_from(input), sql.bytes, input.offset()) {
       cover(tokens_from(scan.new(sql)), sql.bytes, 0)
@@ -121,8 +120,6 @@ fn next_token(edit input: scan.Scanner) -> Token? {
       if not close_comment(edit input) {
         return Token { kind: :unclosed, text: input.text_since(start), start }
       }
-
-      prove skips_blanks(before, input)
     } else {
       kind = try read_token(edit input)
       return Token { kind, text: input.text_since(start), start }
@@ -190,12 +187,7 @@ fn read_token(edit input: scan.Scanner) -> TokenKind? {
   }
 
   if is_at_operator(input.rest) {
-    while is_at_operator(input.rest) {
-      invariant moves_on(old input, input)
-
-      _ = input.next()
-    }
-
+    while is_at_operator(input.rest) { _ = input.next() }
     return :operator
   }
 

@@ -171,15 +171,6 @@ pub proof fn statements_are_what_runs(tokens: [Token], section: Section) {
     statements_are_what_runs(tokens[1..], section)
   } else {
     size = 1 + statement_size(tokens[1..])
-    runs_whole(tokens, section)
     statements_are_what_runs(tokens[size..], section)
-  }
-}
-
-proof fn runs_whole(tokens: [Token], section: Section) {
-  claim {
-    size = statement_size(tokens)
-    later = running(tokens[size..], section)
-    running(tokens, section) == if section is :up { tokens[..size] + later } else { later }
   }
 }

@@ -1,4 +1,6 @@
 // Takes the statements through the model in order, and gives each one a verdict.
+part review_claims
+
 import ./changes { Effect }
 import ./harms { keeps_tables, needs_warning }
 import ./lexer { Source }
@@ -52,13 +54,6 @@ pub fn check_release(deployed: [Source], release: [Source], rules: Policy) -> Re
   history = judge_all(edit model, deployed, rules)
   model.begin_release(rules.rows.keys())
   Review { deployed: history, release: judge_all(edit model, release, rules) }
-}
-
-spec fn accounts_for(judged: [Judged], sources: [Source]) -> Bool {
-  judged.size == sources.size and every at, source in sources {
-    judged[at].source == source
-      and (parse(source.sql) is :parsed(_) or judged[at].verdict is :unchecked(_))
-  }
 }
 
 pub fn Review.passes(self) -> Bool {
@@ -115,77 +110,6 @@ fn judge_all(edit model: Schema, sources: [Source], rules: Policy) -> List<Judge
   judged
 }
 
-spec fn is_judged_from(start: Schema, sources: [Source], rules: Policy, judged: [Judged]) -> Bool {
-  judged.size == sources.size and every at, source in sources {
-    judged[at].verdict == step(left_by(start, sources[..at], rules), source, rules).1
-  }
-}
-
-spec fn spares_new_tables(
-  start: Schema,
-  sources: [Source],
-  rules: Policy,
-  judged: [Judged],
-) -> Bool {
-  judged.size == sources.size and every at, source in sources {
-    is_spared(left_by(start, sources[..at], rules), source.sql, judged[at].verdict)
-  }
-}
-
-spec fn is_spared(model: Schema, sql: Str, verdict: Verdict) -> Bool {
-  if parse(sql) is :parsed(statement) and model.is_all_new(statement) {
-    verdict is not :risky(_)
-  } else {
-    true
-  }
-}
-
-spec fn warns_of_harm(start: Schema, sources: [Source], rules: Policy, judged: [Judged]) -> Bool {
-  judged.size == sources.size and every at, source in sources {
-    is_warned(left_by(start, sources[..at], rules), source.sql, rules, judged[at].verdict)
-  }
-}
-
-spec fn is_warned(model: Schema, sql: Str, rules: Policy, verdict: Verdict) -> Bool {
-  :parsed(statement) = parse(sql) else return verdict is :unchecked(_)
-  verdict is not :safe or not needs_warning(model, statement, rules)
-}
-
-spec fn stays_new(start: Schema, sources: [Source], rules: Policy, name: Name) -> Bool {
-  every at in 0..=sources.size { left_by(start, sources[..at], rules).origin_of(name) is :new }
-}
-
-spec fn never_renames_to(sources: [Source], name: Name) -> Bool {
-  every source in sources { former_name(source.sql, name) == name }
-}
-
-spec fn former_name(sql: Str, name: Name) -> Name {
-  if parse(sql) is :parsed(:rename_table(from, to)) and to == name { from } else { name }
-}
-
-spec fn at_release(deployed: [Source], rules: Policy) -> Schema {
-  released(left_by(Schema(), deployed, rules), rules)
-}
-
-// `begin_release` in a form that claims can call.
-fn released(deployed: Schema, rules: Policy) -> Schema {
-  var model = deployed
-  model.begin_release(rules.rows.keys())
-  model
-}
-
-spec fn left_by(start: Schema, sources: [Source], rules: Policy) -> Schema {
-  last = sources.last() else return start
-  step(left_by(start, sources[..sources.size - 1], rules), last, rules).0
-}
-
-// `judge` in a form that claims can call.
-fn step(start: Schema, source: Source, rules: Policy) -> (Schema, Verdict) {
-  var model = start
-  verdict = judge(edit model, source, rules)
-  (model, verdict)
-}
-
 fn judge(edit model: Schema, source: Source, rules: Policy) -> Verdict {
   claim is_spared(old model, source.sql, result)
   claim is_warned(old model, source.sql, rules, result)
@@ -220,28 +144,4 @@ fn judge_sql(edit model: Schema, sql: Str, rules: Policy) -> Verdict {
     .map(effect => Finding { effect, risks: assess(effect, rules) })
     .filter(finding => finding.risks.any())
   if findings.is_empty() { :safe } else { :risky(findings) }
-}
-
-// Any risky effect makes its statement risky, and is one of its findings. Nothing else does.
-spec fn is_verdict_on(effects: [Effect], rules: Policy, verdict: Verdict) -> Bool {
-  match verdict {
-    :unchecked(_) => false
-    :safe => every effect in effects { assess(effect, rules) == Risks {} }
-    :risky(findings) => not findings.is_empty()
-      and (every effect in effects {
-        assess(effect, rules) == Risks {} or any finding in findings { finding.effect == effect }
-      })
-      and every finding in findings {
-        effects.has(finding.effect)
-          and finding.risks == assess(finding.effect, rules)
-          and finding.risks != Risks {}
-      }
-  }
-}
-
-// What a statement does, for claims. It's none if the statement can't be parsed, or doesn't fit.
-fn effects_of(start: Schema, sql: Str) -> List<Effect>? {
-  :parsed(statement) = parse(sql) else return none
-  var model = start
-  model.apply(statement) catch _ { return none }
 }

@@ -216,9 +216,22 @@ fn Schema.create_table(edit self, name: Name, contents: [Action], if_missing: Bo
 }
 
 fn Schema.drop_tables(edit self, named: [Name], if_exists: Bool) -> List<Effect> {
+  claim if succeeds { keeps_tables(old self, self) or any_destructive(result) }
+
   dropped = named.filter(name => @tables.has(name) or not if_exists)
   effects = dropped.map(name => @effect(name, :table_dropped))
-  for name in dropped { @tables.swap_remove(name) }
+  prove every at, name in dropped {
+    effects[at].origin == @origin_of(name) and effects[at].change is :table_dropped
+  }
+
+  for name in dropped {
+    invariant every other: Name {
+      dropped.has(other) or identical(@tables.get(other), (old @tables).get(other))
+    }
+
+    @tables.swap_remove(name)
+  }
+
   effects
 }
 

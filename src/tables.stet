@@ -97,7 +97,8 @@ fn Table.apply_all(edit self, actions: [Action], redefined: Unseen) -> List<Chan
   var made = List<Change>()
   for done, action in actions {
     invariant if done == 0 { identical(self, old self) }
-    invariant if done > 0 { reveals(made, old self, actions[0]) }
+
+    // A live column is lost or narrowed only by a change that's reported.
     invariant keeps_columns(old self, self) or any change in made { is_destructive(change) }
 
     if @apply(action, redefined) is some(change) { made.push(change) }
