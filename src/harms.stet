@@ -45,17 +45,24 @@ pub spec fn any_destructive(effects: [Effect]) -> Bool {
 // this covers those that have one action.
 pub spec fn needs_warning(model: Schema, statement: Statement, rules: Policy) -> Bool {
   match statement {
-    :truncate(named) => any name in named { model.origin_of(name) is :live(_) }
+    :truncate(named) | :drop_tables(named, _) => any name in named {
+      model.origin_of(name) is :live(_)
+    }
+    :rename_table(name, _) => model.origin_of(name) is :live(_)
     :create_index(definition) => not definition.is_concurrent
       and not (definition.if_missing and may_skip(model, definition))
       and blocks_large(model.origin_of(definition.table), :create_index, rules)
-    :alter_table(name, [action]) => model.tables.get(name) is some(table)
-      and table.origin is :live(_)
-      and (demands_value(table, action)
-        or (row_scan(table, action) is some(operation)
-          and blocks_large(table.origin, operation, rules)))
+    :alter_table(name, [action]) =>
+      model.tables.get(name) is some(table) and is_harmful(table, action, rules)
     else => false
   }
+}
+
+pub spec fn is_harmful(table: Table, action: Action, rules: Policy) -> Bool {
+  if table.origin is :new { return false }
+  destroys(table, action)
+    or demands_value(table, action)
+    or (row_scan(table, action) is some(operation) and blocks_large(table.origin, operation, rules))
 }
 
 spec fn blocks_large(origin: Origin, operation: Operation, rules: Policy) -> Bool {
@@ -95,6 +102,17 @@ pub spec fn row_scan(table: Table, action: Action) -> Operation? {
   }
 }
 
+// Says that a live column may lose its name or some of its values.
+spec fn destroys(table: Table, action: Action) -> Bool {
+  match action {
+    :drop_column(name, _) | :rename_column(name, _) => table.columns.get(name)?.is_live == true
+    :set_type(name, to, formula) => table.columns.get(name) is some(column)
+      and column.is_live
+      and (column.is_doubted or formula is not none or not has_room_for(to, column.column_type))
+    else => false
+  }
+}
+
 // Says that an insert or an update which works today may be refused for a null.
 pub spec fn demands_value(table: Table, action: Action) -> Bool {
   match action {
@@ -124,8 +142,9 @@ spec fn has_check(table: Table, name: Str, must_be_valid: Bool) -> Bool {
 
 // Says that the changes show what the action may do to a live table, for the rules to judge.
 pub spec fn reveals(changes: [Change], table: Table, action: Action) -> Bool {
-  table.origin is :new
-    or ((not demands_value(table, action) or any change in changes { breaks_code(change) })
-      and (row_scan(table, action) is none
-        or any change in changes { row_scan(table, action) == operation_of(change) }))
+  if table.origin is :new { return true }
+  scan = row_scan(table, action)
+  (not destroys(table, action) or any change in changes { is_destructive(change) })
+    and (not demands_value(table, action) or any change in changes { breaks_code(change) })
+    and (scan is none or any change in changes { scan == operation_of(change) })
 }

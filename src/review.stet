@@ -47,7 +47,7 @@ pub fn check_release(deployed: [Source], release: [Source], rules: Policy) -> Re
     keeps_tables(start, left_by(start, release, rules))
   }
 
-  // Nor does a statement pass if it empties a live table, scans a large one or demands a new value.
+  // Nor does a statement pass if its SQL destroys data, scans a large table or demands a new value.
   claim warns_of_harm(at_release(deployed, rules), release, rules, result.release)
 
   var model = Schema()
@@ -111,6 +111,13 @@ fn judge_all(edit model: Schema, sources: [Source], rules: Policy) -> List<Judge
 }
 
 fn judge(edit model: Schema, source: Source, rules: Policy) -> Verdict {
+  // A statement that fits is applied to the model, and its verdict is on all that it does.
+  claim if applied(old model, source) is some((after, effects)) {
+    identical(model, after) and is_verdict_on(effects, rules, result)
+  } else {
+    result is :unchecked(_)
+  }
+
   claim is_spared(old model, source.sql, result)
   claim is_warned(old model, source.sql, rules, result)
   claim if result is :safe { keeps_tables(old model, model) }
@@ -128,12 +135,6 @@ fn judge(edit model: Schema, source: Source, rules: Policy) -> Verdict {
 }
 
 fn judge_sql(edit model: Schema, sql: Str, rules: Policy) -> Verdict {
-  claim if effects_of(old model, sql) is some(effects) {
-    is_verdict_on(effects, rules, result)
-  } else {
-    result is :unchecked(_)
-  }
-
   statement = match parse(sql) {
     :parsed(understood) => understood
     :unparsed(reason) => return :unchecked(reason)

@@ -97,8 +97,10 @@ spec fn is_verdict_on(effects: [Effect], rules: Policy, verdict: Verdict) -> Boo
 }
 
 // What a statement does, for claims. It's none if the statement can't be parsed, or doesn't fit.
-fn effects_of(start: Schema, sql: Str) -> List<Effect>? {
-  :parsed(statement) = parse(sql) else return none
+fn applied(start: Schema, source: Source) -> (Schema, List<Effect>)? {
+  :parsed(statement) = parse(source.sql) else return none
   var model = start
-  model.apply(statement) catch _ { return none }
+  if source.opens_file { model.end_transaction() }
+  effects = model.apply(statement) catch _ { return none }
+  (model, effects)
 }

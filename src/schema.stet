@@ -1,10 +1,10 @@
 // The model of the whole database, as each statement leaves it.
-part foreign_keys
+part foreign_keys, schema_claims
 
 import ./changes {
   Change, Effect, Index, Mismatch, Origin, conversion_of, doubted, duplicate, missing,
 }
-import ./harms { any_destructive, keeps_tables, needs_warning }
+import ./harms { any_destructive, is_harmful, keeps_tables, needs_warning }
 import ./names { Name }
 import ./policy { Policy }
 import ./reach { Reach }
@@ -36,15 +36,6 @@ pub fn Schema.begin_release(edit self, counted: [Name]) {
   for name, edit table in @tables { table.mark_live(name) }
 }
 
-// Says that `after` has just the tables of `before`, and that all of each is marked as live.
-pub spec fn is_deployed(before: Schema, after: Schema) -> Bool {
-  after.is_in_release
-    and (every name, _ in after.tables { before.tables.has(name) })
-    and every name, table in before.tables {
-      after.tables.get(name) is some(marked) and tables.is_marked_live(table, marked, name)
-    }
-}
-
 pub fn Schema.note_unchecked(edit self, sql: Str) {
   claim every name: Name { @origin_of(name) == (old self).origin_of(name) }
 
@@ -62,39 +53,6 @@ pub fn Schema.note_unchecked(edit self, sql: Str) {
 pub fn Schema.end_transaction(edit self) {
   @has_begun = false
   @holds_lock = false
-}
-
-pub spec fn Schema.origin_of(self, name: Name) -> Origin { @tables.get(name)?.origin else :new }
-
-// Says that no table which the statement names, or whose index it names, is from before the
-// release.
-pub spec fn Schema.is_all_new(self, statement: Statement) -> Bool {
-  match statement {
-    :begin | :commit | :set_timeout | :create_table(_, _, _) => true
-    :drop_tables(named, _) | :truncate(named) => every name in named { @origin_of(name) is :new }
-    :rename_table(name, _) | :alter_table(name, _) => @origin_of(name) is :new
-    :create_index(definition) => @origin_of(definition.table) is :new
-    :drop_indexes(named, _, _) => every index in named {
-      every name, table in @tables {
-        if name.space == index.space and table.indexes.has(index.local) { table.origin is :new }
-      }
-    }
-  }
-}
-
-pub spec fn keeps_origins(before: Schema, after: Schema, statement: Statement) -> Bool {
-  every name, table in after.tables {
-    former = if statement is :rename_table(from, to) and to == name { from } else { name }
-    table.origin == before.origin_of(former)
-  }
-}
-
-pub spec fn shows_risks(before: Schema, statement: Statement, effects: [Effect]) -> Bool {
-  every rules: Policy {
-    if needs_warning(before, statement, rules) {
-      any effect in effects { assess(effect, rules).any() }
-    }
-  }
 }
 
 // Fails with a Mismatch if the statement doesn't fit.
@@ -216,7 +174,14 @@ fn Schema.create_table(edit self, name: Name, contents: [Action], if_missing: Bo
 }
 
 fn Schema.drop_tables(edit self, named: [Name], if_exists: Bool) -> List<Effect> {
-  claim if succeeds { keeps_tables(old self, self) or any_destructive(result) }
+  claim if succeeds { is_reported(old self, self, result) } else { identical(self, old self) }
+  claim if succeeds {
+    every effect in result { named.has(effect.table) }
+  }
+
+  claim if succeeds and any name in named { (old self).origin_of(name) is :live(_) } {
+    any_destructive(result)
+  }
 
   dropped = named.filter(name => @tables.has(name) or not if_exists)
   effects = dropped.map(name => @effect(name, :table_dropped))
@@ -244,7 +209,16 @@ fn Schema.rename_table(edit self, name: Name, to: Name) -> Effect {
 }
 
 fn Schema.alter_table(edit self, name: Name, actions: [Action], is_locked: Bool) -> List<Effect> {
-  claim if succeeds { keeps_tables(old self, self) or any_destructive(result) }
+  claim if succeeds { is_reported(old self, self, result) } else { identical(self, old self) }
+  claim if succeeds and (old self).origin_of(name) is :new {
+    every effect in result { effect.origin is :new }
+  }
+
+  claim if succeeds and actions is [action] {
+    every rules: Policy {
+      if is_harmful((old @tables)[name], action, rules) { any_risky(result, rules) }
+    }
+  }
 
   var table: Table = @table(name)  // A copy, in case a later action doesn't fit.
   var made = table.alter(actions, @redefined)
@@ -262,6 +236,12 @@ fn Schema.alter_table(edit self, name: Name, actions: [Action], is_locked: Bool)
 
 // An index is in its table's space, and no other index there has its name.
 fn Schema.owner_of(self, index: Name) -> Name? {
+  claim if result is some(name) {
+    name.space == index.space
+      and @tables.get(name) is some(table)
+      and table.indexes.has(index.local)
+  }
+
   for name, table in @tables {
     if name.space == index.space and table.indexes.has(index.local) { return name }
   }
@@ -274,6 +254,18 @@ fn Schema.has_index(self, space: Str, local: Str) -> Bool {
 }
 
 fn Schema.create_index(edit self, definition: IndexDefinition) -> List<Effect> {
+  claim if succeeds { is_reported(old self, self, result) } else { identical(self, old self) }
+  claim if succeeds {
+    if result.is_empty() {
+      definition.if_missing and harms.may_skip(old self, definition)
+    } else {
+      result is [effect]
+        and effect.table == definition.table
+        and effect.change is :index_created(_, built)
+        and built == definition
+    }
+  }
+
   IndexDefinition { table, is_unique, keys, computed_from, included, .. } = definition
   name = definition.name
     else names.generate(table.local, keys + included, "idx", each => @has_index(table.space, each))
@@ -313,21 +305,39 @@ fn Schema.drop_indexes(
   if_exists: Bool,
   is_concurrent: Bool,
 ) -> List<Effect> {
+  claim if succeeds { is_reported(old self, self, result) } else { identical(self, old self) }
+  claim if succeeds {
+    every effect in result {
+      any index in named {
+        index.space == effect.table.space and (old @tables)[effect.table].indexes.has(index.local)
+      }
+    }
+  }
+
   dropped = named.filter(name => @has_index(name.space, name.local) or not if_exists)
-  effects = dropped.map(name => {
-    table = @owner_of(name) else fail missing("index", "{name}")
-    if @tables[table].constraints.has(name.local) {
-      fail Mismatch { reason: "{name} belongs to a constraint, so it takes DROP CONSTRAINT" }
-    }
-
-    index = @tables[table].indexes[name.local]
-    if @is_in_release and index.is_doubted and not (index.is_live and index.is_unique) {
-      fail doubted("index", "{name}")
-    }
-
-    @effect(table, :index_dropped(index, is_concurrent))
-  })
-
+  var effects = List<Effect>()
+  for name in dropped { effects.push(@index_drop(name, is_concurrent)) }
   for at, name in dropped { @tables[effects[at].table].indexes.swap_remove(name.local) }
   effects
+}
+
+fn Schema.index_drop(self, name: Name, is_concurrent: Bool) -> Effect {
+  claim if succeeds {
+    result.table.space == name.space
+      and @tables.get(result.table) is some(table)
+      and table.indexes.has(name.local)
+      and table.origin == result.origin
+  }
+
+  table = @owner_of(name) else fail missing("index", "{name}")
+  if @tables[table].constraints.has(name.local) {
+    fail Mismatch { reason: "{name} belongs to a constraint, so it takes DROP CONSTRAINT" }
+  }
+
+  index = @tables[table].indexes[name.local]
+  if @is_in_release and index.is_doubted and not (index.is_live and index.is_unique) {
+    fail doubted("index", "{name}")
+  }
+
+  @effect(table, :index_dropped(index, is_concurrent))
 }
