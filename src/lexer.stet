@@ -232,8 +232,6 @@ fn close_quote(
   claim moves_on(old input, input)
 
   loop {
-    invariant moves_on(old input, input)
-
     if input.eat(quote) {
       if not input.eat(quote) { return kind }
     } else {

@@ -135,6 +135,8 @@ fn judge(edit model: Schema, source: Source, rules: Policy) -> Verdict {
 }
 
 fn judge_sql(edit model: Schema, sql: Str, rules: Policy) -> Verdict {
+  claim is_spared(old model, sql, result)
+
   statement = match parse(sql) {
     :parsed(understood) => understood
     :unparsed(reason) => return :unchecked(reason)

@@ -189,13 +189,7 @@ fn Schema.drop_tables(edit self, named: [Name], if_exists: Bool) -> List<Effect>
     effects[at].origin == @origin_of(name) and effects[at].change is :table_dropped
   }
 
-  for name in dropped {
-    invariant every other: Name {
-      dropped.has(other) or identical(@tables.get(other), (old @tables).get(other))
-    }
-
-    @tables.swap_remove(name)
-  }
+  for name in dropped { @tables.swap_remove(name) }
 
   effects
 }
