@@ -2,6 +2,7 @@
 
 ## Open questions about the spec
 - **How does a developer accept a finding?** There's no way to. The checker can't see the code, so the last step of a safer sequence, such as the drop itself, is flagged in its own release too.
+- **How does a developer clear a doubt?** There's no way to, short of dropping what's in doubt. One deployed `DO` block with dynamic SQL leaves a later loosening of any older column unchecked. That's the price of rules 4 to 6.
 - **Which of rules 3 and 4 wins when a new table's key is rewritten, and a large table already refers to it?** PostgreSQL locks and reads the large table. The spec says that a new table never draws a blocking warning, so there's none.
 
 ## Rules that must always hold
@@ -17,7 +18,7 @@
 
 ## Other rules
 - The SQL and the built-in blocking table are those of PostgreSQL 12 and later.
-- An unchecked statement that's already deployed is listed, but leaves the exit code alone.
+- An unchecked statement that's already deployed is listed, but doesn't fail the run by itself.
 - A new constraint breaks running code only if it makes a column required. Other checks, unique keys and foreign keys are judged for blocking alone.
 - Running code is taken to use all of the schema from before the release, and none of what the release adds. So dropping or renaming a column added in the same release is safe.
 - A drop is flagged even if the table's row count is 0, since counts go stale.

@@ -64,20 +64,35 @@ A rollback runs from a down marker to the next up marker or the end of its file.
 A rollback marked in any other way, such as by `-- down`, is judged as if it ran. Files named `down.sql` or `*.down.sql` are skipped in a folder, but judged if you name them on the command line.
 
 ## What's proved, and what's tested
-Proved, for runs that finish:
-- Every statement that's found outside a rollback gets a verdict. One that the parser refuses is unchecked, and its release doesn't pass. Finding them is only tested.
-- The deployed statements, and the release's, are each judged against the model as the earlier ones left it. A statement that doesn't fit changes no table.
-- A table is marked as new when it's created, and no statement changes that mark, not even a rename. A change to a new table is never assessed as a risk of any kind.
-- On any other table, a blocking operation is assessed as blocking unless the table was counted as small.
-- Dropping or renaming a table or a column that's marked as deployed, or emptying such a table, is always assessed as a risk. So is a change to such a column's type, unless the new type has room for every value of the old one.
+The proofs are about runs that finish, and take the parser's reading of a statement as given. "The model" is the checker's picture of the schema.
+
+Proved:
+- **No text is lost.** A file's tokens are all of its text but spaces and comments. Its statements are exactly those tokens that are outside a rollback, cut at semicolons and markers. All that's kept of a rollback is a statement with a quote or a comment that's never closed. Where a quote ends, and which comments are markers, is only tested.
+- **Every statement gets a verdict.** One that the parser refuses is unchecked. The files are divided at `--from` with none left out, and a check exits with 0 only if all of the release's statements are safe.
+- **Each statement meets the model that the earlier ones left.** The deployed ones start from an empty model. The release starts from the one that they left, with every table, column and index marked as deployed. A statement that doesn't fit is never partly applied.
+- **A verdict misses no risk.** A statement that fits is risky if any of its effects is assessed as risky, and its findings are just those effects. On a deployed table, a blocking operation is assessed as blocking unless the table was counted as small.
+- **A statement about new tables is never risky.** A table is new unless it was deployed, whatever it's renamed to.
+- **A release that passes keeps every deployed table and column** in the model, under its name, and with a type that has room for every value of the old one.
+- **These never pass on a deployed table:** dropping, renaming or emptying it, and building an index on it without `CONCURRENTLY` if it's large and that blocks. With `IF NOT EXISTS`, a named index is let off only if the model has it and doesn't doubt it.
+- **Nor does an `ALTER TABLE` with one action that:**
+  - drops, renames or narrows a deployed column, or changes its type by a formula or while it's in doubt
+  - adds a required column with no default, drops the default of a `NOT NULL` or doubted column, or sets `NOT NULL` on a deployed column that may hold nulls, with no check against them
+  - on a large table, and unless your table says that it doesn't block: adds a computed column, rewrites a type, looks for nulls, builds a key, or adds a check or a table's foreign key without `NOT VALID`
+
+  `ADD COLUMN IF NOT EXISTS` is left out of these, and so are a new column's own constraints.
 - Every finding has a safer sequence, and the lines for a statement that isn't safe begin by naming it.
 
 Only tested:
-- Ordering the files, splitting them into statements, and what the parser accepts.
-- Telling a rollback from the rest of its file, and that what it would do changes nothing in the report. Both are tried on generated migrations.
-- Marking what's deployed when the release begins, what each statement does to the model, which operation it counts as, and gathering its risks into a verdict. For tables, columns and building indexes, this is compared with a plain model on generated histories.
-- The rules for required columns, constraints and transactions.
+- Finding, ordering and reading the files, and passing their statements on to the check.
+- Reading the CSVs, what the parser makes of a statement, and that it refuses one that's never closed.
+- That what a rollback would do changes nothing in the report. This is tried on generated migrations.
+- The rest of what a statement does to the model, and that a harmless one passes. For tables, columns and building indexes, this is compared with a plain model on generated histories.
+- Blocking and required columns in an `ALTER TABLE` with several actions, and the other rules for constraints, foreign keys, dropped indexes and transactions.
+- What an unchecked statement puts in doubt. Generated histories have some statements hidden in `DO` blocks, and have to lose no warning that they draw in plain sight.
 - That the advised SQL draws no blocking warning from the checker itself.
-- The whole report, the exit codes, and a history of 5,000 tables.
+- The whole report, the exit codes 1 and 2, and a history of 5,000 tables.
 
-What the checker assumes about PostgreSQL's locks and types hasn't been compared with a running server.
+Neither proved nor tested:
+- What the checker assumes about PostgreSQL's locks and types hasn't been compared with a running server.
+- Doubts come from the words of the migrations, so they miss a change that's made by hand, by a function that's defined elsewhere, or through `search_path`. They also miss a type or a domain that's redefined, and a domain's constraints.
+- A table whose name is put together at run time is known only if the row counts list it.
