@@ -112,11 +112,7 @@ fn judge_all(edit model: Schema, sources: [Source], rules: Policy) -> List<Judge
 
 fn judge(edit model: Schema, source: Source, rules: Policy) -> Verdict {
   // A statement that fits is applied to the model, and its verdict is on all that it does.
-  claim if applied(old model, source) is some((after, effects)) {
-    identical(model, after) and is_verdict_on(effects, rules, result)
-  } else {
-    result is :unchecked(_)
-  }
+  claim is_outcome(met_by(source, old model), source.sql, rules, model, result)
 
   claim is_spared(old model, source.sql, result)
   claim is_warned(old model, source.sql, rules, result)
@@ -135,6 +131,7 @@ fn judge(edit model: Schema, source: Source, rules: Policy) -> Verdict {
 }
 
 fn judge_sql(edit model: Schema, sql: Str, rules: Policy) -> Verdict {
+  claim is_outcome(old model, sql, rules, model, result)
   claim is_spared(old model, sql, result)
 
   statement = match parse(sql) {

@@ -79,6 +79,24 @@ fn step(start: Schema, source: Source, rules: Policy) -> (Schema, Verdict) {
   (model, verdict)
 }
 
+spec fn is_outcome(
+  before: Schema,
+  sql: Str,
+  rules: Policy,
+  after: Schema,
+  verdict: Verdict,
+) -> Bool {
+  (changed, effects) = applied(before, sql) else return verdict is :unchecked(_)
+  identical(after, changed) and is_verdict_on(effects, rules, verdict)
+}
+
+// A file's first statement is outside any transaction.
+fn met_by(source: Source, start: Schema) -> Schema {
+  var model = start
+  if source.opens_file { model.end_transaction() }
+  model
+}
+
 // Any risky effect makes its statement risky, and is one of its findings. Nothing else does.
 spec fn is_verdict_on(effects: [Effect], rules: Policy, verdict: Verdict) -> Bool {
   match verdict {
@@ -97,10 +115,9 @@ spec fn is_verdict_on(effects: [Effect], rules: Policy, verdict: Verdict) -> Boo
 }
 
 // What a statement does, for claims. It's none if the statement can't be parsed, or doesn't fit.
-fn applied(start: Schema, source: Source) -> (Schema, List<Effect>)? {
-  :parsed(statement) = parse(source.sql) else return none
+fn applied(start: Schema, sql: Str) -> (Schema, List<Effect>)? {
+  :parsed(statement) = parse(sql) else return none
   var model = start
-  if source.opens_file { model.end_transaction() }
   effects = model.apply(statement) catch _ { return none }
   (model, effects)
 }
