@@ -132,6 +132,14 @@ test "a looser limit still rebuilds an index that's computed from the column" {
     == "blocks"
 }
 
+test "a looser limit rebuilds a partial index on the column, and one that loses its collation" {
+  deployed = each(
+    "alter table big add a varchar(20); create unique index on big (a) where id is null",
+    `alter table big add a varchar(20) collate "C" unique`,
+  )
+  expect verdicts("alter table big alter a type text", deployed) == "blocks"
+}
+
 test "a constraint blocks if it has to read the rows" {
   rule = each("check (id > 0)", "foreign key (id) references small (id) on delete set null")
   expect verdicts("alter table big add {rule}") == "blocks"
