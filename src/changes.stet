@@ -10,6 +10,7 @@ pub type Origin = new | live(counted_as: Name)
 pub data Column {
   name: Text,
   column_type: ColumnType,
+  has_collation: Bool,
   is_not_null: Bool,
   fill: Fill,
   is_live: Bool = false,     // whether it was there before the release
@@ -22,6 +23,7 @@ pub data Index {
   keys: List<Text>,
   computed_from: List<Text> = [],
   included: List<Text> = [],
+  is_plain: Bool = true,  // whether it has no expression and no WHERE
   is_live: Bool = false,
   is_doubted: Bool = false,
 }

@@ -89,6 +89,7 @@ pub spec fn row_scan(table: Table, action: Action) -> Operation? {
         and (column.is_doubted
           or formula is not none
           or conversion(column.column_type, to) is not :relaxed) => :rewrite_type
+    :set_type(name, _, _) if not keeps_dependents(table, name) => :relax_type_with_recheck
     :set_not_null(name)
       if may_be_null(table, name) and not has_check(table, name, must_be_valid: true) =>
         :set_not_null
@@ -100,6 +101,22 @@ pub spec fn row_scan(table: Table, action: Action) -> Operation? {
     }
     else => none
   }
+}
+
+// Says that PostgreSQL can keep every index and check as it is when the column's type is loosened.
+// It keeps only a plain index whose order stays the same, and proves each valid check again.
+spec fn keeps_dependents(table: Table, name: Str) -> Bool {
+  column = table.columns.get(name) else return true
+  (every _, index in table.indexes {
+    if index.is_plain {
+      not (column.has_collation and index.keys.has(name))
+    } else {
+      not (index.keys.has(name) or index.computed_from.has(name) or index.included.has(name))
+    }
+  })
+    and every _, constraint in table.constraints {
+      not (constraint.rule is :check(_) and constraint.is_valid and constraint.columns.has(name))
+    }
 }
 
 // Says that a live column may lose its name or some of its values.

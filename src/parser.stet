@@ -172,7 +172,7 @@ fn parse_column(edit input: Tokens) -> Action {
     } else if is_at_constraint(input) {
       column.constraints.push(parse_constraint(edit input, name))
     } else if input.eat("collate") {
-      _ = input.name()
+      column.has_collation = input.name().local != "default"
     } else if not input.eat("null") {
       return :add_column(column, if_missing)
     }
@@ -204,17 +204,27 @@ fn parse_create_index(edit input: Tokens, is_unique: Bool) -> Statement {
   start = input.at
   if input.eat("using") { _ = input.identifier() }
   input.need("(")
-  var keys = List<Text>(), computed_from = List<Text>()
+  var keys = List<Text>(), computed_from = List<Text>(), is_plain = true
   loop {
     key = parse_value(edit input)
-    if key.shape is :column(column) { keys.push(column) } else { computed_from += key.columns }
+    if key.shape is :column(column) {
+      keys.push(column)
+    } else {
+      computed_from += key.columns
+      is_plain = false
+    }
+
     skip_key_options(edit input)
     if not input.eat(",") { break }
   }
 
   input.need(")")
   included: List<Text> = if input.eat("include") { input.column_list() } else { [] }
-  if input.eat("where") { computed_from += parse_expression(edit input).columns }
+  if input.eat("where") {
+    computed_from += parse_expression(edit input).columns
+    is_plain = false
+  }
+
   sql = input.sql_since(start)
   :create_index(IndexDefinition {
     name,
@@ -225,6 +235,7 @@ fn parse_create_index(edit input: Tokens, is_unique: Bool) -> Statement {
     keys,
     computed_from,
     included,
+    is_plain,
     sql,
   })
 }

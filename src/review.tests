@@ -140,6 +140,32 @@ test "a looser limit rebuilds a partial index on the column, and one that loses 
   expect verdicts("alter table big alter a type text", deployed) == "blocks"
 }
 
+test "a looser limit passes only if each index that uses the column is plain and keeps its order" {
+  (collation, is_reset) = each(("", false), (`collate "default"`, false), (`collate "C"`, true))
+  (keys, has_expression) =
+    each(("a", false), ("id, a", false), ("id", false), ("a, abs(id)", true), ("lower(a)", true))
+  included = each("", "include (a)")
+  condition = each("", "where id > 0", "where true", "where a > ''")
+  deployed = """
+    alter table big add a varchar(5) {collation};
+    create index on big ({keys}) {included} {condition}
+    """
+  uses_column = keys != "id" or included != "" or condition == "where a > ''"
+  is_kept = not has_expression and condition == "" and not (is_reset and keys != "id")
+  expect verdicts("alter table big alter a type text", deployed)
+    == if is_kept or not uses_column { "safe" } else { "blocks" }
+}
+
+test "a column's collation is reset just once" {
+  deployed = `alter table big add a varchar(5) collate "C" unique, alter a type varchar(9)`
+  expect verdicts("alter table big alter a type text", deployed) == "safe"
+}
+
+test "a check that's made with its table is valid, whatever it says" {
+  deployed = "create table t (a varchar(5), check (a > '') {each("", "not valid")})"
+  expect verdicts("alter table t alter a type text", deployed) == "blocks"
+}
+
 test "a constraint blocks if it has to read the rows" {
   rule = each("check (id > 0)", "foreign key (id) references small (id) on delete set null")
   expect verdicts("alter table big add {rule}") == "blocks"

@@ -260,7 +260,7 @@ fn Schema.create_index(edit self, definition: IndexDefinition) -> List<Effect> {
     }
   }
 
-  IndexDefinition { table, is_unique, keys, computed_from, included, .. } = definition
+  IndexDefinition { table, is_unique, keys, computed_from, included, is_plain, .. } = definition
   name = definition.name
     else names.generate(table.local, keys + included, "idx", each => @has_index(table.space, each))
   effect = @effect(table, :index_created(name, definition))
@@ -287,6 +287,7 @@ fn Schema.create_index(edit self, definition: IndexDefinition) -> List<Effect> {
     keys,
     computed_from,
     included,
+    is_plain,
     is_doubted,
   }
 

@@ -30,6 +30,7 @@ pub type Action =
 pub data ColumnDefinition {
   name: Text,
   column_type: ColumnType,
+  has_collation: Bool = false,  // one that isn't the default
   is_not_null: Bool = false,
   fill: Fill = :null,
   constraints: List<ConstraintDefinition> = [],
@@ -51,7 +52,8 @@ pub data IndexDefinition {
   keys: List<Text>,           // the keys that are plain columns
   computed_from: List<Text>,  // the columns that its expressions and its WHERE read
   included: List<Text>,
-  sql: Text,  // all that follows the table's name
+  is_plain: Bool,  // whether it has no expression and no WHERE
+  sql: Text,       // all that follows the table's name
 }
 
 pub data ConstraintDefinition {

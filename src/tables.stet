@@ -167,8 +167,9 @@ fn Table.insert_column(edit self, column: Column) {
 }
 
 fn Table.add_column(edit self, definition: ColumnDefinition, is_doubted: Bool) -> Change {
-  ColumnDefinition { name, column_type, is_not_null, fill, constraints: _ } = definition
-  column = Column { name, column_type, is_not_null, fill, is_doubted }
+  ColumnDefinition { name, column_type, has_collation, is_not_null, fill, constraints: _ } =
+    definition
+  column = Column { name, column_type, has_collation, is_not_null, fill, is_doubted }
   @insert_column(column)
   :column_added(column)
 }
