@@ -35,7 +35,7 @@ It exits with 0 if the whole release is safe, 1 if any of it is risky or uncheck
 |-|-|
 | `add_computed_column` | a new column that's serial or generated, or has a volatile default |
 | `rewrite_type` | any change of type other than loosening a `varchar` or a `numeric` |
-| `relax_type_with_recheck` | loosening a type that a check, or an index's expression or `WHERE`, reads |
+| `relax_type_with_recheck` | loosening a column that a check uses, or an index with an expression or a `WHERE`. Also an indexed column that has a `COLLATE` |
 | `set_not_null` | without a valid `CHECK (… IS NOT NULL)` |
 | `create_index`, `add_unique` | without `CONCURRENTLY` or `USING INDEX`. Primary keys count as unique |
 | `add_check`, `add_foreign_key` | without `NOT VALID`. Rewriting a column counts as adding again the valid foreign keys that refer to it |
@@ -77,7 +77,7 @@ Proved:
 - **Nor does an `ALTER TABLE` with one action that:**
   - drops, renames or narrows a deployed column, or changes its type by a formula or while it's in doubt
   - adds a required column with no default, drops the default of a `NOT NULL` or doubted column, or sets `NOT NULL` on a deployed column that may hold nulls, with no check against them
-  - on a large table, and unless your table says that it doesn't block: adds a computed column, rewrites a type, looks for nulls, builds a key, or adds a check or a table's foreign key without `NOT VALID`
+  - on a large table, and unless your table says that it doesn't block: adds a computed column, rewrites a type, loosens one that an index or a check has to read again, looks for nulls, builds a key, or adds a check or a table's foreign key without `NOT VALID`
 
   `ADD COLUMN IF NOT EXISTS` is left out of these, and so are a new column's own constraints.
 - Every finding has a safer sequence, and the lines for a statement that isn't safe begin by naming it.

@@ -69,7 +69,7 @@ pub data TypeChange {
   column: Column,
   to: ColumnType,
   formula: Text?,
-  // whether something that's computed from the column has to read every row again
+  // whether an index or a check that uses the column has to read every row again
   is_rechecked: Bool,
 }
 

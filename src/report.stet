@@ -111,8 +111,7 @@ fn describe(effect: Effect) -> Text {
 fn describe_type_change(retype: TypeChange) -> Text {
   column = retype.column
   consequence = match conversion_of(retype) {
-    :relaxed if retype.is_rechecked =>
-      ", so the checks and indexes that compute from it read every row"
+    :relaxed if retype.is_rechecked => ", so a check or an index that uses it reads every row again"
     :relaxed | :widened => ""
     :recast => ", which code reads as another kind of value"
     :narrowed => ", which can't hold every value"

@@ -169,6 +169,7 @@ fn Schema.create_table(edit self, name: Name, contents: [Action], if_missing: Bo
   if @tables.has(name) { fail duplicate("table", "{name}") }
   var table = Table { local_name: name.local }
   _ = table.alter(contents, @redefined)
+  for _, edit constraint in table.constraints { constraint.is_valid = true }  // It has no rows.
   if if_missing and @unseen.may_have(name.local) { table.doubt_all() }
   @tables[name] = table
 }

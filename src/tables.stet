@@ -138,8 +138,9 @@ fn Table.apply(edit self, action: Action, redefined: Unseen) -> Change? {
     :rename_column(name, to) => @rename_column(name, to)
     :set_type(name, to, formula) => {
       column = @column(name)
-      @columns[name].column_type = to
-      :type_changed(TypeChange { column, to, formula, is_rechecked: @computes_from(name) })
+      is_rechecked = @rechecks_on_retype(name, column.has_collation)
+      @columns[name] = Column { ..column, column_type: to, has_collation: false }
+      :type_changed(TypeChange { column, to, formula, is_rechecked })
     }
     :set_not_null(name) => @set_not_null(name)
     :drop_not_null(name) => {
@@ -206,8 +207,11 @@ pub fn rename_in(edit columns: List<Text>, name: Str, to: Str) {
   }
 }
 
-fn Table.computes_from(self, column: Str) -> Bool {
-  @indexes.any((_, index) => index.computed_from.has(column))
+// A change of type resets the column's collation, and so the order of the indexes on it. PostgreSQL
+// doesn't look into an index that isn't plain, and builds it again.
+fn Table.rechecks_on_retype(self, column: Str, has_collation: Bool) -> Bool {
+  @indexes.any((_, index) => not index.is_plain and index.reads(column))
+    or (has_collation and @indexes.any((_, index) => index.keys.has(column)))
     or @constraints.any(
       (_, each) => each.rule is :check(_) and each.is_valid and each.columns.has(column)
     )
