@@ -234,6 +234,17 @@ test "a constraint with no name gets PostgreSQL's" {
     == "safe"
 }
 
+test "IF EXISTS doesn't hide the drop of a key that PostgreSQL named" {
+  expect verdicts("drop index if exists big_lower_idx", "create unique index on big (lower(name))")
+    == "breaks"
+  replaced = """
+    create table t (id int primary key);
+    alter table t rename to old;
+    create table t (id int primary key)
+    """
+  expect verdicts("alter table t drop constraint if exists t_pkey1", replaced) == "breaks"
+}
+
 test "validation blocks while the transaction holds a lock" {
   add = "alter table big add constraint c check (id > 0) not valid"
   validate = "alter table big validate constraint c"
