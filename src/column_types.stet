@@ -106,8 +106,12 @@ spec fn fits_digits(magnitude: Int, digits: u32) -> Bool {
   digits >= 19 or magnitude < powers_of_ten[digits]
 }
 
-pub fn parse_type(edit tokens: Tokens) -> ColumnType {
-  var name = "{tokens.name()}"
+pub fn parse_type(edit tokens: Tokens) -> ColumnType { parse_named_type(edit tokens).0 }
+
+// Also returns the name that PostgreSQL's catalog has for the type.
+pub fn parse_named_type(edit tokens: Tokens) -> (ColumnType, Text) {
+  written = tokens.name()
+  var name = "{written}"
   for word in ["precision", "varying"] {
     if tokens.eat(word) { name += " {word}" }
   }
@@ -124,7 +128,8 @@ pub fn parse_type(edit tokens: Tokens) -> ColumnType {
   }
 
   base = named_type(name, sizes)
-  if tokens.eat("[ ]") { :other("{base}[]") } else { base }
+  column_type: ColumnType = if tokens.eat("[ ]") { :other("{base}[]") } else { base }
+  (column_type, catalog_name(usual_name(name)) else written.local)
 }
 
 fn named_type(name: Str, sizes: [u32]) -> ColumnType {
@@ -156,5 +161,20 @@ fn usual_name(name: Str) -> Str {
     "character" => "char"
     "bool" => "boolean"
     else => name
+  }
+}
+
+// Returns none for a type whose name there is as it's written.
+fn catalog_name(usual: Str) -> Str? {
+  match usual {
+    "smallint" => "int2"
+    "integer" => "int4"
+    "bigint" => "int8"
+    "real" => "float4"
+    "double precision" => "float8"
+    "char" => "bpchar"
+    "boolean" => "bool"
+    "numeric" | "varchar" | "timetz" | "timestamptz" => usual
+    else => none
   }
 }

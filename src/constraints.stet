@@ -31,9 +31,13 @@ fn Table.null_check(self, column: Str) -> NullCheck {
   if is_valid { :all_rows } else { :new_rows_only }
 }
 
-fn Table.add_constraint(edit self, definition: ConstraintDefinition) -> Change {
+fn Table.add_constraint(
+  edit self,
+  definition: ConstraintDefinition,
+  around: Surroundings,
+) -> Change {
   rule = definition.rule
-  name = definition.name else @default_name(definition)
+  name = definition.name else @default_name(definition, around)
   if @constraints.has(name) { fail duplicate("constraint", quoted(name)) }
   if rule is :unique(true, _) and @has_primary_key() {
     fail duplicate("a primary key of", quoted(@local_name))
@@ -86,20 +90,24 @@ fn Table.attach_index(edit self, name: Str, keys: [Text], existing: Str?) -> Lis
   index.keys
 }
 
-fn Table.default_name(self, definition: ConstraintDefinition) -> Text {
-  columns = definition.columns
-  match definition.rule {
-    :unique(_, some(index)) => index
-    :unique(true, none) => @unused_name([], "pkey")
-    :unique(false, none) => @unused_name(columns, "key")
-    :foreign_key(_) => @unused_name(columns, "fkey")
-    :check(_) if columns.size == 1 => @unused_name(columns, "check")
-    :check(_) => @unused_name([], "check")
+fn Table.default_name(self, definition: ConstraintDefinition, around: Surroundings) -> Text {
+  (columns, suffix): (List<Text>, Str) = match definition.rule {
+    :unique(_, some(index)) => return index
+    :unique(true, none) => ([], "pkey")
+    :unique(false, none) => (definition.columns, "key")
+    :foreign_key(_) => (definition.columns, "fkey")
+    :check(_) if definition.columns.size == 1 => (definition.columns, "check")
+    :check(_) => ([], "check")
   }
+
+  names.generate(@local_name, columns, suffix, name => @uses(name) or around.uses(name))
 }
 
-fn Table.unused_name(self, columns: [Text], suffix: Str) -> Text {
-  names.generate(@local_name, columns, suffix, name => @constraints.has(name) or @indexes.has(name))
+fn Table.uses(self, name: Str) -> Bool { @constraints.has(name) or @indexes.has(name) }
+
+// A name that's made up has to be free in the whole space, where a renamed table keeps its own.
+fn Surroundings.uses(self, name: Str) -> Bool {
+  @tables.any((other, table) => table.uses(name) and other.space == @name.space and other != @name)
 }
 
 fn Table.validate_constraint(edit self, name: Str) -> Change? {

@@ -78,6 +78,11 @@ test "a key with no name may not get the one that the model gives it" {
     == "blocks; unchecked"
 }
 
+test "nor may an index on an expression, whichever column that reads" {
+  deployed = hide("create unique index on big (lower(name))") + "create index on big (lower(plan))"
+  expect verdicts("drop index big_lower_idx", deployed) == "unchecked"
+}
+
 test "IF EXISTS isn't trusted about a table that may have been replaced" {
   hidden = hide("drop table uncounted; alter table big rename to uncounted")
   expect verdicts("alter table uncounted drop if exists plan", hidden) == "unchecked"

@@ -1,6 +1,6 @@
 // Parses the expressions in defaults, checks and indexes. It keeps no tree, only the few facts that
 // decide whether a step is risky.
-import ./column_types { ColumnType, parse_type }
+import ./column_types { ColumnType, parse_named_type }
 import ./names { Name }
 import ./tokens { Tokens }
 
@@ -11,7 +11,12 @@ pub data Expression {
   columns: List<Text> = [],   // every column that it reads
   required: List<Text> = [],  // the columns that make it false if they're null
   is_volatile: Bool = false,  // whether it may give each row a different value
+  name: Text? = none,         // that of the column or the function that it is, beneath any casts
+  cast_name: Text? = none,    // that of the type that it's last cast to
 }
+
+// What PostgreSQL calls this as a key, when it makes up a name for the index.
+pub fn Expression.label(self) -> Text { @name else @cast_name else "expr" }
 
 // Any other function is taken to be volatile, as PostgreSQL's are unless they say otherwise.
 const stable_functions: List<Text> = [
@@ -38,6 +43,8 @@ const word_operators: [Str] = [
 // Makes this the result of some operator on itself and `operand`.
 fn Expression.combine(edit self, take operand: Expression = Expression {}) {
   @shape = :other
+  @name = none
+  @cast_name = none
   @required.clear()
   @is_volatile = @is_volatile or operand.is_volatile
   @columns.append(operand.columns)
@@ -88,18 +95,25 @@ fn parse_test(edit input: Tokens) -> Expression {
 // An expression with no AND, OR, NOT or IS outside parentheses, which is what DEFAULT takes.
 pub fn parse_value(edit input: Tokens) -> Expression {
   var expression = parse_operand(edit input)
-  while input.eat_kind(:operator) or input.eat("at time zone") {
-    expression.combine(parse_operand(edit input))
-  }
+  var has_operator = false
+  loop {
+    if input.eat_kind(:operator) {
+      has_operator = true
+    } else if not input.eat("at time zone") {
+      return expression
+    }
 
-  expression
+    expression.combine(parse_operand(edit input))
+    if not has_operator { expression.name = "timezone" }
+  }
 }
 
 fn parse_operand(edit input: Tokens) -> Expression {
   is_signed = input.eat_any(["-", "+"])
   var expression = parse_primary(edit input)
   while input.eat("::") {
-    to = parse_type(edit input)
+    (to, cast_name) = parse_named_type(edit input)
+    expression.cast_name = cast_name
     expression.shape = match expression.shape {
       :null => :null
       :column(name) => :cast(name, to)
@@ -123,17 +137,19 @@ fn parse_primary(edit input: Tokens) -> Expression {
   var expression = Expression {}
   if input.eat("array [") {
     expression.combine(parse_list(edit input, "]"))
+    expression.name = "array"
     return expression
   }
 
   name = input.name()
   if input.eat_kind(:string) { return expression }  // A typed constant, such as interval '1 day'.
   if not input.eat("(") {
-    return Expression { shape: :column(name.local), columns: [name.local] }
+    return Expression { shape: :column(name.local), columns: [name.local], name: name.local }
   }
 
   expression.is_volatile = not is_stable(name)
   expression.combine(parse_list(edit input, ")"))
+  expression.name = if name.local == "trim" { "btrim" } else { name.local }
   expression
 }
 

@@ -50,6 +50,22 @@ pub fn generate(table: Str, columns: [Text], suffix: Str, is_taken: fn(Str) -> B
   name
 }
 
+// Tells the repeats among an index's keys apart, as in lower, lower1 and lower2.
+pub fn number_repeats(labels: [Text]) -> List<Text> {
+  var numbered = Set<Text>()
+  for label in labels {
+    var free: Text = label, attempt = 0
+    while numbered.has(free) {
+      attempt += 1
+      free = "{label}{attempt}"
+    }
+
+    numbered.add(free)
+  }
+
+  numbered.keys()
+}
+
 fn join_to_fit(table: Str, columns: Str, suffix: Str) -> Text {
   var first: Text = table, second: Text = columns
   room = max_name_bytes - suffix.size - if columns.is_empty() { 1 } else { 2 }

@@ -204,9 +204,10 @@ fn parse_create_index(edit input: Tokens, is_unique: Bool) -> Statement {
   start = input.at
   if input.eat("using") { _ = input.identifier() }
   input.need("(")
-  var keys = List<Text>(), computed_from = List<Text>(), is_plain = true
+  var keys = List<Text>(), computed_from = List<Text>(), labels = List<Text>(), is_plain = true
   loop {
     key = parse_value(edit input)
+    labels.push(key.label())
     if key.shape is :column(column) {
       keys.push(column)
     } else {
@@ -235,6 +236,7 @@ fn parse_create_index(edit input: Tokens, is_unique: Bool) -> Statement {
     keys,
     computed_from,
     included,
+    labels: names.number_repeats(labels + included),
     is_plain,
     sql,
   })

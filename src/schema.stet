@@ -10,7 +10,7 @@ import ./policy { Policy }
 import ./reach { Reach }
 import ./risks { assess }
 import ./syntax { Action, IndexDefinition, Reference, Statement }
-import ./tables { Table }
+import ./tables { Surroundings, Table }
 import ./unseen { Unseen }
 
 pub type Schema {
@@ -161,6 +161,10 @@ fn Schema.table(self, name: Name) -> read Table {
   table
 }
 
+fn Schema.surroundings(self, name: Name) -> Surroundings {
+  Surroundings { name, tables: @tables, redefined: @redefined }
+}
+
 fn Schema.effect(self, name: Name, change: Change) -> Effect {
   Effect { table: name, origin: @table(name).origin, change }
 }
@@ -168,7 +172,7 @@ fn Schema.effect(self, name: Name, change: Change) -> Effect {
 fn Schema.create_table(edit self, name: Name, contents: [Action], if_missing: Bool) {
   if @tables.has(name) { fail duplicate("table", "{name}") }
   var table = Table { local_name: name.local }
-  _ = table.alter(contents, @redefined)
+  _ = table.alter(contents, @surroundings(name))
   for _, edit constraint in table.constraints { constraint.is_valid = true }  // It has no rows.
   if if_missing and @unseen.may_have(name.local) { table.doubt_all() }
   @tables[name] = table
@@ -216,7 +220,7 @@ fn Schema.alter_table(edit self, name: Name, actions: [Action], is_locked: Bool)
   }
 
   var table: Table = @table(name)  // A copy, in case a later action doesn't fit.
-  var made = table.alter(actions, @redefined)
+  var made = table.alter(actions, @surroundings(name))
   for edit change in made {
     if is_locked and change is :constraint_validated(constraint) {
       change = :validated_under_lock(constraint)
@@ -261,9 +265,10 @@ fn Schema.create_index(edit self, definition: IndexDefinition) -> List<Effect> {
     }
   }
 
-  IndexDefinition { table, is_unique, keys, computed_from, included, is_plain, .. } = definition
+  IndexDefinition { table, is_unique, keys, computed_from, included, labels, is_plain, .. } =
+    definition
   name = definition.name
-    else names.generate(table.local, keys + included, "idx", each => @has_index(table.space, each))
+    else names.generate(table.local, labels, "idx", each => @has_index(table.space, each))
   effect = @effect(table, :index_created(name, definition))
   if @owner_of(Name { ..table, local: name }) is some(owner) {
     if not definition.if_missing { fail duplicate("index", names.quoted(name)) }
@@ -278,6 +283,7 @@ fn Schema.create_index(edit self, definition: IndexDefinition) -> List<Effect> {
   // The name may belong to an index that the model lacks.
   is_doubted = if definition.name is none {
     @table(table).doubts_any(keys + included)
+      or (not is_plain and @redefined.may_have_generated(name))
   } else {
     definition.if_missing and (@redefined.may_have(name) or @redefined.may_have_generated(name))
   }

@@ -52,8 +52,9 @@ pub data IndexDefinition {
   keys: List<Text>,           // the keys that are plain columns
   computed_from: List<Text>,  // the columns that its expressions and its WHERE read
   included: List<Text>,
-  is_plain: Bool,  // whether it has no expression and no WHERE
-  sql: Text,       // all that follows the table's name
+  labels: List<Text>,  // a word for each key and included column, to make up its name from
+  is_plain: Bool,      // whether it has no expression and no WHERE
+  sql: Text,           // all that follows the table's name
 }
 
 pub data ConstraintDefinition {

@@ -21,6 +21,13 @@ pub data Table {
   may_be_swapped: Bool = false,  // whether that happened in this release, so its origin is unknown
 }
 
+// What a change to the table with this name has to know about the rest of the database.
+pub data Surroundings {
+  name: Name,
+  tables: read Map<Name, Table>,
+  redefined: read Unseen,  // the names that unchecked statements may have given to columns
+}
+
 pub fn Table.mark_live(edit self, name: Name) {
   claim is_marked_live(old self, self, name)
 
@@ -47,8 +54,7 @@ pub spec fn is_marked_live(before: Table, after: Table, name: Name) -> Bool {
     })
 }
 
-// `redefined` has the names that unchecked statements may have given to columns.
-pub fn Table.alter(edit self, actions: [Action], redefined: Unseen) -> List<Change> {
+pub fn Table.alter(edit self, actions: [Action], around: Surroundings) -> List<Change> {
   claim @origin == old @origin
   claim if succeeds {
     keeps_columns(old self, self) or any change in result { is_destructive(change) }
@@ -57,11 +63,11 @@ pub fn Table.alter(edit self, actions: [Action], redefined: Unseen) -> List<Chan
   claim if succeeds and actions is [action] { reveals(result, old self, action) }
 
   // PostgreSQL does a statement's drops first and its constraints last, wherever they're written.
-  var made = @apply_all(actions.filter(action => phase(action) is :drops), redefined)
+  var made = @apply_all(actions.filter(action => phase(action) is :drops), around)
   constraints = actions.flat_map(action => @constraints_in(action))
-  made += @apply_all(actions.filter(action => phase(action) is :columns), redefined)
-  made += @apply_all(constraints, redefined)
-  made += @apply_all(actions.filter(action => phase(action) is :validation), redefined)
+  made += @apply_all(actions.filter(action => phase(action) is :columns), around)
+  made += @apply_all(constraints, around)
+  made += @apply_all(actions.filter(action => phase(action) is :validation), around)
   made
 }
 
@@ -86,7 +92,7 @@ fn Table.constraints_in(self, action: Action) -> List<Action> {
   }
 }
 
-fn Table.apply_all(edit self, actions: [Action], redefined: Unseen) -> List<Change> {
+fn Table.apply_all(edit self, actions: [Action], around: Surroundings) -> List<Change> {
   claim if succeeds {
     keeps_columns(old self, self) or any change in result { is_destructive(change) }
   }
@@ -101,7 +107,7 @@ fn Table.apply_all(edit self, actions: [Action], redefined: Unseen) -> List<Chan
     // A live column is lost or narrowed only by a change that's reported.
     invariant keeps_columns(old self, self) or any change in made { is_destructive(change) }
 
-    if @apply(action, redefined) is some(change) { made.push(change) }
+    if @apply(action, around) is some(change) { made.push(change) }
   }
 
   made
@@ -117,7 +123,7 @@ pub fn Table.skipped_drop(self, action: Action) -> Text? {
 }
 
 // Returns none for an action that has nothing to do.
-fn Table.apply(edit self, action: Action, redefined: Unseen) -> Change? {
+fn Table.apply(edit self, action: Action, around: Surroundings) -> Change? {
   claim if succeeds {
     keeps_columns(old self, self) or (result is some(change) and is_destructive(change))
   }
@@ -131,7 +137,7 @@ fn Table.apply(edit self, action: Action, redefined: Unseen) -> Change? {
   match action {
     :add_column(definition, if_missing) => {
       if if_missing and @columns.has(definition.name) { return none }
-      may_exist = if_missing and (@is_doubted or redefined.may_have(definition.name))
+      may_exist = if_missing and (@is_doubted or around.redefined.may_have(definition.name))
       @add_column(definition, is_doubted: may_exist)
     }
     :drop_column(name, _) => @drop_column(name)
@@ -148,7 +154,7 @@ fn Table.apply(edit self, action: Action, redefined: Unseen) -> Change? {
       :not_null_dropped
     }
     :set_default(name, fill) => @set_default(name, fill)
-    :add_constraint(definition) => @add_constraint(definition)
+    :add_constraint(definition) => @add_constraint(definition, around)
     :validate_constraint(name) => @validate_constraint(name)
     :drop_constraint(name, _) => @drop_constraint(name)
   }
