@@ -227,6 +227,11 @@ test "a check for nulls makes a column required" {
     == "breaks"
 }
 
+test "a check makes a column required in other words too" {
+  condition = each("not (name is null)", "coalesce(name, '') <> ''")
+  expect verdicts("alter table big add check ({condition}) not valid") == "breaks"
+}
+
 test "a constraint with no name gets PostgreSQL's" {
   created = "create table t (a int primary key, b int unique references big check (b > 0))"
   expect verdicts("alter table t drop constraint {each("t_pkey", "t_b_key")}", created) == "breaks"
