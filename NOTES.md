@@ -19,7 +19,7 @@
 ## Other rules
 - The SQL and the built-in blocking table are those of PostgreSQL 12 and later.
 - An unchecked statement that's already deployed is listed, but doesn't fail the run by itself.
-- A new constraint breaks running code only if it makes a column required. Other checks, unique keys and foreign keys are judged for blocking alone.
+- A new constraint breaks running code only if it makes a column required. Other checks, unique keys and foreign keys are judged for blocking alone. A check is taken to do so if a null in that column may be enough to fail it, as with a `coalesce` of that column alone. Your own functions are taken to give null for a null.
 - Running code is taken to use all of the schema from before the release, and none of what the release adds. So dropping or renaming a column added in the same release is safe.
 - A drop is flagged even if the table's row count is 0, since counts go stale.
 - Row counts use the names from before the release, spelled as in SQL, and follow a table through renames. A name with no schema is in `public`.

@@ -87,6 +87,7 @@ Only tested:
 - Reading the CSVs, what the parser makes of a statement, and that it refuses one that's never closed.
 - That what a rollback would do changes nothing in the report. This is tried on generated migrations.
 - The rest of what a statement does to the model, and that a harmless one passes. For tables, columns and building indexes, this is compared with a plain model on generated histories.
+- Which columns a check makes required. Generated checks on one column are compared with SQL's logic.
 - The names that PostgreSQL makes up for keys, checks and indexes.
 - Blocking and required columns in an `ALTER TABLE` with several actions, and the other rules for constraints, foreign keys, dropped indexes and transactions.
 - What an unchecked statement puts in doubt. Generated histories have some statements hidden in `DO` blocks, and have to lose no warning that they draw in plain sight.

@@ -1,7 +1,7 @@
 // Parses a constraint, on a table or in a column's definition.
 import ./expressions { parse_expression }
 import ./names { quoted }
-import ./syntax { ConstraintDefinition, Reference }
+import ./syntax { Condition, ConstraintDefinition, Reference }
 import ./tokens { Tokens }
 
 const openers: [Str] = ["constraint", "check", "unique", "primary", "foreign", "references"]
@@ -34,7 +34,10 @@ fn parse_check(edit input: Tokens) -> ConstraintDefinition {
   condition = parse_expression(edit input)
   input.need(")")
   ConstraintDefinition {
-    rule: :check(condition.required),
+    rule: :check(Condition {
+      required: condition.required,
+      may_require: condition.false_if_null.keys(),
+    }),
     columns: Set.of(condition.columns).keys(),
     sql: "CHECK {input.sql_since(start)}",
   }

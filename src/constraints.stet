@@ -5,7 +5,11 @@ part of tables
 pub data Constraint { rule: Rule, columns: List<Text>, is_valid: Bool, is_doubted: Bool = false }
 
 fn Constraint.requires(self, column: Str) -> Bool {
-  @rule is :check(required) and required.has(column)
+  @rule is :check(condition) and condition.required.has(column)
+}
+
+fn Constraint.may_require(self, column: Str) -> Bool {
+  @rule is :check(condition) and condition.may_require.has(column)
 }
 
 pub fn Table.has_primary_key(self) -> Bool {
@@ -70,7 +74,7 @@ fn Table.add_constraint(
 
 fn required_by(rule: Rule, columns: [Text]) -> List<Text> {
   match rule {
-    :check(required) => required
+    :check(condition) => condition.may_require
     :unique(true, _) => columns
     :unique(false, _) | :foreign_key(_) => []
   }

@@ -150,8 +150,8 @@ spec fn may_be_null(table: Table, name: Str) -> Bool {
 // Says that a CHECK which isn't in doubt keeps nulls out of the column.
 spec fn has_check(table: Table, name: Str, must_be_valid: Bool) -> Bool {
   any _, constraint in table.constraints {
-    constraint.rule is :check(required)
-      and required.has(name)
+    constraint.rule is :check(condition)
+      and condition.required.has(name)
       and not constraint.is_doubted
       and (constraint.is_valid or not must_be_valid)
   }

@@ -82,3 +82,8 @@ test "only a check that's certain to keep nulls out spares SET NOT NULL its scan
   check = "alter table t add check (coalesce(a, true))"
   expect verdicts("alter table t alter a set not null", deployed + check) == "blocks breaks"
 }
+
+test "what a check may require follows a rename" {
+  renamed = "alter table t add check (not a is null); alter table t rename a to c"
+  expect verdicts("alter table t alter c drop default", deployed + renamed) == "breaks"
+}

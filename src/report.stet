@@ -8,6 +8,7 @@ import ./names { quoted }
 import ./policy { Policy }
 import ./review { Finding, Judged, Review }
 import ./risks { Risks, operation_of }
+import ./syntax { Rule }
 
 const width = 96
 
@@ -94,7 +95,8 @@ fn describe(effect: Effect) -> Text {
     :index_dropped(index, _) =>
       "It drops the {if index.is_unique { "unique " } else { "" }}index {quoted(index.name)}."
     :constraint_added(added) => {
-      required = added.newly_required.map(column => " It makes {quoted(column.name)} required.")
+      required =
+        added.newly_required.map(column => describe_demand(added.definition.rule, column.name))
       "It adds the constraint {quoted(added.name)}." + required.join("")
     }
     :constraint_validated(name) => "It checks every row against {quoted(name)}."
@@ -106,6 +108,11 @@ fn describe(effect: Effect) -> Text {
     :default_changed => "It changes a column's default."
     :required_default_dropped(column) => "It drops the default of {quoted(column.name)}, which is required, so an insert that leaves it out fails."
   }
+}
+
+fn describe_demand(rule: Rule, column: Str) -> Text {
+  is_uncertain = rule is :check(condition) and not condition.required.has(column)
+  " It {if is_uncertain { "may make" } else { "makes" }} {quoted(column)} required."
 }
 
 fn describe_type_change(retype: TypeChange) -> Text {

@@ -97,3 +97,11 @@ test "a migration can't send control characters to the terminal" {
 test "the advice for a new column's constraint begins with the column" {
   expect says(report_on("alter table big add a int unique"), "1. Add the column without")
 }
+
+test "a check that the checker can't work out is only said to be a possible demand" {
+  expect says(report_on("alter table small add check (id is not null)"), "It makes id required.")
+  expect says(
+    report_on("alter table small add check (coalesce(id, 0) > 0)"),
+    "It may make id required.",
+  )
+}

@@ -68,9 +68,14 @@ pub data ConstraintDefinition {
 }
 
 pub type Rule =
-  | check(required: List<Text>)
+  | check(Condition)
   | foreign_key(Reference)
   | unique(is_primary: Bool, using_index: Text?)
+
+pub data Condition {
+  required: List<Text>,     // the columns that PostgreSQL can tell it keeps nulls out of
+  may_require: List<Text>,  // those, and any other in which it may refuse every null
+}
 
 // With no columns, it refers to the primary key.
 pub data Reference { table: Name, columns: List<Text> }

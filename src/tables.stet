@@ -201,7 +201,10 @@ fn Table.rename_column(edit self, name: Str, to: Str) -> Change {
 
   for _, edit constraint in @constraints {
     rename_in(edit constraint.columns, name, to)
-    if edit constraint.rule is :check(required) { rename_in(edit required, name, to) }
+    if edit constraint.rule is :check(condition) {
+      rename_in(edit condition.required, name, to)
+      rename_in(edit condition.may_require, name, to)
+    }
   }
 
   :column_renamed(column, to)
@@ -234,6 +237,6 @@ fn Table.set_default(edit self, name: Str, fill: Fill) -> Change {
   column = @column(name)
   @columns[name].fill = fill
   loses_default = fill is :null and column.fill is not :null
-  is_required = column.is_not_null or @null_check(name) is not :absent
+  is_required = column.is_not_null or @constraints.any((_, each) => each.may_require(name))
   if loses_default and is_required { :required_default_dropped(column) } else { :default_changed }
 }
