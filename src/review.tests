@@ -59,6 +59,13 @@ test "an action is judged the same beside another" {
   expect verdicts("alter table big {each("{action}, {other}", "{other}, {action}")}") == alone
 }
 
+test "a generated column depends on the columns that it's computed from" {
+  stored = "size int generated always as (length(name)) stored"
+  expect verdicts("alter table small add {stored} not null") == "breaks"
+  dropped = "alter table big add {stored}; alter table big drop name cascade, add name text"
+  expect verdicts("alter table big add if not exists {stored}", dropped) == "blocks"
+}
+
 test "a column added in this release has no data or code to lose, but its table is still large" {
   add = "alter table big add a int"
   expect verdicts("{add}; alter table big {each("drop a", "rename a to b")}") == "safe; safe"
