@@ -123,6 +123,8 @@ fn add_empty(table: Name, column: Column) -> Step {
 fn add_gradually(table: Name, column: Column) -> List<Step> {
   fill_new_rows = match column.fill {
     :null => always_write(column.name)
+    :generated if column.reads_nulls =>
+      manual("Fill it for new rows from a trigger that allows for nulls in what it reads.")
     :generated => manual("Fill it for new rows from a sequence or a trigger.")
     :constant(sql) | :volatile(sql) => run(
       "Set the default, which only new rows get.",

@@ -13,6 +13,8 @@ pub data Column {
   has_collation: Bool,
   is_not_null: Bool,
   fill: Fill,
+  computed_from: List<Text>,
+  reads_nulls: Bool,         // whether one of those allowed nulls when it was added
   is_live: Bool = false,     // whether it was there before the release
   is_doubted: Bool = false,  // whether an unchecked statement may have changed it
 }

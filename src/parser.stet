@@ -166,7 +166,7 @@ fn parse_column(edit input: Tokens) -> Action {
       column.fill = :generated
       column.is_not_null = true
     } else if input.eat("generated always as (") {
-      _ = parse_expression(edit input)
+      column.computed_from = parse_expression(edit input).columns
       input.need(") stored")
       column.fill = :generated
     } else if is_at_constraint(input) {

@@ -84,6 +84,8 @@ fn describe(effect: Effect) -> Text {
     :column_added(column) => "It adds {quoted(column.name)}" + match column.fill {
       :null if column.is_not_null => ", which is required and has no default. That fails if {table} has rows, and so does an insert that leaves it out."
       :null => "."
+      :generated if column.is_not_null and column.reads_nulls =>
+        ", which is required, so it may refuse a null in a column that it's computed from."
       :constant(_) | :volatile(_) | :generated => ", and gives every row a value."
     }
     :column_dropped(column) => "It drops {quoted(column.name)} with all its values."

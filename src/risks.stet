@@ -117,4 +117,6 @@ pub fn breaks_code(change: Change) -> Bool {
 }
 
 // Running code may write a null to a column that it knows, and leaves out one that it doesn't.
-fn may_get_null(column: Column) -> Bool { column.is_live or column.fill is :null }
+fn may_get_null(column: Column) -> Bool {
+  column.is_live or column.fill is :null or column.reads_nulls
+}

@@ -33,6 +33,7 @@ pub data ColumnDefinition {
   has_collation: Bool = false,  // one that isn't the default
   is_not_null: Bool = false,
   fill: Fill = :null,
+  computed_from: List<Text> = [],  // the columns that a stored expression reads
   constraints: List<ConstraintDefinition> = [],
 }
 

@@ -64,6 +64,7 @@ pub fn Table.alter(edit self, actions: [Action], around: Surroundings) -> List<C
 
   // PostgreSQL does a statement's drops first and its constraints last, wherever they're written.
   var made = @apply_all(actions.filter(action => phase(action) is :drops), around)
+  made += @apply_all(actions.flat_map(action => @cascade_of(action)), around)
   constraints = actions.flat_map(action => @constraints_in(action))
   made += @apply_all(actions.filter(action => phase(action) is :columns), around)
   made += @apply_all(constraints, around)
@@ -81,6 +82,13 @@ fn phase(action: Action) -> Phase {
     :add_constraint(_) => :constraints
     :validate_constraint(_) => :validation
   }
+}
+
+// A generated column is dropped along with any column that it reads.
+fn Table.cascade_of(self, action: Action) -> List<Action> {
+  :drop_column(source, _) = action else return []
+  readers = @columns.keys().filter(name => @columns[name].computed_from.has(source))
+  readers.map(name => Action.drop_column(name, true))
 }
 
 fn Table.constraints_in(self, action: Action) -> List<Action> {
@@ -174,9 +182,29 @@ fn Table.insert_column(edit self, column: Column) {
 }
 
 fn Table.add_column(edit self, definition: ColumnDefinition, is_doubted: Bool) -> Change {
-  ColumnDefinition { name, column_type, has_collation, is_not_null, fill, constraints: _ } =
-    definition
-  column = Column { name, column_type, has_collation, is_not_null, fill, is_doubted }
+  ColumnDefinition {
+    name,
+    column_type,
+    has_collation,
+    is_not_null,
+    fill,
+    computed_from,
+    constraints: _,
+  } = definition
+
+  reads_nulls = @doubts_any(computed_from)
+    or computed_from.any(source => @columns.get(source)?.is_not_null == false)
+  column = Column {
+    name,
+    column_type,
+    has_collation,
+    is_not_null,
+    fill,
+    computed_from,
+    reads_nulls,
+    is_doubted,
+  }
+
   @insert_column(column)
   :column_added(column)
 }
@@ -193,6 +221,7 @@ fn Table.rename_column(edit self, name: Str, to: Str) -> Change {
   column = @column(name)
   @insert_column(Column { ..column, name: to })
   @columns.swap_remove(name)
+  for _, edit each in @columns { rename_in(edit each.computed_from, name, to) }
   for _, edit index in @indexes {
     rename_in(edit index.keys, name, to)
     rename_in(edit index.computed_from, name, to)
