@@ -149,3 +149,11 @@ test "a statement that only looks like one of those leaves no doubt" {
   )
   expect verdicts(relax, deployed) == "safe"
 }
+
+test "IF EXISTS isn't trusted about a table that's known by another name than its SQL gave it" {
+  (deployed, table) = each(
+    (hide("execute format('create table events_%s (a int)', 2026)"), "events_2026"),
+    ("set search_path = app; create table events (a int)", "app.events"),
+  )
+  expect verdicts("drop table if exists {table}", deployed) == "unchecked"
+}
