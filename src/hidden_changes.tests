@@ -121,3 +121,42 @@ test "hiding changes in a history hides no warning" (earlier: History, later: Hi
   deployed = migration_of(earlier, "")
   expect_no_warning_lost(deployed, migration_of(later, deployed.plain))
 }
+
+test "no drop passes because a name was put together at run time" {
+  (made, drop) = each(
+    ("create table @ (a int)", "drop table if exists made_1"),
+    ("create table @ partition of p default", "drop table if exists u, made_1"),
+    ("alter table u rename to @", "drop table if exists made_1"),
+    ("alter table u add @ int", "alter table u drop if exists made_1"),
+    ("alter table u add constraint @ unique (a)", "alter table u drop constraint if exists made_1"),
+    ("create unique index @ on u (a)", "drop index if exists made_1"),
+    ("alter index i rename to @", "drop index if exists made_1"),
+  )
+  built =
+    each("format('{made.replace("@", "made_%s")}', n)", "'{made.replace("@", "made_' || n || '")}'")
+  expect last_verdict("do $$ begin execute {built}; end $$", drop) is :unchecked(_)
+}
+
+test "no step passes because its table is in another schema than it seems" {
+  created = "create table w (a int); create unique index k on w (a);"
+  deployed = each(
+    "set search_path = app; {created}",
+    "select set_config('search_path', 'app', false); {created}",
+    "alter role deploy set search_path = app; {created}",
+    "{created} alter schema public rename to app",
+  )
+  sql = each(
+    "drop table if exists app.w",
+    "drop index if exists app.k",
+    "create table if not exists app.w (a int); create index on app.w (a)",
+  )
+  expect last_verdict(deployed, sql) is :unchecked(_)
+}
+
+test "what those can't have made is still taken to be absent" {
+  partition = "do $$ begin execute format('create table %I partition of p default', n); end $$"
+  expect last_verdict(partition, each("drop index if exists z", "alter table u drop if exists z"))
+    is :safe
+  expect last_verdict("set search_path = app", "drop table if exists app.z") is :safe
+  expect last_verdict("", "create table if not exists app.u (a int)") is :safe
+}
