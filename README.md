@@ -96,5 +96,5 @@ Only tested:
 
 Neither proved nor tested:
 - What the checker assumes about PostgreSQL's locks and types hasn't been compared with a running server.
-- Doubts come from the words of the migrations, so they miss a change that's made by hand, by a function that's defined elsewhere, or through `search_path`. They also miss a type or a domain that's redefined, and a domain's constraints.
-- A table whose name is put together at run time is known only if the row counts list it.
+- Doubts come from the words of the migrations, so they miss a change that's made by hand, by a function that's defined elsewhere, or through `search_path` to a table whose name two schemas have. They also miss a type or a domain that's redefined, and a domain's constraints.
+- `CREATE TABLE IF NOT EXISTS` is taken to make a new table, even if one was given that name at run time, unless the row counts list it.

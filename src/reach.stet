@@ -10,6 +10,7 @@ pub type Reach {
   // whether it may have put another table in the place of one that it names
   pub readonly replaces_tables: Bool,
   pub readonly is_unbounded: Bool,  // whether it may have changed tables that it doesn't name
+  pub readonly runs_built_sql: Bool,
 }
 
 // Returns none for a statement that leaves every table's definition alone.
@@ -17,7 +18,9 @@ pub fn Reach.of(sql: Str) -> Reach? {
   lower_case = sql.lower_ascii()
   words = words_in(lower_case)
   is_definition = has_any(words, ["alter", "create", "drop"]) and has_any(words, ["table", "index"])
-  is_unbounded = (is_definition and builds_sql(words)) or changes_what_tables_use(words)
+  runs_built_sql = is_definition and has_execute(words)
+  is_unbounded = (runs_built_sql and has_any(words, ["alter", "drop", "index"]))
+    or changes_what_tables_use(words)
   if not (is_definition or is_unbounded) or only_holds_text(words[0], sql) { return none }
 
   first_new_name = if words.has("schema") { 0 } else { words.find("rename") else words.size }
@@ -27,6 +30,7 @@ pub fn Reach.of(sql: Str) -> Reach? {
     mentions_indexes: words.has("index"),
     replaces_tables: may_replace_tables(words),
     is_unbounded,
+    runs_built_sql,
   }
 }
 
@@ -56,8 +60,7 @@ fn may_replace_tables(words: [Str]) -> Bool {
 }
 
 // An EXECUTE may take its names from anywhere, unless it's the one in a trigger's definition.
-fn builds_sql(words: [Str]) -> Bool {
-  if not has_any(words, ["alter", "drop", "index"]) { return false }
+fn has_execute(words: [Str]) -> Bool {
   for at in 1..words.size {
     if words[at - 1] == "execute" and words[at] is not "function" | "procedure" { return true }
   }

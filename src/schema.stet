@@ -1,5 +1,5 @@
 // The model of the whole database, as each statement leaves it.
-part foreign_keys, schema_claims
+part absences, foreign_keys, schema_claims
 
 import ./changes {
   Change, Effect, Index, Mismatch, Origin, conversion_of, doubted, duplicate, missing,
@@ -17,6 +17,9 @@ pub type Schema {
   pub readonly tables: Map<Name, Table> = Map(),
   unseen: Unseen = Unseen(),
   redefined: Unseen = Unseen(),  // just the names in unchecked statements that may change a table
+  // whether there may be tables, or indexes and keys, whose names no statement spells out
+  may_lack_tables: Bool = false,
+  may_lack_keys: Bool = false,
   is_in_release: Bool = false,
   has_begun: Bool = false,  // whether a BEGIN is open
   holds_lock: Bool = false,
@@ -43,6 +46,11 @@ pub fn Schema.note_unchecked(edit self, sql: Str) {
   @unseen.add_names_in(sql)
   reach = Reach.of(sql) else return
   @redefined.add_names_in(sql)
+  if reach.runs_built_sql {
+    @may_lack_tables = true
+    if reach.is_unbounded { @may_lack_keys = true }
+  }
+
   for _, edit table in @tables {
     table.doubt(reach)
     if @is_in_release and reach.may_rename_to(table.local_name) { table.may_be_swapped = true }
@@ -74,10 +82,8 @@ pub fn Schema.apply(edit self, statement: Statement) -> List<Effect> {
     fail Mismatch { reason: "CONCURRENTLY can't run inside a transaction" }
   }
 
-  uncertain = @taken_as_absent(statement)
-    .filter(name => @unseen.may_have(name) or @redefined.may_have_generated(name))
-  if @is_in_release and not uncertain.is_empty() {
-    name = names.quoted(uncertain[0])
+  if @is_in_release and @uncertain_absence(statement) is some(absent) {
+    name = names.quoted(absent)
     fail Mismatch { reason: "{name} may exist, going by the row counts or an unchecked statement" }
   }
 
@@ -94,19 +100,6 @@ pub fn Schema.apply(edit self, statement: Statement) -> List<Effect> {
 
   if statement is :begin { @has_begun = true }
   effects
-}
-
-// Returns the names whose absence from the model is what makes the statement look harmless.
-fn Schema.taken_as_absent(self, statement: Statement) -> List<Text> {
-  match statement {
-    :create_table(name, _, true) if not @tables.has(name) => [name.local]
-    :drop_tables(named, true) => named.filter(name => not @tables.has(name)).map(name => name.local)
-    :drop_indexes(named, true, _) =>
-      named.filter(name => @owner_of(name) is none).map(name => name.local)
-    :alter_table(name, actions) if @tables.has(name) =>
-      actions.filter_map(action => @tables[name].skipped_drop(action))
-    else => []
-  }
 }
 
 fn is_concurrent(statement: Statement) -> Bool {
