@@ -157,3 +157,11 @@ test "IF EXISTS isn't trusted about a table that's known by another name than it
   )
   expect verdicts("drop table if exists {table}", deployed) == "unchecked"
 }
+
+test "what a deployed transaction rolled back isn't taken to have happened" {
+  (undone, release) = each(
+    ("drop table uncounted", "drop table if exists uncounted"),
+    ("alter table big alter name type varchar(5)", "alter table big alter name type varchar(9)"),
+  )
+  expect verdicts(release, "commit; begin; {undone}; rollback") == "unchecked"
+}
