@@ -165,3 +165,9 @@ test "what a deployed transaction rolled back isn't taken to have happened" {
   )
   expect verdicts(release, "commit; begin; {undone}; rollback") == "unchecked"
 }
+
+test "a ROLLBACK leaves doubts however it's written, but not about what comes after it" {
+  undo = each("ROLLBACK", "abort", "rollback/* all */work", "rollback to savepoint s")
+  expect verdicts(relax, "alter table big alter name type varchar(5); {undo}") == "unchecked"
+  expect verdicts(relax, "{undo}; alter table big drop name, add name varchar(5)") == "safe"
+}

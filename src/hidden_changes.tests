@@ -1,5 +1,5 @@
-// Hides some of a history's statements in DO blocks, and expects that to hide no warning. The same
-// history in plain sight says what the warnings should be.
+// Hides some of a history's statements in DO blocks, adds others that are rolled back, and expects
+// that to hide no warning. The same history in plain sight says what the warnings should be.
 import ./fixtures { summary }
 import ./lexer { split_statements }
 import ./policy { Policy }
@@ -61,15 +61,20 @@ fn all_moves() -> List<Text> {
     + other_moves.map(sql => "{sql}")
 }
 
-type Step { move: u8, is_hidden: Bool }
+type Disguise = plain | hidden | rolled_back
+type Step { move: u8, disguise: Disguise }
 type History = List<Step> where it.size <= 6
 
 // The same statements, as the database runs them and as the checker gets them.
 type Migration { plain: Text = "", disguised: Text = "" }
 
-fn Migration.add(edit self, sql: Str, is_hidden: Bool) {
-  @plain += "{sql};"
-  @disguised += if is_hidden { "do $$ begin {sql}; end $$;" } else { "{sql};" }
+fn Migration.add(edit self, sql: Str, disguise: Disguise) {
+  if disguise is not :rolled_back { @plain += "{sql};" }
+  @disguised += match disguise {
+    :plain => "{sql};"
+    :hidden => "do $$ begin {sql}; end $$;"
+    :rolled_back => "commit; begin; {sql}; rollback;"
+  }
 }
 
 fn verdicts_of(deployed: Str, release: Str) -> List<Verdict> {
@@ -91,7 +96,7 @@ fn migration_of(steps: [Step], after: Str) -> Migration {
   for step in steps {
     sql = moves[step.move % moves.size]
     fits = verdicts_of(after, migration.plain + sql).all(verdict => verdict is not :unchecked(_))
-    if fits { migration.add(sql, step.is_hidden) }
+    if fits { migration.add(sql, step.disguise) }
   }
 
   migration
@@ -110,8 +115,9 @@ fn expect_no_warning_lost(deployed: Migration, release: Migration) {
 
 test "hiding any one change hides no warning" {
   set_time_limit(120s)
+  disguise = each(Disguise.hidden, Disguise.rolled_back)
   for move in 0..moves.size {
-    hidden = migration_of([Step { move: u8(move), is_hidden: true }], "")
+    hidden = migration_of([Step { move: u8(move), disguise }], "")
     expect_no_warning_lost(hidden, Migration {})
   }
 }
