@@ -90,7 +90,7 @@ Only tested:
 - Which columns a check makes required. Generated checks on one column are compared with SQL's logic.
 - The names that PostgreSQL makes up for keys, checks and indexes.
 - Blocking and required columns in an `ALTER TABLE` with several actions, and the other rules for constraints, foreign keys, dropped indexes and transactions.
-- What an unchecked statement puts in doubt. Generated histories have some statements hidden in `DO` blocks, and have to lose no warning that they draw in plain sight.
+- What an unchecked statement puts in doubt. Generated histories have some statements hidden in `DO` blocks and some rolled back, and have to lose no warning that they draw in plain sight.
 - That the advised SQL draws no blocking warning from the checker itself.
 - The whole report, the exit codes 1 and 2, and a history of 5,000 tables.
 

@@ -40,6 +40,11 @@ pub fn Reach.may_rename_to(self, name: Str) -> Bool {
 
 pub fn Reach.mentions(self, name: Str) -> Bool { @names.may_have(name) }
 
+pub fn undoes_transaction(sql: Str) -> Bool {
+  start = sql.first_bytes(8).lower_ascii()
+  start.starts_with("rollback") or start.starts_with("abort")
+}
+
 fn has_any(words: [Str], wanted: [Str]) -> Bool { wanted.any(word => words.has(word)) }
 
 // These don't run the SQL in their strings, but a quote that's never closed may hide a statement.

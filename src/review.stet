@@ -124,7 +124,7 @@ fn judge(edit model: Schema, source: Source, rules: Policy) -> Verdict {
     not model.tables.has(name) or model.origin_of(name) == (old model).origin_of(former)
   }
 
-  if source.opens_file { model.end_transaction() }
+  model.begin_statement(source)
   verdict = judge_sql(edit model, source.sql, rules)
   if verdict is :unchecked(_) { model.note_unchecked(source.sql) }
   verdict

@@ -90,10 +90,10 @@ spec fn is_outcome(
   identical(after, changed) and is_verdict_on(effects, rules, verdict)
 }
 
-// A file's first statement is outside any transaction.
+// `begin_statement` in a form that claims can call.
 fn met_by(source: Source, start: Schema) -> Schema {
   var model = start
-  if source.opens_file { model.end_transaction() }
+  model.begin_statement(source)
   model
 }
 

@@ -5,9 +5,10 @@ import ./changes {
   Change, Effect, Index, Mismatch, Origin, conversion_of, doubted, duplicate, missing,
 }
 import ./harms { any_destructive, is_harmful, keeps_tables, needs_warning }
+import ./lexer { Source }
 import ./names { Name }
 import ./policy { Policy }
-import ./reach { Reach }
+import ./reach { Reach, undoes_transaction }
 import ./risks { assess }
 import ./syntax { Action, IndexDefinition, Reference, Statement }
 import ./tables { Surroundings, Table }
@@ -23,6 +24,7 @@ pub type Schema {
   is_in_release: Bool = false,
   has_begun: Bool = false,  // whether a BEGIN is open
   holds_lock: Bool = false,
+  uncommitted: List<Text> = [],  // the statements that a ROLLBACK may undo
 }
 
 pub fn Schema.new() -> Schema { Schema {} }
@@ -43,6 +45,19 @@ pub fn Schema.note_unchecked(edit self, sql: Str) {
   claim every name: Name { @origin_of(name) == (old self).origin_of(name) }
 
   @holds_lock = true
+  @doubt(sql)
+  if not undoes_transaction(sql) { return }
+
+  for undone in replace(edit @uncommitted, []) { @doubt(undone) }
+
+  // A drop that's undone brings back indexes and constraints that it didn't name, on any table.
+  @may_lack_keys = true
+  for _, edit table in @tables { table.doubt_all() }
+}
+
+fn Schema.doubt(edit self, sql: Str) {
+  claim every name: Name { @origin_of(name) == (old self).origin_of(name) }
+
   @unseen.add_names_in(sql)
   reach = Reach.of(sql) else return
   @redefined.add_names_in(sql)
@@ -57,8 +72,14 @@ pub fn Schema.note_unchecked(edit self, sql: Str) {
   }
 }
 
-// Most tools run each file as one transaction, so this is also for the end of a file.
-pub fn Schema.end_transaction(edit self) {
+// Most tools run each file as one transaction.
+pub fn Schema.begin_statement(edit self, source: Source) {
+  if source.opens_file { @end_transaction() }
+  @uncommitted.push(source.sql)
+}
+
+fn Schema.end_transaction(edit self) {
+  @uncommitted.clear()
   @has_begun = false
   @holds_lock = false
 }
