@@ -171,3 +171,8 @@ test "a ROLLBACK leaves doubts however it's written, but not about what comes af
   expect verdicts(relax, "alter table big alter name type varchar(5); {undo}") == "unchecked"
   expect verdicts(relax, "{undo}; alter table big drop name, add name varchar(5)") == "safe"
 }
+
+test "a column of a domain isn't passed as a plain one" {
+  domain = "create domain email as text not null check (value like '%@%')"
+  expect verdicts("alter table big add contact email", domain) == "unchecked"
+}
