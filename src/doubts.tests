@@ -176,3 +176,31 @@ test "a column of a domain isn't passed as a plain one" {
   domain = "create domain email as text not null check (value like '%@%')"
   expect verdicts("alter table big add contact email", domain) == "unchecked"
 }
+
+test "no step on a deployed table passes by what a domain is taken to allow" {
+  (defined, name) = each(
+    ("create domain code as text check (value > '')", "code"),
+    ("CREATE DOMAIN app.Code varchar(5) NOT NULL", "app.code"),
+    ("set search_path = app; create domain code as uuid default gen_random_uuid()", "app.code"),
+    (`create domain public."Post Code Part" as text not null`, `"Post Code Part"`),
+    ("create domain d as text not null; alter domain d rename to code", "code"),
+    (hide("create domain d as int; create domain code as text not null"), "code"),
+  )
+  deployed = "{defined}; alter table big add a {name} default 'x'"
+  action = each(
+    "add b {name}",
+    "add if not exists b {name}",
+    "alter a type {name}",
+    "alter a drop default",
+  )
+  expect verdicts("alter table big {action}", deployed) == "unchecked"
+  expect verdicts("alter table big drop a; create table t (a {name})", deployed)
+    == "loses breaks; safe"
+}
+
+test "a domain leaves other types alone" {
+  deployed =
+    "create domain d as uuid check (value::citext > ''); create type mood as enum ('domain')"
+  expect verdicts("alter table big add a {each("uuid", "citext", "mood", "дух")}", deployed)
+    == "safe"
+}
