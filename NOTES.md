@@ -35,4 +35,5 @@
 - After an unchecked statement in the release that may rename a table, every step on the table with the new name is unchecked, since its size and its age are unknown.
 - A doubt follows its column, index or constraint through renames, and lasts until that's dropped. What's added later is in doubt only if its name may already be taken: it has `IF NOT EXISTS` and a name that such a statement mentions, or it has no name and reads a column that's in doubt.
 - `CREATE INDEX IF NOT EXISTS` on an index that's in doubt is unchecked even if it's deployed, since it may have built another.
+- On a deployed table, adding a column whose type may be a domain is unchecked. So is dropping such a column's default, or giving it the same type again.
 - An expression that's nested hundreds deep is unchecked.

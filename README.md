@@ -96,5 +96,5 @@ Only tested:
 
 Neither proved nor tested:
 - What the checker assumes about PostgreSQL's locks and types hasn't been compared with a running server.
-- Doubts come from the words of the migrations, so they miss a change that's made by hand, by a function that's defined elsewhere, or through `search_path` to a table whose name two schemas have. They also miss a type or a domain that's redefined, and a domain's constraints.
+- Doubts come from the words of the migrations, so they miss a change that's made by hand, by a function that's defined elsewhere, or through `search_path` to a table whose name two schemas have. They also miss a type that's redefined, and a domain that no migration creates, or whose name has no ASCII letter.
 - `CREATE TABLE IF NOT EXISTS` is taken to make a new table, even if one was given that name at run time, unless the row counts list it.

@@ -100,6 +100,20 @@ fn Table.need_certainty(self, action: Action) {
   }
 }
 
+// Fails if the action may look harmless only because a domain's rules are unknown.
+fn Table.need_no_domain(self, action: Action, domains: Domains) {
+  column_type = match action {
+    :add_column(definition, _) => definition.column_type
+    :set_type(name, to, none) if @column(name).column_type == to => to
+    :set_default(name, :null) => @column(name).column_type
+    else => return
+  }
+
+  if domains.may_have(column_type) {
+    fail Mismatch { reason: "{column_type} may be a domain, whose rules the checker doesn't know" }
+  }
+}
+
 // A live column that's taken to allow nulls is already the worst case.
 fn Table.need_certain_nulls(self, name: Str) {
   claim if succeeds {

@@ -4,6 +4,7 @@ part absences, foreign_keys, schema_claims
 import ./changes {
   Change, Effect, Index, Mismatch, Origin, conversion_of, doubted, duplicate, missing,
 }
+import ./domains { Domains }
 import ./harms { any_destructive, is_harmful, keeps_tables, needs_warning }
 import ./lexer { Source }
 import ./names { Name }
@@ -18,6 +19,7 @@ pub type Schema {
   pub readonly tables: Map<Name, Table> = Map(),
   unseen: Unseen = Unseen(),
   redefined: Unseen = Unseen(),  // just the names in unchecked statements that may change a table
+  domains: Domains = Domains(),
   // whether there may be tables, or indexes and keys, whose names no statement spells out
   may_lack_tables: Bool = false,
   may_lack_keys: Bool = false,
@@ -59,6 +61,7 @@ fn Schema.doubt(edit self, sql: Str) {
   claim every name: Name { @origin_of(name) == (old self).origin_of(name) }
 
   @unseen.add_names_in(sql)
+  @domains.add_from(sql)
   reach = Reach.of(sql) else return
   @redefined.add_names_in(sql)
   if reach.runs_built_sql {
@@ -176,7 +179,7 @@ fn Schema.table(self, name: Name) -> read Table {
 }
 
 fn Schema.surroundings(self, name: Name) -> Surroundings {
-  Surroundings { name, tables: @tables, redefined: @redefined }
+  Surroundings { name, tables: @tables, redefined: @redefined, domains: @domains }
 }
 
 fn Schema.effect(self, name: Name, change: Change) -> Effect {

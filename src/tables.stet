@@ -2,9 +2,11 @@
 part constraints, doubts
 
 import ./changes {
-  Change, Column, Index, NewConstraint, NullCheck, Origin, TypeChange, doubted, duplicate, missing,
+  Change, Column, Index, Mismatch, NewConstraint, NullCheck, Origin, TypeChange, doubted, duplicate,
+  missing,
 }
 import ./column_types { conversion }
+import ./domains { Domains }
 import ./harms { is_destructive, keeps_columns, reveals }
 import ./names { Name, quoted }
 import ./reach { Reach }
@@ -26,6 +28,7 @@ pub data Surroundings {
   name: Name,
   tables: read Map<Name, Table>,
   redefined: read Unseen,  // the names that unchecked statements may have given to columns
+  domains: read Domains,
 }
 
 pub fn Table.mark_live(edit self, name: Name) {
@@ -140,7 +143,11 @@ fn Table.apply(edit self, action: Action, around: Surroundings) -> Change? {
     reveals(if result is some(change) { [change] } else { [] }, old self, action)
   }
 
-  if @origin is :live(_) { @need_certainty(action) }
+  if @origin is :live(_) {
+    @need_certainty(action)
+    @need_no_domain(action, around.domains)
+  }
+
   if @skipped_drop(action) is not none { return none }
   match action {
     :add_column(definition, if_missing) => {
