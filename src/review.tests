@@ -221,6 +221,11 @@ test "a new column's constraints are judged too" {
     == "safe"
 }
 
+test "a new column that makes PostgreSQL visit every row blocks" {
+  definition = each("int default null references small", `"bigserial"`)
+  expect verdicts("alter table big add a {definition}") == "blocks"
+}
+
 test "a check for nulls makes a column required" {
   check = "alter table big add constraint c check (name is not null)"
   set = "alter table big alter name set not null"
