@@ -226,6 +226,19 @@ test "a new column that makes PostgreSQL visit every row blocks" {
   expect verdicts("alter table big add a {definition}") == "blocks"
 }
 
+test "a new column passes on a large table just if nothing fills it row by row or checks it" {
+  quote = each("", `"`)
+  (kind, is_serial) =
+    each(("int4", false), ("smallserial", true), ("serial", true), ("serial8", true))
+  default = if is_serial { "" } else { each("", "default null", "default null::int", "default 1") }
+  key = each("", "references small")
+  clauses = each("{default} {key}", "{key} {default}")
+  reads_rows = is_serial or (default != "" and key != "")
+  expect verdicts(
+    "alter table big add a {quote}{kind}{quote} {clauses} {each("", ", alter a set default null")}"
+  ).contains("blocks") == reads_rows
+}
+
 test "a check for nulls makes a column required" {
   check = "alter table big add constraint c check (name is not null)"
   set = "alter table big alter name set not null"
