@@ -38,7 +38,7 @@ It exits with 0 if the whole release is safe, 1 if any of it is risky or uncheck
 | `relax_type_with_recheck` | loosening a column that a check uses, or an index with an expression or a `WHERE`. Also an indexed column that has a `COLLATE` |
 | `set_not_null` | without a valid `CHECK (… IS NOT NULL)` |
 | `create_index`, `add_unique` | without `CONCURRENTLY` or `USING INDEX`. Primary keys count as unique |
-| `add_check`, `add_foreign_key` | without `NOT VALID`. Rewriting a column counts as adding again the valid foreign keys that refer to it |
+| `add_check`, `add_foreign_key` | without `NOT VALID`. A new column's `REFERENCES` counts only if something fills the column or it has a `DEFAULT`, even `NULL`. Rewriting a column counts as adding again the valid foreign keys that refer to it |
 | `validate_under_lock` | `VALIDATE CONSTRAINT` after another change in the same transaction or file |
 
 These don't block by default: `drop_table`, `truncate`, `rename_table`, `add_column`, `add_column_with_default`, `drop_column`, `rename_column`, `relax_type`, `set_not_null_checked`, `alter_default`, `drop_not_null`, `create_index_concurrently`, `drop_index`, `drop_index_concurrently`, `add_unique_using_index`, `add_constraint_not_valid`, `validate_constraint` and `drop_constraint`.

@@ -56,7 +56,7 @@ fn Table.add_constraint(
   newly_required = nullable.filter(column => @null_check(column.name) is :absent)
   reads_rows = match rule {
     // PostgreSQL knows that a column which it has just added with no default holds only nulls.
-    :foreign_key(_) if definition.is_inline => columns.any(each => @column(each).fill is not :null)
+    :foreign_key(_) if definition.is_on_empty_column => false
     :foreign_key(_) | :check(_) => definition.is_valid
     :unique(_, none) => true
     :unique(_, some(_)) => nullable.any(column => @null_check(column.name) is not :all_rows)

@@ -95,7 +95,8 @@ pub spec fn row_scan(table: Table, action: Action) -> Operation? {
         :set_not_null
     :add_constraint(definition) => match definition.rule {
       :check(_) if definition.is_valid => :add_check
-      :foreign_key(_) if definition.is_valid and not definition.is_inline => :add_foreign_key
+      :foreign_key(_) if definition.is_valid and not definition.is_on_empty_column =>
+        :add_foreign_key
       :unique(_, none) => :add_unique
       else => none
     }

@@ -157,11 +157,13 @@ fn parse_column(edit input: Tokens) -> Action {
     ColumnDefinition { name, column_type: parse_type(edit input) }
   }
 
+  var has_default = false
   loop {
     if input.eat("not null") {
       column.is_not_null = true
     } else if column.fill is :null and input.eat("default") {
       column.fill = parse_default(edit input)
+      has_default = true
     } else if input.eat_any(["generated always as identity", "generated by default as identity"]) {
       column.fill = :generated
       column.is_not_null = true
@@ -174,15 +176,19 @@ fn parse_column(edit input: Tokens) -> Action {
     } else if input.eat("collate") {
       column.has_collation = input.name().local != "default"
     } else if not input.eat("null") {
-      return :add_column(column, if_missing)
+      break
     }
   }
+
+  is_empty = column.fill is :null and not has_default
+  for edit constraint in column.constraints { constraint.is_on_empty_column = is_empty }
+  :add_column(column, if_missing)
 }
 
 fn parse_serial(edit input: Tokens) -> IntegerType? {
-  if input.eat_any(["smallserial", "serial2"]) { return :smallint }
-  if input.eat_any(["serial", "serial4"]) { return :integer }
-  if input.eat_any(["bigserial", "serial8"]) { return :bigint }
+  if input.eat_any(["smallserial", "serial2", `"smallserial"`, `"serial2"`]) { return :smallint }
+  if input.eat_any(["serial", "serial4", `"serial"`, `"serial4"`]) { return :integer }
+  if input.eat_any(["bigserial", "serial8", `"bigserial"`, `"serial8"`]) { return :bigint }
   none
 }
 

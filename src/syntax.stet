@@ -62,10 +62,11 @@ pub data ConstraintDefinition {
   name: Text? = none,
   rule: Rule,
   columns: List<Text>,
-  is_valid: Bool = true,    // false after NOT VALID
-  is_inline: Bool = false,  // whether it's part of a column's definition
-  sql: Text,                // as it would follow ADD CONSTRAINT and a name
-  timing: Text = "",        // DEFERRABLE and the like
+  is_valid: Bool = true,             // false after NOT VALID
+  is_inline: Bool = false,           // whether it's part of a column's definition
+  is_on_empty_column: Bool = false,  // whether that column has no DEFAULT, not even NULL
+  sql: Text,                         // as it would follow ADD CONSTRAINT and a name
+  timing: Text = "",                 // DEFERRABLE and the like
 }
 
 pub type Rule =
