@@ -39,6 +39,11 @@ test "a column that's made required in two steps is caught too" {
   ) == "safe; breaks"
 }
 
+test "a default that's replaced in one statement is never missing" {
+  expect verdicts("alter table big alter plan drop default, alter plan set default 'paid'")
+    == "safe"
+}
+
 test "an action is judged the same beside another" {
   action = each(
     "drop name",
