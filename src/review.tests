@@ -44,6 +44,24 @@ test "a default that's replaced in one statement is never missing" {
     == "safe"
 }
 
+type DefaultMove = drop | set | drop_other | set_other
+
+test "one statement's changes to defaults are judged by where they end" (moves: List<DefaultMove>) {
+  var sql = "alter table big alter plan type text", has_default = true
+  for move in moves {
+    sql += match move {
+      :drop => ", alter plan set default null"
+      :set => ", alter plan set default 'paid'"
+      :drop_other => ", alter name drop default"
+      :set_other => ", alter name set default ''"
+    }
+
+    if move is :drop | :set { has_default = move is :set }
+  }
+
+  expect verdicts(sql) == if has_default { "safe" } else { "breaks" }
+}
+
 test "an action is judged the same beside another" {
   action = each(
     "drop name",
