@@ -100,7 +100,17 @@ fn parse_alter_table(edit input: Tokens) -> Statement {
   }
 
   var actions: List<Action> = [parse_action(edit input)]
-  while input.eat(",") { actions.push(parse_action(edit input)) }
+  while input.eat(",") {
+    action = parse_action(edit input)
+
+    // No insert can run between two actions, so only a column's last default counts.
+    if action is :set_default(column, _) {
+      actions.retain(earlier => not (earlier is :set_default(same, _) and same == column))
+    }
+
+    actions.push(action)
+  }
+
   :alter_table(name, actions)
 }
 
