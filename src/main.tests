@@ -44,6 +44,16 @@ test "an unchecked statement exits with 1" with scenarios {
   })
 }
 
+test "the tenth migration isn't taken to be deployed before the ninth" with scenarios {
+  with_project(() => {
+    write_file("m/migration_1.sql", "CREATE TABLE t (a int, b int)")
+    write_file("m/migration_9.sql", "ALTER TABLE t ADD c int")
+    write_file("m/migration_10.sql", "ALTER TABLE t DROP b")
+    ran = run_command("m --from migration_9.sql")
+    expect ran.exit_code == 1 and ran.stdout.ends_with("1 risky, 0 unchecked, 1 safe.\n")
+  })
+}
+
 test "a deployed, unchecked change doesn't let a later step pass" with scenarios {
   (created, hidden, release, doubted) = each(
     (
