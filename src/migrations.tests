@@ -9,6 +9,13 @@ test "a folder's migrations are sorted by version" {
   expect sorts_to("2026-9-30-b.sql 2026-10-01-a.sql")
 }
 
+test "names that differ first in a number are in its order, wherever it is" (a: u32, b: u32) {
+  if a >= b { return }
+  prefix = each("", "V", "m", "migration_", "patch-2.", "20260101_part")
+  (first, second) = each(("{a}", "{b}"), (a.zero_pad(12), "{b}"), ("{a}", b.zero_pad(12)))
+  expect sorts_to("{prefix}{first}_z.sql {prefix}{second}_a.sql")
+}
+
 test "other files and down migrations are left out" {
   expect in_order(["README.md", "1.down.sql", "down.sql", "1.up.sql", "2_markdown.sql"])
     == ["1.up.sql", "2_markdown.sql"]
