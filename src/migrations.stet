@@ -35,7 +35,10 @@ fn read(file: Path, path: Str) -> Migration {
 
 // Picks the migrations from a folder's names, and sorts them so that 2 comes before 10.
 fn in_order(names: [Text]) -> List<Text> {
-  names.filter(name => is_migration(name)).sorted().sorted_by(name => version(name))
+  names
+    .filter(name => is_migration(name))
+    .sorted()
+    .sorted_by(name => (version(name), with_numbers_aligned(name)))
 }
 
 fn is_migration(name: Str) -> Bool {
@@ -55,6 +58,17 @@ fn version(name: Str) -> List<(Int, Text)> {
   }
 
   numbers
+}
+
+// Pads each number to the longest that a file's name can hold, so that m9 sorts before m10.
+fn with_numbers_aligned(name: Str) -> List<u8> {
+  var aligned = List<u8>()
+  for run in name.bytes.chunks_by(byte => byte.is_digit()) {
+    if run[0].is_digit() { aligned.grow_by(max(255 - run.size, 0), '0') }
+    aligned.extend(run)
+  }
+
+  aligned
 }
 
 // Returns the statements that are deployed, and those of the release that begins with `first`.
