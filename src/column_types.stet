@@ -49,6 +49,9 @@ pub fn conversion(before: ColumnType, after: ColumnType) -> Conversion {
 
   claim if before == after { result is :relaxed }
 
+  // A change that's said to leave the rows alone doesn't alter how a value is stored.
+  claim if result is :relaxed { is_stored_alike(before, after) }
+
   match (before, after) {
     (:integer(a), :integer(b)) if a == b => :relaxed
     (:integer(a), :integer(b)) => if a.digits < b.digits { :widened } else { :narrowed }
@@ -66,6 +69,15 @@ pub fn conversion(before: ColumnType, after: ColumnType) -> Conversion {
     (:real, :double) => :widened
     (:double, :real) => :narrowed
     else => if before == after { :relaxed } else { :unknown }
+  }
+}
+
+// A limit on length or on whole digits isn't part of a stored value, but a numeric's places are.
+spec fn is_stored_alike(before: ColumnType, after: ColumnType) -> Bool {
+  match (before, after) {
+    (:text(_), :text(_)) | (:numeric(_), :numeric(none)) => true
+    (:numeric(some(a)), :numeric(some(b))) => a.places == b.places
+    else => before == after
   }
 }
 
