@@ -5,6 +5,15 @@
 - **How does a developer clear a doubt?** There's no way to, short of dropping what's in doubt. One deployed `DO` block with dynamic SQL leaves a later loosening of any older column unchecked. That's the price of rules 4 to 6.
 - **Which of rules 3 and 4 wins when a new table's key is rewritten, and a large table already refers to it?** PostgreSQL locks and reads the large table. The spec says that a new table never draws a blocking warning, so there's none.
 
+Each of the following lets a risky release exit with 0 today.
+- **Where does a file with no number go?** It sorts first, so `hotfix.sql` or Flyway's `R__views.sql` counts as deployed. Sorting it last would judge it in every release, and refusing the folder would make you list the files.
+- **Should a subfolder's migrations, or files named out of order, be refused?** A subfolder is skipped without a word. Files on the command line keep their order, and the shell's `db/*.sql` puts 10 before 9.
+- **Should other rollbacks be recognized?** A deployed `-- down` section or `2_down.sql` is taken to have run, so a later `DROP TABLE IF EXISTS` seems to have nothing to drop. Two stray quotes, one in a rollback and one after it, hide the up section between them. The alternatives are to distrust every name that was once dropped, and every string that holds a marker.
+- **Does a check that only sometimes refuses a row break running code?** `CHECK (a IS NOT NULL OR b IS NOT NULL) NOT VALID` passes, like `CHECK (a > 0) NOT VALID`. Flagging them would flag nearly every new check.
+- **Is a step that will fail on old rows risky?** On a small table, adding a column, giving it a default later and then setting `NOT NULL` passes, though the old rows hold nulls. It stops the release, but is none of the spec's three harms.
+- **Should more statements raise doubts?** A call of a function that's defined elsewhere raises none. Nor does `search_path` when two schemas have the table. After an `EXECUTE` that makes tables, `CREATE TABLE IF NOT EXISTS` is still taken to make a new one. Since a doubt can't be cleared, each would leave many later releases unchecked.
+- **Does the migration tool run a whole release in one transaction?** A lock is taken to end with its file. If it doesn't, a `VALIDATE CONSTRAINT` in the next file blocks writes with no warning.
+
 ## Rules that must always hold
 1. Outside a rollback, a statement that the checker can't parse is reported as unchecked, and never passed as safe.
 2. Each statement is judged against the schema left by all earlier ones.
@@ -20,10 +29,11 @@
 - The SQL and the built-in blocking table are those of PostgreSQL 12 and later.
 - An unchecked statement that's already deployed is listed, but doesn't fail the run by itself.
 - A new constraint breaks running code only if it makes a column required. Other checks, unique keys and foreign keys are judged for blocking alone. A check is taken to do so if a null in that column may be enough to fail it, as with a `coalesce` of that column alone. Your own functions are taken to give null for a null.
+- A generated column that's required is taken to break running code if any column that it reads allows nulls.
 - Running code is taken to use all of the schema from before the release, and none of what the release adds. So dropping or renaming a column added in the same release is safe.
 - A drop is flagged even if the table's row count is 0, since counts go stale.
 - Row counts use the names from before the release, spelled as in SQL, and follow a table through renames. A name with no schema is in `public`.
-- A folder's files are sorted by the numbers that begin their names, after an optional V, so 2 comes before 10, and then by name, with m9 before m10. Its subfolders, `down.sql` and `*.down.sql` are skipped.
+- A folder's files are sorted by the numbers that begin their names, after an optional V, so 2 comes before 10, and then by name, with m9 before m10. Its subfolders, `down.sql` and `*.down.sql` are skipped, but a subfolder whose name ends in `.sql` is refused.
 - A rollback's statement with a quote or a comment that's never closed is unchecked from its first word to the end of the file, and counts like any other unchecked statement. A stray quote pairs with the next one, so an up section may be hidden anywhere in it.
 - `--from` matches a migration's path as the report prints it, or its last parts, and has to match exactly one.
 - An unchecked statement counts as taking a lock. A lock is taken to last until `COMMIT`, a `CONCURRENTLY` statement or the end of the file. `CONCURRENTLY` after `BEGIN` is unchecked, and so is `ROLLBACK`.

@@ -94,7 +94,7 @@ Only tested:
 - That the advised SQL draws no blocking warning from the checker itself.
 - The whole report, the exit codes 1 and 2, and a history of 5,000 tables.
 
-Neither proved nor tested:
-- What the checker assumes about PostgreSQL's locks and types hasn't been compared with a running server.
+Neither proved nor tested, and [NOTES.md](NOTES.md) begins with the known ways for a risky release to pass:
+- What the checker assumes about PostgreSQL's locks, types and made-up names hasn't been compared with a running server.
 - Doubts come from the words of the migrations, so they miss a change that's made by hand, by a function that's defined elsewhere, or through `search_path` to a table whose name two schemas have. They also miss a type that's redefined, and a domain that no migration creates, or whose name has no ASCII letter.
 - `CREATE TABLE IF NOT EXISTS` is taken to make a new table, even if one was given that name at run time, unless the row counts list it.
