@@ -70,7 +70,7 @@ Proved:
 - **No text is lost.** A file's tokens are all of its text but spaces and comments. Its statements are exactly those tokens that are outside a rollback, cut at semicolons and markers. All that's kept of a rollback is a statement with a quote or a comment that's never closed. Where a quote ends, and which comments are markers, is only tested.
 - **Every statement gets a verdict.** One that the parser refuses is unchecked. The files are divided at `--from` with none left out, and a check exits with 0 only if all of the release's statements are safe.
 - **Each statement meets the model that the earlier ones left.** The deployed ones start from an empty model. The release starts from the one that they left, with every table, column and index marked as deployed. A statement that doesn't fit is never partly applied.
-- **A verdict misses no risk.** A statement that fits is risky if any of its effects is assessed as risky, and its findings are just those effects. On a deployed table, a blocking operation is assessed as blocking unless the table was counted as small.
+- **A verdict leaves out no risk that was found.** A statement that fits is risky if any of its effects is assessed as risky, and its findings are just those effects. On a deployed table, a blocking operation is assessed as blocking unless the table was counted as small.
 - **A statement about new tables is never risky.** A table is new unless it was deployed, whatever it's renamed to.
 - **A release that passes keeps every deployed table and column** in the model, under its name, and with a type that has room for every value of the old one.
 - **These never pass on a deployed table:** dropping, renaming or emptying it, and building an index on it without `CONCURRENTLY` if it's large and that blocks. With `IF NOT EXISTS`, a named index is let off only if the model has it and doesn't doubt it.
@@ -94,7 +94,9 @@ Only tested:
 - That the advised SQL draws no blocking warning from the checker itself.
 - The whole report, the exit codes 1 and 2, and a history of 5,000 tables.
 
-Neither proved nor tested, and [NOTES.md](NOTES.md) begins with the known ways for a risky release to pass:
+Neither proved nor tested:
 - What the checker assumes about PostgreSQL's locks, types and made-up names hasn't been compared with a running server.
 - Doubts come from the words of the migrations, so they miss a change that's made by hand, by a function that's defined elsewhere, or through `search_path` to a table whose name two schemas have. They also miss a type that's redefined, and a domain that no migration creates, or whose name has no ASCII letter.
 - `CREATE TABLE IF NOT EXISTS` is taken to make a new table, even if one was given that name at run time, unless the row counts list it.
+
+The open questions in [NOTES.md](NOTES.md) list the known ways for a risky release to pass.
