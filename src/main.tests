@@ -342,3 +342,31 @@ test "a table stays new although its rollback would drop it" with scenarios {
     expect run_command("m --from 2.sql") == CommandResult { exit_code: 1, stdout }
   })
 }
+
+const init = "CREATE TABLE users (id bigint, nick text);\n"
+const add_bio = "ALTER TABLE users ADD bio text;\n"
+const drop_nick = "ALTER TABLE users DROP nick;\n"
+
+test "a folder with a file that has no number is refused" with scenarios {
+  with_project(() => {
+    name = each("hotfix.sql", "R__views.sql")
+    write_file("m/1_init.sql", init)
+    write_file("m/2_bio.sql", add_bio)
+    write_file("m/{name}", drop_nick)
+    expect run_command("m --from 2_bio.sql") == refusal(
+      "m/{name} has no number, so its place is a guess. Number it, or name the files in order."
+    )
+    expect run_command("m/1_init.sql m/2_bio.sql m/{name} --from 2_bio.sql").exit_code == 1
+  })
+}
+
+test "a folder whose names begin in different ways is refused" with scenarios {
+  with_project(() => {
+    write_file("m/V1__init.sql", init)
+    write_file("m/U1__init.sql", "DROP TABLE users;\n")
+    expect run_command("m --from V1__init.sql") == refusal(
+      "m/U1__init.sql and m/V1__init.sql have different text before their first number, so their "
+        + "order is a guess. Rename one, or name the files in order."
+    )
+  })
+}
