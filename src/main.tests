@@ -370,3 +370,66 @@ test "a folder whose names begin in different ways is refused" with scenarios {
     )
   })
 }
+
+// Each file gets one statement that's unchecked, so that the report lists them all in order.
+fn write_migrations(paths: [Text]) {
+  for path in paths { write_file(path, "vacuum") }
+}
+
+fn expect_judged(ran: CommandResult, paths: [Text]) {
+  expect ran.exit_code == 1 and ran.stderr == ""
+  expect ran.stdout.lines()
+      .filter_map(line => line.strip_suffix(":1: vacuum"))
+      .map(path => "{path}")
+    == paths
+}
+
+fn expect_refused(ran: CommandResult, culprits: [Text]) {
+  expect ran.exit_code == 2 and ran.stdout == ""
+  expect culprits.all(path => ran.stderr.contains(path))
+}
+
+// Numbers can be compared only within a series.
+table Naming | prefix: Str | series: Int {
+  bare       | ""          | 0
+  flyway     | "V"         | 0
+  lower_v    | "v"         | 0
+  undo       | "U"         | 1
+  lower_u    | "u"         | 2
+  two_vs     | "Vv"        | 3
+  v_and_more | "V_"        | 4
+  word       | "patch-"    | 5
+}
+
+// A file follows the folder's usual naming unless it has its own.
+type Oddity = usual | named(Naming) | unnumbered
+type Oddities = List<Oddity> where 1 <= it.size <= 5
+
+test "a folder is judged in its numbers' order, or refused if they don't give one" (
+  usual: Naming,
+  files: Oddities,
+) with scenarios {
+  var paths = List<Text>(), unnumbered = List<Text>(), series = Map<Text, Int>()
+  for at, file in files {
+    naming = if file is :named(own) { own } else { usual }
+    number = if file is :unnumbered { "x".repeat(at) } else { "{8 + at}" }
+    path = "m/{naming.prefix}{number}_a.sql"
+    paths.push(path)
+    if file is :unnumbered { unnumbered.push(path) } else { series[path] = naming.series }
+  }
+
+  with_project(() => {
+    write_migrations(paths + ["m/README.md", "m/undo.down.sql"])
+    ran = run_command("m --from {paths[0]}")
+    if paths.size > 1 and not unnumbered.is_empty() {
+      expect_refused(ran, [])
+      expect unnumbered.any(path => ran.stderr.contains(path))
+    } else if Set.of(series.values()).size > 1 {
+      expect_refused(ran, [])
+      named = paths.filter(path => ran.stderr.contains(path))
+      expect named is [one, other] and series[one] != series[other]
+    } else {
+      expect_judged(ran, paths)
+    }
+  })
+}
