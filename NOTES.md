@@ -6,7 +6,6 @@
 - **Which of rules 3 and 4 wins when a new table's key is rewritten, and a large table already refers to it?** PostgreSQL locks and reads the large table. The spec says that a new table never draws a blocking warning, so there's none.
 
 Each of the following lets a risky release exit with 0 today.
-- **Where does a file with no number go?** It sorts first, so `hotfix.sql` or Flyway's `R__views.sql` counts as deployed. Sorting it last would judge it in every release, and refusing the folder would make you list the files.
 - **Should a subfolder's migrations, or files named out of order, be refused?** A subfolder is skipped without a word. Files on the command line keep their order, and the shell's `db/*.sql` puts 10 before 9.
 - **Should other rollbacks be recognized?** A deployed `-- down` section or `2_down.sql` is taken to have run, so a later `DROP TABLE IF EXISTS` seems to have nothing to drop. Two stray quotes, one in a rollback and one after it, hide the up section between them. The alternatives are to distrust every name that was once dropped, and every string that holds a marker.
 - **Does a check that only sometimes refuses a row break running code?** `CHECK (a IS NOT NULL OR b IS NOT NULL) NOT VALID` passes, like `CHECK (a > 0) NOT VALID`. Flagging them would flag nearly every new check.

@@ -26,6 +26,18 @@ Give it every migration so far, as files in order or as folders of `.sql` files.
 
 It exits with 0 if the whole release is safe, 1 if any of it is risky or unchecked, and 2 if it can't use its input.
 
+## The order of the migrations
+It refuses to guess where a migration goes. It then exits with 2, prints no report, and says how to go on.
+
+- **A folder** is sorted by the numbers in its migrations' names. If it has several, every name must hold a number, and all must have the same text before their first one. A lone `V` or `v` counts as no text. So `hotfix.sql` beside `1_init.sql` is refused.
+- **Files that you name** need no numbers, and keep your order.
+
+A Flyway folder is refused if it has `R__` or `U` files. This checks just its `V` files, in order:
+
+    dir=$(mktemp -d) && cp flyway/V*.sql "$dir" && tmp/main "$dir" --from V2__coupons.sql
+
+It copies them because a shell or `sort -V` would put `V1.1__b.sql` before `V1__a.sql`.
+
 ## What it flags
 - **Loses data:** dropping a table or a column, `TRUNCATE`, and a change of type that may not keep every value.
 - **Breaks running code:** dropping or renaming a table or a column, a narrower or different kind of type, a column that becomes required with nothing to fill it, and dropping a unique key.

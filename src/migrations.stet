@@ -7,25 +7,31 @@ pub data Migration { path: Text, statements: List<Source> }
 
 pub data BadInput { problem: Text }
 
+const digits = ascii_set("0123456789")
+
 // The operands keep the order that they were given in.
 pub fn load(operands: [cli.File]) -> List<Migration> {
   var loaded = List<Migration>()
   for operand in operands {
-    if io.stat(operand.path())?.kind != :folder {
+    if io.stat(operand.path())?.kind == :folder {
+      loaded.append(read_folder(operand))
+    } else {
       loaded.push(read(operand.path(), operand.text()))
-      continue
-    }
-
-    names = in_order(io.list_names(operand.path()))
-    if names.is_empty() {
-      fail BadInput { problem: "{operand.text()} has no .sql files" }
-    }
-
-    for name in names {
-      loaded.push(read("{operand.path()}/{name}", "{operand.text().trim_suffix("/")}/{name}"))
     }
   }
 
+  loaded
+}
+
+fn read_folder(folder: cli.File) -> List<Migration> {
+  shown = folder.text().trim_suffix("/")
+  names = in_order(io.list_names(folder.path()))
+  if names.is_empty() {
+    fail BadInput { problem: "{folder.text()} has no .sql files" }
+  }
+
+  loaded = names.map(name => read("{folder.path()}/{name}", "{shown}/{name}"))
+  need_one_series(shown, names)
   loaded
 }
 
@@ -41,6 +47,30 @@ fn in_order(names: [Text]) -> List<Text> {
     .sorted_by(name => (version(name), with_numbers_aligned(name)))
 }
 
+// Numbers settle the order only if each name has one, after the same text.
+fn need_one_series(folder: Str, names: [Text]) {
+  if names.size < 2 { return }
+  if names.first_where(name => series(name) is none) is some(name) {
+    fail BadInput {
+      problem: "{folder}/{name} has no number, so its place is a guess. "
+        + "Number it, or name the files in order.",
+    }
+  }
+
+  if names.first_where(name => series(name) != series(names[0])) is some(name) {
+    fail BadInput {
+      problem: "{folder}/{names[0]} and {folder}/{name} have different text before their first "
+        + "number, so their order is a guess. Rename one, or name the files in order.",
+    }
+  }
+}
+
+// Returns the text before a name's first number, where a lone V counts as no text.
+fn series(name: Str) -> Str? {
+  text = name[..try name.find_in(digits)]
+  if text is "V" | "v" { "" } else { text }
+}
+
 fn is_migration(name: Str) -> Bool {
   lower = name.lower_ascii()
   lower.ends_with(".sql") and not ".{lower}".ends_with(".down.sql")
@@ -51,9 +81,9 @@ fn is_migration(name: Str) -> Bool {
 fn version(name: Str) -> List<(Int, Text)> {
   var numbers = List<(Int, Text)>()
   for piece in name.trim_prefix("V").trim_prefix("v").split_in(ascii_set("._-")) {
-    count = piece.skip(0, ascii_set("0123456789"))
-    digits = piece[piece.skip(0, "0")..count]
-    if count > 0 { numbers.push((digits.size, digits)) }
+    count = piece.skip(0, digits)
+    number = piece[piece.skip(0, "0")..count]
+    if count > 0 { numbers.push((number.size, number)) }
     if count == 0 or count < piece.size { break }
   }
 

@@ -22,3 +22,16 @@ expect_run 0 '0 risky, 0 unchecked, 1 safe' db --from 10_widen.sql --rows rows.c
 expect_run 1 'BLOCKS WRITES' db --from 10_widen.sql
 expect_run 2 'no such file or folder' missing --from 10_widen.sql
 expect_run 0 usage --help
+
+# README.md's command for a Flyway folder. Each step fits only after the one before it.
+mkdir flyway
+echo 'CREATE TABLE t (a int);' > flyway/V1__init.sql
+echo 'CREATE TABLE u (a int);' > flyway/V2__coupons.sql
+echo 'ALTER TABLE u RENAME a TO b;' > flyway/V2.1__b.sql
+echo 'ALTER TABLE u RENAME b TO c;' > flyway/V2_2__c.sql
+echo 'ALTER TABLE u RENAME c TO d;' > flyway/V10__d.sql
+echo 'DROP TABLE t;' > flyway/U1__init.sql
+echo 'CREATE VIEW v AS SELECT 1;' > flyway/R__views.sql
+expect_run 2 'R__views.sql has no number' flyway --from V2__coupons.sql
+dir=$(mktemp -d -p .) && cp flyway/V*.sql "$dir"
+expect_run 0 '0 risky, 0 unchecked, 4 safe' "$dir" --from V2__coupons.sql
