@@ -433,3 +433,15 @@ test "a folder is judged in its numbers' order, or refused if they don't give on
     }
   })
 }
+
+test "a folder with a migration in a subfolder is refused" with scenarios {
+  with_project(() => {
+    write_file("m/1_init.sql", init)
+    write_file("m/2_bio.sql", add_bio)
+    write_file("m/2027/01/3_drop.sql", drop_nick)
+    expect run_command("{each("m", "m/")} --from 2_bio.sql") == refusal(
+      "the subfolder m/2027/01 has a migration, 3_drop.sql, which would be left out. "
+        + "Move it up to m, or name the files in order."
+    )
+  })
+}
