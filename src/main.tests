@@ -445,3 +445,46 @@ test "a folder with a migration in a subfolder is refused" with scenarios {
     )
   })
 }
+
+table Subfolder | name: Str {
+  year          | "2027"
+  word          | "meta"
+  hidden        | ".old"
+  like_a_down   | "a.down.sql"
+}
+
+table Content | name: Str    | is_migration: Bool {
+  numbered    | "2_b.sql"    | true
+  up          | "up.sql"     | true
+  upper_case  | "B.SQL"      | true
+  down        | "down.sql"   | false
+  paired_down | "2.down.sql" | false
+  journal     | "sql.json"   | false
+}
+
+data Nested { first: Subfolder, deeper: Depth, content: Content }
+type Depth = List<Subfolder> where it.size <= 3
+type Tree = List<Nested> where it.size <= 4
+
+test "a folder is checked only if none of its migrations is left out" (tree: Tree, has_own: Bool)
+    with scenarios {
+  var paths = List<Text>(), holders = List<Text>()
+  for file in tree {
+    holder = "m/" + ([file.first] + file.deeper).map(each => each.name).join("/")
+    paths.push("{holder}/{file.content.name}")
+    if file.content.is_migration { holders.push(holder) }
+  }
+
+  with_project(() => {
+    write_migrations(paths + [if has_own { "m/1.sql" } else { "m/notes.txt" }])
+    ran = run_command("m --from 1.sql")
+    if not holders.is_empty() {
+      expect_refused(ran, [])
+      expect holders.any(holder => ran.stderr.contains(" {holder} "))
+    } else if has_own {
+      expect_judged(ran, ["m/1.sql"])
+    } else {
+      expect ran == refusal("m has no .sql files")
+    }
+  })
+}

@@ -35,3 +35,17 @@ echo 'CREATE VIEW v AS SELECT 1;' > flyway/R__views.sql
 expect_run 2 'R__views.sql has no number' flyway --from V2__coupons.sql
 dir=$(mktemp -d -p .) && cp flyway/V*.sql "$dir"
 expect_run 0 '0 risky, 0 unchecked, 4 safe' "$dir" --from V2__coupons.sql
+
+# A link that stays in the folder hides nothing, but one that leaves it may lead to a migration.
+mkdir db/meta elsewhere
+ln -s .. db/meta/parent
+ln -s nowhere db/dangling
+ln -s loop db/loop
+expect_run 0 '1 safe' db --from 10_widen.sql --rows rows.csv
+echo 'DROP TABLE users;' > elsewhere/11_drop.sql
+ln -s ../elsewhere db/later
+expect_run 2 'db/later may hold a migration' db --from 10_widen.sql --rows rows.csv
+rm db/later
+
+mkdir db/11_empty.sql
+expect_run 2 'db/11_empty.sql: ' db --from 10_widen.sql --rows rows.csv
