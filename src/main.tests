@@ -1,5 +1,5 @@
 // These tests run the real main on a simulated machine.
-import server/scenarios { CommandResult, run_command, write_file }
+import server/scenarios { CommandResult, main_host, run_command, write_file }
 
 fn with_project(scene: fn()) {
   scenarios.run(
@@ -486,5 +486,16 @@ test "a folder is checked only if none of its migrations is left out" (tree: Tre
     } else {
       expect ran == refusal("m has no .sql files")
     }
+  })
+}
+
+test "a subfolder that can't be read isn't taken to be empty" with scenarios {
+  with_project(() => {
+    write_file("db/locked/11_drop.sql", drop_nick)
+    main_host().edit_disk(disk => disk.denied = ["db/locked/11_drop.sql"])
+    expect run_command("db --from 2_age.sql") == refusal(
+      "db/locked may hold a migration, but it can't be read or is a link out of the folder. "
+        + "Move it away, or name the files in order."
+    )
   })
 }

@@ -26,6 +26,7 @@ pub fn load(operands: [cli.File]) -> List<Migration> {
 fn read_folder(folder: cli.File) -> List<Migration> {
   shown = folder.text().trim_suffix("/")
   names = in_order(io.list_names(folder.path()))
+  need_none_below(folder.path(), shown)
   if names.is_empty() {
     fail BadInput { problem: "{folder.text()} has no .sql files" }
   }
@@ -33,6 +34,33 @@ fn read_folder(folder: cli.File) -> List<Migration> {
   loaded = names.map(name => read("{folder.path()}/{name}", "{shown}/{name}"))
   need_one_series(shown, names)
   loaded
+}
+
+// Fails unless it's certain that no subfolder, at any depth, has a migration.
+fn need_none_below(folder: Path, shown: Str) {
+  for entry in io.walk(folder, _ => true, on_failure: (name, _) => fail unseen("{shown}/{name}")) {
+    (parent, name) = entry.name.cut_last('/')
+    if name is some(file) and entry.stat.kind != :folder and is_migration(file) {
+      fail BadInput {
+        problem: "the subfolder {shown}/{parent} has a migration, {file}, which would be left out. "
+          + "Move it up to {shown}, or name the files in order.",
+      }
+    }
+
+    // The walk comes to whatever a link leads to, unless that's outside the folder.
+    if entry.stat.kind == :link {
+      _ = io.stat(entry.path) catch e {
+        if e.reason is :denied { fail unseen("{shown}/{entry.name}") }
+      }
+    }
+  }
+}
+
+fn unseen(path: Str) -> BadInput {
+  BadInput {
+    problem: "{path} may hold a migration, but it can't be read or is a link out of the folder. "
+      + "Move it away, or name the files in order.",
+  }
 }
 
 fn read(file: Path, path: Str) -> Migration {
