@@ -499,3 +499,38 @@ test "a subfolder that can't be read isn't taken to be empty" with scenarios {
     )
   })
 }
+
+test "the shell's order, with 10 before 9, is refused" with scenarios {
+  with_project(() => {
+    write_file("m/1_init.sql", init)
+    write_file("m/9_bio.sql", add_bio)
+    write_file("m/10_drop.sql", drop_nick)
+    expect run_command("m/10_drop.sql m/1_init.sql m/9_bio.sql --from 9_bio.sql") == refusal(
+      "m/10_drop.sql comes before m/1_init.sql, though its number is larger, as when a shell "
+        + "sorts them. Name them in order, or name their folder."
+    )
+  })
+}
+
+test "named files keep their order, and need no numbers" with scenarios {
+  with_project(() => {
+    write_file("m/1_init.sql", init)
+    write_file("m/3_bio.sql", add_bio)
+    write_file("m/2_age.sql", "ALTER TABLE users ADD age int;\n")
+    write_file("m/scale_down.sql", "ALTER TABLE users DROP bio;\n")
+    stdout = """
+      m/scale_down.sql:1: ALTER TABLE users DROP bio
+        LOSES DATA, BREAKS RUNNING CODE: It drops bio with all its values.
+        Safer:
+          1. Deploy code that no longer uses bio.
+          2. Back up any data in bio that you may need.
+          3. Drop it in a later release, once the old code has stopped.
+               ALTER TABLE users DROP COLUMN bio;
+
+      2 statements in this release: 1 risky, 0 unchecked, 1 safe.
+
+      """
+    expect run_command("m/1_init.sql m/3_bio.sql m/2_age.sql m/scale_down.sql --from 2_age.sql")
+      == CommandResult { exit_code: 1, stdout }
+  })
+}
