@@ -534,3 +534,66 @@ test "named files keep their order, and need no numbers" with scenarios {
       == CommandResult { exit_code: 1, stdout }
   })
 }
+
+// Where a path may have its number, which is at the @.
+table Layout | operand: Str      | file: Str {
+  first      | "@.sql"           | ""
+  plain      | "m/@_a.sql"       | ""
+  minor      | "db2/V1.@__a.sql" | ""
+  above      | "m/v@/up.sql"     | ""
+  folder     | "m/release@"      | "/up.sql"
+}
+
+type Number = Int where 1 <= it <= 120
+type Numbers = List<Number> where 1 <= it.size <= 5
+
+test "a shell's order is judged if it's the numbers' order, and otherwise refused" (
+  layout: Layout,
+  numbers: Numbers,
+) with scenarios {
+  by_number = Set.of(numbers).keys().sorted().map(n => layout.operand.replace("@", "{n}"))
+  by_shell = by_number.sorted()
+  paths = by_number.map(operand => operand + layout.file)
+  with_project(() => {
+    write_migrations(paths)
+    expect_judged(run_command("{by_number.join(" ")} --from {paths[0]}"), paths)
+    if by_shell != by_number {
+      expect_refused(run_command("{by_shell.join(" ")} --from {paths[0]}"), [])
+    }
+  })
+}
+
+type Width = Int where 1 <= it <= 4
+
+test "two operands are refused just if the first one's number is larger and has more digits" (
+  layout: Layout,
+  first: (Number, Width),
+  second: (Number, Width),
+) with scenarios {
+  (one, other) = (first.0.zero_pad(first.1), second.0.zero_pad(second.1))
+  if one == other { return }
+  operands: List<Text> = [layout.operand.replace("@", one), layout.operand.replace("@", other)]
+  paths = operands.map(operand => operand + layout.file)
+  with_project(() => {
+    write_migrations(paths)
+    ran = run_command("{operands.join(" ")} --from {paths[0]}")
+    if first.0 > second.0 and one.size > other.size {
+      expect_refused(ran, operands)
+    } else {
+      expect_judged(ran, paths)
+    }
+  })
+}
+
+test "only the first difference between two operands counts" with scenarios {
+  paths: List<Text> = each(
+    ["a/10.sql", "b/9.sql"],
+    ["m/1_part10.sql", "m/2_part9.sql"],
+    ["m/10.sql", "m/hotfix.sql"],
+    ["m/99999999999999999999.sql", "m/100000000000000000000.sql"],
+  )
+  with_project(() => {
+    write_migrations(paths)
+    expect_judged(run_command("{paths.join(" ")} --from {paths[0]}"), paths)
+  })
+}
