@@ -7,7 +7,6 @@
 - **Which of rules 3 and 4 wins when a new table's key is rewritten, and a large table already refers to it?** PostgreSQL locks and reads the large table. The spec says that a new table never draws a blocking warning, so there's none.
 
 Each of the following lets a risky release exit with 0 today.
-- **Should files named out of order be refused?** Files on the command line keep their order, and the shell's `db/*.sql` puts 10 before 9.
 - **Should other rollbacks be recognized?** A deployed `-- down` section or `2_down.sql` is taken to have run, so a later `DROP TABLE IF EXISTS` seems to have nothing to drop. Two stray quotes, one in a rollback and one after it, hide the up section between them. The alternatives are to distrust every name that was once dropped, and every string that holds a marker.
 - **Does a check that only sometimes refuses a row break running code?** `CHECK (a IS NOT NULL OR b IS NOT NULL) NOT VALID` passes, like `CHECK (a > 0) NOT VALID`. Flagging them would flag nearly every new check.
 - **Is a step that will fail on old rows risky?** On a small table, adding a column, giving it a default later and then setting `NOT NULL` passes, though the old rows hold nulls. It stops the release, but is none of the spec's three harms.
@@ -35,6 +34,7 @@ Each of the following lets a risky release exit with 0 today.
 - A drop is flagged even if the table's row count is 0, since counts go stale.
 - Row counts use the names from before the release, spelled as in SQL, and follow a table through renames. A name with no schema is in `public`.
 - A folder's files are sorted by the numbers that begin their names, after an optional V, so 2 comes before 10, and then by name, with m9 before m10. Its `down.sql` and `*.down.sql` are skipped. A subfolder that's named like a migration is refused even if it's empty.
+- Leading zeros count as digits when two operands are compared, so `03.sql` before `2.sql` is refused.
 - A rollback's statement with a quote or a comment that's never closed is unchecked from its first word to the end of the file, and counts like any other unchecked statement. A stray quote pairs with the next one, so an up section may be hidden anywhere in it.
 - `--from` matches a migration's path as the report prints it, or its last parts, and has to match exactly one.
 - An unchecked statement counts as taking a lock. A lock is taken to last until `COMMIT`, a `CONCURRENTLY` statement or the end of the file. `CONCURRENTLY` after `BEGIN` is unchecked, and so is `ROLLBACK`.

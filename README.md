@@ -31,7 +31,7 @@ It refuses to guess where a migration goes. It then exits with 2, prints no repo
 
 - **A folder** is sorted by the numbers in its migrations' names. If it has several, every name must hold a number, and all must have the same text before their first one. A lone `V` or `v` counts as no text. So `hotfix.sql` beside `1_init.sql` is refused.
 - **A subfolder** that has a migration, at any depth, is refused. So is one that can't be read, and any link that leads out of the folder, since either may hide one. Other subfolders are skipped.
-- **Files that you name** need no numbers, and keep your order.
+- **Files that you name** need no numbers, and keep your order, as do folders. But a shell's `db/*.sql` puts 10 before 9, so two are refused if one's path first differs from the next one's in a number that's larger and has more digits. You can still put a late 2 after 3.
 
 A Flyway folder is refused if it has `R__` or `U` files. This checks just its `V` files, in order:
 

@@ -11,6 +11,7 @@ const digits = ascii_set("0123456789")
 
 // The operands keep the order that they were given in.
 pub fn load(operands: [cli.File]) -> List<Migration> {
+  need_no_shell_order(operands.map(operand => operand.text()))
   var loaded = List<Migration>()
   for operand in operands {
     if io.stat(operand.path())?.kind == :folder {
@@ -21,6 +22,30 @@ pub fn load(operands: [cli.File]) -> List<Migration> {
   }
 
   loaded
+}
+
+fn need_no_shell_order(paths: [Str]) {
+  for at in 1..paths.size {
+    if is_sorted_as_text(paths[at - 1], paths[at]) {
+      fail BadInput {
+        problem: "{paths[at - 1]} comes before {paths[at]}, though its number is larger, as when a "
+          + "shell sorts them. Name them in order, or name their folder.",
+      }
+    }
+  }
+}
+
+// Says whether `path` first differs from `next` in a number that's larger and has more digits.
+fn is_sorted_as_text(path: Str, next: Str) -> Bool {
+  next_runs = runs_in(next)
+  for at, run in runs_in(path) {
+    other = next_runs.get(at) else return false
+    if run == other { continue }
+    if not (run[0].is_digit() and other[0].is_digit()) { return false }
+    return run.size > other.size and run > List.filled(run.size - other.size, u8('0')) + other
+  }
+
+  false
 }
 
 fn read_folder(folder: cli.File) -> List<Migration> {
@@ -121,13 +146,16 @@ fn version(name: Str) -> List<(Int, Text)> {
 // Pads each number to the longest that a file's name can hold, so that m9 sorts before m10.
 fn with_numbers_aligned(name: Str) -> List<u8> {
   var aligned = List<u8>()
-  for run in name.bytes.chunks_by(byte => byte.is_digit()) {
+  for run in runs_in(name) {
     if run[0].is_digit() { aligned.grow_by(max(255 - run.size, 0), '0') }
     aligned.extend(run)
   }
 
   aligned
 }
+
+// Cuts a name into its numbers and the text between them.
+fn runs_in(name: Str) -> List<[u8]> { name.bytes.chunks_by(byte => byte.is_digit()) }
 
 // Returns the statements that are deployed, and those of the release that begins with `first`.
 pub fn divide(all: [Migration], first: Str) -> (List<Source>, List<Source>) {
