@@ -597,3 +597,19 @@ test "only the first difference between two operands counts" with scenarios {
     expect_judged(run_command("{paths.join(" ")} --from {paths[0]}"), paths)
   })
 }
+
+test "down files that a glob names aren't judged" with scenarios {
+  with_project(() => {
+    write_file("m/1.up.sql", init)
+    write_file("m/1.down.sql", "DROP TABLE users;\n")
+    write_file("m/2.up.sql", add_bio)
+    write_file("m/2.down.sql", "ALTER TABLE users DROP bio;\n")
+    write_file("m/3.up.sql", "ALTER TABLE users ADD age int;\n")
+    write_file("m/3.down.sql", "ALTER TABLE users DROP age;\n")
+    glob = "m/1.down.sql m/1.up.sql m/2.down.sql m/2.up.sql m/3.down.sql m/3.up.sql"
+    stdout = "2 statements in this release: 0 risky, 0 unchecked, 2 safe.\n"
+    expect run_command("{glob} --from 2.up.sql") == CommandResult { exit_code: 0, stdout }
+    expect run_command("{each(glob, "m/2.down.sql")} --from 2.down.sql")
+      == refusal("none of the migrations is named 2.down.sql")
+  })
+}
