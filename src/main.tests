@@ -613,3 +613,42 @@ test "down files that a glob names aren't judged" with scenarios {
       == refusal("none of the migrations is named 2.down.sql")
   })
 }
+
+table Down  | path: Str {
+  paired    | "m/@.down.sql"
+  in_folder | "m/@/down.sql"
+  shouted   | "m/@_a.DOWN.SQL"
+  bare      | "down.sql"
+}
+
+type Downs = List<(Down, Number, u8)> where it.size <= 4
+
+test "naming down files, anywhere among the operands, changes nothing" (
+  numbers: Numbers,
+  downs: Downs,
+) with scenarios {
+  ups = numbers.map(number => "m/{number}.up.sql")
+  var operands = copy ups
+  for (down, number, place) in downs {
+    operands.insert(Int(place) % (operands.size + 1), down.path.replace("@", "{number}"))
+  }
+
+  with_project(() => {
+    write_migrations(operands)
+    from = "--from {each(operands)}"
+    expect run_command("{operands.join(" ")} {from}") == run_command("{ups.join(" ")} {from}")
+  })
+}
+
+test "what's only named like a down file is judged" with scenarios {
+  (operand, path) = each(
+    ("m/5_scale_down.sql", "m/5_scale_down.sql"),
+    ("m/markdown.sql", "m/markdown.sql"),
+    ("m/down.sql.txt", "m/down.sql.txt"),
+    ("m/a.down.sql", "m/a.down.sql/1.sql"),
+  )
+  with_project(() => {
+    write_migrations([path])
+    expect_judged(run_command("{operand} --from {path}"), [path])
+  })
+}
