@@ -33,7 +33,8 @@ Each of the following lets a risky release exit with 0 today.
 - Running code is taken to use all of the schema from before the release, and none of what the release adds. So dropping or renaming a column added in the same release is safe.
 - A drop is flagged even if the table's row count is 0, since counts go stale.
 - Row counts use the names from before the release, spelled as in SQL, and follow a table through renames. A name with no schema is in `public`.
-- A folder's files are sorted by the numbers that begin their names, after an optional V, so 2 comes before 10, and then by name, with m9 before m10. Its `down.sql` and `*.down.sql` are skipped. A subfolder that's named like a migration is refused even if it's empty.
+- A folder's files are sorted by the numbers that begin their names, after an optional V, so 2 comes before 10, and then by name, with m9 before m10. A subfolder that's named like a migration is refused even if it's empty.
+- Letter case doesn't matter in `.sql` or `down.sql`. A down file that you name is never opened, so it needn't exist.
 - Leading zeros count as digits when two operands are compared, so `03.sql` before `2.sql` is refused.
 - A rollback's statement with a quote or a comment that's never closed is unchecked from its first word to the end of the file, and counts like any other unchecked statement. A stray quote pairs with the next one, so an up section may be hidden anywhere in it.
 - `--from` matches a migration's path as the report prints it, or its last parts, and has to match exactly one.

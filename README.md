@@ -32,6 +32,7 @@ It refuses to guess where a migration goes. It then exits with 2, prints no repo
 - **A folder** is sorted by the numbers in its migrations' names. If it has several, every name must hold a number, and all must have the same text before their first one. A lone `V` or `v` counts as no text. So `hotfix.sql` beside `1_init.sql` is refused.
 - **A subfolder** that has a migration, at any depth, is refused. So is one that can't be read, and any link that leads out of the folder, since either may hide one. Other subfolders are skipped.
 - **Files that you name** need no numbers, and keep your order, as do folders. But a shell's `db/*.sql` puts 10 before 9, so two are refused if one's path first differs from the next one's in a number that's larger and has more digits. You can still put a late 2 after 3.
+- **Down files,** named `down.sql` or `*.down.sql`, are never migrations. They're skipped even if you name them, before the order is looked at, and `--from` can't match one.
 
 A Flyway folder is refused if it has `R__` or `U` files. This checks just its `V` files, in order:
 
@@ -74,7 +75,7 @@ A marker is a `--` comment that's alone on its line. Letter case and the space a
 
 A rollback runs from a down marker to the next up marker or the end of its file. Its statements aren't judged, listed or counted, whether they're deployed or in the release. All else counts, including what precedes the first marker. A statement with a quote or a comment that's never closed is reported as unchecked even in a rollback, since it may hide an up section.
 
-A rollback marked in any other way, such as by `-- down`, is judged as if it ran. Files named `down.sql` or `*.down.sql` are skipped in a folder, but judged if you name them on the command line.
+A rollback marked in any other way, such as by `-- down`, is judged as if it ran.
 
 ## What's proved, and what's tested
 The proofs are about runs that finish, and take the parser's reading of a statement as given. "The model" is the checker's picture of the schema.

@@ -11,10 +11,11 @@ const digits = ascii_set("0123456789")
 
 // The operands keep the order that they were given in.
 pub fn load(operands: [cli.File]) -> List<Migration> {
-  need_no_shell_order(operands.map(operand => operand.text()))
+  kept = operands.filter(operand => not is_down(operand.text()) or is_folder(operand))
+  need_no_shell_order(kept.map(operand => operand.text()))
   var loaded = List<Migration>()
-  for operand in operands {
-    if io.stat(operand.path())?.kind == :folder {
+  for operand in kept {
+    if is_folder(operand) {
       loaded.append(read_folder(operand))
     } else {
       loaded.push(read(operand.path(), operand.text()))
@@ -23,6 +24,8 @@ pub fn load(operands: [cli.File]) -> List<Migration> {
 
   loaded
 }
+
+fn is_folder(operand: cli.File) -> Bool { io.stat(operand.path())?.kind == :folder }
 
 fn need_no_shell_order(paths: [Str]) {
   for at in 1..paths.size {
@@ -124,9 +127,11 @@ fn series(name: Str) -> Str? {
   if text is "V" | "v" { "" } else { text }
 }
 
-fn is_migration(name: Str) -> Bool {
-  lower = name.lower_ascii()
-  lower.ends_with(".sql") and not ".{lower}".ends_with(".down.sql")
+fn is_migration(name: Str) -> Bool { name.lower_ascii().ends_with(".sql") and not is_down(name) }
+
+fn is_down(path: Str) -> Bool {
+  lower = "/{path.lower_ascii()}"
+  lower.ends_with("/down.sql") or lower.ends_with(".down.sql")
 }
 
 // Returns the numbers that begin a name such as V1.10__add.sql. Each is kept as its length and its
