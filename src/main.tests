@@ -652,3 +652,21 @@ test "what's only named like a down file is judged" with scenarios {
     expect_judged(run_command("{operand} --from {path}"), [path])
   })
 }
+
+test "two stray quotes don't hide the up section between them" with scenarios {
+  with_project(() => {
+    write_file("m/1.sql", init)
+    write_file(
+      "m/2.sql",
+      "-- +goose Down\nselect 'a;\n-- +goose Up\nDROP TABLE users; -- it's old\n",
+    )
+    stdout = """
+      m/2.sql:2: select 'a; -- +goose Up DROP TABLE users; -- it's old
+        UNCHECKED: the checker can't parse this kind of statement. Review it by hand.
+
+      1 statement in this release: 0 risky, 1 unchecked, 0 safe.
+
+      """
+    expect run_command("m --from 2.sql") == CommandResult { exit_code: 1, stdout }
+  })
+}
