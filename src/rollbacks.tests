@@ -156,3 +156,84 @@ test "a marker's line may end with a lone CR, or with the file" {
   expect verdicts("truncate big\r-- migrate:down\rbegin\r-- migrate:up\rcommit\r-- migrate:down")
     == "loses; safe"
 }
+
+table Quote | opens: Str | closes: Str {
+  string    | "'"        | "'"
+  escaped   | "E'"       | "'"
+  name      | "\""       | "\""
+  dollars   | "$$"       | "$$"
+  tagged    | "$f$"      | "$f$"
+  comment   | "/*"       | "*/"
+  nested    | "/* /*"    | "*/ */"
+}
+
+// What a rollback may be mistyped as.
+type Scrap = opens(Quote) | closes(Quote) | move(Move) | semicolon | newline | dashes | backslash
+
+fn scrawl(scraps: [Scrap]) -> Text {
+  pieces: List<Str> = scraps.map(scrap => match scrap {
+    :opens(quote) => quote.opens
+    :closes(quote) => quote.closes
+    :move(move) => move.sql
+    :semicolon => ";"
+    :newline => "\n"
+    :dashes => "--"
+    :backslash => "\\"
+  })
+
+  pieces.join(" ")
+}
+
+test "whatever is in a rollback, the statement after it is judged or part of an unchecked one" (
+  rollback: List<Scrap>,
+  later: List<Scrap>,
+  tool: Tool,
+  spelling: Spelling,
+) {
+  end = each("\n", "\r\n", "\r")
+  rest = "{end}{marker(tool.up, spelling)}{end}truncate big; -- {scrawl(later)}"
+  release = review_of("-- {tool.down}\n{scrawl(rollback)}{rest}").release
+  expect release.first() is some(first) and match first.verdict {
+    :risky(_) => first.source.sql == "truncate big"
+    :unchecked(_) => first.source.sql.ends_with(rest)
+    :safe => false
+  }
+}
+
+// Each has a gap at the @, and the last three could be parsed if the right thing closed there.
+const gapped: [Str] = [
+  "@",
+  "insert into big values (@)",
+  "@ create table t (a text)",
+  "create table t (a text default @)",
+  "create table @ (a text)",
+]
+
+test "a rollback's quote that holds an up marker is treated like one that's never closed" {
+  (tool, quote) = (each(Tool.all), each(Quote.all))
+  (before, after) = each(gapped).cut('@')
+  start = "{before}{quote.opens}\n-- {tool.up}"
+  never_closed = "{start}\nalter table big alter name type text; "
+  closed = "{never_closed}{quote.closes}{after else ""}"
+  down = "\n-- {tool.down}\n"
+  release = review_of(down + closed).release
+  expect release.map(judged => judged.source.sql) == [closed]
+  expect release[0].verdict == review_of(down + never_closed).release[0].verdict
+  expect verdicts("alter table big alter name type varchar(30)", down + closed) == "unchecked"
+}
+
+test "a quote may close on the marker's own line" {
+  quote = each(Quote.all)
+  expect verdicts("-- +goose Down\n{quote.opens}\n-- +goose Up {quote.closes}\ntruncate big")
+    == "unchecked"
+}
+
+test "a rollback's quote may hold any other line, and a quote elsewhere may hold a marker" {
+  quote = each(Quote.all)
+  line = each("-- +goose Down", "-- +goose Upgrade", "a -- +goose Up", "--- migrate:up")
+  quoted = "{quote.opens}-- +goose Up\n{line}\n{quote.closes}"
+  expect verdicts("-- +goose Down\n{quoted}\n-- +goose Up\ntruncate big") == "loses"
+  expect verdicts(
+    "-- +goose Down\n-- +goose Up\nselect {quote.opens}\n-- +goose Up\n{quote.closes}; truncate big"
+  ) == "unchecked; loses"
+}
