@@ -7,7 +7,7 @@
 - **Which of rules 3 and 4 wins when a new table's key is rewritten, and a large table already refers to it?** PostgreSQL locks and reads the large table. The spec says that a new table never draws a blocking warning, so there's none.
 
 Each of the following lets a risky release exit with 0 today.
-- **Should other rollbacks be recognized?** A deployed `-- down` section or `2_down.sql` is taken to have run, so a later `DROP TABLE IF EXISTS` seems to have nothing to drop. Two stray quotes, one in a rollback and one after it, hide the up section between them. The alternatives are to distrust every name that was once dropped, and every string that holds a marker.
+- **Should other rollbacks be recognized?** A deployed `-- down` section or `2_down.sql` is taken to have run, so a later `DROP TABLE IF EXISTS` seems to have nothing to drop. The alternative is to distrust every name that was once dropped.
 - **Does a check that only sometimes refuses a row break running code?** `CHECK (a IS NOT NULL OR b IS NOT NULL) NOT VALID` passes, like `CHECK (a > 0) NOT VALID`. Flagging them would flag nearly every new check.
 - **Is a step that will fail on old rows risky?** On a small table, adding a column, giving it a default later and then setting `NOT NULL` passes, though the old rows hold nulls. It stops the release, but is none of the spec's three harms.
 - **Should more statements raise doubts?** A call of a function that's defined elsewhere raises none. Nor does `search_path` when two schemas have the table. After an `EXECUTE` that makes tables, `CREATE TABLE IF NOT EXISTS` is still taken to make a new one. Since a doubt can't be cleared, each would leave many later releases unchecked.
@@ -36,7 +36,7 @@ Each of the following lets a risky release exit with 0 today.
 - A folder's files are sorted by the numbers that begin their names, after an optional V, so 2 comes before 10, and then by name, with m9 before m10. A subfolder that's named like a migration is refused even if it's empty.
 - Letter case doesn't matter in `.sql` or `down.sql`. A down file that you name is never opened, so it needn't exist.
 - Leading zeros count as digits when two operands are compared, so `03.sql` before `2.sql` is refused.
-- A rollback's statement with a quote or a comment that's never closed is unchecked from its first word to the end of the file, and counts like any other unchecked statement. A stray quote pairs with the next one, so an up section may be hidden anywhere in it.
+- A rollback's statement with a quote or a comment that's never closed counts like any other unchecked statement. A quote holds a marker's line even if it closes partway along that line.
 - `--from` matches a migration's path as the report prints it, or its last parts, and has to match exactly one.
 - An unchecked statement counts as taking a lock. A lock is taken to last until `COMMIT`, a `CONCURRENTLY` statement or the end of the file. `CONCURRENTLY` after `BEGIN` is unchecked, and so is `ROLLBACK`.
 - A default that calls a function which the checker doesn't know is taken to be volatile. A `USING` that's more than a cast, or a change between types that it can't compare, is taken to lose data.

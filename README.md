@@ -73,7 +73,7 @@ A migration may keep its rollback in the same file, under these markers:
 
 A marker is a `--` comment that's alone on its line. Letter case and the space around its words don't matter, and more words may follow, such as `transaction:false`. It ends a statement that lacks its semicolon.
 
-A rollback runs from a down marker to the next up marker or the end of its file. Its statements aren't judged, listed or counted, whether they're deployed or in the release. All else counts, including what precedes the first marker. A statement with a quote or a comment that's never closed is reported as unchecked even in a rollback, since it may hide an up section.
+A rollback runs from a down marker to the next up marker or the end of its file. Its statements aren't judged, listed or counted, whether they're deployed or in the release. All else counts, including what precedes the first marker. A statement with a quote or a comment that's never closed is reported as unchecked even in a rollback, since it may hide an up section. A quote of any kind, or a block comment, that opens in a rollback counts as never closed if it holds a line which would be an up marker. Its statement is then unchecked from its first word to the end of the file.
 
 A rollback marked in any other way, such as by `-- down`, is judged as if it ran.
 
@@ -81,7 +81,7 @@ A rollback marked in any other way, such as by `-- down`, is judged as if it ran
 The proofs are about runs that finish, and take the parser's reading of a statement as given. "The model" is the checker's picture of the schema.
 
 Proved:
-- **No text is lost.** A file's tokens are all of its text but spaces and comments. Its statements are exactly those tokens that are outside a rollback, cut at semicolons and markers. All that's kept of a rollback is a statement with a quote or a comment that's never closed. Where a quote ends, and which comments are markers, is only tested.
+- **No text is lost.** A file's tokens are all of its text but spaces and comments. Its statements are exactly those tokens that are outside a rollback, cut at semicolons and markers. All that's kept of a rollback is a statement with a quote or a comment that counts as never closed. Where a quote ends, that no up marker stays hidden in a rollback's quote or comment, and which comments are markers, are only tested.
 - **Every statement gets a verdict.** One that the parser refuses is unchecked. The files are divided at `--from` with none left out, and a check exits with 0 only if all of the release's statements are safe.
 - **Each statement meets the model that the earlier ones left.** The deployed ones start from an empty model. The release starts from the one that they left, with every table, column and index marked as deployed. A statement that doesn't fit is never partly applied.
 - **A verdict leaves out no risk that was found.** A statement that fits is risky if any of its effects is assessed as risky, and its findings are just those effects. On a deployed table, a blocking operation is assessed as blocking unless the table was counted as small.

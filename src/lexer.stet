@@ -21,8 +21,12 @@ pub fn Token.end(self) -> Int { @start + @text.size }
 
 fn Token.ends_statement(self) -> Bool { @text == ";" or @kind is :marker(_) }
 
+fn Token.next_section(self, section: Section) -> Section {
+  if @kind is :marker(begun) { begun } else { section }
+}
+
 // One statement as it was written, without its semicolon or the comments around it.
-pub data Source { file: Text, line: Int, sql: Text, opens_file: Bool }
+pub data Source { file: Text, line: Int, sql: Text, opens_file: Bool, section: Section = :up }
 
 const digits = ascii_set("0123456789")
 const spaces = ascii_set(" \t\r\n\u{c}")
@@ -30,18 +34,20 @@ const indentation = ascii_set(" \t\u{c}")
 const line_ends = ascii_set("\r\n")
 const operator_bytes = ascii_set("+-*/<>=~!@#%^&|?")
 
-pub fn tokenize(sql: Str) -> List<Token> {
-  claim result == tokens_from(scan.new(sql))
+// Where a quote ends depends on the section that it's in.
+pub fn tokenize(sql: Str, first_section: Section = :up) -> List<Token> {
+  claim result == tokens_from(scan.new(sql), first_section)
   claim cover(result, sql.bytes, 0)
 
-  var input = scan.new(sql), tokens = List<Token>()
+  var input = scan.new(sql), tokens = List<Token>(), section = first_section
   loop {
-    invariant tokens_from(scan.new(sql)) == tokens + tokens_from(input)
-    invariant if cover(tokens_from(input), sql.bytes, input.offset()) {
-      cover(tokens_from(scan.new(sql)), sql.bytes, 0)
+    invariant tokens_from(scan.new(sql), first_section) == tokens + tokens_from(input, section)
+    invariant if cover(tokens_from(input, section), sql.bytes, input.offset()) {
+      cover(tokens_from(scan.new(sql), first_section), sql.bytes, 0)
     }
 
-    token = next_token(edit input) else return tokens
+    token = next_token(edit input, section) else return tokens
+    section = token.next_section(section)
     tokens.push(token)
   }
 }
@@ -50,34 +56,34 @@ pub fn tokenize(sql: Str) -> List<Token> {
 pub fn split_statements(file: Str, contents: Str) -> List<Source> {
   claim {
     whole = contents.trim_prefix("\u{feff}")
-    spell_all(result, statements_in(tokens_from(scan.new(whole)), :up), whole)
+    spell_all(result, statements_in(tokens_from(scan.new(whole), :up), :up), whole)
   }
 
   text = contents.trim_prefix("\u{feff}")
   lines = scan.LineIndex.new(text)
   var input = scan.new(text), sources = List<Source>(), section = Section.up
-  spec all = statements_in(tokens_from(input), :up)
+  spec all = statements_in(tokens_from(input, :up), :up)
   spec var done: [[Token]] = []
-  var next = next_token(edit input)
+  var next = next_token(edit input, section)
   while next is some(first) {
     invariant spell_all(sources, done, text)
-    invariant all == done + statements_in(with_next(next, input), section)
+    invariant all == done + statements_in(with_next(next, input, section), section)
 
-    spec ahead = with_next(next, input)
-    next = next_token(edit input)
-    if first.kind is :marker(begun) { section = begun }
+    spec ahead = with_next(next, input, section)
+    section = first.next_section(section)
+    next = next_token(edit input, section)
     if first.ends_statement() { continue }
     var last = first
     spec var size = 1
     while next is some(token) and not token.ends_statement() {
       invariant 1 <= size <= ahead.size
-        and ahead[size..] == with_next(next, input)
+        and ahead[size..] == with_next(next, input, section)
         and ahead[size - 1] == last
       invariant 1 + statement_size(ahead[1..]) == size + statement_size(ahead[size..])
 
       spec size += 1
       last = token
-      next = next_token(edit input)
+      next = next_token(edit input, section)
     }
 
     // What's never closed may hide an up section, so it's kept for the parser to refuse.
@@ -88,13 +94,14 @@ pub fn split_statements(file: Str, contents: Str) -> List<Source> {
       line: lines.line_at(first.start),
       sql: text[first.start..last.end()],
       opens_file: sources.is_empty(),
+      section,
     })
   }
 
   sources
 }
 
-fn next_token(edit input: scan.Scanner) -> Token? {
+fn next_token(edit input: scan.Scanner, section: Section) -> Token? {
   claim result is none or input.remaining() < old input.remaining()
   claim if scans(old input, old input.text) {
     scans(input, old input.text) and match result {
@@ -113,18 +120,42 @@ fn next_token(edit input: scan.Scanner) -> Token? {
     if input.eat("--") {
       comment = rest_of_line(edit input)
       prove skips_blanks(before, input)
-      if section_named(comment) is some(section) and begins_line(input.text, start) {
-        return Token { kind: :marker(section), text: input.text_since(start), start }
+      if section_named(comment) is some(begun) and begins_line(input.text, start) {
+        return Token { kind: :marker(begun), text: input.text_since(start), start }
       }
     } else if input.eat("/*") {
-      if not close_comment(edit input) {
+      if not close_comment(edit input) or runs_to_end(edit input, start, section) {
         return Token { kind: :unclosed, text: input.text_since(start), start }
       }
     } else {
-      kind = try read_token(edit input)
+      var kind = try read_token(edit input)
+      if runs_to_end(edit input, start, section) { kind = :unclosed }
       return Token { kind, text: input.text_since(start), start }
     }
   }
+}
+
+// A rollback's stray quote may have paired with one in the next up section. So if what began at
+// `start` holds an up marker, this reads the rest of the text and returns true.
+fn runs_to_end(edit input: scan.Scanner, start: Size, section: Section) -> Bool {
+  claim moves_on(old input, input)
+  claim result or identical(input, old input)
+
+  if section is :up or not holds_up_marker(input, start) { return false }
+  _ = input.eat_chars_while(_ => true)
+  true
+}
+
+// Says whether a line that would be an up marker begins in what's been read since `start`.
+fn holds_up_marker(input: scan.Scanner, start: Size) -> Bool {
+  for at in start..input.offset() {
+    if not line_ends.has(input.text[at]) { continue }
+    var line = scan.new(input.text[at + 1..])
+    line.skip_while(indentation)
+    if line.eat("--") and section_named(rest_of_line(edit line)) == :up { return true }
+  }
+
+  false
 }
 
 fn skip_spaces(edit input: scan.Scanner) {

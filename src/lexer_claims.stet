@@ -84,18 +84,18 @@ proof fn spaces_are_blank(text: [u8], from: Int, to: Int) {
 }
 
 // `next_token` in a form that claims can call.
-fn advance(start: scan.Scanner) -> (Token, scan.Scanner)? {
+fn advance(start: scan.Scanner, section: Section) -> (Token, scan.Scanner)? {
   var input = start
-  token = try next_token(edit input)
+  token = try next_token(edit input, section)
   (token, input)
 }
 
-spec fn tokens_from(input: scan.Scanner) -> [Token] {
+spec fn tokens_from(input: scan.Scanner, section: Section) -> [Token] {
   decreases input.remaining()
 
-  (token, after) = advance(input) else return []
+  (token, after) = advance(input, section) else return []
   if after.remaining() >= input.remaining() { return [] }
-  [token] + tokens_from(after)
+  [token] + tokens_from(after, token.next_section(section))
 }
 
 // The tokens of each statement that's kept, when these begin in `section`.
@@ -134,8 +134,9 @@ spec fn spell_all(sources: [Source], statements: [[Token]], text: Str) -> Bool {
     and every at, source in sources { spells(source, statements[at], text) }
 }
 
-spec fn with_next(next: Token?, input: scan.Scanner) -> [Token] {
-  if next is some(token) { [token] + tokens_from(input) } else { [] }
+spec fn with_next(next: Token?, input: scan.Scanner, section: Section) -> [Token] {
+  token = next else return []
+  [token] + tokens_from(input, token.next_section(section))
 }
 
 // The tokens outside every rollback, other than semicolons and markers.

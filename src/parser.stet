@@ -2,14 +2,17 @@
 import ./column_types { IntegerType, parse_type }
 import ./constraint_parser { is_at_constraint, parse_constraint }
 import ./expressions { parse_expression, parse_value }
+import ./lexer { Section, Source }
 import ./names { Name }
 import ./syntax { Action, ColumnDefinition, Fill, IndexDefinition, Statement }
 import ./tokens { Tokens, Unparsed }
 
 pub type Parsed = parsed(Statement) | unparsed(reason: Text)
 
-pub fn parse(sql: Str) -> Parsed {
-  statement = parse_whole(sql) catch e {
+pub fn parse_source(source: Source) -> Parsed { parse(source.sql, source.section) }
+
+fn parse(sql: Str, section: Section = :up) -> Parsed {
+  statement = parse_whole(sql, section) catch e {
     return match e {
       Unparsed(problem) => :unparsed(problem.reason)
       TooDeep(_) => :unparsed("an expression is nested too deeply")
@@ -19,8 +22,8 @@ pub fn parse(sql: Str) -> Parsed {
   :parsed(statement)
 }
 
-fn parse_whole(sql: Str) -> Statement {
-  var input = Tokens(sql)
+fn parse_whole(sql: Str, section: Section) -> Statement {
+  var input = Tokens(sql, section)
   statement = parse_statement(edit input)
   input.need_end()
   statement

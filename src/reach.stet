@@ -1,6 +1,6 @@
 // What an unchecked statement may have changed. The checker can't parse it, so it goes by its
 // words, and errs on the side of too much.
-import ./lexer
+import ./lexer { Source }
 import ./unseen { Unseen, words_in }
 
 pub type Reach {
@@ -14,14 +14,14 @@ pub type Reach {
 }
 
 // Returns none for a statement that leaves every table's definition alone.
-pub fn Reach.of(sql: Str) -> Reach? {
-  lower_case = sql.lower_ascii()
+pub fn Reach.of(source: Source) -> Reach? {
+  lower_case = source.sql.lower_ascii()
   words = words_in(lower_case)
   is_definition = has_any(words, ["alter", "create", "drop"]) and has_any(words, ["table", "index"])
   runs_built_sql = is_definition and has_execute(words)
   is_unbounded = (runs_built_sql and has_any(words, ["alter", "drop", "index"]))
     or changes_what_tables_use(words)
-  if not (is_definition or is_unbounded) or only_holds_text(words[0], sql) { return none }
+  if not (is_definition or is_unbounded) or only_holds_text(words[0], source) { return none }
 
   first_new_name = if words.has("schema") { 0 } else { words.find("rename") else words.size }
   Reach {
@@ -48,9 +48,9 @@ pub fn undoes_transaction(sql: Str) -> Bool {
 fn has_any(words: [Str], wanted: [Str]) -> Bool { wanted.any(word => words.has(word)) }
 
 // These don't run the SQL in their strings, but a quote that's never closed may hide a statement.
-fn only_holds_text(first_word: Str, sql: Str) -> Bool {
+fn only_holds_text(first_word: Str, source: Source) -> Bool {
   first_word is "insert" | "update" | "delete" | "copy" | "comment" | "grant" | "revoke"
-    and lexer.tokenize(sql).last()?.kind != :unclosed
+    and lexer.tokenize(source.sql, source.section).last()?.kind != :unclosed
 }
 
 // What can follow a DROP that leaves its table in place.

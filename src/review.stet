@@ -5,7 +5,7 @@ import ./changes { Effect }
 import ./harms { keeps_tables, needs_warning }
 import ./lexer { Source }
 import ./names { Name }
-import ./parser { parse }
+import ./parser { parse_source }
 import ./policy { Policy }
 import ./risks { Risks, assess }
 import ./schema { Schema }
@@ -24,7 +24,7 @@ pub fn check_release(deployed: [Source], release: [Source], rules: Policy) -> Re
 
   // A release with such a statement doesn't pass.
   claim every source in release {
-    if parse(source.sql) is :unparsed(_) { not result.passes() }
+    if parse_source(source) is :unparsed(_) { not result.passes() }
   }
 
   // The history is judged from an empty schema, and the release from the schema that it left.
@@ -84,16 +84,11 @@ fn judge_all(edit model: Schema, sources: [Source], rules: Policy) -> List<Judge
     invariant judged.size == done
     invariant if every each in judged { each.verdict is :safe } { keeps_tables(old model, model) }
     invariant every at in 0..done {
-      is_spared(left_by(old model, sources[..at], rules), sources[at].sql, judged[at].verdict)
+      is_spared(left_by(old model, sources[..at], rules), sources[at], judged[at].verdict)
     }
 
     invariant every at in 0..done {
-      is_warned(
-        left_by(old model, sources[..at], rules),
-        sources[at].sql,
-        rules,
-        judged[at].verdict,
-      )
+      is_warned(left_by(old model, sources[..at], rules), sources[at], rules, judged[at].verdict)
     }
 
     invariant every name: Name {
@@ -112,29 +107,29 @@ fn judge_all(edit model: Schema, sources: [Source], rules: Policy) -> List<Judge
 
 fn judge(edit model: Schema, source: Source, rules: Policy) -> Verdict {
   // A statement that fits is applied to the model, and its verdict is on all that it does.
-  claim is_outcome(met_by(source, old model), source.sql, rules, model, result)
+  claim is_outcome(met_by(source, old model), source, rules, model, result)
 
-  claim is_spared(old model, source.sql, result)
-  claim is_warned(old model, source.sql, rules, result)
+  claim is_spared(old model, source, result)
+  claim is_warned(old model, source, rules, result)
   claim if result is :safe { keeps_tables(old model, model) }
 
   // A table becomes live only by the renaming of one that was, whether or not this is unchecked.
   claim every name: Name {
-    former = if result is :unchecked(_) { name } else { former_name(source.sql, name) }
+    former = if result is :unchecked(_) { name } else { former_name(source, name) }
     not model.tables.has(name) or model.origin_of(name) == (old model).origin_of(former)
   }
 
   model.begin_statement(source)
-  verdict = judge_sql(edit model, source.sql, rules)
-  if verdict is :unchecked(_) { model.note_unchecked(source.sql) }
+  verdict = judge_sql(edit model, source, rules)
+  if verdict is :unchecked(_) { model.note_unchecked(source) }
   verdict
 }
 
-fn judge_sql(edit model: Schema, sql: Str, rules: Policy) -> Verdict {
-  claim is_outcome(old model, sql, rules, model, result)
-  claim is_spared(old model, sql, result)
+fn judge_sql(edit model: Schema, source: Source, rules: Policy) -> Verdict {
+  claim is_outcome(old model, source, rules, model, result)
+  claim is_spared(old model, source, result)
 
-  statement = match parse(sql) {
+  statement = match parse_source(source) {
     :parsed(understood) => understood
     :unparsed(reason) => return :unchecked(reason)
   }

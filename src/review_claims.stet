@@ -4,7 +4,7 @@ part of review
 spec fn accounts_for(judged: [Judged], sources: [Source]) -> Bool {
   judged.size == sources.size and every at, source in sources {
     judged[at].source == source
-      and (parse(source.sql) is :parsed(_) or judged[at].verdict is :unchecked(_))
+      and (parse_source(source) is :parsed(_) or judged[at].verdict is :unchecked(_))
   }
 }
 
@@ -21,12 +21,12 @@ spec fn spares_new_tables(
   judged: [Judged],
 ) -> Bool {
   judged.size == sources.size and every at, source in sources {
-    is_spared(left_by(start, sources[..at], rules), source.sql, judged[at].verdict)
+    is_spared(left_by(start, sources[..at], rules), source, judged[at].verdict)
   }
 }
 
-spec fn is_spared(model: Schema, sql: Str, verdict: Verdict) -> Bool {
-  if parse(sql) is :parsed(statement) and model.is_all_new(statement) {
+spec fn is_spared(model: Schema, source: Source, verdict: Verdict) -> Bool {
+  if parse_source(source) is :parsed(statement) and model.is_all_new(statement) {
     verdict is not :risky(_)
   } else {
     true
@@ -35,12 +35,12 @@ spec fn is_spared(model: Schema, sql: Str, verdict: Verdict) -> Bool {
 
 spec fn warns_of_harm(start: Schema, sources: [Source], rules: Policy, judged: [Judged]) -> Bool {
   judged.size == sources.size and every at, source in sources {
-    is_warned(left_by(start, sources[..at], rules), source.sql, rules, judged[at].verdict)
+    is_warned(left_by(start, sources[..at], rules), source, rules, judged[at].verdict)
   }
 }
 
-spec fn is_warned(model: Schema, sql: Str, rules: Policy, verdict: Verdict) -> Bool {
-  :parsed(statement) = parse(sql) else return verdict is :unchecked(_)
+spec fn is_warned(model: Schema, source: Source, rules: Policy, verdict: Verdict) -> Bool {
+  :parsed(statement) = parse_source(source) else return verdict is :unchecked(_)
   verdict is not :safe or not needs_warning(model, statement, rules)
 }
 
@@ -49,11 +49,11 @@ spec fn stays_new(start: Schema, sources: [Source], rules: Policy, name: Name) -
 }
 
 spec fn never_renames_to(sources: [Source], name: Name) -> Bool {
-  every source in sources { former_name(source.sql, name) == name }
+  every source in sources { former_name(source, name) == name }
 }
 
-spec fn former_name(sql: Str, name: Name) -> Name {
-  if parse(sql) is :parsed(:rename_table(from, to)) and to == name { from } else { name }
+spec fn former_name(source: Source, name: Name) -> Name {
+  if parse_source(source) is :parsed(:rename_table(from, to)) and to == name { from } else { name }
 }
 
 spec fn at_release(deployed: [Source], rules: Policy) -> Schema {
@@ -81,12 +81,12 @@ fn step(start: Schema, source: Source, rules: Policy) -> (Schema, Verdict) {
 
 spec fn is_outcome(
   before: Schema,
-  sql: Str,
+  source: Source,
   rules: Policy,
   after: Schema,
   verdict: Verdict,
 ) -> Bool {
-  (changed, effects) = applied(before, sql) else return verdict is :unchecked(_)
+  (changed, effects) = applied(before, source) else return verdict is :unchecked(_)
   identical(after, changed) and is_verdict_on(effects, rules, verdict)
 }
 
@@ -115,8 +115,8 @@ spec fn is_verdict_on(effects: [Effect], rules: Policy, verdict: Verdict) -> Boo
 }
 
 // What a statement does, for claims. It's none if the statement can't be parsed, or doesn't fit.
-fn applied(start: Schema, sql: Str) -> (Schema, List<Effect>)? {
-  :parsed(statement) = parse(sql) else return none
+fn applied(start: Schema, source: Source) -> (Schema, List<Effect>)? {
+  :parsed(statement) = parse_source(source) else return none
   var model = start
   effects = model.apply(statement) catch _ { return none }
   (model, effects)

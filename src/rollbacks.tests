@@ -59,7 +59,7 @@ test "every statement outside a rollback gets a verdict, and no other does" (
   is_from_windows: Bool,
 ) {
   var file = if is_from_windows { "\u{feff}" } else { "" }
-  var is_rollback = false, expected = List<Source>()
+  var is_rollback = false, expected = List<Source>(), unclosed_at: Int? = none
   for at, line in lines {
     match line {
       :marker(tool, spelling, is_down) => {
@@ -67,12 +67,15 @@ test "every statement outside a rollback gets a verdict, and no other does" (
         is_rollback = is_down
       }
       :statement(sample, omits_semicolon) => {
-        if not is_rollback {
+        is_unclosed = is_rollback and sample is :string | :dollars  // These quote an up marker.
+        if unclosed_at is none and (is_unclosed or not is_rollback) {
+          if is_unclosed { unclosed_at = file.size }
           expected.push(Source {
             file: "new.sql",
             line: file.count("\n") + 1,
             sql: sample.sql,
             opens_file: expected.is_empty(),
+            section: if is_rollback { :rollback } else { :up },
           })
         }
 
@@ -86,6 +89,7 @@ test "every statement outside a rollback gets a verdict, and no other does" (
     file += if is_from_windows { "\r\n" } else { "\n" }
   }
 
+  if unclosed_at is some(start) { expected[expected.size - 1].sql = file[start..] }
   expect review_of(file).release.map(judged => judged.source) == expected
 }
 
@@ -141,7 +145,7 @@ test "what's never closed is unchecked even in a rollback" {
   file = "\n-- +goose Down\ndrop table small;\n{unclosed}"
   expect verdicts(file) == "unchecked"
   expect review_of(file).release[0].source
-    == Source { file: "new.sql", line: 4, sql: unclosed, opens_file: true }
+    == Source { file: "new.sql", line: 4, sql: unclosed, opens_file: true, section: :rollback }
   expect review_of("", file).deployed.count(judged => judged.verdict is :unchecked(_)) == 1
   expect verdicts("drop table if exists small", file) == "loses breaks"
 }

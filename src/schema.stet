@@ -26,7 +26,7 @@ pub type Schema {
   is_in_release: Bool = false,
   has_begun: Bool = false,  // whether a BEGIN is open
   holds_lock: Bool = false,
-  uncommitted: List<Text> = [],  // the statements that a ROLLBACK may undo
+  uncommitted: List<Source> = [],  // the statements that a ROLLBACK may undo
 }
 
 pub fn Schema.new() -> Schema { Schema {} }
@@ -43,12 +43,12 @@ pub fn Schema.begin_release(edit self, counted: [Name]) {
   for name, edit table in @tables { table.mark_live(name) }
 }
 
-pub fn Schema.note_unchecked(edit self, sql: Str) {
+pub fn Schema.note_unchecked(edit self, source: Source) {
   claim every name: Name { @origin_of(name) == (old self).origin_of(name) }
 
   @holds_lock = true
-  @doubt(sql)
-  if not undoes_transaction(sql) { return }
+  @doubt(source)
+  if not undoes_transaction(source.sql) { return }
 
   for undone in replace(edit @uncommitted, []) { @doubt(undone) }
 
@@ -57,13 +57,13 @@ pub fn Schema.note_unchecked(edit self, sql: Str) {
   for _, edit table in @tables { table.doubt_all() }
 }
 
-fn Schema.doubt(edit self, sql: Str) {
+fn Schema.doubt(edit self, source: Source) {
   claim every name: Name { @origin_of(name) == (old self).origin_of(name) }
 
-  @unseen.add_names_in(sql)
-  @domains.add_from(sql)
-  reach = Reach.of(sql) else return
-  @redefined.add_names_in(sql)
+  @unseen.add_names_in(source.sql)
+  @domains.add_from(source.sql)
+  reach = Reach.of(source) else return
+  @redefined.add_names_in(source.sql)
   if reach.runs_built_sql {
     @may_lack_tables = true
     if reach.is_unbounded { @may_lack_keys = true }
@@ -78,7 +78,7 @@ fn Schema.doubt(edit self, sql: Str) {
 // Most tools run each file as one transaction.
 pub fn Schema.begin_statement(edit self, source: Source) {
   if source.opens_file { @end_transaction() }
-  @uncommitted.push(source.sql)
+  @uncommitted.push(source)
 }
 
 fn Schema.end_transaction(edit self) {

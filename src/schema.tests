@@ -9,7 +9,7 @@ const u = Name { local: "u" }
 fn Schema.run(edit self, sql: Str) -> List<Effect> {
   var effects = List<Effect>()
   for source in lexer.split_statements("test.sql", sql) {
-    :parsed(statement) = parser.parse(source.sql) else panic("the test's SQL parses")
+    :parsed(statement) = parser.parse_source(source) else panic("the test's SQL parses")
     effects = @apply(statement)
   }
 

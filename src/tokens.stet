@@ -1,12 +1,14 @@
 // A position in one statement's tokens, which the parsers move forward.
-import ./lexer { Token, TokenKind }
+import ./lexer { Section, Token, TokenKind }
 import ./names { Name }
 
 pub data Unparsed { reason: Text }
 
 pub type Tokens { tokens: List<Token>, pub readonly at: Int = 0 }
 
-pub fn Tokens.new(sql: Str) -> Tokens { Tokens { tokens: lexer.tokenize(sql) } }
+pub fn Tokens.new(sql: Str, section: Section = :up) -> Tokens {
+  Tokens { tokens: lexer.tokenize(sql, section) }
+}
 
 // Says whether these keywords or symbols, which have spaces between them, come next.
 pub fn Tokens.is_at(self, phrase: Str) -> Bool {
