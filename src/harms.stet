@@ -2,6 +2,7 @@
 // rules in src/risks.stet, so that claims can hold those rules to it.
 import ./changes { Change, Effect, Origin, conversion_of }
 import ./column_types { conversion, has_room_for }
+import ./names { Name }
 import ./policy { Operation, Policy }
 import ./risks { breaks_code, operation_of }
 import ./schema { Schema }
@@ -52,8 +53,8 @@ pub spec fn needs_warning(model: Schema, statement: Statement, rules: Policy) ->
     :create_index(definition) => not definition.is_concurrent
       and not (definition.if_missing and may_skip(model, definition))
       and blocks_large(model.origin_of(definition.table), :create_index, rules)
-    :alter_table(name, [action]) =>
-      model.tables.get(name) is some(table) and is_harmful(table, action, rules)
+    :alter_table(name, [action]) => model.tables.get(name) is some(table)
+      and (is_harmful(table, action, rules) or blocks_referrer(model, name, action, rules))
     else => false
   }
 }
@@ -63,6 +64,24 @@ pub spec fn is_harmful(table: Table, action: Action, rules: Policy) -> Bool {
   destroys(table, action)
     or demands_value(table, action)
     or (row_scan(table, action) is some(operation) and blocks_large(table.origin, operation, rules))
+}
+
+// Says that the action may rewrite a column, of a new table or a live one, that another table's
+// valid foreign key refers to, and that the other table is large.
+pub spec fn blocks_referrer(model: Schema, name: Name, action: Action, rules: Policy) -> Bool {
+  :set_type(column, _, _) = action else return false
+  table = model.tables.get(name) else return false
+  row_scan(table, action) == :rewrite_type and any owner, other in model.tables {
+    owner != name
+      and blocks_large(other.origin, :add_foreign_key, rules)
+      and any _, constraint in other.constraints {
+        constraint.is_valid
+          and constraint.rule is :foreign_key(target)
+          and target.table == name
+          and (if target.columns.is_empty() { table.primary_key() } else { target.columns })
+            .has(column)
+      }
+  }
 }
 
 spec fn blocks_large(origin: Origin, operation: Operation, rules: Policy) -> Bool {

@@ -5,7 +5,7 @@ import ./changes {
   Change, Effect, Index, Mismatch, Origin, conversion_of, doubted, duplicate, missing,
 }
 import ./domains { Domains }
-import ./harms { any_destructive, is_harmful, keeps_tables, needs_warning }
+import ./harms { any_destructive, blocks_referrer, is_harmful, keeps_tables, needs_warning }
 import ./lexer { Source }
 import ./names { Name }
 import ./policy { Policy }
@@ -233,6 +233,12 @@ fn Schema.alter_table(edit self, name: Name, actions: [Action], is_locked: Bool)
   claim if succeeds and actions is [action] {
     every rules: Policy {
       if is_harmful((old @tables)[name], action, rules) { any_risky(result, rules) }
+    }
+  }
+
+  claim if succeeds and actions is [action] {
+    every rules: Policy {
+      if blocks_referrer(old self, name, action, rules) { any_risky(result, rules) }
     }
   }
 

@@ -1,0 +1,108 @@
+// Draws releases in which other tables refer to a new one, and expects each of those tables to get
+// the warnings that it would if the new one were deployed and small.
+import ./fixtures { verdicts }
+import ./lexer { split_statements }
+import ./policy { Policy }
+import ./review { Finding, Verdict }
+
+const history = "create table big (a int, b text); create table small (a int, b text);"
+const coupons = """
+  create table coupons (id int primary key, code varchar(5) unique, note varchar(5));
+  create table uses (a int, b text);
+  """
+
+table Referrer | sql: Str {
+  big          | "big"
+  small        | "small"
+  new          | "uses"
+}
+
+table Move   | sql: Str {
+  by_key     | "alter table @ add constraint f foreign key (a) references coupons"
+  by_name    | "alter table @ add foreign key (b) references coupons (code)"
+  by_column  | "alter table @ add c int references coupons (id)"
+  not_valid  | "alter table @ add constraint f foreign key (a) references coupons not valid"
+  validate   | "alter table @ validate constraint f"
+  drop       | "alter table @ drop constraint f"
+  lengthen   | "alter table coupons alter code type text"
+  move_code  | "alter table coupons rename code to name"
+  move_table | "alter table coupons rename to offers"
+}
+
+const retypes: [Str] = [
+  "alter table coupons alter id type bigint",
+  "alter table coupons alter id type int using id + 1",
+  "alter table coupons alter code type varchar(9)",
+  "alter table coupons alter code type varchar(2)",
+  "alter table coupons alter name type varchar(2)",
+  "alter table coupons alter note type varchar(2)",
+  "alter table coupons add d int, alter id type int2, alter code type varchar(2)",
+  "alter table offers alter id type bigint",
+]
+
+type Disguise = plain | hidden | rolled_back
+type Steps = List<(Move, Referrer, Disguise)> where it.size <= 6
+
+fn last_verdict(deployed: Str, release: Str) -> Verdict {
+  outcome = review.check_release(
+    split_statements("1", history + deployed),
+    split_statements("2", release),
+    Policy { rows: policy.parse_row_counts("table,rows\nsmall,0\ncoupons,0\nuses,0") },
+  )
+  outcome.release.last()?.verdict else panic("the release has a statement")
+}
+
+fn findings(verdict: Verdict) -> List<Finding> {
+  if verdict is :risky(found) { found } else { [] }
+}
+
+test "a new table's key draws the warnings about others that a deployed one would" (steps: Steps) {
+  var plain = "", disguised = ""
+  for (move, referrer, disguise) in steps {
+    sql = move.sql.replace("@", referrer.sql)
+    if last_verdict(coupons, plain + sql) is :unchecked(_) { continue }  // It doesn't fit.
+    if disguise is not :rolled_back { plain += "{sql};" }
+    disguised += match disguise {
+      :plain => "{sql};"
+      :hidden => "do $$ begin {sql}; end $$;"
+      :rolled_back => "commit; begin; {sql}; rollback;"
+    }
+  }
+
+  for retype in retypes {
+    owed = findings(last_verdict(coupons, plain + retype))
+      .filter(finding => finding.effect.table.local == "big")
+    expect findings(last_verdict("", coupons + plain + retype)) == owed
+
+    // Nor does it pass when the checker can't see all of those steps.
+    expect owed.is_empty() or last_verdict("", coupons + disguised + retype) is not :safe
+  }
+}
+
+test "a key that may be rewritten is unchecked just if a deployed table may refer to it" {
+  (referrer, expected) = each(("big", "unchecked"), ("uses", "safe"))
+  refer = "alter table {referrer} add constraint f foreign key (name) references t"
+  lengthen = "do $$ begin alter table t alter a type text; end $$"
+  (column_type, steps, to) = each(
+    ("varchar(5)", "{refer}; {lengthen}", "varchar(9)"),
+    ("varchar(5)", "{refer} match full", "varchar(2)"),
+    ("code", refer, "code"),
+  )
+  release = """
+    create table t (a {column_type} primary key);
+    create table uses (name text);
+    {steps};
+    alter table t alter a type {to}
+    """
+  expect verdicts(release, "create domain code as text check (value > '')").ends_with(expected)
+}
+
+test "a foreign key's drop that's rolled back doesn't let the rewrite pass" {
+  release = """
+    create table t (a int primary key);
+    alter table big add b int references t;
+    commit; begin; alter table big drop b; rollback;
+    alter table t alter a type bigint
+    """
+  expect verdicts(release).ends_with("unchecked")
+}
