@@ -4,7 +4,6 @@
 - **How does a developer accept a finding?** There's no way to. The checker can't see the code, so the last step of a safer sequence, such as the drop itself, is flagged in its own release too.
 - **How does a developer clear a doubt?** There's no way to, short of dropping what's in doubt. One deployed `DO` block with dynamic SQL leaves a later loosening of any older column unchecked. That's the price of rules 4 to 6.
 - **May a folder hold a link that leads out of it?** It's refused, even if it's just a linked `README.md`, and so is a subfolder that can't be read. The checker may read only what its command line names, so it can't tell such a link from a subfolder of migrations, and rule 10 wins.
-- **Which of rules 3 and 4 wins when a new table's key is rewritten, and a large table already refers to it?** PostgreSQL locks and reads the large table. The spec says that a new table never draws a blocking warning, so there's none.
 
 Each of the following lets a risky release exit with 0 today.
 - **Should other rollbacks be recognized?** A deployed `-- down` section or `2_down.sql` is taken to have run, so a later `DROP TABLE IF EXISTS` seems to have nothing to drop. The alternative is to distrust every name that was once dropped.
@@ -16,7 +15,7 @@ Each of the following lets a risky release exit with 0 today.
 ## Rules that must always hold
 1. Outside a rollback, a statement that the checker can't parse is reported as unchecked, and never passed as safe.
 2. Each statement is judged against the schema left by all earlier ones.
-3. A table created in the same release never draws a blocking warning.
+3. A table created in the same release never draws a blocking warning, and I'm never warned of a step that blocks only such tables.
 4. I'm always warned of a step that blocks writes to a large table, or to one whose size I didn't give.
 5. I'm always warned before data from before the release is dropped, or put in a type that can't hold it.
 6. I'm always warned when running code would lose a name that it uses, or have to fill a column that it needn't fill today.
@@ -48,4 +47,5 @@ Each of the following lets a risky release exit with 0 today.
 - A doubt follows its column, index or constraint through renames, and lasts until that's dropped. What's added later is in doubt only if its name may already be taken: it has `IF NOT EXISTS` and a name that such a statement mentions, or it has no name and reads a column that's in doubt.
 - `CREATE INDEX IF NOT EXISTS` on an index that's in doubt is unchecked even if it's deployed, since it may have built another.
 - On a deployed table, adding a column whose type may be a domain is unchecked. So is dropping such a column's default, or giving it the same type again.
+- On a new table, doubts and domains count only for a change to the type of a column that a deployed table may refer to. After a `ROLLBACK`, or an unchecked `REFERENCES` that may join the two tables, that's any of its columns.
 - An expression that's nested hundreds deep is unchecked.

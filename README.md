@@ -52,7 +52,7 @@ It copies them because a shell or `sort -V` would put `V1.1__b.sql` before `V1__
 | `relax_type_with_recheck` | loosening a column that a check uses, or an index with an expression or a `WHERE`. Also an indexed column that has a `COLLATE` |
 | `set_not_null` | without a valid `CHECK (… IS NOT NULL)` |
 | `create_index`, `add_unique` | without `CONCURRENTLY` or `USING INDEX`. Primary keys count as unique |
-| `add_check`, `add_foreign_key` | without `NOT VALID`. A new column's `REFERENCES` counts only if something fills the column or it has a `DEFAULT`, even `NULL`. Rewriting a column counts as adding again the valid foreign keys that refer to it |
+| `add_check`, `add_foreign_key` | without `NOT VALID`. A new column's `REFERENCES` counts only if something fills the column or it has a `DEFAULT`, even `NULL`. Rewriting a column counts as adding again the valid foreign keys that refer to it, even if its own table is new. The warning is about the table that has the foreign key |
 | `validate_under_lock` | `VALIDATE CONSTRAINT` after another change in the same transaction or file |
 
 These don't block by default: `drop_table`, `truncate`, `rename_table`, `add_column`, `add_column_with_default`, `drop_column`, `rename_column`, `relax_type`, `set_not_null_checked`, `alter_default`, `drop_not_null`, `create_index_concurrently`, `drop_index`, `drop_index_concurrently`, `add_unique_using_index`, `add_constraint_not_valid`, `validate_constraint` and `drop_constraint`.
@@ -85,7 +85,7 @@ Proved:
 - **Every statement gets a verdict.** One that the parser refuses is unchecked. The files are divided at `--from` with none left out, and a check exits with 0 only if all of the release's statements are safe.
 - **Each statement meets the model that the earlier ones left.** The deployed ones start from an empty model. The release starts from the one that they left, with every table, column and index marked as deployed. A statement that doesn't fit is never partly applied.
 - **A verdict leaves out no risk that was found.** A statement that fits is risky if any of its effects is assessed as risky, and its findings are just those effects. On a deployed table, a blocking operation is assessed as blocking unless the table was counted as small.
-- **A statement about new tables is never risky.** A table is new unless it was deployed, whatever it's renamed to.
+- **A statement about new tables is never risky,** except that a change of type may check again a deployed table's foreign key to the new one. A table is new unless it was deployed, whatever it's renamed to.
 - **A release that passes keeps every deployed table and column** in the model, under its name, and with a type that has room for every value of the old one.
 - **These never pass on a deployed table:** dropping, renaming or emptying it, and building an index on it without `CONCURRENTLY` if it's large and that blocks. With `IF NOT EXISTS`, a named index is let off only if the model has it and doesn't doubt it.
 - **Nor does an `ALTER TABLE` with one action that:**
@@ -94,6 +94,7 @@ Proved:
   - on a large table, and unless your table says that it doesn't block: adds a computed column, rewrites a type, loosens one that an index or a check has to read again, looks for nulls, builds a key, or adds a check or a table's foreign key without `NOT VALID`
 
   `ADD COLUMN IF NOT EXISTS` is left out of these, and so are a new column's own constraints.
+- **Nor does an `ALTER TABLE` with one action that rewrites a column which a large, deployed table refers to** by a valid foreign key in the model, unless your table says that `add_foreign_key` doesn't block. The column's own table may be new or small. That the model keeps each column under its own name is only tested.
 - Every finding has a safer sequence, and the lines for a statement that isn't safe begin by naming it.
 
 Only tested:
@@ -104,6 +105,7 @@ Only tested:
 - Which columns a check makes required. Generated checks on one column are compared with SQL's logic.
 - The names that PostgreSQL makes up for keys, checks and indexes.
 - Blocking and required columns in an `ALTER TABLE` with several actions, and the other rules for constraints, foreign keys, dropped indexes and transactions.
+- That rewriting a new table's key draws just the warnings about other tables that a deployed one would. This is tried on generated releases, with some steps hidden or rolled back.
 - What an unchecked statement puts in doubt. Generated histories have some statements hidden in `DO` blocks and some rolled back, and have to lose no warning that they draw in plain sight.
 - That the advised SQL draws no blocking warning from the checker itself.
 - The whole report, the exit codes 1 and 2, and a history of 5,000 tables.

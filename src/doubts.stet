@@ -63,6 +63,12 @@ pub fn Table.doubts_any(self, columns: [Text]) -> Bool {
   columns.any(name => @columns.get(name)?.is_doubted == true)
 }
 
+// A new table has nothing to lose, but a change of type may block a live table that refers to it.
+fn Table.may_block_referrer(self, action: Action, around: Surroundings) -> Bool {
+  :set_type(name, _, _) = action else return false
+  @may_be_referred_to or not around.rechecks(name).is_empty()
+}
+
 // Fails if something that's in doubt makes the action look less risky than it may be.
 fn Table.need_certainty(self, action: Action) {
   if @is_doubted and @skipped_drop(action) is not none {

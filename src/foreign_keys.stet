@@ -63,29 +63,23 @@ fn Schema.has_key(self, target: Reference) -> Bool {
   )
 }
 
-// When a column is rewritten, the other tables whose foreign keys refer to it are locked and read.
-fn Schema.rechecks(self, name: Name, change: Change) -> List<Effect> {
-  claim every effect in result { @tables.get(effect.table)?.origin == effect.origin }
+// Returns what these changes to one table do to the others.
+fn Schema.rechecks(self, name: Name, made: [Change]) -> List<Effect> {
+  claim every effect in result {
+    @tables.get(effect.table)?.origin == effect.origin and tables.is_recheck(@tables, name, effect)
+  }
 
-  :type_changed(retype) = change else return []
-  if conversion_of(retype) is :relaxed { return [] }
-  column = retype.column.name
-  is_primary = @tables.get(name)?.primary_key().has(column) == true
-  var effects = List<Effect>()
-  for owner, table in @tables {
-    for key, constraint in table.constraints {
-      :foreign_key(target) = constraint.rule else continue
-      refers = target.table == name
-        and (target.columns.has(column) or (target.columns.is_empty() and is_primary))
-      if refers and owner != name and (constraint.is_valid or constraint.is_doubted) {
-        effects.push(Effect {
-          table: owner,
-          origin: table.origin,
-          change: :foreign_key_rechecked(key),
-        })
-      }
+  claim result.is_empty() or any change in made { change is :type_changed(_) }
+  claim every action: Action, rules: Policy {
+    if blocks_referrer(self, name, action, rules)
+        and harms.reveals_rewrite(made, @tables[name], action, @surroundings(name)) {
+      any_risky(result, rules)
     }
   }
 
-  effects
+  made.flat_map(change => match change {
+    :type_changed(retype) if conversion_of(retype) is not :relaxed =>
+      @surroundings(name).rechecks(retype.column.name)
+    else => []
+  })
 }

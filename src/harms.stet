@@ -7,7 +7,7 @@ import ./policy { Operation, Policy }
 import ./risks { breaks_code, operation_of }
 import ./schema { Schema }
 import ./syntax { Action, IndexDefinition, Statement }
-import ./tables { Table }
+import ./tables { Surroundings, Table }
 
 // Every live table and column is still there under its name, with room for all of its values.
 pub spec fn keeps_tables(before: Schema, after: Schema) -> Bool {
@@ -69,18 +69,30 @@ pub spec fn is_harmful(table: Table, action: Action, rules: Policy) -> Bool {
 // Says that the action may rewrite a column, of a new table or a live one, that another table's
 // valid foreign key refers to, and that the other table is large.
 pub spec fn blocks_referrer(model: Schema, name: Name, action: Action, rules: Policy) -> Bool {
-  :set_type(column, _, _) = action else return false
   table = model.tables.get(name) else return false
-  row_scan(table, action) == :rewrite_type and any owner, other in model.tables {
-    owner != name
+  column = rewritten_column(table, action) else return false
+  any owner, other in model.tables {
+    refers_to(model.tables, owner, name, column)
       and blocks_large(other.origin, :add_foreign_key, rules)
-      and any _, constraint in other.constraints {
-        constraint.is_valid
-          and constraint.rule is :foreign_key(target)
-          and target.table == name
-          and (if target.columns.is_empty() { table.primary_key() } else { target.columns })
-            .has(column)
-      }
+  }
+}
+
+// The model keeps each column under its own name, but that's only tested.
+spec fn rewritten_column(table: Table, action: Action) -> Text? {
+  :set_type(name, _, _) = action else return none
+  is_found = table.columns.get(name)?.name == name
+  if is_found and row_scan(table, action) == :rewrite_type { name } else { none }
+}
+
+// Says that `owner` is another table, is live, and has a valid foreign key to the column.
+pub spec fn refers_to(all: Map<Name, Table>, owner: Name, name: Name, column: Str) -> Bool {
+  referrer = all.get(owner) else return false
+  is_primary = all.get(name)?.primary_key().has(column) == true
+  owner != name and referrer.origin is :live(_) and any _, constraint in referrer.constraints {
+    constraint.is_valid
+      and constraint.rule is :foreign_key(target)
+      and target.table == name
+      and (target.columns.has(column) or (target.columns.is_empty() and is_primary))
   }
 }
 
@@ -184,4 +196,20 @@ pub spec fn reveals(changes: [Change], table: Table, action: Action) -> Bool {
   (not destroys(table, action) or any change in changes { is_destructive(change) })
     and (not demands_value(table, action) or any change in changes { breaks_code(change) })
     and (scan is none or any change in changes { scan == operation_of(change) })
+}
+
+// Says that the changes show the rewrite of a column that a live table refers to.
+pub spec fn reveals_rewrite(
+  changes: [Change],
+  table: Table,
+  action: Action,
+  around: Surroundings,
+) -> Bool {
+  column = rewritten_column(table, action) else return true
+  (every owner, _ in around.tables { not refers_to(around.tables, owner, around.name, column) })
+    or any change in changes {
+      change is :type_changed(retype)
+        and retype.column.name == column
+        and conversion_of(retype) is not :relaxed
+    }
 }

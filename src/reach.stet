@@ -40,6 +40,8 @@ pub fn Reach.may_rename_to(self, name: Str) -> Bool {
 
 pub fn Reach.mentions(self, name: Str) -> Bool { @names.may_have(name) }
 
+pub fn Reach.may_involve(self, table: Str) -> Bool { @is_unbounded or @mentions(table) }
+
 pub fn undoes_transaction(sql: Str) -> Bool {
   start = sql.first_bytes(8).lower_ascii()
   start.starts_with("rollback") or start.starts_with("abort")

@@ -32,8 +32,9 @@ pub fn check_release(deployed: [Source], release: [Source], rules: Policy) -> Re
   claim is_judged_from(at_release(deployed, rules), release, rules, result.release)
   claim schema.is_deployed(left_by(Schema(), deployed, rules), at_release(deployed, rules))
 
-  // A statement about tables that are new in this release is never risky. A table is new unless
-  // it was deployed under its name, or the release gives that name to another table.
+  // A statement about tables that are new in this release is never risky, except that a change of
+  // type may check a live table's foreign key again. A table is new unless it was deployed under
+  // its name, or the release gives that name to another table.
   claim spares_new_tables(at_release(deployed, rules), release, rules, result.release)
   claim every name: Name {
     if not left_by(Schema(), deployed, rules).tables.has(name) and never_renames_to(release, name) {

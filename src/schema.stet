@@ -54,7 +54,10 @@ pub fn Schema.note_unchecked(edit self, source: Source) {
 
   // A drop that's undone brings back indexes and constraints that it didn't name, on any table.
   @may_lack_keys = true
-  for _, edit table in @tables { table.doubt_all() }
+  for _, edit table in @tables {
+    table.doubt_all()
+    table.may_be_referred_to = true
+  }
 }
 
 fn Schema.doubt(edit self, source: Source) {
@@ -69,8 +72,11 @@ fn Schema.doubt(edit self, source: Source) {
     if reach.is_unbounded { @may_lack_keys = true }
   }
 
+  live_may_refer = reach.mentions("references")
+    and @tables.any((_, table) => table.origin is :live(_) and reach.may_involve(table.local_name))
   for _, edit table in @tables {
     table.doubt(reach)
+    if live_may_refer and reach.may_involve(table.local_name) { table.may_be_referred_to = true }
     if @is_in_release and reach.may_rename_to(table.local_name) { table.may_be_swapped = true }
   }
 }
@@ -96,7 +102,9 @@ pub fn Schema.apply(edit self, statement: Statement) -> List<Effect> {
   claim if succeeds { keeps_origins(old self, self, statement) }
 
   claim if succeeds and (old self).is_all_new(statement) {
-    every effect in result { effect.origin is :new }
+    every effect in result {
+      effect.origin is :new or (old self).is_recheck(statement, effect)
+    }
   }
 
   claim if succeeds { keeps_tables(old self, self) or any_destructive(result) }
@@ -150,7 +158,9 @@ fn Schema.carry_out(edit self, statement: Statement, is_locked: Bool) -> List<Ef
   }
 
   claim if succeeds and (old self).is_all_new(statement) {
-    every effect in result { effect.origin is :new }
+    every effect in result {
+      effect.origin is :new or (old self).is_recheck(statement, effect)
+    }
   }
 
   claim if succeeds { keeps_tables(old self, self) or any_destructive(result) }
@@ -227,7 +237,9 @@ fn Schema.rename_table(edit self, name: Name, to: Name) -> Effect {
 fn Schema.alter_table(edit self, name: Name, actions: [Action], is_locked: Bool) -> List<Effect> {
   claim if succeeds { is_reported(old self, self, result) } else { identical(self, old self) }
   claim if succeeds and (old self).origin_of(name) is :new {
-    every effect in result { effect.origin is :new }
+    every effect in result {
+      effect.origin is :new or (old self).is_recheck_by(name, actions, effect)
+    }
   }
 
   claim if succeeds and actions is [action] {
@@ -251,7 +263,7 @@ fn Schema.alter_table(edit self, name: Name, actions: [Action], is_locked: Bool)
   }
 
   var effects = made.map(change => Effect { table: name, origin: table.origin, change })
-  if table.origin is :live(_) { effects += made.flat_map(change => @rechecks(name, change)) }
+  effects += @rechecks(name, made)
   @tables[name] = table
   effects
 }

@@ -2,12 +2,12 @@
 part constraints, doubts
 
 import ./changes {
-  Change, Column, Index, Mismatch, NewConstraint, NullCheck, Origin, TypeChange, doubted, duplicate,
-  missing,
+  Change, Column, Effect, Index, Mismatch, NewConstraint, NullCheck, Origin, TypeChange, doubted,
+  duplicate, missing,
 }
 import ./column_types { conversion }
 import ./domains { Domains }
-import ./harms { is_destructive, keeps_columns, reveals }
+import ./harms { is_destructive, keeps_columns, refers_to, reveals, reveals_rewrite }
 import ./names { Name, quoted }
 import ./reach { Reach }
 import ./syntax { Action, ColumnDefinition, ConstraintDefinition, Fill, Rule }
@@ -21,6 +21,8 @@ pub data Table {
   constraints: Map<Text, Constraint> = Map(),
   is_doubted: Bool = false,  // whether it may be another table, which could have any names in it
   may_be_swapped: Bool = false,  // whether that happened in this release, so its origin is unknown
+  // whether a live table may have a key to it that the model lacks
+  may_be_referred_to: Bool = false,
 }
 
 // What a change to the table with this name has to know about the rest of the database.
@@ -64,6 +66,10 @@ pub fn Table.alter(edit self, actions: [Action], around: Surroundings) -> List<C
   }
 
   claim if succeeds and actions is [action] { reveals(result, old self, action) }
+  claim if succeeds and actions is [action] { reveals_rewrite(result, old self, action, around) }
+  claim if succeeds {
+    sets_type(actions) or every change in result { change is not :type_changed(_) }
+  }
 
   // PostgreSQL does a statement's drops first and its constraints last, wherever they're written.
   var made = @apply_all(actions.filter(action => phase(action) is :drops), around)
@@ -73,6 +79,10 @@ pub fn Table.alter(edit self, actions: [Action], around: Surroundings) -> List<C
   made += @apply_all(constraints, around)
   made += @apply_all(actions.filter(action => phase(action) is :validation), around)
   made
+}
+
+pub spec fn sets_type(actions: [Action]) -> Bool {
+  any action in actions { action is :set_type(_, _, _) }
 }
 
 type Phase = drops | columns | constraints | validation
@@ -110,6 +120,10 @@ fn Table.apply_all(edit self, actions: [Action], around: Surroundings) -> List<C
 
   claim if actions.is_empty() { identical(self, old self) }
   claim if succeeds and actions is [action] { reveals(result, old self, action) }
+  claim if succeeds and actions is [action] { reveals_rewrite(result, old self, action, around) }
+  claim if succeeds {
+    sets_type(actions) or every change in result { change is not :type_changed(_) }
+  }
 
   var made = List<Change>()
   for done, action in actions {
@@ -143,7 +157,13 @@ fn Table.apply(edit self, action: Action, around: Surroundings) -> Change? {
     reveals(if result is some(change) { [change] } else { [] }, old self, action)
   }
 
-  if @origin is :live(_) {
+  claim if succeeds {
+    reveals_rewrite(if result is some(change) { [change] } else { [] }, old self, action, around)
+  }
+
+  claim if succeeds and result is some(:type_changed(_)) { action is :set_type(_, _, _) }
+
+  if @origin is :live(_) or @may_block_referrer(action, around) {
     @need_certainty(action)
     @need_no_domain(action, around.domains)
   }
