@@ -4,13 +4,8 @@
 - **How does a developer accept a finding?** There's no way to. The checker can't see the code, so the last step of a safer sequence, such as the drop itself, is flagged in its own release too.
 - **How does a developer clear a doubt?** There's no way to, short of dropping what's in doubt. One deployed `DO` block with dynamic SQL leaves a later loosening of any older column unchecked. That's the price of rules 4 to 6.
 - **May a folder hold a link that leads out of it?** It's refused, even if it's just a linked `README.md`, and so is a subfolder that can't be read. The checker may read only what its command line names, so it can't tell such a link from a subfolder of migrations, and rule 10 wins.
-
-Each of the following lets a risky release exit with 0 today.
-- **Should other rollbacks be recognized?** A deployed `-- down` section or `2_down.sql` is taken to have run, so a later `DROP TABLE IF EXISTS` seems to have nothing to drop. The alternative is to distrust every name that was once dropped.
-- **Does a check that only sometimes refuses a row break running code?** `CHECK (a IS NOT NULL OR b IS NOT NULL) NOT VALID` passes, like `CHECK (a > 0) NOT VALID`. Flagging them would flag nearly every new check.
-- **Is a step that will fail on old rows risky?** On a small table, adding a column, giving it a default later and then setting `NOT NULL` passes, though the old rows hold nulls. It stops the release, but is none of the spec's three harms.
-- **Should more statements raise doubts?** A call of a function that's defined elsewhere raises none. Nor does `search_path` when two schemas have the table. After an `EXECUTE` that makes tables, `CREATE TABLE IF NOT EXISTS` is still taken to make a new one. Since a doubt can't be cleared, each would leave many later releases unchecked.
-- **Does the migration tool run a whole release in one transaction?** A lock is taken to end with its file. If it doesn't, a `VALIDATE CONSTRAINT` in the next file blocks writes with no warning.
+- **Do two names with the same number settle their order?** They're taken to, and go by the rest of the name, so `2_a.sql` is deployed before `2_b.sql`. After other text than a `V`, that also puts `m1.1_b.sql` before `m1_a.sql`. Refusing them would refuse folders that are numbered by date.
+- **Should more of a shell's wrong orders be refused?** `V*.sql` puts `V1.1__b.sql` before `V1__a.sql`. Those don't first differ in a number, so the order is kept, and a risky release can pass.
 
 ## Rules that must always hold
 1. Outside a rollback, a statement that the checker can't parse is reported as unchecked, and never passed as safe.

@@ -75,13 +75,18 @@ A marker is a `--` comment that's alone on its line. Letter case and the space a
 
 A rollback runs from a down marker to the next up marker or the end of its file. Its statements aren't judged, listed or counted, whether they're deployed or in the release. All else counts, including what precedes the first marker. A statement with a quote or a comment that's never closed is reported as unchecked even in a rollback, since it may hide an up section. A quote of any kind, or a block comment, that opens in a rollback counts as never closed if it holds a line which would be an up marker. Its statement is then unchecked from its first word to the end of the file.
 
-A rollback marked in any other way, such as by `-- down`, is judged as if it ran.
+## Limits
+Each of these can let a risky release pass.
+- **No other rollbacks are recognized.** A `-- down` section or a file named `2_down.sql` is judged as if it ran, since `5_scale_down.sql` must be judged. Once it's deployed, a later `DROP TABLE IF EXISTS` may seem to have nothing to drop.
+- **A check that only sometimes refuses a row passes,** such as `CHECK (a IS NOT NULL OR b IS NOT NULL) NOT VALID`. So does a step that will merely fail on old rows, such as `SET NOT NULL` on a small table's new column that got its default later.
+- **Only the statements described above raise doubts.** A call of a function that's defined elsewhere raises none, and nor does `search_path` when two schemas have the table. `CREATE TABLE IF NOT EXISTS` is taken to make a new table, even if one was given that name at run time, unless the row counts list it.
+- **A lock ends with its file.** If your tool runs a whole release in one transaction, a `VALIDATE CONSTRAINT` in the next file blocks writes with no warning.
 
 ## What's proved, and what's tested
 The proofs are about runs that finish, and take the parser's reading of a statement as given. "The model" is the checker's picture of the schema.
 
 Proved:
-- **No text is lost.** A file's tokens are all of its text but spaces and comments. Its statements are exactly those tokens that are outside a rollback, cut at semicolons and markers. All that's kept of a rollback is a statement with a quote or a comment that counts as never closed. Where a quote ends, that no up marker stays hidden in a rollback's quote or comment, and which comments are markers, are only tested.
+- **No text is lost.** A file's tokens are all of its text but spaces and comments. Its statements are exactly those tokens that are outside a rollback, cut at semicolons and markers. All that's kept of a rollback is a statement with a quote or a comment that counts as never closed. Where a quote ends, and which comments are markers, is only tested. So is the rule that a rollback's quote or comment can't hide an up marker.
 - **Every statement gets a verdict.** One that the parser refuses is unchecked. The files are divided at `--from` with none left out, and a check exits with 0 only if all of the release's statements are safe.
 - **Each statement meets the model that the earlier ones left.** The deployed ones start from an empty model. The release starts from the one that they left, with every table, column and index marked as deployed. A statement that doesn't fit is never partly applied.
 - **A verdict leaves out no risk that was found.** A statement that fits is risky if any of its effects is assessed as risky, and its findings are just those effects. On a deployed table, a blocking operation is assessed as blocking unless the table was counted as small.
@@ -98,7 +103,7 @@ Proved:
 - Every finding has a safer sequence, and the lines for a statement that isn't safe begin by naming it.
 
 Only tested:
-- Finding, ordering and reading the files, and passing their statements on to the check.
+- Finding, ordering, refusing and reading the files, and passing their statements on to the check. This is tried on generated folders and command lines.
 - Reading the CSVs, what the parser makes of a statement, and that it refuses one that's never closed.
 - That what a rollback would do changes nothing in the report. This is tried on generated migrations.
 - The rest of what a statement does to the model, and that a harmless one passes. For tables, columns and building indexes, this is compared with a plain model on generated histories.
@@ -113,6 +118,5 @@ Only tested:
 Neither proved nor tested:
 - What the checker assumes about PostgreSQL's locks, types and made-up names hasn't been compared with a running server.
 - Doubts come from the words of the migrations, so they miss a change that's made by hand, by a function that's defined elsewhere, or through `search_path` to a table whose name two schemas have. They also miss a type that's redefined, and a domain that no migration creates, or whose name has no ASCII letter.
-- `CREATE TABLE IF NOT EXISTS` is taken to make a new table, even if one was given that name at run time, unless the row counts list it.
 
-The open questions in [NOTES.md](NOTES.md) list the known ways for a risky release to pass.
+The limits above, and the open questions in [NOTES.md](NOTES.md), list the known ways for a risky release to pass.
