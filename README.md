@@ -38,7 +38,7 @@ A Flyway folder is refused if it has `R__` or `U` files. This checks just its `V
 
     dir=$(mktemp -d) && cp flyway/V*.sql "$dir" && tmp/main "$dir" --from V2__coupons.sql
 
-It copies them because a shell or `sort -V` would put `V1.1__b.sql` before `V1__a.sql`.
+It copies them because a shell or `sort -V` would put `V1.1__b.sql` before `V1__a.sql`. If some are in subfolders, add those to the `cp`.
 
 ## What it flags
 - **Loses data:** dropping a table or a column, `TRUNCATE`, and a change of type that may not keep every value.
@@ -99,7 +99,7 @@ Proved:
   - on a large table, and unless your table says that it doesn't block: adds a computed column, rewrites a type, loosens one that an index or a check has to read again, looks for nulls, builds a key, or adds a check or a table's foreign key without `NOT VALID`
 
   `ADD COLUMN IF NOT EXISTS` is left out of these, and so are a new column's own constraints.
-- **Nor does an `ALTER TABLE` with one action that rewrites a column which a large, deployed table refers to** by a valid foreign key in the model, unless your table says that `add_foreign_key` doesn't block. The column's own table may be new or small. That the model keeps each column under its own name is only tested.
+- **Nor does an `ALTER TABLE` with one action that rewrites a column which another large, deployed table refers to** by a valid foreign key in the model, unless your table says that `add_foreign_key` doesn't block. The column's own table may be new or small. That the model keeps each column under its own name is only tested.
 - Every finding has a safer sequence, and the lines for a statement that isn't safe begin by naming it.
 
 Only tested:

@@ -13,7 +13,7 @@ pub type TokenKind =
   | operator
   | punctuation
   | marker(Section)  // A comment such as `-- +goose Down`, which begins a section.
-  | unclosed         // A quote or a comment that never ends. It takes the rest of the text.
+  | unclosed         // A quote or a comment that counts as never closed. It takes the rest.
 
 pub data Token { kind: TokenKind, text: Str, start: Size }
 

@@ -60,7 +60,7 @@ fn read_folder(folder: cli.File) -> List<Migration> {
   }
 
   loaded = names.map(name => read("{folder.path()}/{name}", "{shown}/{name}"))
-  need_one_series(shown, names)
+  need_one_series(shown, names)  // This comes last, since a name may turn out to be a folder's.
   loaded
 }
 
