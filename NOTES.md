@@ -1,14 +1,11 @@
 # Notes
 
 ## Open questions about the spec
-- **How does a developer accept a finding?** There's no way to. The checker can't see the code, so the last step of a safer sequence, such as the drop itself, is flagged in its own release too.
-- **How does a developer clear a doubt?** There's no way to, short of dropping what's in doubt. One deployed `DO` block with dynamic SQL leaves a later loosening of any older column unchecked. That's the price of rules 4 to 6.
-- **May a folder hold a link that leads out of it?** It's refused, even if it's just a linked `README.md`, and so is a subfolder that can't be read. The checker may read only what its command line names, so it can't tell such a link from a subfolder of migrations, and rule 10 wins.
-- **Do two names with the same number settle their order?** They're taken to, and go by the rest of the name, so `2_a.sql` is deployed before `2_b.sql`. After other text than a `V`, that also puts `m1.1_b.sql` before `m1_a.sql`. Refusing them would refuse folders that are numbered by date.
-- **Should more of a shell's wrong orders be refused?** `V*.sql` puts `V1.1__b.sql` before `V1__a.sql`. Those don't first differ in a number, so the order is kept, and a risky release can pass.
+- **Is a row of `--explain` for the release refused if it repeats another's place?** It's ignored like any row for the release, and refused once that migration is deployed. Only a `line` that isn't a number, or a `file` that doesn't match exactly one migration, is refused early.
+- **What if a row's own `sql` would swallow the rest of its file?** A quote or a comment that it never closes is refused, since it may hide statements. A down marker there begins a rollback that ends with the cell, so the file's later statements still count.
 
 ## Rules that must always hold
-1. Outside a rollback, a statement that the checker can't parse is reported as unchecked, and never passed as safe.
+1. Outside a rollback, a statement that the checker can't parse is reported as unchecked, unless it's deployed and explained. An unchecked statement never counts as safe, even if it's accepted.
 2. Each statement is judged against the schema left by all earlier ones.
 3. A table created in the same release never draws a blocking warning, and I'm never warned of a step that blocks only such tables.
 4. I'm always warned of a step that blocks writes to a large table, or to one whose size I didn't give.
@@ -16,8 +13,11 @@
 6. I'm always warned when running code would lose a name that it uses, or have to fill a column that it needn't fill today.
 7. Each finding names its statement and gives a safer sequence.
 8. What a rollback would do never changes a verdict, a total or the exit code.
-9. Every statement outside a rollback gets a verdict.
+9. Every statement outside a rollback gets a verdict, or else those that explain it do.
 10. A folder is checked only if its names settle the place of every migration in it, and none is left out.
+11. A release passes only if each statement is safe, or its own sign-off names all that's wrong with it.
+12. A sign-off never hides or changes a finding.
+13. With explanations, a release is judged as if the deployed files held that SQL.
 
 ## Other rules
 - The SQL and the built-in blocking table are those of PostgreSQL 12 and later.
@@ -32,6 +32,9 @@
 - Leading zeros count as digits when two operands are compared, so `03.sql` before `2.sql` is refused.
 - A rollback's statement with a quote or a comment that's never closed counts like any other unchecked statement. A quote holds a marker's line even if it closes partway along that line.
 - `--from` matches a migration's path as the report prints it, or its last parts, and has to match exactly one.
+- A sign-off has a space after `migcheck:accept`, and none inside it. A word may be repeated. Text in a string or a block comment is never a sign-off, and is never refused as one.
+- A sign-off isn't alone on its line if a block comment or a semicolon comes before it. It's inside a statement until the semicolon or the marker that ends that statement. An up marker or a lone semicolon may come between a sign-off and its statement.
+- The cells of `--explain` are trimmed, like those of the other CSVs. A statement in a row's `sql` that's unchecked itself is listed, on the row's line, and raises doubts.
 - An unchecked statement counts as taking a lock. A lock is taken to last until `COMMIT`, a `CONCURRENTLY` statement or the end of the file. `CONCURRENTLY` after `BEGIN` is unchecked, and so is `ROLLBACK`.
 - A default that calls a function which the checker doesn't know is taken to be volatile. A `USING` that's more than a cast, or a change between types that it can't compare, is taken to lose data.
 - `DROP … IF EXISTS` and `CREATE TABLE IF NOT EXISTS` are unchecked if the model lacks the name, but the row counts or an unchecked statement mention it, or it's one that PostgreSQL may have made up for such a statement's key or index, or its table may have been replaced. `ALTER TABLE IF EXISTS` on an unknown table is always unchecked.
@@ -39,7 +42,7 @@
 - An unchecked statement puts things in doubt if it has `ALTER`, `CREATE` or `DROP`, and `TABLE` or `INDEX`, even in a string, unless it's an `INSERT`, `UPDATE`, `DELETE`, `COPY`, `COMMENT`, `GRANT` or `REVOKE`. If it renames anything, or drops what could be a table, all of each table that it names is in doubt.
 - Every table so far is put in doubt by an `EXECUTE` that may alter or drop one or build an index, by renaming a schema, by `ROLLBACK`, and by dropping with `CASCADE` something that tables use, such as a type or a function.
 - After an unchecked statement in the release that may rename a table, every step on the table with the new name is unchecked, since its size and its age are unknown.
-- A doubt follows its column, index or constraint through renames, and lasts until that's dropped. What's added later is in doubt only if its name may already be taken: it has `IF NOT EXISTS` and a name that such a statement mentions, or it has no name and reads a column that's in doubt.
+- A doubt follows its column, index or constraint through renames, and lasts until that's dropped, or the statement that raised it is explained. What's added later is in doubt only if its name may already be taken: it has `IF NOT EXISTS` and a name that such a statement mentions, or it has no name and reads a column that's in doubt.
 - `CREATE INDEX IF NOT EXISTS` on an index that's in doubt is unchecked even if it's deployed, since it may have built another.
 - On a deployed table, adding a column whose type may be a domain is unchecked. So is dropping such a column's default, or giving it the same type again.
 - On a new table, doubts and domains count only for a change to the type of a column that a deployed table may refer to. After a `ROLLBACK`, or an unchecked `REFERENCES` that may join the two tables, that's any of its columns.
