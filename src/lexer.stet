@@ -1,5 +1,5 @@
 // Cuts SQL into tokens, and a migration file into the statements that deploying it runs.
-part lexer_claims
+part directives, lexer_claims
 
 import scan
 

@@ -42,3 +42,42 @@ test "statements that are joined split back the same" (statements: List<(Piece, 
   written = statements.map(((first, second)) => "{first.sql} {second.sql}")
   expect split(written.join(";")) == written
 }
+
+fn placements(text: Str) -> List<Placement> { find_directives(text).map(found => found.placement) }
+
+test "a directive knows its line, its text and the next statement" {
+  text =
+    "\u{feff}-- migcheck:a\r\none; two;\n \t--MigCheck: B \n/* x */ -- y\n;\n-- +goose Up\nthree"
+  expect find_directives(text) == [
+    Directive { line: 1, text: "a", placement: :above(0) },
+    Directive { line: 3, text: " B ", placement: :above(2) },
+  ]
+}
+
+test "a directive that isn't above a statement says where it is" {
+  expect placements("{each("one", "one;", ";", "/* x */")} -- migcheck:a\ntwo") == [:mid_line]
+  expect placements("one\n-- migcheck:a\n{each("", "two", "; two", "-- +goose Up\ntwo")}")
+    == [:in_statement]
+  down = "\n-- +goose Down\n"
+  expect placements("one;\n-- migcheck:a{each("", "\n;", "{down}'", "{down}-- +goose Up\ntwo")}")
+    == [:dangling]
+}
+
+test "a rollback's directives and statements aren't counted" {
+  rollback = "-- +goose Down\n-- migcheck:a\nundo; -- migcheck:b\n-- migcheck:c\n-- +goose Up"
+  expect placements("one\n{rollback}\n-- migcheck:d\ntwo") == [:above(1)]
+}
+
+test "what only looks like a directive isn't one" {
+  text = each(
+    "-- see migcheck:a",
+    "--- migcheck:a",
+    "-- migcheck a\n-- migcheck :a",
+    "-- a -- migcheck:a",
+    "/* migcheck:a */",
+    "/* /* */\n-- migcheck:a\n*/",
+    "do $$\n-- migcheck:a\n$$;",
+    "'\n-- migcheck:a",
+  )
+  expect placements("{text}\none").is_empty()
+}
