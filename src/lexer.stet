@@ -28,6 +28,9 @@ fn Token.next_section(self, section: Section) -> Section {
 // One statement as it was written, without its semicolon or the comments around it.
 pub data Source { file: Text, line: Int, sql: Text, opens_file: Bool, section: Section = :up }
 
+// A quote or a comment that counts as never closed may hide other statements.
+pub fn Source.is_unclosed(self) -> Bool { tokenize(@sql, @section).last()?.kind == :unclosed }
+
 const digits = ascii_set("0123456789")
 const spaces = ascii_set(" \t\r\n\u{c}")
 const indentation = ascii_set(" \t\u{c}")

@@ -2,7 +2,7 @@
 import cli
 import io
 import system
-import ./migrations { BadInput }
+import ./migrations { BadInput, statements_of }
 import ./policy { Policy, RowCount }
 import ./report
 import ./review
@@ -46,7 +46,7 @@ fn run(options: Options) -> Bool {
   rules = read_policy(options)
   all = migrations.load(options.migrations)
   (deployed, release) = migrations.divide(all, options.first)
-  outcome = review.check_release(deployed, release, rules)
+  outcome = review.check_release(statements_of(deployed), statements_of(release), rules)
   io.write_stdout(report.render(outcome, rules))
   outcome.passes()
 }

@@ -1,9 +1,17 @@
 // Finds the migration files, puts them in order, and divides them at the start of the release.
 import cli
 import io
-import ./lexer { Source }
+import ./lexer { Directive, Source }
 
-pub data Migration { path: Text, statements: List<Source> }
+pub data Migration { path: Text, statements: List<Source>, directives: List<Directive> }
+
+pub fn Migration.new(path: Str, contents: Str) -> Migration {
+  Migration {
+    path,
+    statements: lexer.split_statements(path, contents),
+    directives: lexer.find_directives(contents),
+  }
+}
 
 pub data BadInput { problem: Text }
 
@@ -91,9 +99,7 @@ fn unseen(path: Str) -> BadInput {
   }
 }
 
-fn read(file: Path, path: Str) -> Migration {
-  Migration { path, statements: lexer.split_statements(path, io.read_text(file)) }
-}
+fn read(file: Path, path: Str) -> Migration { Migration(path, io.read_text(file)) }
 
 // Picks the migrations from a folder's names, and sorts them so that 2 comes before 10.
 fn in_order(names: [Text]) -> List<Text> {
@@ -162,18 +168,22 @@ fn with_numbers_aligned(name: Str) -> List<u8> {
 // Cuts a name into its numbers and the text between them.
 fn runs_in(name: Str) -> List<[u8]> { name.bytes.chunks_by(byte => byte.is_digit()) }
 
-// Returns the statements that are deployed, and those of the release that begins with `first`.
-pub fn divide(all: [Migration], first: Str) -> (List<Source>, List<Source>) {
+// Returns the migrations that are deployed, and those of the release that begins with `first`.
+pub fn divide(all: [Migration], first: Str) -> ([Migration], [Migration]) {
   claim if succeeds {
     any start, migration in all {
-      migration.is_named(first)
-        and result.0 == all[..start].flat_map(each => each.statements)
-        and result.1 == all[start..].flat_map(each => each.statements)
+      migration.is_named(first) and result.0 == all[..start] and result.1 == all[start..]
     }
   }
 
   start = release_start(all, first)
-  (all[..start].flat_map(each => each.statements), all[start..].flat_map(each => each.statements))
+  (all[..start], all[start..])
+}
+
+pub fn statements_of(files: [Migration]) -> List<Source> {
+  claim result == files.flat_map(each => each.statements)
+
+  files.flat_map(each => each.statements)
 }
 
 // Returns the position of the one migration whose path is `first`, or ends with it.

@@ -52,7 +52,7 @@ fn has_any(words: [Str], wanted: [Str]) -> Bool { wanted.any(word => words.has(w
 // These don't run the SQL in their strings, but a quote that's never closed may hide a statement.
 fn only_holds_text(first_word: Str, source: Source) -> Bool {
   first_word is "insert" | "update" | "delete" | "copy" | "comment" | "grant" | "revoke"
-    and lexer.tokenize(source.sql, source.section).last()?.kind != :unclosed
+    and not source.is_unclosed()
 }
 
 // What can follow a DROP that leaves its table in place.
