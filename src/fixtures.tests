@@ -1,7 +1,9 @@
 // A small deployed schema, for the tests of several modules.
 import ./lexer { split_statements }
+import ./migrations { Migration }
 import ./policy { Policy }
 import ./review { Review, Verdict }
+import ./sign_offs
 
 const history = """
   create table big (id int not null, name varchar(20), plan text not null default 'free');
@@ -21,6 +23,7 @@ pub fn review_of(release: Str, deployed: Str = "", blocking: Str = "") -> Review
     split_statements("old.sql", history + deployed),
     split_statements("new.sql", release),
     policy_with(blocking),
+    sign_offs.read([Migration("new.sql", release)]),
   )
 }
 

@@ -6,6 +6,7 @@ import ./migrations { BadInput, statements_of }
 import ./policy { Policy, RowCount }
 import ./report
 import ./review
+import ./sign_offs
 
 // Flags migration steps that would lose data, block a large table or break running code.
 data Options {
@@ -37,7 +38,7 @@ fn main() -> u8 {
   if passes { 0 } else { 1 }
 }
 
-// Prints the report, and returns whether the whole release is safe.
+// Prints the report, and returns whether all of the release is safe or accepted.
 fn run(options: Options) -> Bool {
   claim if succeeds {
     any review.check_release returned outcome { result == outcome.passes() }
@@ -46,7 +47,8 @@ fn run(options: Options) -> Bool {
   rules = read_policy(options)
   all = migrations.load(options.migrations)
   (deployed, release) = migrations.divide(all, options.first)
-  outcome = review.check_release(statements_of(deployed), statements_of(release), rules)
+  signed = sign_offs.read(release)
+  outcome = review.check_release(statements_of(deployed), statements_of(release), rules, signed)
   io.write_stdout(report.render(outcome, rules))
   outcome.passes()
 }

@@ -27,11 +27,14 @@ pub fn render(outcome: Review, rules: Policy) -> Text {
 }
 
 fn totals(release: [Judged]) -> Text {
-  risky = release.count(judged => judged.verdict is :risky(_)).with_commas()
-  unchecked = release.count(judged => judged.verdict is :unchecked(_)).with_commas()
-  safe = release.count(judged => judged.verdict is :safe).with_commas()
+  risky = release.count(judged => judged.verdict is :risky(_) and not judged.is_accepted())
+  unchecked = release.count(judged => judged.verdict is :unchecked(_) and not judged.is_accepted())
+  safe = release.count(judged => judged.verdict is :safe)
+  accepted = release.count(judged => judged.is_accepted())
   statements = release.size.with_noun("statement", "statements")
-  "{statements} in this release: {risky} risky, {unchecked} unchecked, {safe} safe."
+  "{statements} in this release: {risky.with_commas()} risky, {unchecked.with_commas()} unchecked, "
+    + "{safe.with_commas()} safe"
+    + if accepted > 0 { ", {accepted.with_commas()} accepted." } else { "." }
 }
 
 fn statement_lines(judged: Judged, rules: Policy) -> List<Text> {
@@ -44,7 +47,14 @@ fn statement_lines(judged: Judged, rules: Policy) -> List<Text> {
     :risky(findings) => findings.flat_map(finding => finding_lines(finding, rules))
   }
 
-  [heading(judged.source)] + details + [""]
+  [heading(judged.source)] + sign_off_lines(judged) + details + [""]
+}
+
+fn sign_off_lines(judged: Judged) -> List<Text> {
+  sign_off = judged.sign_off else return []
+  if judged.is_accepted() { return wrap("  ", "ACCEPTED: {sign_off.reason}") }
+  words = judged.verdict.left_out_by(sign_off).map(concern => concern.word).join(", ")
+  wrap("  ", "NOT ACCEPTED: the sign-off leaves out {words}.")
 }
 
 fn heading(source: Source) -> Text {

@@ -9,25 +9,39 @@ import ./parser { parse_source }
 import ./policy { Policy }
 import ./risks { Risks, assess }
 import ./schema { Schema }
+import ./sign_offs { Concern, SignOff, SignOffs }
 
 pub data Finding { effect: Effect, risks: Risks }
 
 pub type Verdict = safe | risky(List<Finding>) | unchecked(reason: Text)
 
-pub data Judged { source: Source, verdict: Verdict }
+pub data Judged { source: Source, verdict: Verdict, sign_off: SignOff? = none }
 
 pub data Review { deployed: List<Judged>, release: List<Judged> }
 
-pub fn check_release(deployed: [Source], release: [Source], rules: Policy) -> Review {
+pub fn check_release(
+  deployed: [Source],
+  release: [Source],
+  rules: Policy,
+  signed: SignOffs = Map(),
+) -> Review {
   // Every statement gets a verdict, and one that can't be parsed is unchecked.
   claim accounts_for(result.deployed, deployed) and accounts_for(result.release, release)
 
-  // A release with such a statement doesn't pass.
-  claim every source in release {
-    if parse_source(source) is :unparsed(_) { not result.passes() }
+  // A release with such a statement doesn't pass, unless its own sign-off names `unchecked`.
+  claim every at, source in release {
+    if parse_source(source) is :unparsed(_) and not is_named(signed.get(at), :unchecked) {
+      not result.passes()
+    }
   }
 
+  // A release passes just if each statement is safe, or its own sign-off names all that's wrong.
+  claim every at, judged in result.release { judged.sign_off == signed.get(at) }
+  claim result.passes()
+    == every at, judged in result.release { names_all(signed.get(at), judged.verdict) }
+
   // The history is judged from an empty schema, and the release from the schema that it left.
+  // Sign-offs have no part in either, so they can't change a verdict or a finding.
   claim is_judged_from(Schema(), deployed, rules, result.deployed)
   claim is_judged_from(at_release(deployed, rules), release, rules, result.release)
   claim schema.is_deployed(left_by(Schema(), deployed, rules), at_release(deployed, rules))
@@ -42,25 +56,63 @@ pub fn check_release(deployed: [Source], release: [Source], rules: Policy) -> Re
     }
   }
 
-  // A release that passes leaves every deployed table and column, with room for all of its values.
-  claim if result.passes() {
+  // A release that passes leaves every deployed table and column, with room for all of its values,
+  // unless it accepts more than blocking. Even then, each of its other statements keeps them.
+  claim if result.passes() and every judged in result.release { not may_accept_loss(judged) } {
     start = at_release(deployed, rules)
     keeps_tables(start, left_by(start, release, rules))
   }
 
-  // Nor does a statement pass if its SQL destroys data, scans a large table or demands a new value.
+  claim if result.passes() {
+    start = at_release(deployed, rules)
+    every at, judged in result.release {
+      may_accept_loss(judged) or keeps_tables_at(start, release, rules, at)
+    }
+  }
+
+  // A statement isn't safe if its SQL destroys data, scans a large table or demands a new value.
   claim warns_of_harm(at_release(deployed, rules), release, rules, result.release)
 
   var model = Schema()
   history = judge_all(edit model, deployed, rules)
   model.begin_release(rules.rows.keys())
-  Review { deployed: history, release: judge_all(edit model, release, rules) }
+  var verdicts = judge_all(edit model, release, rules)
+  for at, edit judged in verdicts { judged.sign_off = signed.get(at) }
+  Review { deployed: history, release: verdicts }
 }
 
 pub fn Review.passes(self) -> Bool {
-  claim result == every judged in @release { judged.verdict is :safe }
+  claim result == every judged in @release { names_all(judged.sign_off, judged.verdict) }
 
-  @release.all(judged => judged.verdict is :safe)
+  @release.all(judged => judged.verdict is :safe or judged.is_accepted())
+}
+
+pub fn Judged.is_accepted(self) -> Bool {
+  claim result
+    == (@verdict is not :safe and @sign_off is not none and names_all(@sign_off, @verdict))
+
+  @verdict is not :safe
+    and @sign_off is some(sign_off)
+    and @verdict.left_out_by(sign_off).is_empty()
+}
+
+pub fn Verdict.left_out_by(self, sign_off: SignOff) -> List<Concern> {
+  Concern.all.filter(concern => @raises(concern) and not sign_off.concerns.has(concern))
+}
+
+fn Verdict.raises(self, concern: Concern) -> Bool {
+  findings = match self {
+    :safe => return false
+    :unchecked(_) => return concern is :unchecked
+    :risky(found) => found
+  }
+
+  findings.any(finding => match concern {
+    :loses_data => finding.risks.loses_data
+    :blocks_writes => finding.risks.blocks_writes
+    :breaks_code => finding.risks.breaks_code
+    :unchecked => false
+  })
 }
 
 fn judge_all(edit model: Schema, sources: [Source], rules: Policy) -> List<Judged> {
@@ -77,13 +129,23 @@ fn judge_all(edit model: Schema, sources: [Source], rules: Policy) -> List<Judge
     }
   }
 
-  claim if every each in result { each.verdict is :safe } { keeps_tables(old model, model) }
+  claim if every each in result { at_most_blocks(each.verdict) } { keeps_tables(old model, model) }
+  claim every at, each in result {
+    if at_most_blocks(each.verdict) { keeps_tables_at(old model, sources, rules, at) }
+  }
 
   var judged = List<Judged>()
   for done, source in sources {
     invariant identical(model, left_by(old model, sources[..done], rules))
     invariant judged.size == done
-    invariant if every each in judged { each.verdict is :safe } { keeps_tables(old model, model) }
+    invariant if every each in judged { at_most_blocks(each.verdict) } {
+      keeps_tables(old model, model)
+    }
+
+    invariant every at in 0..done {
+      if at_most_blocks(judged[at].verdict) { keeps_tables_at(old model, sources, rules, at) }
+    }
+
     invariant every at in 0..done {
       is_spared(left_by(old model, sources[..at], rules), sources[at], judged[at].verdict)
     }
@@ -112,7 +174,7 @@ fn judge(edit model: Schema, source: Source, rules: Policy) -> Verdict {
 
   claim is_spared(old model, source, result)
   claim is_warned(old model, source, rules, result)
-  claim if result is :safe { keeps_tables(old model, model) }
+  claim if at_most_blocks(result) { keeps_tables(old model, model) }
 
   // A table becomes live only by the renaming of one that was, whether or not this is unchecked.
   claim every name: Name {

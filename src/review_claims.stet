@@ -8,6 +8,42 @@ spec fn accounts_for(judged: [Judged], sources: [Source]) -> Bool {
   }
 }
 
+spec fn is_named(sign_off: SignOff?, concern: Concern) -> Bool {
+  sign_off is some(given) and given.concerns.has(concern)
+}
+
+// Says that the verdict is safe, or that there's a sign-off which names all that's wrong.
+spec fn names_all(sign_off: SignOff?, verdict: Verdict) -> Bool {
+  match verdict {
+    :safe => true
+    :unchecked(_) => is_named(sign_off, :unchecked)
+    :risky(findings) => sign_off is not none and every finding in findings {
+      (not finding.risks.loses_data or is_named(sign_off, :loses_data))
+        and (not finding.risks.blocks_writes or is_named(sign_off, :blocks_writes))
+        and (not finding.risks.breaks_code or is_named(sign_off, :breaks_code))
+    }
+  }
+}
+
+spec fn may_accept_loss(judged: Judged) -> Bool {
+  judged.is_accepted()
+    and (is_named(judged.sign_off, :loses_data)
+      or is_named(judged.sign_off, :breaks_code)
+      or is_named(judged.sign_off, :unchecked))
+}
+
+spec fn at_most_blocks(verdict: Verdict) -> Bool {
+  :risky(findings) = verdict else return verdict is :safe
+  every finding in findings {
+    not finding.risks.loses_data and not finding.risks.breaks_code
+  }
+}
+
+spec fn keeps_tables_at(start: Schema, sources: [Source], rules: Policy, at: Int) -> Bool {
+  0 <= at < sources.size
+    and keeps_tables(left_by(start, sources[..at], rules), left_by(start, sources[..at + 1], rules))
+}
+
 spec fn is_judged_from(start: Schema, sources: [Source], rules: Policy, judged: [Judged]) -> Bool {
   judged.size == sources.size and every at, source in sources {
     judged[at].verdict == step(left_by(start, sources[..at], rules), source, rules).1
