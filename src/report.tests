@@ -105,3 +105,83 @@ test "a check that the checker can't work out is only said to be a possible dema
     "It may make id required.",
   )
 }
+
+test "a reason is wrapped like a finding, and can't send control characters" {
+  reason = "{"so very ".repeat(12)}old\tand\u{1b}unused"
+  expect report_on("-- migcheck:accept unchecked: {reason}\nvacuum") == """
+    new.sql:2: vacuum
+      ACCEPTED: so very so very so very so very so very so very so very so very so very so very so
+      very so very old and\u{fffd}unused
+      UNCHECKED: the checker can't parse this kind of statement. Review it by hand.
+
+    1 statement in this release: 0 risky, 0 unchecked, 0 safe, 1 accepted.
+
+    """
+}
+
+// Between them, these draw every concern, and depend on the schema, the locks and the doubts.
+table Move  | sql: Str {
+  add       | "alter table big add if not exists bio text"
+  drop      | "alter table big drop if exists name"
+  rename    | "alter table small rename to tiny"
+  empty     | "truncate small"
+  index     | "create index on big (id)"
+  widen     | "alter table big alter name type text"
+  narrow    | "alter table big alter name type varchar(5)"
+  several   | "alter table big drop plan, add unique (id)"
+  add_check | "alter table big add constraint c check (id > 0) not valid"
+  validate  | "alter table big validate constraint c"
+  commit    | "commit"
+  hidden    | "do $$ begin alter table big alter name type text; end $$"
+}
+
+// Each word of a sign-off, and the label that the report has for it.
+const labeled: [(Str, Str)] = [
+  ("loses-data", "LOSES DATA"),
+  ("blocks-writes", "BLOCKS WRITES"),
+  ("breaks-code", "BREAKS RUNNING CODE"),
+  ("unchecked", "UNCHECKED"),
+]
+
+type Steps = List<(Move, [Bool; 4])> where it.size <= 6
+
+test "sign-offs add a line to each statement's report, and change only the totals" (steps: Steps) {
+  unsigned = report_on(steps.map(((move, _)) => "\n{move.sql};\n").join(""))
+  blocks = unsigned.split_text("\n\n").list()
+  var release = "", expected = "", risky = 0, unchecked = 0, safe = 0, accepted = 0
+  for at, (move, is_named) in steps {
+    named = [0, 1, 2, 3].filter(index => is_named[index]).map(index => labeled[index].0)
+    if not named.is_empty() {
+      release += "-- migcheck:accept {named.reversed().join(",")}: r{at}"
+    }
+
+    release += "\n{move.sql};\n"
+
+    title = "new.sql:{2 * at + 2}: {move.sql}\n"
+    details = blocks.filter_map(block => block.strip_prefix(title)).first() else {
+      safe += 1
+      continue
+    }
+
+    left_out = labeled.filter(((word, label)) => details.contains(label) and not named.has(word))
+    expected += title
+    if left_out.is_empty() {
+      expected += "  ACCEPTED: r{at}\n"
+      accepted += 1
+    } else {
+      words = left_out.map(pair => pair.0).join(", ")
+      if not named.is_empty() {
+        expected += "  NOT ACCEPTED: the sign-off leaves out {words}.\n"
+      }
+
+      if details.contains("UNCHECKED") { unchecked += 1 } else { risky += 1 }
+    }
+
+    expected += "{details}\n\n"
+  }
+
+  expected += "{steps.size.with_noun("statement", "statements")} in this release: {risky} risky, "
+    + "{unchecked} unchecked, {safe} safe{if accepted > 0 { ", {accepted} accepted" } else { "" }}.\n"
+  expect report_on(release) == expected
+  expect review_of(release).passes() == (risky + unchecked == 0)
+}
