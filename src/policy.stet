@@ -1,6 +1,6 @@
 // What the user supplies about their database: how large each table is, and which operations block
 // writes.
-import csv
+import ./csv_rows
 import ./names { Name }
 import ./tokens { Tokens }
 
@@ -56,17 +56,12 @@ pub fn Policy.is_large(self, table: Name) -> Bool {
   rows >= @large
 }
 
-pub data BadRow { line: Int, problem: Text }
-
-pub BadRow is Shown {
-  fn text(self) -> Text { "line {@line}: {@problem}" }
-}
-
 pub fn parse_row_counts(text: Str) -> Map<Name, RowCount> {
   var counts = Map<Name, RowCount>()
-  for row in read_pairs(text, "table,rows") {
-    table = parse_table_name(row.key) catch _ { fail row.bad("`{row.key}` isn't a table's name") }
-    count = parse_count(row.value) else fail row.bad("`{row.value}` isn't a number of rows")
+  for row in csv_rows.read(text, "table,rows") {
+    (key, value) = (row.cells[0], row.cells[1])
+    table = parse_table_name(key) catch _ { fail row.bad("`{key}` isn't a table's name") }
+    count = parse_count(value) else fail row.bad("`{value}` isn't a number of rows")
     if counts.put(table, count) is not none { fail row.bad("{table} is listed twice") }
   }
 
@@ -75,15 +70,16 @@ pub fn parse_row_counts(text: Str) -> Map<Name, RowCount> {
 
 pub fn parse_blocking(text: Str) -> Map<Operation, Bool> {
   var blocking = Map<Operation, Bool>()
-  for row in read_pairs(text, "operation,blocks_writes") {
-    operation = Operation.from_name(row.key) else {
+  for row in csv_rows.read(text, "operation,blocks_writes") {
+    (key, value) = (row.cells[0], row.cells[1])
+    operation = Operation.from_name(key) else {
       known = Operation.all.map(each => "{each.name}").join(", ")
-      fail row.bad("`{row.key}` isn't one of the operations, which are {known}")
+      fail row.bad("`{key}` isn't one of the operations, which are {known}")
     }
 
-    if row.value is not "yes" | "no" { fail row.bad("expected yes or no, not `{row.value}`") }
-    if blocking.has(operation) { fail row.bad("{row.key} is listed twice") }
-    blocking[operation] = row.value == "yes"
+    if value is not "yes" | "no" { fail row.bad("expected yes or no, not `{value}`") }
+    if blocking.has(operation) { fail row.bad("{key} is listed twice") }
+    blocking[operation] = value == "yes"
   }
 
   blocking
@@ -97,20 +93,3 @@ fn parse_table_name(text: Str) -> Name {
 }
 
 fn parse_count(text: Str) -> RowCount? { RowCount.of(try text.to_int()) }
-
-type Pair { line: Int, key: Text, value: Text }
-
-fn Pair.bad(self, problem: Str) -> BadRow { BadRow { line: @line, problem } }
-
-fn read_pairs(text: Str, header: Str) -> List<Pair> {
-  var reader = csv.named_reader(text, ','), pairs = List<Pair>()
-  if reader.names.map(name => name.trim()) != header.split(',').list() {
-    fail BadRow { line: 1, problem: "expected the header `{header}`" }
-  }
-
-  while reader.next() {
-    pairs.push(Pair { line: reader.line, key: reader.row[0].trim(), value: reader.row[1].trim() })
-  }
-
-  pairs
-}

@@ -1,3 +1,5 @@
+import ./csv_rows { BadRow }
+
 const users = Name { local: "users" }
 
 test "row counts name their tables as SQL does" {
