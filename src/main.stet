@@ -1,7 +1,8 @@
-// migcheck MIGRATIONS... --from NAME [--rows FILE] [--blocking FILE] [--large N]
+// migcheck MIGRATIONS... --from NAME [--rows FILE] [--blocking FILE] [--large N] [--explain FILE]
 import cli
 import io
 import system
+import ./explanations
 import ./migrations { BadInput, statements_of }
 import ./policy { Policy, RowCount }
 import ./report
@@ -15,6 +16,8 @@ data Options {
   rows: cli.File?,  // row counts, as CSV with the header table,rows
   blocking: cli.File?,  // which operations block, as CSV with the header operation,blocks_writes
   large: RowCount = policy.default_large,  // how many rows make a table large
+  // what deployed, unchecked statements did, as CSV with the header file,line,sql
+  explain: cli.File?,
 }
 
 type Operands = List<cli.File> where it.size > 0
@@ -48,7 +51,14 @@ fn run(options: Options) -> Bool {
   all = migrations.load(options.migrations)
   (deployed, release) = migrations.divide(all, options.first)
   signed = sign_offs.read(release)
-  outcome = review.check_release(statements_of(deployed), statements_of(release), rules, signed)
+  history = if options.explain is some(file) {
+    text = io.read_text(file.path())
+    explanations.apply(text, all, deployed.size, rules) catch e { fail bad_file(file, "{e}") }
+  } else {
+    statements_of(deployed)
+  }
+
+  outcome = review.check_release(history, statements_of(release), rules, signed)
   io.write_stdout(report.render(outcome, rules))
   outcome.passes()
 }

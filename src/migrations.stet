@@ -176,7 +176,7 @@ pub fn divide(all: [Migration], first: Str) -> ([Migration], [Migration]) {
     }
   }
 
-  start = release_start(all, first)
+  start = position_of(all, first)
   (all[..start], all[start..])
 }
 
@@ -186,14 +186,14 @@ pub fn statements_of(files: [Migration]) -> List<Source> {
   files.flat_map(each => each.statements)
 }
 
-// Returns the position of the one migration whose path is `first`, or ends with it.
-fn release_start(all: [Migration], first: Str) -> Int {
-  if all.count(migration => migration.is_named(first)) > 1 {
-    fail BadInput { problem: "more than one migration is named {first}" }
+// Returns the position of the one migration whose path is `name`, or ends with it.
+pub fn position_of(all: [Migration], name: Str) -> Int {
+  if all.count(migration => migration.is_named(name)) > 1 {
+    fail BadInput { problem: "more than one migration is named {name}" }
   }
 
-  all.find_where(migration => migration.is_named(first))
-    else fail BadInput { problem: "none of the migrations is named {first}" }
+  all.find_where(migration => migration.is_named(name))
+    else fail BadInput { problem: "none of the migrations is named {name}" }
 }
 
 fn Migration.is_named(self, name: Str) -> Bool { "/{@path}".ends_with("/{name}") }

@@ -81,6 +81,14 @@ pub fn check_release(
   Review { deployed: history, release: verdicts }
 }
 
+pub fn check_history(deployed: [Source], rules: Policy) -> List<Judged> {
+  // These are the verdicts that `check_release` gives them.
+  claim accounts_for(result, deployed) and is_judged_from(Schema(), deployed, rules, result)
+
+  var model = Schema()
+  judge_all(edit model, deployed, rules)
+}
+
 pub fn Review.passes(self) -> Bool {
   claim result == every judged in @release { names_all(judged.sign_off, judged.verdict) }
 

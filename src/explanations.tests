@@ -1,0 +1,76 @@
+import ./csv_rows { BadRow }
+
+const files: [(Str, Str)] = [
+  ("m/a/1.sql", "vacuum;\nbegin; analyze;\nvacuum; analyze;\ncommit;\ndrop\ntable t;"),
+  ("m/b/1.sql", "-- migrate:down\nvacuum;\nselect '\n-- migrate:up\n';"),
+  ("m/2.sql", "select $$; drop table t"),
+  ("m/release.sql", "vacuum"),
+]
+
+fn explained(rows: Str) -> List<Source> {
+  apply("file,line,sql\n{rows}", files.map(((path, sql)) => Migration(path, sql)), 3, Policy {})
+}
+
+fn first_file(rows: Str) -> Text {
+  sources = explained(rows).filter(source => source.file == "m/a/1.sql")
+  sources
+    .map(source => "{if source.opens_file { "^" } else { "" }}{source.line} {source.sql}")
+    .join(", ")
+}
+
+test "just the unchecked statement is replaced, by statements on its line" {
+  expect first_file(" a/1.sql , 5 ,\nm/a/1.sql,2,\"one;\n-- migcheck:a\ntwo, three\"")
+    == "^1 vacuum, 2 begin, 2 one, 2 two, three, 3 vacuum, 3 analyze, 4 commit"
+}
+
+test "a file is opened by whichever statement now comes first" {
+  expect first_file("a/1.sql,1,one; two").starts_with("^1 one, 1 two, 2 begin")
+  expect first_file("a/1.sql,1,-- nothing").starts_with("^2 begin, 2 analyze")
+}
+
+test "a rollback in a row ends with its cell" {
+  expect first_file("a/1.sql,1,\"one\n-- migrate:down\ntwo\"").starts_with("^1 one, 2 begin")
+}
+
+test "a row for the release is ignored" {
+  expect explained("release.sql,1,\nrelease.sql,1,'\nrelease.sql,9,one") == explained("")
+}
+
+fn refusal_of(rows: Str) -> Text {
+  _ = explained(rows) catch e { return "{e}" }
+  "not refused"
+}
+
+test "a row that can't be used is refused, with its place" {
+  (row, problem) = each(
+    ("3.sql,1,", "3.sql:1: none of the migrations"),
+    ("ase.sql,1,", "ase.sql:1: none of the migrations"),
+    (",1,", ":1: none of the migrations"),
+    ("1.sql,1,", "1.sql:1: more than one migration"),
+    ("a/1.sql,one,", "a/1.sql:one: `one` isn't a line's number"),
+    ("m/a/1.sql,01,", "m/a/1.sql:01: an earlier row has the same place"),
+    ("a/1.sql,0,", "a/1.sql:0: no statement"),
+    ("a/1.sql,4,", "a/1.sql:4: no statement"),
+    ("a/1.sql,6,", "a/1.sql:6: no statement"),
+    ("b/1.sql,2,", "b/1.sql:2: no statement"),
+    ("a/1.sql,3,", "a/1.sql:3: more than one unchecked statement"),
+    ("b/1.sql,3,", "b/1.sql:3: the statement has a quote"),
+    ("2.sql,1,", "2.sql:1: the statement has a quote"),
+    ("a/1.sql,2,one; two '; three", "a/1.sql:2: the row's SQL has a quote"),
+  )
+  expect refusal_of("a/1.sql,1,\n{row}").starts_with("line 3: {problem}")
+}
+
+test "what may be explained goes by the history without any explanation" {
+  // The first row would make the drop fit, but it's listed without the rows.
+  expect not first_file("a/1.sql,1,create table t ()\na/1.sql,5,").contains("drop")
+
+  // This row makes the second CREATE TABLE unchecked, but it isn't listed without the rows.
+  all = [Migration("1.sql", "vacuum;\ncreate table t ()")]
+  expect apply(
+    "file,line,sql\n1.sql,1,create table t ()\n1.sql,2,",
+    all,
+    1,
+    Policy {},
+  ) fails BadRow { line: 3, .. }
+}
