@@ -74,3 +74,50 @@ test "what may be explained goes by the history without any explanation" {
     Policy {},
   ) fails BadRow { line: 3, .. }
 }
+
+table Move | sql: Str {
+  create   | "create table u (a int)"
+  alter    | "alter table t add b text, alter a type text"
+  begin    | "begin"
+  rollback | "rollback"
+  unparsed | "select ';'"
+}
+
+// What a file has in place of a row's SQL. Each is unchecked, for a different reason.
+table Cover | sql: Str {
+  block     | "do $$ begin alter table t drop a; drop table u; end $$"
+  misfit    | "drop table absent"
+}
+
+type Moves = List<Move> where it.size <= 3
+type Line = plain(Move) | explained(Cover, Moves)
+type Lines = List<Line> where it.size <= 4
+type History = List<Lines> where it.size <= 3
+
+test "an explained history is just what it would be if the files held that SQL" (history: History) {
+  start = Migration("0.sql", "create table t (a varchar(5))")
+  var covered: List<Migration> = [start], rewritten: List<Migration> = [start], rows = ""
+  for index, lines in history {
+    path = "{index + 1}.sql"
+    var covered_text = "", rewritten_text = ""
+    for at, line in lines {
+      match line {
+        :plain(move) => {
+          covered_text += "{move.sql};\n"
+          rewritten_text += "{move.sql};\n"
+        }
+        :explained(cover, moves) => {
+          covered_text += "{cover.sql};\n"
+          rewritten_text += moves.map(move => "{move.sql};").join(" ") + "\n"
+          rows = "{path},{at + 1},\"{moves.map(move => move.sql).join(";\n")}\"\n" + rows
+        }
+      }
+    }
+
+    covered.push(Migration(path, covered_text))
+    rewritten.push(Migration(path, rewritten_text))
+  }
+
+  expect apply("file,line,sql\n{rows}", covered, covered.size, Policy {})
+    == migrations.statements_of(rewritten)
+}
