@@ -29,3 +29,24 @@ code=0
 "$PROGRAM" db --from 5001_release.sql > out || code=$?
 test "$code" = 1
 test "$(tail -n 1 out)" = '10,003 statements in this release: 10,000 risky, 2 unchecked, 1 safe.'
+
+# The same history with every gap explained, and the same release with every statement signed off.
+awk 'BEGIN {
+  print "file,line,sql" > "explain.csv"
+  for (i = 1; i <= 5000; i++) {
+    print i "_table.sql,3,ALTER TABLE t" i " ADD e int" > "explain.csv"
+    file = "db/5001_release.sql"
+    print "-- migcheck:accept blocks-writes: at night\nCREATE INDEX ON t" i " (e);" > file
+    print "-- migcheck:accept loses-data, breaks-code: unused\nALTER TABLE t" i " DROP a;" > file
+  }
+}'
+awk '/^INSERT/ {
+  sub(/; ALTER TABLE t1 ADD d/, ";\n-- migcheck:accept unchecked: deep\nALTER TABLE t1 ADD d")
+  print "-- migcheck:accept unchecked: seed data"
+} 1' db/5002_odd.sql > signed
+mv signed db/5002_odd.sql
+
+"$PROGRAM" db --from 5001_release.sql --explain explain.csv > out
+test "$(head -n 1 out)" = 'db/5001_release.sql:2: CREATE INDEX ON t1 (e)'
+test "$(tail -n 1 out)" = \
+  '10,003 statements in this release: 0 risky, 0 unchecked, 1 safe, 10,002 accepted.'
