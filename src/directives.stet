@@ -15,7 +15,7 @@ pub type Placement =
 // Leaves out those in a rollback.
 pub fn find_directives(contents: Str) -> List<Directive> {
   // Most files have none, and needn't be cut into tokens again.
-  if not contents.lower_ascii().contains(directive_prefix) { return [] }
+  if not holds_prefix(contents) { return [] }
 
   text = contents.trim_prefix("\u{feff}")
   lines = scan.LineIndex.new(text)
@@ -47,6 +47,12 @@ pub fn find_directives(contents: Str) -> List<Directive> {
 
     is_in_statement = not token.ends_statement()
   }
+}
+
+// This goes from colon to colon, which is quicker than putting a large file in lower case.
+fn holds_prefix(text: Str) -> Bool {
+  name = directive_prefix.trim_suffix(":")
+  text.split(':').any(piece => piece.last_bytes(name.size).equals_no_case_ascii(name))
 }
 
 table placement_so_far(is_alone: Bool, is_in_statement: Bool) -> Placement {
