@@ -32,7 +32,7 @@
 - Leading zeros count as digits when two operands are compared, so `03.sql` before `2.sql` is refused.
 - A rollback's statement with a quote or a comment that's never closed counts like any other unchecked statement. A quote holds a marker's line even if it closes partway along that line.
 - `--from` matches a migration's path as the report prints it, or its last parts, and has to match exactly one.
-- A sign-off has a space after `migcheck:accept`, and none inside it. A word may be repeated. Text in a string or a block comment is never a sign-off, and is never refused as one.
+- `migcheck:accept` has no space in it, and needs one after it. A word may be repeated. Text in a string or a block comment is never a sign-off, and is never refused as one.
 - A sign-off isn't alone on its line if a block comment or a semicolon comes before it. It's inside a statement until the semicolon or the marker that ends that statement. An up marker or a lone semicolon may come between a sign-off and its statement.
 - The cells of `--explain` are trimmed, like those of the other CSVs. A statement in a row's `sql` that's unchecked itself is listed, on the row's line, and raises doubts.
 - An unchecked statement counts as taking a lock. A lock is taken to last until `COMMIT`, a `CONCURRENTLY` statement or the end of the file. `CONCURRENTLY` after `BEGIN` is unchecked, and so is `ROLLBACK`.

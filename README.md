@@ -23,8 +23,49 @@ Give it every migration so far, as files in order or as folders of `.sql` files.
 | `--rows PATH` | A CSV with the header `table,rows`. A table that isn't listed is taken to be large. |
 | `--large N` | How many rows make a table large. The default is 100000. |
 | `--blocking PATH` | A CSV with the header `operation,blocks_writes` and rows such as `drop_index,yes`. It overrides the defaults below. |
+| `--explain PATH` | A CSV with the header `file,line,sql`. It says what deployed, unchecked statements [really did](#explaining-a-deployed-statement). |
 
-It exits with 0 if the whole release is safe, 1 if any of it is risky or unchecked, and 2 if it can't use its input.
+It exits with 0 if every statement of the release is safe or accepted, and 1 if any other is risky or unchecked. If it refuses its input, it exits with 2, prints no report, and says why on standard error.
+
+## Signing off a step
+Once you've reviewed a statement by hand, say so in a `--` comment that's alone on its line:
+
+    -- migcheck:accept loses-data, breaks-code: unused since May
+    ALTER TABLE users DROP COLUMN nick;
+
+The words are `loses-data`, `blocks-writes`, `breaks-code` and `unchecked`, and the reason is the rest of the line. Letter case and the space around the words don't matter. A sign-off covers just the next statement, and other comments may come between.
+
+A risky statement is accepted if its sign-off names every risk of all its findings, and an unchecked one if it names `unchecked`. Spare words do no harm, and a safe statement stays safe and unlisted. An accepted statement is still reported in full, and has its own total:
+
+    db/2_drop.sql:2: ALTER TABLE users DROP COLUMN nick
+      ACCEPTED: unused since May
+      LOSES DATA, BREAKS RUNNING CODE: It drops nick with all its values.
+      ...
+
+    1 statement in this release: 0 risky, 0 unchecked, 0 safe, 1 accepted.
+
+If words are missing, that line is like `NOT ACCEPTED: the sign-off leaves out breaks-code.`, and the statement counts as if it were unsigned. Either way, it changes the schema, takes locks and raises doubts as usual.
+
+These are refused, by their `path:line`:
+- any other `--` comment that begins with `migcheck:`, such as one with an unknown word, no reason, or SQL before it
+- a sign-off inside a statement, a second for one statement, and one with no statement before the next down marker or the end of its file
+- a sign-off for a statement with a quote or a comment that's never closed, since that may hide others
+
+In rollbacks and deployed migrations, all such comments are ignored.
+
+## Explaining a deployed statement
+A deployed, unchecked statement can leave later steps unchecked for good. To say what it really did, without editing its file, give `--explain` a CSV like this:
+
+    file,line,sql
+    2_fn.sql,1,
+    3_do.sql,4,"ALTER TABLE users ALTER email TYPE text, ADD bio text"
+
+`file` matches a migration as `--from` does. The unchecked statement that begins on that line is replaced by those in `sql`, which may be none, and they count as deployed on that line. The old one is no longer listed, and raises no doubt. A row for a migration of the release is ignored, so you can write it early.
+
+A row is refused, by its `file:line`, if:
+- it doesn't match exactly one migration, or repeats another row's place
+- the report without `--explain` doesn't list exactly one statement on that line as deployed but unchecked
+- that statement, or the row's `sql`, has a quote or a comment that's never closed
 
 ## The order of the migrations
 It refuses to guess where a migration goes. It then exits with 2, prints no report, and says how to go on.
@@ -81,18 +122,26 @@ Each of these can let a risky release pass.
 - **A check that only sometimes refuses a row passes,** such as `CHECK (a IS NOT NULL OR b IS NOT NULL) NOT VALID`. So does a step that will merely fail on old rows, such as `SET NOT NULL` on a small table's new column that got its default later.
 - **Only the statements described above raise doubts.** A call of a function that's defined elsewhere raises none, and nor does `search_path` when two schemas have the table. `CREATE TABLE IF NOT EXISTS` is taken to make a new table, even if one was given that name at run time, unless the row counts list it.
 - **A lock ends with its file.** If your tool runs a whole release in one transaction, a `VALIDATE CONSTRAINT` in the next file blocks writes with no warning.
+- **Sign-offs and explanations are taken on trust.** `unchecked` accepts whatever the statement does, even a drop, and a wrong explanation gives a wrong schema.
+- **Names with the same number go by the rest of the name.** So `2_a.sql` is taken to be deployed before `2_b.sql`, and after other text than a `V`, `m1.1_b.sql` before `m1_a.sql`.
+- **A shell's `V*.sql` puts `V1.1__b.sql` before `V1__a.sql`,** and that order isn't refused. Name their folder instead.
+
+This one can only stop a check:
+- **A link that leads out of a folder is refused,** even if it's just a linked `README.md`. The checker may read only what its command line names, so it can't tell such a link from a subfolder of migrations.
 
 ## What's proved, and what's tested
 The proofs are about runs that finish, and take the parser's reading of a statement as given. "The model" is the checker's picture of the schema.
 
 Proved:
 - **No text is lost.** A file's tokens are all of its text but spaces and comments. Its statements are exactly those tokens that are outside a rollback, cut at semicolons and markers. All that's kept of a rollback is a statement with a quote or a comment that counts as never closed. Where a quote ends, and which comments are markers, is only tested. So is the rule that a rollback's quote or comment can't hide an up marker.
-- **Every statement gets a verdict.** One that the parser refuses is unchecked. The files are divided at `--from` with none left out, and a check exits with 0 only if all of the release's statements are safe.
+- **Every statement gets a verdict.** One that the parser refuses is unchecked. The files are divided at `--from` with none left out, and a check exits with 0 only if each of the release's statements is safe or accepted.
+- **A statement is accepted just if its sign-off names all that's wrong with it,** and it isn't safe. The verdicts and findings are those that the release would get unsigned, so an unchecked statement never becomes safe. No sign-off is kept for a statement with a quote or a comment that's never closed. Reading a sign-off, and finding the statement that it belongs to, is only tested.
+- **Explanations replace only deployed statements that are unchecked without them,** and never one with a quote or a comment that's never closed. The others all stay, in order. Which statement a row picks, and what it puts there, is only tested.
 - **Each statement meets the model that the earlier ones left.** The deployed ones start from an empty model. The release starts from the one that they left, with every table, column and index marked as deployed. A statement that doesn't fit is never partly applied.
 - **A verdict leaves out no risk that was found.** A statement that fits is risky if any of its effects is assessed as risky, and its findings are just those effects. On a deployed table, a blocking operation is assessed as blocking unless the table was counted as small.
 - **A statement about new tables is never risky,** except that a change of type may check again a deployed table's foreign key to the new one. A table is new unless it was deployed, whatever it's renamed to.
-- **A release that passes keeps every deployed table and column** in the model, under its name, and with a type that has room for every value of the old one.
-- **These never pass on a deployed table:** dropping, renaming or emptying it, and building an index on it without `CONCURRENTLY` if it's large and that blocks. With `IF NOT EXISTS`, a named index is let off only if the model has it and doesn't doubt it.
+- **A release that passes keeps every deployed table and column** in the model, under its name, and with a type that has room for every value of the old one. The exception is a statement that's accepted by a sign-off with `loses-data`, `breaks-code` or `unchecked`. Even then, each of the other statements keeps all that it meets.
+- **These never pass on a deployed table, unless they're accepted:** dropping, renaming or emptying it, and building an index on it without `CONCURRENTLY` if it's large and that blocks. With `IF NOT EXISTS`, a named index is let off only if the model has it and doesn't doubt it.
 - **Nor does an `ALTER TABLE` with one action that:**
   - drops, renames or narrows a deployed column, or changes its type by a formula or while it's in doubt
   - adds a required column with no default, drops the default of a `NOT NULL` or doubted column, or sets `NOT NULL` on a deployed column that may hold nulls, with no check against them
@@ -105,6 +154,9 @@ Proved:
 Only tested:
 - Finding, ordering, refusing and reading the files, and passing their statements on to the check. This is tried on generated folders and command lines.
 - Reading the CSVs, what the parser makes of a statement, and that it refuses one that's never closed.
+- Which comments are sign-offs, which are refused, and which statement each one covers. This is compared with a plain model on generated files.
+- That a sign-off adds its line to the report and changes only the totals. This is tried on generated releases.
+- That an explained history is what it would be if the files held that SQL. This is tried on generated histories, and refusing a row on examples.
 - That what a rollback would do changes nothing in the report. This is tried on generated migrations.
 - The rest of what a statement does to the model, and that a harmless one passes. For tables, columns and building indexes, this is compared with a plain model on generated histories.
 - Which columns a check makes required. Generated checks on one column are compared with SQL's logic.
@@ -113,10 +165,10 @@ Only tested:
 - That rewriting a new table's key draws just the warnings about other tables that a deployed one would. This is tried on generated releases, with some steps hidden or rolled back.
 - What an unchecked statement puts in doubt. Generated histories have some statements hidden in `DO` blocks and some rolled back, and have to lose no warning that they draw in plain sight.
 - That the advised SQL draws no blocking warning from the checker itself.
-- The whole report, the exit codes 1 and 2, and a history of 5,000 tables.
+- The whole report, the exit codes 1 and 2, and a history of 5,000 tables, also with every gap explained and every step signed off.
 
 Neither proved nor tested:
 - What the checker assumes about PostgreSQL's locks, types and made-up names hasn't been compared with a running server.
 - Doubts come from the words of the migrations, so they miss a change that's made by hand, by a function that's defined elsewhere, or through `search_path` to a table whose name two schemas have. They also miss a type that's redefined, and a domain that no migration creates, or whose name has no ASCII letter.
 
-The limits above, and the open questions in [NOTES.md](NOTES.md), list the known ways for a risky release to pass.
+The limits above list the known ways for a risky release to pass. [NOTES.md](NOTES.md) has the open questions and the finer rules.
