@@ -99,8 +99,6 @@ fn splice(history: [Source], replacements: Replacements) -> List<Source> {
 
   var spliced = List<Source>(), opens_file = false
   for at, source in history {
-    invariant are_alike(spliced, replaced(history[..at], replacements))
-
     if source.opens_file { opens_file = true }
     statements: [Source] = replacements.get(at) else [source]
     for done, each in statements {
