@@ -1,8 +1,7 @@
 # Notes
 
 ## Open questions about the spec
-- **Is a row of `--explain` for the release refused if it repeats another's place?** It's ignored like any row for the release, and refused once that migration is deployed. Only a `line` that isn't a number, or a `file` that doesn't match exactly one migration, is refused early.
-- **What if a row's own `sql` would swallow the rest of its file?** A quote or a comment that it never closes is refused, since it may hide statements. A down marker there begins a rollback that ends with the cell, so the file's later statements still count.
+- **Is a comment, a grant or a seed row safe on a table or a column that the checker doesn't know?** It stays unchecked, like any statement that doesn't fit the schema, even if the name is a view's or an unchecked statement made it. It may be the only sign that the name exists, and passing it would let a later `DROP … IF EXISTS` pass, against rule 5. Explaining the statement that made the table clears it.
 
 ## Rules that must always hold
 1. Outside a rollback, a statement that the checker can't parse is reported as unchecked, unless it's deployed and explained. An unchecked statement never counts as safe, even if it's accepted.
@@ -18,6 +17,8 @@
 11. A release passes only if each statement is safe, or its own sign-off names all that's wrong with it.
 12. A sign-off never hides or changes a finding.
 13. With explanations, a release is judged as if the deployed files held that SQL.
+14. Comments, grants and seed rows on my tables need no sign-off.
+15. A statement that changes or removes existing rows, or takes a right away, still needs one.
 
 ## Other rules
 - The SQL and the built-in blocking table are those of PostgreSQL 12 and later.
@@ -35,13 +36,17 @@
 - `migcheck:accept` has no space in it, and needs one after it. A word may be repeated. Text in a string or a block comment is never a sign-off, and is never refused as one.
 - A sign-off isn't alone on its line if a block comment or a semicolon comes before it. It's inside a statement until the semicolon or the marker that ends that statement. An up marker or a lone semicolon may come between a sign-off and its statement.
 - The cells of `--explain` are trimmed, like those of the other CSVs. A statement in a row's `sql` that's unchecked itself is listed, on the row's line, and raises doubts.
+- A row of `--explain` for the release is ignored even if it repeats another's place, and is refused for that once its migration is deployed. Only a `line` that isn't a number, or a `file` that doesn't match exactly one migration, is refused early.
+- A row's `sql` can't swallow the rest of its file. A quote or a comment that it never closes is refused, and a down marker there begins a rollback that ends with the cell.
+- A comment, a grant or a seed row is safe even if its table or column is in doubt. Seed rows don't add to a table's row count.
+- A seed row's number may have a sign, a point and an exponent. An insert is unchecked if its rows differ in length, don't match the columns that it lists, or have more values than the table has columns.
 - An unchecked statement counts as taking a lock. A lock is taken to last until `COMMIT`, a `CONCURRENTLY` statement or the end of the file. `CONCURRENTLY` after `BEGIN` is unchecked, and so is `ROLLBACK`.
 - A default that calls a function which the checker doesn't know is taken to be volatile. A `USING` that's more than a cast, or a change between types that it can't compare, is taken to lose data.
 - `DROP … IF EXISTS` and `CREATE TABLE IF NOT EXISTS` are unchecked if the model lacks the name, but the row counts or an unchecked statement mention it, or it's one that PostgreSQL may have made up for such a statement's key or index, or its table may have been replaced. `ALTER TABLE IF EXISTS` on an unknown table is always unchecked.
 - They're also unchecked if the model has the name in another schema, once an unchecked statement has mentioned `search_path` or may have renamed a schema. After an `EXECUTE` that may make a table, so is `DROP TABLE IF EXISTS` of any name that the model lacks. The same goes for indexes after an `EXECUTE` that may make or rename one, or a `ROLLBACK`, whose transaction's statements count as unchecked ones from then on.
 - An unchecked statement puts things in doubt if it has `ALTER`, `CREATE` or `DROP`, and `TABLE` or `INDEX`, even in a string, unless it's an `INSERT`, `UPDATE`, `DELETE`, `COPY`, `COMMENT`, `GRANT` or `REVOKE`. If it renames anything, or drops what could be a table, all of each table that it names is in doubt.
 - Every table so far is put in doubt by an `EXECUTE` that may alter or drop one or build an index, by renaming a schema, by `ROLLBACK`, and by dropping with `CASCADE` something that tables use, such as a type or a function.
-- After an unchecked statement in the release that may rename a table, every step on the table with the new name is unchecked, since its size and its age are unknown.
+- After an unchecked statement in the release that may rename a table, every step on the table with the new name is unchecked, since its size and its age are unknown. Comments, grants and seed rows depend on neither, so they still pass.
 - A doubt follows its column, index or constraint through renames, and lasts until that's dropped, or the statement that raised it is explained. What's added later is in doubt only if its name may already be taken: it has `IF NOT EXISTS` and a name that such a statement mentions, or it has no name and reads a column that's in doubt.
 - `CREATE INDEX IF NOT EXISTS` on an index that's in doubt is unchecked even if it's deployed, since it may have built another.
 - On a deployed table, adding a column whose type may be a domain is unchecked. So is dropping such a column's default, or giving it the same type again.
