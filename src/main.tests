@@ -1017,3 +1017,35 @@ test "explanations that can't be read are refused" with scenarios {
     expect_refused(run_command("{command} why.csv"), ["why.csv: ", "line 2"])
   })
 }
+
+fn with_priced_plans(scene: fn()) {
+  with_plans(() => {
+    write_file(
+      "m/1_init.sql",
+      """
+        CREATE TABLE users (id bigint PRIMARY KEY, email varchar(255), nick text);
+        CREATE TABLE plans (id int PRIMARY KEY, name varchar(20), price numeric(8,2), open boolean, extras jsonb, since timestamptz);
+
+        """,
+    )
+    scene()
+  })
+}
+
+test "comments pass without a sign-off" with scenarios {
+  with_priced_plans(() => {
+    write_file(
+      "m/2_notes.sql",
+      """
+        ALTER TABLE users ADD bio text;
+        COMMENT ON TABLE users IS 'People who''ve signed up; one row each';
+        comment on column public."users".bio is 'Shown on the profile';
+        COMMENT ON COLUMN users.nick IS NULL;
+
+        """,
+    )
+    stdout = "4 statements in this release: 0 risky, 0 unchecked, 4 safe.\n"
+    expect run_command("m --from 2_notes.sql --rows rows.csv")
+      == CommandResult { exit_code: 0, stdout }
+  })
+}

@@ -11,7 +11,7 @@ import ./names { Name }
 import ./policy { Policy }
 import ./reach { Reach, undoes_transaction }
 import ./risks { assess }
-import ./syntax { Action, IndexDefinition, Reference, Statement }
+import ./syntax { Action, IndexDefinition, Reference, Routine, Statement }
 import ./tables { Surroundings, Table }
 import ./unseen { Unseen }
 
@@ -142,7 +142,7 @@ fn is_concurrent(statement: Statement) -> Bool {
 // Even a quick change takes a lock that holds up writes until its transaction ends.
 fn takes_lock(statement: Statement) -> Bool {
   match statement {
-    :begin | :commit | :set_timeout => false
+    :begin | :commit | :set_timeout | :routine(_) => false
     :alter_table(_, actions) => actions.any(action => action is not :validate_constraint(_))
     else => not is_concurrent(statement)
   }
@@ -179,11 +179,30 @@ fn Schema.carry_out(edit self, statement: Statement, is_locked: Bool) -> List<Ef
     :create_index(definition) => @create_index(definition)
     :drop_indexes(dropped, if_exists, concurrently) =>
       @drop_indexes(dropped, if_exists, concurrently)
+    :routine(routine) => {
+      @need_fit(routine)
+      []
+    }
   }
 }
 
+// A name that the model lacks leaves the statement unchecked, so that no later IF EXISTS takes that
+// name to be absent.
+fn Schema.need_fit(self, routine: Routine) {
+  match routine {
+    :comment(name, column) => {
+      table = @table_of_any_origin(name)
+      if column is some(commented) { table.need_columns([commented]) }
+    }
+  }
+}
+
+fn Schema.table_of_any_origin(self, name: Name) -> read Table {
+  @tables.get(name) else fail missing("table", "{name}")
+}
+
 fn Schema.table(self, name: Name) -> read Table {
-  table = @tables.get(name) else fail missing("table", "{name}")
+  table = @table_of_any_origin(name)
   if table.may_be_swapped { fail doubted("table", "{name}") }
   table
 }

@@ -12,11 +12,11 @@ pub spec fn is_deployed(before: Schema, after: Schema) -> Bool {
 
 pub spec fn Schema.origin_of(self, name: Name) -> Origin { @tables.get(name)?.origin else :new }
 
-// Says that no table which the statement names, or whose index it names, is from before the
+// Says that no table which the statement changes, or whose index it names, is from before the
 // release.
 pub spec fn Schema.is_all_new(self, statement: Statement) -> Bool {
   match statement {
-    :begin | :commit | :set_timeout | :create_table(_, _, _) => true
+    :begin | :commit | :set_timeout | :routine(_) | :create_table(_, _, _) => true
     :drop_tables(named, _) | :truncate(named) => every name in named { @origin_of(name) is :new }
     :rename_table(name, _) | :alter_table(name, _) => @origin_of(name) is :new
     :create_index(definition) => @origin_of(definition.table) is :new

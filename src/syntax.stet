@@ -13,6 +13,10 @@ pub type Statement =
   | begin
   | commit
   | set_timeout
+  | routine(Routine)
+
+// A statement that leaves the schema and the existing rows alone, and lets writes go on.
+pub type Routine = comment(table: Name, column: Text?)
 
 // One of the parts of an ALTER TABLE or a CREATE TABLE.
 pub type Action =
