@@ -949,9 +949,6 @@ test "a release is judged by what the explained statements did" with scenarios {
         """,
     )
     stdout = """
-      Already deployed but unchecked, so the schema may be incomplete:
-        m/2_fn.sql:2: GRANT SELECT ON users TO reports
-
       m/4_new.sql:3: ALTER TABLE users ALTER email TYPE varchar(300)
         LOSES DATA, BLOCKS WRITES, BREAKS RUNNING CODE: It changes email from text to varchar(300),
         which can't hold every value. The operation rewrite_type blocks writes, and users has a row
@@ -1047,5 +1044,41 @@ test "comments pass without a sign-off" with scenarios {
     stdout = "4 statements in this release: 0 risky, 0 unchecked, 4 safe.\n"
     expect run_command("m --from 2_notes.sql --rows rows.csv")
       == CommandResult { exit_code: 0, stdout }
+  })
+}
+
+test "grants pass, and aren't listed even if they're signed off" with scenarios {
+  with_priced_plans(() => {
+    write_file(
+      "m/2_rights.sql",
+      """
+        GRANT SELECT, INSERT ON users, plans TO reports, "Web App";
+        -- migcheck:accept unchecked: the admin role
+        GRANT ALL PRIVILEGES ON TABLE public.users TO admin;
+        grant update, delete, truncate, references, trigger on plans to public;
+
+        """,
+    )
+    stdout = "3 statements in this release: 0 risky, 0 unchecked, 3 safe.\n"
+    expect run_command("m --from 2_rights.sql --rows rows.csv")
+      == CommandResult { exit_code: 0, stdout }
+  })
+}
+
+test "a row for a deployed grant is refused" with scenarios {
+  with_priced_plans(() => {
+    write_file("m/2_old.sql", "GRANT SELECT ON users TO reports;\n")
+    write_file("m/3_new.sql", "ALTER TABLE users ADD bio text;\n")
+    write_file(
+      "explain.csv",
+      """
+        file,line,sql
+        2_old.sql,1,
+
+        """,
+    )
+    expect run_command("m --from 3_new.sql --rows rows.csv --explain explain.csv") == refusal(
+      "explain.csv: line 2: 2_old.sql:1: no statement that's deployed but unchecked begins there"
+    )
   })
 }

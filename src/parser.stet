@@ -35,7 +35,7 @@ fn parse_statement(edit input: Tokens) -> Statement {
   if input.eat("alter table") { return parse_alter_table(edit input) }
   if input.eat("drop table") {
     if_exists = input.eat("if exists")
-    dropped = parse_names(edit input)
+    dropped = input.name_list()
     skip_drop_behavior(edit input)
     return :drop_tables(dropped, if_exists)
   }
@@ -45,13 +45,13 @@ fn parse_statement(edit input: Tokens) -> Statement {
   if input.eat("drop index") {
     is_concurrent = input.eat("concurrently")
     if_exists = input.eat("if exists")
-    dropped = parse_names(edit input)
+    dropped = input.name_list()
     skip_drop_behavior(edit input)
     return :drop_indexes(dropped, if_exists, is_concurrent)
   }
 
   // TRUNCATE's CASCADE is left unparsed, since it empties tables that the statement doesn't name.
-  if input.eat_any(["truncate table", "truncate"]) { return :truncate(parse_names(edit input)) }
+  if input.eat_any(["truncate table", "truncate"]) { return :truncate(input.name_list()) }
   if input.eat_any(["begin transaction", "begin", "start transaction"]) { return :begin }
   if input.eat_any(["commit transaction", "commit"]) { return :commit }
   if input.eat_any(["set local", "set"]) { return parse_setting(edit input) }
@@ -66,12 +66,6 @@ fn parse_setting(edit input: Tokens) -> Statement {
     and (input.eat_kind(:string) or input.eat_kind(:number))
   if not is_timeout { fail input.unexpected() }
   :set_timeout
-}
-
-fn parse_names(edit input: Tokens) -> List<Name> {
-  var list: List<Name> = [input.name()]
-  while input.eat(",") { list.push(input.name()) }
-  list
 }
 
 fn skip_drop_behavior(edit input: Tokens) { _ = input.eat_any(["cascade", "restrict"]) }

@@ -16,6 +16,7 @@ pub fn parse_routine(edit input: Tokens) -> Routine? {
 
 fn parse_form(edit input: Tokens) -> Routine {
   if input.eat("comment on") { return parse_comment(edit input) }
+  if input.eat("grant") { return parse_grant(edit input) }
   fail input.unexpected()
 }
 
@@ -34,4 +35,26 @@ fn parse_comment_target(edit input: Tokens) -> Routine {
   second = input.identifier()
   if not input.eat(".") { return :comment(Name { local: first }, second) }
   :comment(Name { space: first, local: second }, input.identifier())
+}
+
+const table_privileges: [Str] = [
+  "select", "insert", "update", "delete", "truncate", "references", "trigger", "maintain",
+]
+
+fn parse_grant(edit input: Tokens) -> Routine {
+  if not input.eat_any(["all privileges", "all"]) {
+    loop {
+      if not input.eat_any(table_privileges) { fail input.unexpected() }
+      if not input.eat(",") { break }
+    }
+  }
+
+  input.need("on")
+  input.skip("table")
+  tables = input.name_list()
+  input.need("to")
+  loop {
+    _ = input.identifier()  // A role.
+    if not input.eat(",") { return :grant(tables) }
+  }
 }

@@ -15,6 +15,23 @@ test "a column's comment finds its table in any schema" {
     == "unchecked"
 }
 
+test "a grant is safe, whatever the tables' sizes" {
+  privileges = each(
+    "ALL",
+    "all privileges",
+    "select",
+    "insert, update, delete, truncate, references, trigger, maintain",
+  )
+  tables = each("big", `small, public."big", uncounted`)
+  roles = each("public", `reports, "Web App"`)
+  expect verdicts("grant {privileges} on {each("", "TABLE")} {tables} to {roles}") == "safe"
+}
+
+test "each table of a grant has to be in the schema" {
+  expect verdicts("grant all on {each("ghost, big", "big, ghost", "app.big")} to web")
+    == "unchecked"
+}
+
 test "any other form is reported as it always was" {
   sql = each(
     "comment on index big is 'a'",
@@ -28,13 +45,31 @@ test "any other form is reported as it always was" {
     "comment on table big, small is 'a'",
     "comment on column id is 'a'",
     "comment on column db.public.big.id is 'a'",
+    "grant admin to web",
+    "grant on big to web",
+    "grant usage on big to web",
+    "grant all, select on big to web",
+    "grant select, on big to web",
+    "grant select (id) on big to web",
+    "grant all on schema big to web",
+    "grant all on sequence big to web",
+    "grant select on all tables in schema public to web",
+    "grant select on big",
+    "grant select on big to web,",
+    "grant select on big to app.web",
+    "grant select on big to web with grant option",
+    "revoke select on big from web",
   )
   expect review_of(sql).release.map(judged => judged.verdict)
     == [:unchecked("the checker can't parse this kind of statement")]
 }
 
-// Each fits the fixtures' schema, with `big` for its table.
-const routines: [Str] = ["comment on table @ is 'a'", "comment on column @.id is null"]
+// Each fits any table that has an `id`.
+const routines: [Str] = [
+  "comment on table @ is 'a'",
+  "comment on column @.id is null",
+  "grant all on @ to web",
+]
 
 fn each_routine(table: Str = "big") -> Text { each(routines).replace("@", table) }
 

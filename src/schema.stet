@@ -194,6 +194,7 @@ fn Schema.need_fit(self, routine: Routine) {
       table = @table_of_any_origin(name)
       if column is some(commented) { table.need_columns([commented]) }
     }
+    :grant(named) => for name in named { _ = @table_of_any_origin(name) }
   }
 }
 

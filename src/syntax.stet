@@ -16,7 +16,7 @@ pub type Statement =
   | routine(Routine)
 
 // A statement that leaves the schema and the existing rows alone, and lets writes go on.
-pub type Routine = comment(table: Name, column: Text?)
+pub type Routine = comment(table: Name, column: Text?) | grant(tables: List<Name>)
 
 // One of the parts of an ALTER TABLE or a CREATE TABLE.
 pub type Action =

@@ -83,6 +83,12 @@ pub fn Tokens.name(edit self) -> Name {
   if @eat(".") { Name { space: first, local: @identifier() } } else { Name { local: first } }
 }
 
+pub fn Tokens.name_list(edit self) -> List<Name> {
+  var list: List<Name> = [@name()]
+  while @eat(",") { list.push(@name()) }
+  list
+}
+
 pub fn Tokens.column_list(edit self) -> List<Text> {
   @need("(")
   var columns: List<Text> = [@identifier()]
