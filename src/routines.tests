@@ -32,6 +32,70 @@ test "each table of a grant has to be in the schema" {
     == "unchecked"
 }
 
+test "seed rows are safe, whatever the table's size" {
+  table = each("big", "small", `public."big"`)
+  columns = each("", `(name, "id")`)
+  rows = each("(1, 'a')", "(1, 'a'), (2, NULL), (3, DEFAULT)")
+  ending = each("", "ON CONFLICT DO NOTHING", "on conflict (id, name) do nothing")
+  expect verdicts("insert into {table} {columns} values {rows} {ending}") == "safe"
+}
+
+test "a seed row's value may be a literal, with or without a cast" {
+  numbers: [Str] = ["0", "-9.50", "+ 1", "5.", ".5", "-.5e3", "1E5", "1.5e-3", "1.e+400"]
+  literal = each(numbers + ["'a''); delete from big'", `e'\''`, "$t$a$t$", "TRUE", "false", "null"])
+  cast = each("", "::int", " :: numeric(8, 2)", "::app.mood[]", "::timestamp with time zone")
+  expect verdicts("insert into big values ({literal}{cast}, {literal}{cast})") == "safe"
+}
+
+test "or the default, or the time" {
+  value = each("DEFAULT", "now()", "NOW ( )", "current_timestamp")
+  expect verdicts("insert into big values ({value})") == "safe"
+}
+
+const other_values: [Str] = [
+  "",
+  "id",
+  "f()",
+  "now",
+  "now(1)",
+  "app.now()",
+  `"now"()`,
+  "current_date",
+  "current_timestamp(3)",
+  "now()::date",
+  "default::int",
+  "'1'::text::int",
+  "1::",
+  "cast(1 as int)",
+  "date '2027'",
+  "1 + 1",
+  "1e5-3",
+  "-'1'",
+  "-null",
+  "-",
+  ".",
+  ". 5",
+  ".5.5",
+  "1 e5",
+  "1e",
+  "1e-",
+  "1e- 3",
+  "1f",
+  "(1)",
+  "array[1]",
+  "(select 1)",
+]
+
+test "any other value is unchecked" {
+  expect verdicts("insert into big values (1), ({each(other_values)})") == "unchecked"
+}
+
+test "a row may leave out the last columns, but can't have more values than there are" {
+  expect verdicts("insert into big values {each("(1)", "(1, 2, 3)")}") == "safe"
+  expect review_of("insert into big values (1, 2, 3, 4)").release[0].verdict
+    == :unchecked("a row has more values than big has columns")
+}
+
 test "any other form is reported as it always was" {
   sql = each(
     "comment on index big is 'a'",
@@ -59,6 +123,22 @@ test "any other form is reported as it always was" {
     "grant select on big to app.web",
     "grant select on big to web with grant option",
     "revoke select on big from web",
+    "insert into big select 1",
+    "insert into big (id) (select 1)",
+    "insert into big default values",
+    "insert into big values (1),",
+    "insert into big values (1), (1, 2)",
+    "insert into big (id, name) values (1)",
+    "insert into big (id) values (1, 2)",
+    "insert into big values (1) returning f()",
+    "insert into big values (1) on conflict",
+    "insert into big values (1) on conflict (id) do update set name = null",
+    "insert into big values (1) on conflict on constraint c do nothing",
+    "insert into big values (1) on conflict (id) where f() do nothing",
+    "insert into big values (1) /* ; delete from big",
+    "with gone as (delete from big) insert into big values (1)",
+    "update big set id = 1",
+    "delete from big",
   )
   expect review_of(sql).release.map(judged => judged.verdict)
     == [:unchecked("the checker can't parse this kind of statement")]
@@ -69,6 +149,7 @@ const routines: [Str] = [
   "comment on table @ is 'a'",
   "comment on column @.id is null",
   "grant all on @ to web",
+  "insert into @ values (1)",
 ]
 
 fn each_routine(table: Str = "big") -> Text { each(routines).replace("@", table) }
@@ -81,7 +162,11 @@ test "one on a table that the schema lacks is unchecked, and shows that the tabl
 }
 
 test "so is one on a column that it lacks" {
-  sql = "comment on column big.ghost is 'a'"
+  sql = each(
+    "comment on column big.ghost is 'a'",
+    "insert into big (id, ghost) values (1, 2)",
+    "insert into big values (1) on conflict (ghost) do nothing",
+  )
   expect review_of(sql).release[0].verdict
     == :unchecked("the earlier statements leave no column ghost")
   expect verdicts("alter table big drop if exists ghost", sql) == "unchecked"

@@ -195,6 +195,13 @@ fn Schema.need_fit(self, routine: Routine) {
       if column is some(commented) { table.need_columns([commented]) }
     }
     :grant(named) => for name in named { _ = @table_of_any_origin(name) }
+    :seed(name, columns, values_per_row) => {
+      table = @table_of_any_origin(name)
+      table.need_columns(columns)
+      if values_per_row > table.columns.size {
+        fail Mismatch { reason: "a row has more values than {name} has columns" }
+      }
+    }
   }
 }
 

@@ -16,7 +16,10 @@ pub type Statement =
   | routine(Routine)
 
 // A statement that leaves the schema and the existing rows alone, and lets writes go on.
-pub type Routine = comment(table: Name, column: Text?) | grant(tables: List<Name>)
+pub type Routine =
+  | comment(table: Name, column: Text?)
+  | grant(tables: List<Name>)
+  | seed(table: Name, columns: List<Text>, values_per_row: Int)  // Every column that it names.
 
 // One of the parts of an ALTER TABLE or a CREATE TABLE.
 pub type Action =

@@ -28,7 +28,7 @@ awk 'BEGIN {
 code=0
 "$PROGRAM" db --from 5001_release.sql > out || code=$?
 test "$code" = 1
-test "$(tail -n 1 out)" = '10,003 statements in this release: 10,000 risky, 2 unchecked, 1 safe.'
+test "$(tail -n 1 out)" = '10,003 statements in this release: 10,000 risky, 1 unchecked, 2 safe.'
 
 # The same history with every gap explained, and the same release with every statement signed off.
 awk 'BEGIN {
@@ -49,4 +49,4 @@ mv signed db/5002_odd.sql
 "$PROGRAM" db --from 5001_release.sql --explain explain.csv > out
 test "$(head -n 1 out)" = 'db/5001_release.sql:2: CREATE INDEX ON t1 (e)'
 test "$(tail -n 1 out)" = \
-  '10,003 statements in this release: 0 risky, 0 unchecked, 1 safe, 10,002 accepted.'
+  '10,003 statements in this release: 0 risky, 0 unchecked, 2 safe, 10,001 accepted.'
