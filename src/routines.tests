@@ -1,5 +1,6 @@
 // Comments, grants and seed rows.
 import ./fixtures { review_of, verdicts }
+import ./review { Verdict }
 
 test "a comment is safe, whatever the table's size" {
   table = each("big", "small", "uncounted", `PUBLIC . "big"`)
@@ -191,4 +192,82 @@ test "none takes a lock or ends one" {
   expect verdicts("{sql}; {validate}", add) == "safe; safe"
   expect verdicts("{add}; {sql}; {validate}") == "safe; safe; blocks"
   expect verdicts("begin; {sql}; create index concurrently on big (id)") == "safe; safe; unchecked"
+}
+
+// These have a space between each two tokens.
+const longest_forms: [Str] = [
+  "comment on table public . big is 'a'",
+  "comment on column public . big . id is null",
+  "grant update , delete on table big , small to web , reports",
+  "insert into big ( id , name ) values ( - 1 :: int , now ( ) ) , ( default , 'a' ) on conflict ( id ) do nothing",
+]
+
+const harms: [Str] = [
+  "update big set id = 1",
+  "delete from big",
+  "revoke all on big from web",
+  "do update set id = 1",
+  "on conflict (id) do update set id = 1",
+  "with gone as (delete from big returning id)",
+  "purge()",
+  "(select purge())",
+]
+
+test "a change to rows or rights never passes, wherever it's put in one of them" {
+  form = each(longest_forms)
+  expect review_of(form).passes()
+  words = form.words().list()
+  glue = each(" ", " , ", " ; ")
+  harm = glue + each(harms) + glue
+  for start in 0..=words.size {
+    for end in start..=words.size {
+      sql = words[..start].join(" ") + harm + words[end..].join(" ")
+      expect review_of(sql).release.any(judged => judged.verdict is :unchecked(_))
+    }
+  }
+}
+
+table Step | sql: Str {
+  add      | "alter table big add constraint c check (id > 0) not valid"
+  validate | "alter table big validate constraint c"
+  drop     | "alter table big drop constraint if exists c"
+  index    | "create index concurrently on big (name)"
+  relax    | "alter table big alter name type text"
+  hidden   | "do $$ begin alter table big alter name type text; end $$"
+  begin    | "begin"
+  commit   | "commit"
+  rollback | "rollback"
+}
+
+// Each step comes after the routines that these numbers pick.
+type Steps = List<(List<u8>, Step)> where it.size <= 8
+
+fn script(steps: Steps, has_routines: Bool) -> Text {
+  var sql = ""
+  for (picks, step) in steps {
+    if has_routines {
+      for pick in picks {
+        sql += "{routines[pick % routines.size].replace("@", "big")};"
+      }
+    }
+
+    sql += "{step.sql};"
+  }
+
+  sql
+}
+
+test "they're safe among any other steps, and change no other verdict" (
+  deployed: Steps,
+  release: Steps,
+) {
+  plain = review_of(script(release, false), script(deployed, false)).release
+  var expected = List<Verdict>()
+  for at, (picks, _) in release {
+    expected.grow_by(picks.size, :safe)
+    expected.push(plain[at].verdict)
+  }
+
+  mixed = review_of(script(release, true), script(deployed, true)).release
+  expect mixed.map(judged => judged.verdict) == expected
 }
