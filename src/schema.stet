@@ -110,6 +110,12 @@ pub fn Schema.apply(edit self, statement: Statement) -> List<Effect> {
   claim if succeeds { keeps_tables(old self, self) or any_destructive(result) }
   claim if succeeds { shows_risks(old self, statement, result) }
 
+  // A comment, a grant or a seed row has no effect, and neither takes a lock nor ends one.
+  claim if statement is :routine(routine) {
+    identical(self, old self)
+      and if (old self).fits(routine) { succeeds and result.is_empty() } else { fails }
+  }
+
   if @has_begun and is_concurrent(statement) {
     fail Mismatch { reason: "CONCURRENTLY can't run inside a transaction" }
   }
@@ -165,6 +171,10 @@ fn Schema.carry_out(edit self, statement: Statement, is_locked: Bool) -> List<Ef
 
   claim if succeeds { keeps_tables(old self, self) or any_destructive(result) }
   claim if succeeds { shows_risks(old self, statement, result) }
+  claim if statement is :routine(routine) {
+    identical(self, old self)
+      and if (old self).fits(routine) { succeeds and result.is_empty() } else { fails }
+  }
 
   match statement {
     :begin | :commit | :set_timeout => []

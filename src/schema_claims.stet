@@ -38,6 +38,18 @@ spec fn Schema.is_recheck_by(self, name: Name, actions: [Action], effect: Effect
   tables.sets_type(actions) and tables.is_recheck(@tables, name, effect)
 }
 
+// Says that the model has every table and column that's named, and a column for each value.
+pub spec fn Schema.fits(self, routine: Routine) -> Bool {
+  match routine {
+    :comment(name, none) => @tables.has(name)
+    :comment(name, some(column)) => @tables.get(name) is some(table) and table.columns.has(column)
+    :grant(named) => every name in named { @tables.has(name) }
+    :seed(name, columns, values_per_row) => @tables.get(name) is some(table)
+      and values_per_row <= table.columns.size
+      and every column in columns { table.columns.has(column) }
+  }
+}
+
 pub spec fn keeps_origins(before: Schema, after: Schema, statement: Statement) -> Bool {
   every name, table in after.tables {
     former = if statement is :rename_table(from, to) and to == name { from } else { name }
