@@ -94,14 +94,20 @@ It copies them because a shell or `sort -V` would put `V1.1__b.sql` before `V1__
 | `set_not_null` | without a valid `CHECK (… IS NOT NULL)` |
 | `create_index`, `add_unique` | without `CONCURRENTLY` or `USING INDEX`. Primary keys count as unique |
 | `add_check`, `add_foreign_key` | without `NOT VALID`. A new column's `REFERENCES` counts only if something fills the column or it has a `DEFAULT`, even `NULL`. Rewriting a column counts as adding again the valid foreign keys that refer to it, even if its own table is new. The warning is about the table that has the foreign key |
-| `validate_under_lock` | `VALIDATE CONSTRAINT` after another change in the same transaction or file |
+| `validate_under_lock` | `VALIDATE CONSTRAINT` after another change in the same transaction or file. Comments, grants and seed rows neither take such a lock nor end one |
 
 These don't block by default: `drop_table`, `truncate`, `rename_table`, `add_column`, `add_column_with_default`, `drop_column`, `rename_column`, `relax_type`, `set_not_null_checked`, `alter_default`, `drop_not_null`, `create_index_concurrently`, `drop_index`, `drop_index_concurrently`, `add_unique_using_index`, `add_constraint_not_valid`, `validate_constraint` and `drop_constraint`.
 
 ## The SQL that it reads
 It reads the common forms of `CREATE TABLE`, `DROP TABLE`, `TRUNCATE`, `CREATE INDEX`, `DROP INDEX`, `BEGIN`, `COMMIT`, `SET lock_timeout` and `SET statement_timeout`. With `ALTER TABLE` it reads renames, adding and dropping columns and constraints, `VALIDATE CONSTRAINT`, and changes to a column's type, default and `NOT NULL`.
 
-Anything else, including `INSERT`, `UPDATE` and `DELETE`, is reported as unchecked, and so is a statement that doesn't fit the schema. The checker can't know what such a statement did, so it goes by its words. If they could alter a table or an index, then the columns, indexes and constraints that they name are *in doubt* from then on. A later step is unchecked too if something in doubt makes it look less risky than it may be, such as loosening a type that may have changed, or `SET NOT NULL` on a column that may allow nulls again. Other steps are judged as usual.
+These three forms are safe whatever the table's size, so they need no sign-off and aren't listed, even once they're deployed. The earlier statements must have left the tables and columns that they name.
+
+1. **Comments:** `COMMENT ON TABLE users IS 'text'` and `COMMENT ON COLUMN users.nick IS 'text'`, also with `NULL` for the text.
+2. **Grants:** `GRANT SELECT, INSERT ON users, plans TO reports, web`, with any table privileges or `ALL [PRIVILEGES]`, and an optional `TABLE` after `ON`.
+3. **Seed rows:** `INSERT INTO plans (id, name) VALUES (1, 'pro'), (2, NULL)`, with or without the columns. A value is a number, a string, `TRUE`, `FALSE`, `NULL`, a cast of one of those by `::`, `DEFAULT`, `now()` or `CURRENT_TIMESTAMP`. It may end with `ON CONFLICT DO NOTHING`, with or without columns after `CONFLICT`.
+
+Anything else, including `INSERT … SELECT`, `DO UPDATE`, `UPDATE`, `DELETE` and `REVOKE`, is reported as unchecked, and so is a statement that doesn't fit the schema. The checker can't know what such a statement did, so it goes by its words. If they could alter a table or an index, then the columns, indexes and constraints that they name are *in doubt* from then on. A later step is unchecked too if something in doubt makes it look less risky than it may be, such as loosening a type that may have changed, or `SET NOT NULL` on a column that may allow nulls again. Other steps are judged as usual.
 
 ## Rollbacks
 A migration may keep its rollback in the same file, under these markers:
@@ -121,6 +127,7 @@ Each of these can let a risky release pass.
 - **No other rollbacks are recognized.** A `-- down` section or a file named `2_down.sql` is judged as if it ran, since `5_scale_down.sql` must be judged. Once it's deployed, a later `DROP TABLE IF EXISTS` may seem to have nothing to drop.
 - **A check that only sometimes refuses a row passes,** such as `CHECK (a IS NOT NULL OR b IS NOT NULL) NOT VALID`. So does a step that will merely fail on old rows, such as `SET NOT NULL` on a small table's new column that got its default later.
 - **Only the statements described above raise doubts.** A call of a function that's defined elsewhere raises none, and nor does `search_path` when two schemas have the table. `CREATE TABLE IF NOT EXISTS` is taken to make a new table, even if one was given that name at run time, unless the row counts list it.
+- **An insert's triggers aren't looked at,** and nor are its table's rules or the functions that its defaults and casts call. Seed rows pass even if one of those changes other rows.
 - **A lock ends with its file.** If your tool runs a whole release in one transaction, a `VALIDATE CONSTRAINT` in the next file blocks writes with no warning.
 - **Sign-offs and explanations are taken on trust.** `unchecked` accepts whatever the statement does, even a drop, and a wrong explanation gives a wrong schema.
 - **Names with the same number go by the rest of the name.** So `2_a.sql` is taken to be deployed before `2_b.sql`, and after other text than a `V`, `m1.1_b.sql` before `m1_a.sql`.
@@ -139,6 +146,7 @@ Proved:
 - **Explanations replace only deployed statements that are unchecked without them,** and never one with a quote or a comment that's never closed. The others all stay, in order. Which statement a row picks, and what it puts there, is only tested.
 - **Each statement meets the model that the earlier ones left.** The deployed ones start from an empty model. The release starts from the one that they left, with every table, column and index marked as deployed. A statement that doesn't fit is never partly applied.
 - **A verdict leaves out no risk that was found.** A statement that fits is risky if any of its effects is assessed as risky, and its findings are just those effects. On a deployed table, a blocking operation is assessed as blocking unless the table was counted as small.
+- **A comment, a grant or a seed row is safe just if it fits the model,** which must have the tables and columns that it names, and a column for each value. A safe one leaves the model's tables, doubts and lock as they were. Which SQL counts as one of the three is only tested.
 - **A statement about new tables is never risky,** except that a change of type may check again a deployed table's foreign key to the new one. A table is new unless it was deployed, whatever it's renamed to.
 - **A release that passes keeps every deployed table and column** in the model, under its name, and with a type that has room for every value of the old one. The exception is a statement that's accepted by a sign-off with `loses-data`, `breaks-code` or `unchecked`. Even then, each of the other statements keeps all that it meets.
 - **These never pass on a deployed table, unless they're accepted:** dropping, renaming or emptying it, and building an index on it without `CONCURRENTLY` if it's large and that blocks. With `IF NOT EXISTS`, a named index is let off only if the model has it and doesn't doubt it.
@@ -154,6 +162,7 @@ Proved:
 Only tested:
 - Finding, ordering, refusing and reading the files, and passing their statements on to the check. This is tried on generated folders and command lines.
 - Reading the CSVs, what the parser makes of a statement, and that it refuses one that's never closed.
+- That a statement which changes or removes rows, or takes a right away, is never read as a comment, a grant or a seed row. This is tried with such SQL put at every place in each form.
 - Which comments are sign-offs, which are refused, and which statement each one covers. This is compared with a plain model on generated files.
 - That a sign-off adds its line to the report and changes only the totals. This is tried on generated releases.
 - That an explained history is what it would be if the files held that SQL. This is tried on generated histories, and refusing a row on examples.
@@ -165,7 +174,7 @@ Only tested:
 - That rewriting a new table's key draws just the warnings about other tables that a deployed one would. This is tried on generated releases, with some steps hidden or rolled back.
 - What an unchecked statement puts in doubt. Generated histories have some statements hidden in `DO` blocks and some rolled back, and have to lose no warning that they draw in plain sight.
 - That the advised SQL draws no blocking warning from the checker itself.
-- The whole report, the exit codes 1 and 2, and a history of 5,000 tables, also with every gap explained and every step signed off.
+- The whole report, the exit codes 1 and 2, and a history of 5,000 tables with an insert of a million rows, also with every gap explained and every step signed off.
 
 Neither proved nor tested:
 - What the checker assumes about PostgreSQL's locks, types and made-up names hasn't been compared with a running server.
