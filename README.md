@@ -137,29 +137,30 @@ This one can only stop a check:
 - **A link that leads out of a folder is refused,** even if it's just a linked `README.md`. The checker may read only what its command line names, so it can't tell such a link from a subfolder of migrations.
 
 ## What's proved, and what's tested
-The proofs are about runs that finish, and take the parser's reading of a statement as given. "The model" is the checker's picture of the schema.
+The proofs are about runs that finish, and take the parser's reading of a statement as given. They're also about *the model*, which is the checker's picture of the schema, and not about your database. So they don't protect a table that the model lacks, or wrongly takes to be new.
 
 Proved:
 - **No text is lost.** A file's tokens are all of its text but spaces and comments. Its statements are exactly those tokens that are outside a rollback, cut at semicolons and markers. All that's kept of a rollback is a statement with a quote or a comment that counts as never closed. Where a quote ends, and which comments are markers, is only tested. So is the rule that a rollback's quote or comment can't hide an up marker.
 - **Every statement gets a verdict.** One that the parser refuses is unchecked. The files are divided at `--from` with none left out, and a check exits with 0 only if each of the release's statements is safe or accepted.
-- **A statement is accepted just if its sign-off names all that's wrong with it,** and it isn't safe. The verdicts and findings are those that the release would get unsigned, so an unchecked statement never becomes safe. No sign-off is kept for a statement with a quote or a comment that's never closed. Reading a sign-off, and finding the statement that it belongs to, is only tested.
+- **A risky or unchecked statement is accepted just if its sign-off names all that the checker found wrong with it.** The verdicts and findings are those that the release would get unsigned, so an unchecked statement never becomes safe. No sign-off is kept for a statement with a quote or a comment that's never closed. Reading a sign-off, and finding the statement that it belongs to, is only tested.
 - **Explanations replace only deployed statements that are unchecked without them,** and never one with a quote or a comment that's never closed. The others all stay, in order. Which statement a row picks, and what it puts there, is only tested.
 - **Each statement meets the model that the earlier ones left.** The deployed ones start from an empty model. The release starts from the one that they left, with every table, column and index marked as deployed. A statement that doesn't fit is never partly applied.
-- **A verdict leaves out no risk that was found.** A statement that fits is risky if any of its effects is assessed as risky, and its findings are just those effects. On a deployed table, a blocking operation is assessed as blocking unless the table was counted as small.
+- **A verdict leaves out no risk that was found.** A statement that fits the model has a finding for each risky change that the checker sees in it, and no others. On a deployed table, a blocking operation counts as blocking unless the table was counted as small.
 - **A comment, a grant or a seed row is safe just if it fits the model,** which must have the tables and columns that it names, and a column for each value. A safe one leaves the model's tables, doubts and lock as they were. Which SQL counts as one of the three is only tested.
-- **A statement about new tables is never risky,** except that a change of type may check again a deployed table's foreign key to the new one. A table is new unless it was deployed, whatever it's renamed to.
-- **A release that passes keeps every deployed table and column** in the model, under its name, and with a type that has room for every value of the old one. The exception is a statement that's accepted by a sign-off with `loses-data`, `breaks-code` or `unchecked`. Even then, each of the other statements keeps all that it meets.
-- **These never pass on a deployed table, unless they're accepted:** dropping, renaming or emptying it, and building an index on it without `CONCURRENTLY` if it's large and that blocks. With `IF NOT EXISTS`, a named index is let off only if the model has it and doesn't doubt it.
-- **Nor does an `ALTER TABLE` with one action that:**
-  - drops, renames or narrows a deployed column, or changes its type by a formula or while it's in doubt
-  - adds a required column with no default, drops the default of a `NOT NULL` or doubted column, or sets `NOT NULL` on a deployed column that may hold nulls, with no check against them
-  - on a large table, and unless your table says that it doesn't block: adds a computed column, rewrites a type, loosens one that an index or a check has to read again, looks for nulls, builds a key, or adds a check or a table's foreign key without `NOT VALID`
+- **A statement about new tables is never risky,** except that a change of type may check again a deployed table's foreign key to the new one. A table is new unless it was deployed, whatever it's renamed to. The lock that such a statement takes can still make a later `VALIDATE CONSTRAINT` on a deployed table risky.
+- **A release that passes keeps every deployed table and column** in the model, under its name, and with a type that has room for every value of the old one. Only a statement that's accepted by a sign-off with `loses-data`, `breaks-code` or `unchecked` can do otherwise.
+- **These are never safe on a deployed table:** dropping, renaming or emptying it, and building an index on it without `CONCURRENTLY` if it's large and that blocks. With `IF NOT EXISTS`, a named index is let off only if the model has it and doesn't doubt it.
+- **Nor is an `ALTER TABLE` on it with one action that:**
+  - drops, renames or narrows a deployed column, or changes its type while it's in doubt or with a `USING` that's more than a cast
+  - adds a `NOT NULL` column with no default, drops the default of a `NOT NULL` or doubted column, or sets `NOT NULL` on a deployed column that may hold nulls, with no check against them
+  - on a large table, unless `--blocking` allows it: adds a computed column, rewrites a column, loosens one that an index or a check has to read again, sets `NOT NULL` on one that may hold nulls and has no valid check against them, builds a unique or primary key, or adds a check or a foreign key without `NOT VALID`
 
-  `ADD COLUMN IF NOT EXISTS` is left out of these, and so are a new column's own constraints.
-- **Nor does an `ALTER TABLE` with one action that rewrites a column which another large, deployed table refers to** by a valid foreign key in the model, unless your table says that `add_foreign_key` doesn't block. The column's own table may be new or small. That the model keeps each column under its own name is only tested.
+  These are only tested: `ADD COLUMN IF NOT EXISTS`, a check or a key in a new column's definition, and a primary key that's added with `USING INDEX`.
+- **Nor is an `ALTER TABLE` with one action that rewrites a column which another large, deployed table refers to** by a valid foreign key in the model, unless `--blocking` allows `add_foreign_key`. The column's own table may be new or small. That the model keeps each column under its own name is only tested.
 - Every finding has a safer sequence, and the lines for a statement that isn't safe begin by naming it.
 
 Only tested:
+- That a step which isn't safe is reported with *all* of its risks. A sign-off has to name only those that are reported.
 - Finding, ordering, refusing and reading the files, and passing their statements on to the check. This is tried on generated folders and command lines.
 - Reading the CSVs, what the parser makes of a statement, and that it refuses one that's never closed.
 - That a statement which changes or removes rows, or takes a right away, is never read as a comment, a grant or a seed row. This is tried with such SQL put at every place in each form.
@@ -180,4 +181,4 @@ Neither proved nor tested:
 - What the checker assumes about PostgreSQL's locks, types and made-up names hasn't been compared with a running server.
 - Doubts come from the words of the migrations, so they miss a change that's made by hand, by a function that's defined elsewhere, or through `search_path` to a table whose name two schemas have. They also miss a type that's redefined, and a domain that no migration creates, or whose name has no ASCII letter.
 
-The limits above list the known ways for a risky release to pass. [NOTES.md](NOTES.md) has the open questions and the finer rules.
+The limits above and [REVIEWS.md](REVIEWS.md) list the known ways for a risky release to pass. [NOTES.md](NOTES.md) has the open questions and the finer rules.
