@@ -4,11 +4,12 @@
 I read all of the code and its claims, and ran the built program on:
 - comments, grants and seed rows with odd strings, numbers, casts and names
 - sign-offs together with doubts, `ROLLBACK`, foreign keys, checks and generated columns
+- `--explain` rows that repeat, miss, or hold a rollback, `--blocking` tables, and row counts on each side of the limit
 - odd file names, links, repeated operands, a pipe, text that isn't UTF-8, and broken row counts
 - 30,000 random histories with damaged SQL, none of which made it panic
 - 500,000 inserts, 100,000 sign-offs, a 25 MB string and 1,500 columns, each in a second or less. Histories of 5,000, 10,000 and 20,000 tables took 2, 9 and 33 s.
 
-I read the code for `--explain` and `--blocking`, but didn't try them. No PostgreSQL server was run, so what's said here about PostgreSQL is from knowledge of it.
+No PostgreSQL server was run, so what's said here about PostgreSQL is from knowledge of it.
 
 Below, "deployed" is `m/1.sql`, "release" is `m/2.sql`, and the command is `tmp/main m --from 2.sql`. Where `users` isn't defined, the deployed file begins with `CREATE TABLE users (id bigint PRIMARY KEY, email varchar(255), nick text);`. Rules are those of NOTES.md.
 
