@@ -109,3 +109,107 @@ Already among them:
 - `--from 2_b.sql` takes `2_a.sql` to be deployed, even if it was merged later.
 - A `VALIDATE CONSTRAINT` in the file after its `ADD CONSTRAINT` is safe, even if the tool runs both in one transaction.
 - A seed row is safe on a table that the history gives an insert trigger.
+
+## 2027-01-07, a second review, at 25ecdb2
+The code hasn't changed since the review above, so its bugs stand. I read the code again, and ran the built program on:
+- array types, `ALTER TABLE`s whose actions affect each other, partitioned tables, helper functions and psql commands
+- the advised SQL, for primary keys, keywords as names, and odd strings
+- 13,000 random histories, with each statement in turn hidden in a `DO` block. The only lost warnings were those of bug 13.
+- CSVs with a byte order mark, CR line ends, UTF-16, a Latin-1 file name, several folders and a full disk
+- 10,000 migrations with an explanation each (7 s), and 200,000 updates, a `COPY` of a million rows and a check with 100,000 values (each under a second)
+
+Again no PostgreSQL server was run. What's said about it is from knowledge, and bugs 10 and 11 and parts of 15 rest on that alone. The files, the command and `users` are as above.
+
+### Bugs, worst first
+9. **A helper that's defined before its table lets a loss of data pass.**
+
+       -- deployed
+       CREATE FUNCTION widen(t text) RETURNS void LANGUAGE plpgsql AS
+         $$ BEGIN EXECUTE format('ALTER TABLE %I ALTER total TYPE numeric(12,4)', t); END $$;
+       CREATE TABLE orders (total numeric(10,2));
+       SELECT widen('orders');
+       -- release
+       ALTER TABLE orders ALTER total TYPE numeric(14,2);
+
+   - Right: exit 1, by rules 4 and 5. The release rewrites `orders`, and rounds every total from four places to two. README.md excuses a function that's "defined elsewhere", but this one is in the migrations. With the table made before the function, the release is unchecked.
+   - Seen: `1 safe`, exit 0.
+
+10. **Changing `varchar[]` to `text[]` passes on a large table.** The row count is `posts,12000000`.
+
+        -- deployed
+        CREATE TABLE posts (tags varchar[]);
+        -- release
+        ALTER TABLE posts ALTER tags TYPE text[];
+
+    - Right: it blocks writes, by rule 4 and README.md's `rewrite_type`. Each stored array holds its element type, so PostgreSQL rewrites the table. From `varchar(20)[]` it's flagged.
+    - Seen: `1 safe`, exit 0. The reverse change passes too, and so does `char` to `"char"`, which keeps only one byte of each value.
+
+11. **Loosening a key while its small table is rewritten blocks a large table with no warning.** The row counts are `plans,10` and `orders,12000000`.
+
+        -- deployed
+        CREATE TABLE plans (code varchar(10) PRIMARY KEY, price int);
+        CREATE TABLE orders (code varchar(10) REFERENCES plans);
+        -- release
+        ALTER TABLE plans ALTER code TYPE varchar(20), ALTER price TYPE bigint;
+
+    - Right: it blocks `orders`, by rule 4. PostgreSQL adds the foreign key again when `code` changes type, and skips reading `orders` only if the statement rewrites neither table. As two statements, these would be safe.
+    - Seen: `1 safe`, exit 0.
+
+12. **Rewriting a new table's key passes if the table that refers to it is partitioned.** The row count is `events,12000000`.
+
+        -- deployed
+        CREATE TABLE events (kind int, day date) PARTITION BY RANGE (day);
+        -- release
+        CREATE TABLE kinds (id int PRIMARY KEY);
+        -- migcheck:accept unchecked: quiet hour
+        ALTER TABLE events ADD FOREIGN KEY (kind) REFERENCES kinds;
+        ALTER TABLE kinds ALTER id TYPE bigint;
+
+    - Right: exit 1. The last statement checks all of `events` again, and has no sign-off (rules 4 and 11). NOTES.md says that doubts count here, after "an unchecked `REFERENCES` that may join the two tables". Without `PARTITION BY`, it's flagged.
+    - Seen: `2 safe, 1 accepted`, exit 0.
+
+13. **A generated column that went with an unchecked drop is taken to be still there.**
+
+        -- deployed
+        CREATE TABLE posts (title text, body text, search text GENERATED ALWAYS AS (lower(body)) STORED);
+        DO $$ BEGIN ALTER TABLE posts DROP COLUMN body CASCADE; END $$;
+        -- release
+        ALTER TABLE posts ADD COLUMN IF NOT EXISTS search text GENERATED ALWAYS AS (lower(title)) STORED;
+
+    - Right: exit 1, by rule 4, since the release adds `search` again and rewrites `posts`. With the drop outside the `DO` block, it's `BLOCKS WRITES`.
+    - Seen: `1 safe`, exit 0. Adding it back as `NOT NULL` or `UNIQUE` passes too.
+
+14. **A foreign key is missed if its table was made again after an unchecked drop.** The row counts are `plans,10` and `orders,12000000`.
+
+        -- deployed
+        CREATE TABLE plans (id int PRIMARY KEY);
+        CREATE TABLE orders (id int);
+        DO $$ BEGIN DROP TABLE orders; END $$;
+        CREATE TABLE IF NOT EXISTS orders (plan_id int REFERENCES plans);
+        -- release
+        ALTER TABLE plans ALTER id TYPE bigint;
+
+    - Right: exit 1, by rule 4. With the drop outside the `DO` block, it's flagged as blocking `orders`.
+    - Seen: `1 safe`, exit 0.
+
+15. **More advice that isn't safer, or doesn't run.** Each should give a safer sequence that runs and has the same result (rule 7).
+    - **It advises the very statement that it flags.** Deploy `CREATE TABLE t (id bigint)`, a `CHECK (id IS NOT NULL) NOT VALID` on it, and `CREATE UNIQUE INDEX t_pkey ON t (id)`. Then `ALTER TABLE t ADD CONSTRAINT t_pkey PRIMARY KEY USING INDEX t_pkey` is rightly `BLOCKS WRITES`, but its one safer step is that same statement. The advice for `ADD PRIMARY KEY (id)` ends with such a step too. Neither says to validate the check first, which makes it safe.
+    - **Some keywords lose their quotes.** `ALTER TABLE users ADD "left" int NOT NULL` is advised as `ADD COLUMN left integer`, which is a syntax error. So are `"right"`, `"full"`, `"binary"`, `"authorization"` and `"collation"`.
+    - **A string's tabs and line ends are replaced.** With a real tab and line end in `ADD CHECK (nick !~ '[…]')`, the advised check has U+FFFD for each. It's valid SQL, but enforces another rule.
+    - **A primary key is told to allow nulls.** The first step for `ALTER TABLE users DROP id` is `ALTER COLUMN id DROP NOT NULL`, which PostgreSQL refuses while the key is there.
+
+### For the owner to decide
+I ran these too, and each exits with 0.
+
+Not among README.md's limits:
+- **A lock that's held through another table's slow step isn't reported.** After `ALTER TABLE users ADD bio text`, a signed `CREATE INDEX` on a large `archive` in the same transaction blocks `users` for the whole build. The finding names only `archive`.
+- **A new table is taken to be empty, even once it's filled.** After a signed `INSERT INTO profiles SELECT … FROM users`, adding a foreign key from the new `profiles` to `users` is safe. It blocks writes to `users` while it reads every copied row.
+- **A psql command is joined to the statement after it,** like `COPY`'s data. An `unchecked` sign-off for `\set ON_ERROR_STOP on` also accepts a `DROP TABLE users` on the next line.
+- **A `search_path` that's set outside the migrations isn't allowed for.** With only `app.users` in the history and the row counts, `DROP TABLE IF EXISTS users` is safe.
+- **A table that's known only from the row counts has no indexes.** With `legacy` listed there, `DROP INDEX IF EXISTS legacy_email_idx` is safe, though it may be a unique one.
+- **Making a unique key deferrable passes.** After `ADD CONSTRAINT i UNIQUE USING INDEX i DEFERRABLE`, running code's `ON CONFLICT` on that key fails.
+- **With several folders, all of an earlier one counts as deployed.** `core plug --from 3_c.sql` never judges `core/4_d.sql` if `3_c.sql` is in `plug`.
+- **PostgreSQL 18's names for `NOT NULL` aren't known.** After a deployed `DROP CONSTRAINT IF EXISTS t_c_not_null`, a `SET NOT NULL` on `c` is safe.
+
+Already among them:
+- `ADD a int, ADD b int, ADD CHECK (a IS NOT NULL OR b IS NOT NULL) NOT VALID` only sometimes refuses a row. But both columns are new, so it refuses every insert by running code.
