@@ -1222,3 +1222,53 @@ test "seed rows pass on a table that an explanation made" with scenarios {
       == CommandResult { exit_code: 0, stdout }
   })
 }
+
+test "a table that's known only from a foreign key isn't dropped unannounced" with scenarios {
+  with_project(() => {
+    write_file("m/1.sql", "CREATE TABLE profiles (account_id int REFERENCES accounts (id));\n")
+    write_file(
+      "m/2.sql",
+      """
+        CREATE TABLE notes (user_id uuid REFERENCES auth.users);
+        DROP TABLE IF EXISTS drafts;
+        DROP TABLE IF EXISTS accounts CASCADE;
+
+        """,
+    )
+    stdout = """
+      m/2.sql:3: DROP TABLE IF EXISTS accounts CASCADE
+        UNCHECKED: accounts may exist, going by the row counts, a foreign key or an unchecked
+        statement. Review it by hand.
+
+      3 statements in this release: 0 risky, 1 unchecked, 2 safe.
+
+      """
+    expect run_command("m --from 2.sql") == CommandResult { exit_code: 1, stdout }
+  })
+}
+
+test "a table that's known only from a foreign key isn't taken to be new" with scenarios {
+  with_project(() => {
+    write_file("m/1.sql", "CREATE TABLE profiles (account_id int REFERENCES accounts (id));\n")
+    write_file(
+      "m/2.sql",
+      """
+        CREATE TABLE IF NOT EXISTS accounts (id int, email text);
+        ALTER TABLE accounts DROP email;
+
+        """,
+    )
+    stdout = """
+      m/2.sql:1: CREATE TABLE IF NOT EXISTS accounts (id int, email text)
+        UNCHECKED: accounts may exist, going by the row counts, a foreign key or an unchecked
+        statement. Review it by hand.
+
+      m/2.sql:2: ALTER TABLE accounts DROP email
+        UNCHECKED: the earlier statements leave no table accounts. Review it by hand.
+
+      2 statements in this release: 0 risky, 2 unchecked, 0 safe.
+
+      """
+    expect run_command("m --from 2.sql") == CommandResult { exit_code: 1, stdout }
+  })
+}
