@@ -43,7 +43,8 @@
 - An unchecked statement counts as taking a lock. A lock is taken to last until `COMMIT`, a `CONCURRENTLY` statement or the end of the file. `CONCURRENTLY` after `BEGIN` is unchecked, and so is `ROLLBACK`.
 - A default that calls a function which the checker doesn't know is taken to be volatile. A `USING` that's more than a cast, or a change between types that it can't compare, is taken to lose data.
 - `DROP … IF EXISTS` and `CREATE TABLE IF NOT EXISTS` are unchecked if the model lacks the name, but the row counts or an unchecked statement mention it, or it's one that PostgreSQL may have made up for such a statement's key or index, or its table may have been replaced. `ALTER TABLE IF EXISTS` on an unknown table is always unchecked.
-- They're also unchecked if the model has the name in another schema, once an unchecked statement has mentioned `search_path` or may have renamed a schema. After an `EXECUTE` that may make a table, so is `DROP TABLE IF EXISTS` of any name that the model lacks. The same goes for indexes after an `EXECUTE` that may make or rename one, or a `ROLLBACK`, whose transaction's statements count as unchecked ones from then on.
+- A table or a column that a foreign key named while the model lacked it may exist from then on, even if `IF NOT EXISTS` skipped that key. That goes by its full name, so a key to `auth.users` says nothing of `users`. If `IF NOT EXISTS` makes it after all, it's in doubt.
+- `DROP … IF EXISTS` and `CREATE TABLE IF NOT EXISTS` are also unchecked if the model or a foreign key has the name in another schema, once an unchecked statement has mentioned `search_path` or may have renamed a schema. After an `EXECUTE` that may make a table, so is `DROP TABLE IF EXISTS` of any name that the model lacks. The same goes for indexes after an `EXECUTE` that may make or rename one, or a `ROLLBACK`, whose transaction's statements count as unchecked ones from then on.
 - An unchecked statement puts things in doubt if it has `ALTER`, `CREATE` or `DROP`, and `TABLE` or `INDEX`, even in a string, unless it's an `INSERT`, `UPDATE`, `DELETE`, `COPY`, `COMMENT`, `GRANT` or `REVOKE`. If it renames anything, or drops what could be a table, all of each table that it names is in doubt.
 - Every table so far is put in doubt by an `EXECUTE` that may alter or drop one or build an index, by renaming a schema, by `ROLLBACK`, and by dropping with `CASCADE` something that tables use, such as a type or a function.
 - After an unchecked statement in the release that may rename a table, every step on the table with the new name is unchecked, since its size and its age are unknown. Comments, grants and seed rows depend on neither, so they still pass.

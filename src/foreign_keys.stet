@@ -7,6 +7,29 @@ fn Schema.update_foreign_keys(edit self, effects: [Effect]) {
   for effect in effects { @follow(effect) }
 }
 
+// What a foreign key refers to may exist, even if no migration made it.
+fn Schema.note_targets(edit self, actions: [Action]) {
+  claim has_same_columns(old self, self)
+
+  for target in actions.flat_map(action => targets_of(action)) {
+    if edit @tables.get(target.table) is some(table) {
+      table.implied_columns.extend(target.columns.filter(name => not table.columns.has(name)))
+    } else {
+      @implied_tables.get_or_insert(target.table, Set()).extend(target.columns)
+    }
+  }
+}
+
+fn targets_of(action: Action) -> List<Reference> {
+  definitions: [ConstraintDefinition] = match action {
+    :add_column(column, _) => column.constraints
+    :add_constraint(definition) => [definition]
+    else => []
+  }
+
+  definitions.filter_map(each => if each.rule is :foreign_key(target) { target } else { none })
+}
+
 spec fn has_same_columns(before: Schema, after: Schema) -> Bool {
   (every name, _ in after.tables { before.tables.has(name) })
     and every name, table in before.tables {

@@ -11,7 +11,7 @@ import ./names { Name }
 import ./policy { Policy }
 import ./reach { Reach, undoes_transaction }
 import ./risks { assess }
-import ./syntax { Action, IndexDefinition, Reference, Routine, Statement }
+import ./syntax { Action, ConstraintDefinition, IndexDefinition, Reference, Routine, Statement }
 import ./tables { Surroundings, Table }
 import ./unseen { Unseen }
 
@@ -20,6 +20,9 @@ pub type Schema {
   unseen: Unseen = Unseen(),
   redefined: Unseen = Unseen(),  // just the names in unchecked statements that may change a table
   domains: Domains = Domains(),
+  // the tables that foreign keys named while the model lacked them, with the columns that they
+  // named
+  implied_tables: Map<Name, Set<Text>> = Map(),
   // whether there may be tables, or indexes and keys, whose names no statement spells out
   may_lack_tables: Bool = false,
   may_lack_keys: Bool = false,
@@ -121,13 +124,14 @@ pub fn Schema.apply(edit self, statement: Statement) -> List<Effect> {
   }
 
   if @is_in_release and @uncertain_absence(statement) is some(absent) {
-    name = names.quoted(absent)
-    fail Mismatch { reason: "{name} may exist, going by the row counts or an unchecked statement" }
+    signs = "the row counts, a foreign key or an unchecked statement"
+    fail Mismatch { reason: "{names.quoted(absent)} may exist, going by {signs}" }
   }
 
   is_locked = @holds_lock or takes_lock(statement)
   effects = @carry_out(statement, is_locked)
   @update_foreign_keys(effects)
+  if statement is :create_table(_, actions, _) | :alter_table(_, actions) { @note_targets(actions) }
 
   // A concurrent statement shows that the file isn't being run as one transaction.
   if statement is :commit or is_concurrent(statement) {
@@ -235,10 +239,17 @@ fn Schema.effect(self, name: Name, change: Change) -> Effect {
 
 fn Schema.create_table(edit self, name: Name, contents: [Action], if_missing: Bool) {
   if @tables.has(name) { fail duplicate("table", "{name}") }
-  var table = Table { local_name: name.local }
+  var table = Table {
+    local_name: name.local,
+    implied_columns: @implied_tables.get(name) else Set(),
+  }
+
   _ = table.alter(contents, @surroundings(name))
   for _, edit constraint in table.constraints { constraint.is_valid = true }  // It has no rows.
-  if if_missing and @unseen.may_have(name.local) { table.doubt_all() }
+  if if_missing and (@unseen.may_have(name.local) or @implied_tables.has(name)) {
+    table.doubt_all()
+  }
+
   @tables[name] = table
 }
 

@@ -19,6 +19,7 @@ pub data Table {
   columns: Map<Text, Column> = Map(),
   indexes: Map<Text, Index> = Map(),
   constraints: Map<Text, Constraint> = Map(),
+  implied_columns: Set<Text> = Set(),  // those that foreign keys named while the model lacked them
   is_doubted: Bool = false,  // whether it may be another table, which could have any names in it
   may_be_swapped: Bool = false,  // whether that happened in this release, so its origin is unknown
   // whether a live table may have a key to it that the model lacks
@@ -172,7 +173,9 @@ fn Table.apply(edit self, action: Action, around: Surroundings) -> Change? {
   match action {
     :add_column(definition, if_missing) => {
       if if_missing and @columns.has(definition.name) { return none }
-      may_exist = if_missing and (@is_doubted or around.redefined.may_have(definition.name))
+      name = definition.name
+      may_exist = if_missing
+        and (@is_doubted or @implied_columns.has(name) or around.redefined.may_have(name))
       @add_column(definition, is_doubted: may_exist)
     }
     :drop_column(name, _) => @drop_column(name)
