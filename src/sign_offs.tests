@@ -60,6 +60,10 @@ table Piece  | text: Str                            | statements: Int {
   comment    | "-- a; /*"                           | 0
   in_comment | "/*\n-- migcheck:a\n*/"              | 0
   in_string  | "'\n-- migcheck:a\n';"               | 1
+  command    | " \\echo it's; /* \\"                | 1
+  stray      | "a \\gexec"                          | 1
+  only_stray | "/* */ \\gexec"                      | 1
+  quoted     | "'\n\\a' /*\n\\b */;"                | 1
   up         | "-- +goose Up"                       | 0
   down       | "-- +goose Down"                     | 0
 }
@@ -70,6 +74,7 @@ type Model { reasons: Map<Int, Text> = Map(), statements: Int = 0, faults: List<
 // Returns the file's text.
 fn Model.add_file(edit self, path: Str, pieces: [Piece]) -> Text {
   var text = "", is_rollback = false, is_unfinished = false, waiting = List<Text>()
+  var signed_at: Text? = none  // the place of the latest statement's sign-off
   for piece in pieces {
     place = "{path}:{text.count("\n") + 1}"
     text += piece.text.replace("@", place) + "\n"
@@ -85,13 +90,19 @@ fn Model.add_file(edit self, path: Str, pieces: [Piece]) -> Text {
       }
 
       begun = if is_unfinished { max(piece.statements - 1, 0) } else { piece.statements }
+      if begun > 0 { signed_at = waiting.first() }
       if begun > 0 and not waiting.is_empty() {
         @reasons[@statements] = waiting.remove(0)
         @faults += replace(edit waiting, [])
       }
 
+      if begun > 1 { signed_at = none }
       @statements += begun
-      is_unfinished = piece is :unfinished
+      is_unfinished = piece is :unfinished | :stray | :only_stray
+      if piece is :stray | :only_stray and signed_at is some(refused) {
+        @reasons.swap_remove(@statements - 1)
+        @faults.push(refused)
+      }
     }
   }
 
