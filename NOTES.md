@@ -19,6 +19,7 @@
 13. With explanations, a release is judged as if the deployed files held that SQL.
 14. Comments, grants and seed rows on my tables need no sign-off.
 15. A statement that changes or removes existing rows, or takes a right away, still needs one.
+16. A sign-off covers one statement, and never the one after it.
 
 ## Other rules
 - The SQL and the built-in blocking table are those of PostgreSQL 12 and later.
@@ -34,7 +35,8 @@
 - A rollback's statement with a quote or a comment that's never closed counts like any other unchecked statement. A quote holds a marker's line even if it closes partway along that line.
 - `--from` matches a migration's path as the report prints it, or its last parts, and has to match exactly one.
 - `migcheck:accept` has no space in it, and needs one after it. A word may be repeated. Text in a string or a block comment is never a sign-off, and is never refused as one.
-- A sign-off isn't alone on its line if a block comment or a semicolon comes before it. It's inside a statement until the semicolon or the marker that ends that statement. An up marker or a lone semicolon may come between a sign-off and its statement.
+- A sign-off isn't alone on its line if a block comment or a semicolon comes before it. It's inside a statement until the semicolon, the marker or the psql command that ends that statement. An up marker or a lone semicolon may come between a sign-off and its statement.
+- A psql command may follow tabs as well as spaces. A `--` on its line is part of it, and so is never a sign-off. A statement with any other backslash runs on to its usual end, and can still be explained once it's deployed.
 - The cells of `--explain` are trimmed, like those of the other CSVs. A statement in a row's `sql` that's unchecked itself is listed, on the row's line, and raises doubts.
 - A row of `--explain` for the release is ignored even if it repeats another's place, and is refused for that once its migration is deployed. Only a `line` that isn't a number, or a `file` that doesn't match exactly one migration, is refused early.
 - A row's `sql` can't swallow the rest of its file. A quote or a comment that it never closes is refused, and a down marker there begins a rollback that ends with the cell.
@@ -45,7 +47,7 @@
 - `DROP … IF EXISTS` and `CREATE TABLE IF NOT EXISTS` are unchecked if the model lacks the name, but the row counts or an unchecked statement mention it, or it's one that PostgreSQL may have made up for such a statement's key or index, or its table may have been replaced. `ALTER TABLE IF EXISTS` on an unknown table is always unchecked.
 - A table or a column that a foreign key named while the model lacked it may exist from then on, even if `IF NOT EXISTS` skipped that key. That goes by its full name, so a key to `auth.users` says nothing of `users`. If `IF NOT EXISTS` makes it after all, it's in doubt.
 - `DROP … IF EXISTS` and `CREATE TABLE IF NOT EXISTS` are also unchecked if the model or a foreign key has the name in another schema, once an unchecked statement has mentioned `search_path` or may have renamed a schema. After an `EXECUTE` that may make a table, so is `DROP TABLE IF EXISTS` of any name that the model lacks. The same goes for indexes after an `EXECUTE` that may make or rename one, or a `ROLLBACK`, whose transaction's statements count as unchecked ones from then on.
-- An unchecked statement puts things in doubt if it has `ALTER`, `CREATE` or `DROP`, and `TABLE` or `INDEX`, even in a string, unless it's an `INSERT`, `UPDATE`, `DELETE`, `COPY`, `COMMENT`, `GRANT` or `REVOKE`. If it renames anything, or drops what could be a table, all of each table that it names is in doubt.
+- An unchecked statement puts things in doubt if it has `ALTER`, `CREATE` or `DROP`, and `TABLE` or `INDEX`, even in a string, unless it's an `INSERT`, `UPDATE`, `DELETE`, `COPY`, `COMMENT`, `GRANT` or `REVOKE` that can't hide another statement. If it renames anything, or drops what could be a table, all of each table that it names is in doubt.
 - Every table so far is put in doubt by an `EXECUTE` that may alter or drop one or build an index, by renaming a schema, by `ROLLBACK`, and by dropping with `CASCADE` something that tables use, such as a type or a function.
 - After an unchecked statement in the release that may rename a table, every step on the table with the new name is unchecked, since its size and its age are unknown. Comments, grants and seed rows depend on neither, so they still pass.
 - A doubt follows its column, index or constraint through renames, and lasts until that's dropped, or the statement that raised it is explained. What's added later is in doubt only if its name may already be taken: it has `IF NOT EXISTS` and a name that such a statement mentions, or it has no name and reads a column that's in doubt.

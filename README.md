@@ -50,6 +50,7 @@ These are refused, by their `path:line`:
 - any other `--` comment that begins with `migcheck:`, such as one with an unknown word, no reason, or SQL before it
 - a sign-off inside a statement, a second for one statement, and one with no statement before the next down marker or the end of its file
 - a sign-off for a statement with a quote or a comment that's never closed, since that may hide others
+- for the same reason, a sign-off for a statement with a backslash that's outside quotes, comments and [psql commands](#the-sql-that-it-reads), as in `SELECT … \gexec` on one line
 
 In rollbacks and deployed migrations, all such comments are ignored.
 
@@ -109,6 +110,8 @@ These three forms are safe whatever the table's size, so they need no sign-off a
 
 Anything else, including `INSERT … SELECT`, `DO UPDATE`, `UPDATE`, `DELETE` and `REVOKE`, is reported as unchecked, and so is a statement that doesn't fit the schema. The checker can't know what such a statement did, so it goes by its words. If they could alter a table or an index, then the columns, indexes and constraints that they name are *in doubt* from then on. A later step is unchecked too if something in doubt makes it look less risky than it may be, such as loosening a type that may have changed, or `SET NOT NULL` on a column that may allow nulls again. Other steps are judged as usual.
 
+Outside quotes and comments, a backslash that begins a line, after any spaces, begins a psql command. That runs to the end of the line, whatever quotes or semicolons it holds, and its statement ends there and is unchecked. So an unfinished `SELECT` and the `\gexec` below it are one statement.
+
 A table or a column that a foreign key names, and that the checker lacks at that point, may exist, as when the migrations began after the database did. So dropping it with `IF EXISTS` is unchecked, and so is `CREATE TABLE IF NOT EXISTS` of it.
 
 ## Rollbacks
@@ -130,6 +133,7 @@ Each of these can let a risky release pass.
 - **A check that only sometimes refuses a row passes,** such as `CHECK (a IS NOT NULL OR b IS NOT NULL) NOT VALID`. So does a step that will merely fail on old rows, such as `SET NOT NULL` on a small table's new column that got its default later.
 - **Only the statements described above raise doubts.** A call of a function that's defined elsewhere raises none, and nor does `search_path` when two schemas have the table. `CREATE TABLE IF NOT EXISTS` is taken to make a new table, even if one was given that name at run time, unless the row counts or a foreign key name it.
 - **A foreign key's target isn't checked.** Keys to tables like `auth.users` are common, so a statement with a key to a table or a column that the checker lacks is judged as if that were there.
+- **A psql command is known only by its words.** What `\i` reads or `\gexec` runs raises no doubt about a table that the statement doesn't name, and SQL on a command's own line is accepted with it.
 - **An insert's triggers aren't looked at,** and nor are its table's rules or the functions that its defaults and casts call. Seed rows pass even if one of those changes other rows.
 - **A lock ends with its file.** If your tool runs a whole release in one transaction, a `VALIDATE CONSTRAINT` in the next file blocks writes with no warning.
 - **Sign-offs and explanations are taken on trust.** `unchecked` accepts whatever the statement does, even a drop, and a wrong explanation gives a wrong schema.
@@ -143,9 +147,9 @@ This one can only stop a check:
 The proofs are about runs that finish, and take the parser's reading of a statement as given. They're also about *the model*, which is the checker's picture of the schema, and not about your database. So they don't protect a table that the model lacks, or wrongly takes to be new.
 
 Proved:
-- **No text is lost.** A file's tokens are all of its text but spaces and comments. Its statements are exactly those tokens that are outside a rollback, cut at semicolons and markers. All that's kept of a rollback is a statement with a quote or a comment that counts as never closed. Where a quote ends, and which comments are markers, is only tested. So is the rule that a rollback's quote or comment can't hide an up marker.
+- **No text is lost.** A file's tokens are all of its text but spaces and comments. Its statements are exactly those tokens that are outside a rollback, cut at semicolons and markers, and after psql commands. All that's kept of a rollback is a statement with a quote or a comment that counts as never closed. Where a quote or a command ends, which backslashes begin commands, and which comments are markers, is only tested. So is the rule that a rollback's quote or comment can't hide an up marker.
 - **Every statement gets a verdict.** One that the parser refuses is unchecked. The files are divided at `--from` with none left out, and a check exits with 0 only if each of the release's statements is safe or accepted.
-- **A risky or unchecked statement is accepted just if its sign-off names all that the checker found wrong with it.** The verdicts and findings are those that the release would get unsigned, so an unchecked statement never becomes safe. No sign-off is kept for a statement with a quote or a comment that's never closed. Reading a sign-off, and finding the statement that it belongs to, is only tested.
+- **A risky or unchecked statement is accepted just if its sign-off names all that the checker found wrong with it.** The verdicts and findings are those that the release would get unsigned, so an unchecked statement never becomes safe. No sign-off is kept for a statement with a quote or a comment that's never closed, or with a backslash outside quotes, comments and commands. Reading a sign-off, and finding the statement that it belongs to, is only tested.
 - **Explanations replace only deployed statements that are unchecked without them,** and never one with a quote or a comment that's never closed. The others all stay, in order. Which statement a row picks, and what it puts there, is only tested.
 - **Each statement meets the model that the earlier ones left.** The deployed ones start from an empty model. The release starts from the one that they left, with every table, column and index marked as deployed. A statement that doesn't fit is never partly applied.
 - **A verdict leaves out no risk that was found.** A statement that fits the model has a finding for each risky change that the checker sees in it, and no others. On a deployed table, a blocking operation counts as blocking unless the table was counted as small.
@@ -168,6 +172,7 @@ Only tested:
 - Reading the CSVs, what the parser makes of a statement, and that it refuses one that's never closed.
 - That a statement which changes or removes rows, or takes a right away, is never read as a comment, a grant or a seed row. This is tried with such SQL put at every place in each form.
 - Which comments are sign-offs, which are refused, and which statement each one covers. This is compared with a plain model on generated files.
+- That a psql command's statement is unchecked, and that its sign-off never accepts the next line. This is tried with generated text around a backslash.
 - That a sign-off adds its line to the report and changes only the totals. This is tried on generated releases.
 - That an explained history is what it would be if the files held that SQL. This is tried on generated histories, and refusing a row on examples.
 - That what a rollback would do changes nothing in the report. This is tried on generated migrations.

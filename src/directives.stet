@@ -45,7 +45,7 @@ pub fn find_directives(contents: Str) -> List<Directive> {
       statements_begun += 1
     }
 
-    is_in_statement = not token.ends_statement()
+    is_in_statement = not token.ends_statement() and token.kind is not :command
   }
 }
 

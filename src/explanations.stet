@@ -81,9 +81,9 @@ fn only_gap(gaps: Map<Place, List<Size>>, place: Place) -> Size {
 }
 
 fn replacement_for(source: Source, sql: Str) -> List<Source> {
-  if source.is_unclosed() { fail never_closed("the statement") }
+  if source.is_unclosed { fail never_closed("the statement") }
   statements = lexer.split_statements(source.file, sql)
-  if statements.any(each => each.is_unclosed()) { fail never_closed("the row's SQL") }
+  if statements.any(each => each.is_unclosed) { fail never_closed("the row's SQL") }
   statements.map(each => Source { ..each, line: source.line })
 }
 
@@ -116,7 +116,7 @@ spec fn are_for_gaps(replacements: Replacements, history: [Judged]) -> Bool {
   every at, _ in replacements {
     0 <= at < history.size
       and history[at].verdict is :unchecked(_)
-      and not history[at].source.is_unclosed()
+      and not history[at].source.is_unclosed
   }
 }
 

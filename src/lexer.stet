@@ -12,6 +12,8 @@ pub type TokenKind =
   | string
   | operator
   | punctuation
+  | command          // One of psql's, such as `\gexec`. It begins its line, and takes all of it.
+  | backslash        // Any other that's outside quotes and comments.
   | marker(Section)  // A comment such as `-- +goose Down`, which begins a section.
   | unclosed         // A quote or a comment that counts as never closed. It takes the rest.
 
@@ -26,10 +28,17 @@ fn Token.next_section(self, section: Section) -> Section {
 }
 
 // One statement as it was written, without its semicolon or the comments around it.
-pub data Source { file: Text, line: Int, sql: Text, opens_file: Bool, section: Section = :up }
+pub data Source {
+  file: Text,
+  line: Int,
+  sql: Text,
+  opens_file: Bool,
+  section: Section = :up,
+  is_unclosed: Bool = false,    // whether it has a quote or a comment that counts as never closed
+  has_backslash: Bool = false,  // one that's outside quotes, comments and commands
+}
 
-// A quote or a comment that counts as never closed may hide other statements.
-pub fn Source.is_unclosed(self) -> Bool { tokenize(@sql, @section).last()?.kind == :unclosed }
+pub fn Source.may_hide_others(self) -> Bool { @is_unclosed or @has_backslash }
 
 const digits = ascii_set("0123456789")
 const spaces = ascii_set(" \t\r\n\u{c}")
@@ -76,16 +85,18 @@ pub fn split_statements(file: Str, contents: Str) -> List<Source> {
     section = first.next_section(section)
     next = next_token(edit input, section)
     if first.ends_statement() { continue }
-    var last = first
+    var last = first, has_backslash = first.kind is :backslash
     spec var size = 1
-    while next is some(token) and not token.ends_statement() {
+    while last.kind is not :command and next is some(token) and not token.ends_statement() {
       invariant 1 <= size <= ahead.size
         and ahead[size..] == with_next(next, input, section)
         and ahead[size - 1] == last
-      invariant 1 + statement_size(ahead[1..]) == size + statement_size(ahead[size..])
+      invariant 1 + size_after(first, ahead[1..]) == size + size_after(last, ahead[size..])
+      invariant has_backslash == any each in ahead[..size] { each.kind is :backslash }
 
       spec size += 1
       last = token
+      if token.kind is :backslash { has_backslash = true }
       next = next_token(edit input, section)
     }
 
@@ -98,6 +109,8 @@ pub fn split_statements(file: Str, contents: Str) -> List<Source> {
       sql: text[first.start..last.end()],
       opens_file: sources.is_empty(),
       section,
+      is_unclosed: last.kind is :unclosed,
+      has_backslash,
     })
   }
 
@@ -213,6 +226,13 @@ fn read_token(edit input: scan.Scanner) -> TokenKind? {
   }
 
   if dollar_tag(input.rest) is some(tag) { return read_dollar_quote(edit input, tag) }
+
+  start = input.offset()
+  if input.eat("\\") {
+    if not begins_line(input.text, start) { return :backslash }
+    _ = rest_of_line(edit input)
+    return :command
+  }
 
   if input.eat("::") { return :punctuation }
   if not input.eat_while(digits).is_empty() {

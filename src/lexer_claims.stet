@@ -105,7 +105,7 @@ spec fn statements_in(tokens: [Token], section: Section) -> [[Token]] {
   first = tokens.first() else return []
   if first.kind is :marker(begun) { return statements_in(tokens[1..], begun) }
   if first.text == ";" { return statements_in(tokens[1..], section) }
-  size = 1 + statement_size(tokens[1..])
+  size = 1 + size_after(first, tokens[1..])
   later = statements_in(tokens[size..], section)
   if section is :up or tokens[size - 1].kind is :unclosed {
     [tokens[..size]] + later
@@ -114,19 +114,24 @@ spec fn statements_in(tokens: [Token], section: Section) -> [[Token]] {
   }
 }
 
-spec fn statement_size(tokens: [Token]) -> Int {
+// How many of these tokens are in the statement of the one before them.
+spec fn size_after(previous: Token, tokens: [Token]) -> Int {
   claim 0 <= result <= tokens.size
 
   first = tokens.first() else return 0
-  if first.kind is :marker(_) or first.text == ";" { 0 } else { 1 + statement_size(tokens[1..]) }
+  if previous.kind is :command or first.kind is :marker(_) or first.text == ";" { return 0 }
+  1 + size_after(first, tokens[1..])
 }
 
-// Says that the source is all of the text from the statement's first token to its last.
+// Says that the source is all of the text from the statement's first token to its last, and knows
+// whether one of those may hide other statements.
 spec fn spells(source: Source, statement: [Token], text: Str) -> Bool {
   statement.first() is some(first)
     and statement.last() is some(last)
     and first.start <= last.start + last.text.size <= text.size
     and source.sql.bytes == text.bytes[first.start..last.start + last.text.size]
+    and source.is_unclosed == (last.kind is :unclosed)
+    and source.has_backslash == any token in statement { token.kind is :backslash }
 }
 
 spec fn spell_all(sources: [Source], statements: [[Token]], text: Str) -> Bool {
@@ -171,7 +176,7 @@ pub proof fn statements_are_what_runs(tokens: [Token], section: Section) {
   } else if first.text == ";" {
     statements_are_what_runs(tokens[1..], section)
   } else {
-    size = 1 + statement_size(tokens[1..])
+    size = 1 + size_after(first, tokens[1..])
     statements_are_what_runs(tokens[size..], section)
   }
 }

@@ -49,10 +49,10 @@ pub fn undoes_transaction(sql: Str) -> Bool {
 
 fn has_any(words: [Str], wanted: [Str]) -> Bool { wanted.any(word => words.has(word)) }
 
-// These don't run the SQL in their strings, but a quote that's never closed may hide a statement.
+// These don't run the SQL in their strings, but a statement that one of them hides may.
 fn only_holds_text(first_word: Str, source: Source) -> Bool {
   first_word is "insert" | "update" | "delete" | "copy" | "comment" | "grant" | "revoke"
-    and not source.is_unclosed()
+    and not source.may_hide_others()
 }
 
 // What can follow a DROP that leaves its table in place.

@@ -76,6 +76,7 @@ test "every statement outside a rollback gets a verdict, and no other does" (
             sql: sample.sql,
             opens_file: expected.is_empty(),
             section: if is_rollback { :rollback } else { :up },
+            is_unclosed,
           })
         }
 
@@ -144,8 +145,15 @@ test "what's never closed is unchecked even in a rollback" {
   unclosed = "{start}\n-- +goose Up\ntruncate big;"
   file = "\n-- +goose Down\ndrop table small;\n{unclosed}"
   expect verdicts(file) == "unchecked"
-  expect review_of(file).release[0].source
-    == Source { file: "new.sql", line: 4, sql: unclosed, opens_file: true, section: :rollback }
+  expect review_of(file).release[0].source == Source {
+    file: "new.sql",
+    line: 4,
+    sql: unclosed,
+    opens_file: true,
+    section: :rollback,
+    is_unclosed: true,
+  }
+
   expect review_of("", file).deployed.count(judged => judged.verdict is :unchecked(_)) == 1
   expect verdicts("drop table if exists small", file) == "loses breaks"
 }

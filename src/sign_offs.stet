@@ -21,16 +21,16 @@ data Refused { problem: Text }
 pub fn read(release: [Migration]) -> SignOffs {
   // Each belongs to a statement of the release, and never to one that may hide others.
   claim if succeeds {
-    are_on_closed(result, release.flat_map(each => each.statements))
+    are_on_single(result, release.flat_map(each => each.statements))
   }
 
   var found = SignOffs(), earlier_statements = 0
   for done, migration in release {
     invariant earlier_statements == release[..done].flat_map(each => each.statements).size
-    invariant are_on_closed(found, release[..done].flat_map(each => each.statements))
+    invariant are_on_single(found, release[..done].flat_map(each => each.statements))
 
     for directive in migration.directives {
-      invariant are_on_closed(found, release[..done + 1].flat_map(each => each.statements))
+      invariant are_on_single(found, release[..done + 1].flat_map(each => each.statements))
 
       {
         sign_off = parse(directive.text)
@@ -49,8 +49,8 @@ pub fn read(release: [Migration]) -> SignOffs {
   found
 }
 
-spec fn are_on_closed(sign_offs: SignOffs, sources: [Source]) -> Bool {
-  every at, _ in sign_offs { 0 <= at < sources.size and not sources[at].is_unclosed() }
+spec fn are_on_single(sign_offs: SignOffs, sources: [Source]) -> Bool {
+  every at, _ in sign_offs { 0 <= at < sources.size and not sources[at].may_hide_others() }
 }
 
 fn parse(text: Str) -> SignOff {
@@ -79,9 +79,17 @@ fn parse_concern(word: Str) -> Concern {
 // Returns the position in its file of the statement that a sign-off covers.
 fn covered_by(directive: Directive, migration: Migration) -> Size {
   problem = match directive.placement {
-    :above(at) if not migration.statements[at].is_unclosed() => return at
-    :above(_) => "the next statement has a quote or a comment that's never closed, so it may hide "
-      + "others and can't be signed off"
+    :above(at) => {
+      statement = migration.statements[at]
+      if not statement.may_hide_others() { return at }
+      cover = if statement.is_unclosed {
+        "a quote or a comment that's never closed"
+      } else {
+        "a backslash that doesn't begin its line"
+      }
+
+      "the next statement has {cover}, so it may hide others and can't be signed off"
+    }
     :mid_line => "a sign-off has to be alone on its line"
     :in_statement => "a sign-off can't be inside a statement. Is a semicolon missing?"
     :dangling => "this sign-off has no statement before the next down marker or the file's end"
