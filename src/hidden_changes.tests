@@ -1,5 +1,6 @@
-// Hides some of a history's statements in DO blocks, adds others that are rolled back, and expects
-// that to hide no warning. The same history in plain sight says what the warnings should be.
+// Hides some of a history's statements in DO blocks or in helpers, adds others that are rolled
+// back, and expects that to hide no warning. The same history in plain sight says what they should
+// be.
 import ./fixtures { summary }
 import ./lexer { split_statements }
 import ./policy { Policy }
@@ -61,33 +62,40 @@ fn all_moves() -> List<Text> {
     + other_moves.map(sql => "{sql}")
 }
 
-type Disguise = plain | hidden | rolled_back
+type Disguise = plain | hidden | rolled_back | called
 type Step { move: u8, disguise: Disguise }
 type History = List<Step> where it.size <= 6
 
 // The same statements, as the database runs them and as the checker gets them.
-type Migration { plain: Text = "", disguised: Text = "" }
+// The helpers that it calls are defined before any table is.
+type Migration { plain: Text = "", disguised: Text = "", helpers: Text = "" }
 
 fn Migration.add(edit self, sql: Str, disguise: Disguise) {
   if disguise is not :rolled_back { @plain += "{sql};" }
+  helper = "helper_{moves.find(sql) else panic("it's one of the moves")}()"
+  if disguise is :called {
+    @helpers += "create procedure {helper} as $$ begin {sql}; end $$;"
+  }
+
   @disguised += match disguise {
     :plain => "{sql};"
     :hidden => "do $$ begin {sql}; end $$;"
     :rolled_back => "commit; begin; {sql}; rollback;"
+    :called => "call {helper};"
   }
 }
 
-fn verdicts_of(deployed: Str, release: Str) -> List<Verdict> {
+fn verdicts_of(deployed: Str, release: Str, helpers: Str = "") -> List<Verdict> {
   outcome = review.check_release(
-    split_statements("1", start + deployed),
+    split_statements("1", helpers + start + deployed),
     split_statements("2", release),
     Policy {},
   )
   outcome.release.map(judged => judged.verdict)
 }
 
-fn last_verdict(deployed: Str, release: Str) -> Verdict {
-  verdicts_of(deployed, release).last() else panic("the release has a statement")
+fn last_verdict(deployed: Str, release: Str, helpers: Str = "") -> Verdict {
+  verdicts_of(deployed, release, helpers).last() else panic("the release has a statement")
 }
 
 // Leaves out the steps that the database would refuse.
@@ -106,7 +114,8 @@ fn expect_no_warning_lost(deployed: Migration, release: Migration) {
   for sql in moves {
     owed = last_verdict(deployed.plain, release.plain + sql)
     if owed is not :risky(_) { continue }
-    given = last_verdict(deployed.disguised, release.disguised + sql)
+    given =
+      last_verdict(deployed.disguised, release.disguised + sql, deployed.helpers + release.helpers)
     if given is :unchecked(_) { continue }
     lost = summary(owed).words().filter(warning => not summary(given).contains(warning))
     expect lost.map(each => "{deployed.disguised} | {release.disguised} {sql}: {each}") == []
@@ -115,7 +124,7 @@ fn expect_no_warning_lost(deployed: Migration, release: Migration) {
 
 test "hiding any one change hides no warning" {
   set_time_limit(120s)
-  disguise = each(Disguise.hidden, Disguise.rolled_back)
+  disguise = each(Disguise.hidden, Disguise.rolled_back, Disguise.called)
   for move in 0..moves.size {
     hidden = migration_of([Step { move: u8(move), disguise }], "")
     expect_no_warning_lost(hidden, Migration {})
