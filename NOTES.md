@@ -48,6 +48,7 @@
 - A table or a column that a foreign key named while the model lacked it may exist from then on, even if `IF NOT EXISTS` skipped that key. That goes by its full name, so a key to `auth.users` says nothing of `users`. If `IF NOT EXISTS` makes it after all, it's in doubt.
 - `DROP … IF EXISTS` and `CREATE TABLE IF NOT EXISTS` are also unchecked if the model or a foreign key has the name in another schema, once an unchecked statement has mentioned `search_path` or may have renamed a schema. After an `EXECUTE` that may make a table, so is `DROP TABLE IF EXISTS` of any name that the model lacks. The same goes for indexes after an `EXECUTE` that may make or rename one, or a `ROLLBACK`, whose transaction's statements count as unchecked ones from then on.
 - An unchecked statement puts things in doubt if it has `ALTER`, `CREATE` or `DROP`, and `TABLE` or `INDEX`, even in a string, unless it's an `INSERT`, `UPDATE`, `DELETE`, `COPY`, `COMMENT`, `GRANT` or `REVOKE` that can't hide another statement. If it renames anything, or drops what could be a table, all of each table that it names is in doubt.
+- A function or a procedure is named wherever the first word of its name is, in any schema, and even in a string or a `DROP FUNCTION`. All of its earlier definitions count, under any name that it's been given, and so do the helpers that they name. One whose name has no ASCII letter or digit is taken to be named by every unchecked statement.
 - Every table so far is put in doubt by an `EXECUTE` that may alter or drop one or build an index, by renaming a schema, by `ROLLBACK`, and by dropping with `CASCADE` something that tables use, such as a type or a function.
 - After an unchecked statement in the release that may rename a table, every step on the table with the new name is unchecked, since its size and its age are unknown. Comments, grants and seed rows depend on neither, so they still pass.
 - A doubt follows its column, index or constraint through renames, and lasts until that's dropped, or the statement that raised it is explained. What's added later is in doubt only if its name may already be taken: it has `IF NOT EXISTS` and a name that such a statement mentions, or it has no name and reads a column that's in doubt.

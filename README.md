@@ -110,6 +110,8 @@ These three forms are safe whatever the table's size, so they need no sign-off a
 
 Anything else, including `INSERT … SELECT`, `DO UPDATE`, `UPDATE`, `DELETE` and `REVOKE`, is reported as unchecked, and so is a statement that doesn't fit the schema. The checker can't know what such a statement did, so it goes by its words. If they could alter a table or an index, then the columns, indexes and constraints that they name are *in doubt* from then on. A later step is unchecked too if something in doubt makes it look less risky than it may be, such as loosening a type that may have changed, or `SET NOT NULL` on a column that may allow nulls again. Other steps are judged as usual.
 
+An unchecked statement that names a function or a procedure which an earlier statement defines also raises the doubts that the definition would raise in its place.
+
 Outside quotes and comments, a backslash that begins a line, after any spaces, begins a psql command. That runs to the end of the line, whatever quotes or semicolons it holds, and its statement ends there and is unchecked. So an unfinished `SELECT` and the `\gexec` below it are one statement.
 
 A table or a column that a foreign key names, and that the checker lacks at that point, may exist, as when the migrations began after the database did. So dropping it with `IF EXISTS` is unchecked, and so is `CREATE TABLE IF NOT EXISTS` of it.
@@ -131,7 +133,7 @@ A rollback runs from a down marker to the next up marker or the end of its file.
 Each of these can let a risky release pass.
 - **No other rollbacks are recognized.** A `-- down` section or a file named `2_down.sql` is judged as if it ran, since `5_scale_down.sql` must be judged. Once it's deployed, a later `DROP TABLE IF EXISTS` may seem to have nothing to drop.
 - **A check that only sometimes refuses a row passes,** such as `CHECK (a IS NOT NULL OR b IS NOT NULL) NOT VALID`. So does a step that will merely fail on old rows, such as `SET NOT NULL` on a small table's new column that got its default later.
-- **Only the statements described above raise doubts.** A call of a function that's defined elsewhere raises none, and nor does `search_path` when two schemas have the table. `CREATE TABLE IF NOT EXISTS` is taken to make a new table, even if one was given that name at run time, unless the row counts or a foreign key name it.
+- **Only the statements described above raise doubts.** A call of a function that's defined elsewhere raises none, and nor does `search_path` when two schemas have the table. A function counts as defined elsewhere once its definition is explained. `CREATE TABLE IF NOT EXISTS` is taken to make a new table, even if one was given that name at run time, unless the row counts or a foreign key name it.
 - **A foreign key's target isn't checked.** Keys to tables like `auth.users` are common, so a statement with a key to a table or a column that the checker lacks is judged as if that were there.
 - **A psql command is known only by its words.** What `\i` reads or `\gexec` runs raises no doubt about a table that the statement doesn't name, and SQL on a command's own line is accepted with it.
 - **An insert's triggers aren't looked at,** and nor are its table's rules or the functions that its defaults and casts call. Seed rows pass even if one of those changes other rows.
@@ -181,7 +183,7 @@ Only tested:
 - The names that PostgreSQL makes up for keys, checks and indexes.
 - Blocking and required columns in an `ALTER TABLE` with several actions, and the other rules for constraints, foreign keys, dropped indexes and transactions.
 - That rewriting a new table's key draws just the warnings about other tables that a deployed one would. This is tried on generated releases, with some steps hidden or rolled back.
-- What an unchecked statement puts in doubt. Generated histories have some statements hidden in `DO` blocks and some rolled back, and have to lose no warning that they draw in plain sight.
+- What an unchecked statement puts in doubt. Generated histories have some statements hidden in `DO` blocks or in procedures, and some rolled back, and have to lose no warning that they draw in plain sight.
 - That a table or a column which only a foreign key names isn't taken to be absent. This is tried with a key in each place where one can be written.
 - That the advised SQL draws no blocking warning from the checker itself.
 - The whole report, the exit codes 1 and 2, and a history of 5,000 tables with an insert of a million rows, also with every gap explained and every step signed off.

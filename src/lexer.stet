@@ -64,6 +64,13 @@ pub fn tokenize(sql: Str, first_section: Section = :up) -> List<Token> {
   }
 }
 
+// Reads no further than `count` tokens.
+pub fn first_tokens(sql: Str, count: Int) -> List<Token> {
+  var input = scan.new(sql), tokens = List<Token>()
+  while tokens.size < count and next_token(edit input, :up) is some(token) { tokens.push(token) }
+  tokens
+}
+
 // Leaves out the statements in a rollback, so that nothing later can judge or count them.
 pub fn split_statements(file: Str, contents: Str) -> List<Source> {
   claim {

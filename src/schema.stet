@@ -6,6 +6,7 @@ import ./changes {
 }
 import ./domains { Domains }
 import ./harms { any_destructive, blocks_referrer, is_harmful, keeps_tables, needs_warning }
+import ./helpers { Helpers }
 import ./lexer { Source }
 import ./names { Name }
 import ./policy { Policy }
@@ -20,6 +21,7 @@ pub type Schema {
   unseen: Unseen = Unseen(),
   redefined: Unseen = Unseen(),  // just the names in unchecked statements that may change a table
   domains: Domains = Domains(),
+  helpers: Helpers = Helpers(),
   // the tables that foreign keys named while the model lacked them, with the columns that they
   // named
   implied_tables: Map<Name, Set<Text>> = Map(),
@@ -51,6 +53,8 @@ pub fn Schema.note_unchecked(edit self, source: Source) {
 
   @holds_lock = true
   @doubt(source)
+  for reach in @helpers.named_in(source.sql) { @doubt_tables(reach) }
+  @helpers.add_from(source)
   if not undoes_transaction(source.sql) { return }
 
   for undone in replace(edit @uncommitted, []) { @doubt(undone) }
@@ -74,6 +78,12 @@ fn Schema.doubt(edit self, source: Source) {
     @may_lack_tables = true
     if reach.is_unbounded { @may_lack_keys = true }
   }
+
+  @doubt_tables(reach)
+}
+
+fn Schema.doubt_tables(edit self, reach: Reach) {
+  claim every name: Name { @origin_of(name) == (old self).origin_of(name) }
 
   live_may_refer = reach.mentions("references")
     and @tables.any((_, table) => table.origin is :live(_) and reach.may_involve(table.local_name))
