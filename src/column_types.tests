@@ -49,3 +49,64 @@ test "a type prints as SQL" {
   )
   expect "{read_type(sql)}" == sql
 }
+
+// Spellings, with the type that PostgreSQL's catalog has for each.
+const catalog: [(Str, Str)] = [
+  ("text", "text"),
+  (`"text"`, "text"),
+  ("varchar", "varchar"),
+  (`"varchar"`, "varchar"),
+  ("character varying", "varchar"),
+  ("CHAR VARYING", "varchar"),
+  ("char", "bpchar(1)"),
+  ("character", "bpchar(1)"),
+  ("bpchar", "bpchar"),
+  (`"char"`, "char"),
+  ("bit", "bit(1)"),
+  (`"bit"`, "bit"),
+  ("int", "int4"),
+  (`"int4"`, "int4"),
+  ("integer", "int4"),
+  ("bigint", "int8"),
+  ("decimal", "numeric"),
+  ("numeric", "numeric"),
+  (`"numeric"`, "numeric"),
+  ("real", "float4"),
+  ("float", "float8"),
+  ("double precision", "float8"),
+  ("timestamp", "timestamp"),
+  (`"timestamp"`, "timestamp"),
+  ("timestamp with time zone", "timestamptz"),
+  ("timestamptz", "timestamptz"),
+]
+
+// Only a lone text or varchar is stored just as the other is. An array holds its element's type.
+fn stored_as(in_catalog: Str, suffix: Str) -> Text {
+  if in_catalog == "varchar" and suffix == "" { "text" } else { "{in_catalog}{suffix}" }
+}
+
+test "a change leaves the rows alone just if PostgreSQL stores both types alike" {
+  suffix = each("", "[]")
+  for (before, was) in catalog {
+    for (after, becomes) in catalog {
+      is_alike = stored_as(was, suffix) == stored_as(becomes, suffix)
+      is_relaxed = change(before + suffix, after + suffix) is :relaxed
+      expect (before, after, is_relaxed) == (before, after, is_alike)
+    }
+  }
+}
+
+test "a type is printed as one that PostgreSQL stores alike" {
+  ((sql, in_catalog), suffix) = (each(catalog), each("", "[]"))
+  printed = "{read_type(sql + suffix)}"
+  expect catalog.any(
+    ((spelling, other)) => spelling + suffix == printed
+      and stored_as(other, suffix) == stored_as(in_catalog, suffix)
+  )
+}
+
+test "text[] and varchar[] hold the same values, but char and \"char\" can't be compared" {
+  expect change("varchar[]", "text[]") == :widened and change("text[]", "varchar[]") == :widened
+  expect change("char", `"char"`) == :unknown and change(`"char"`, "char") == :unknown
+  expect change("text[]", each("varchar(5)[]", "text")) == :unknown
+}
