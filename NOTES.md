@@ -43,7 +43,7 @@
 - A comment, a grant or a seed row is safe even if its table or column is in doubt. Seed rows don't add to a table's row count.
 - A seed row's number may have a sign, a point and an exponent. An insert is unchecked if its rows differ in length, don't match the columns that it lists, or have more values than the table has columns.
 - An unchecked statement counts as taking a lock. A lock is taken to last until `COMMIT`, a `CONCURRENTLY` statement or the end of the file. `CONCURRENTLY` after `BEGIN` is unchecked, and so is `ROLLBACK`.
-- A default that calls a function which the checker doesn't know is taken to be volatile. A `USING` that's more than a cast, or a change between types that it can't compare, is taken to lose data.
+- A default that calls a function which the checker doesn't know is taken to be volatile. A `USING` that's more than a cast, or a change between types that it can't compare, is taken to lose data. It can't compare `char` with `"char"`, or `bit` with `"bit"`.
 - `DROP … IF EXISTS` and `CREATE TABLE IF NOT EXISTS` are unchecked if the model lacks the name, but the row counts or an unchecked statement mention it, or it's one that PostgreSQL may have made up for such a statement's key or index, or its table may have been replaced. `ALTER TABLE IF EXISTS` on an unknown table is always unchecked.
 - A table or a column that a foreign key named while the model lacked it may exist from then on, even if `IF NOT EXISTS` skipped that key. That goes by its full name, so a key to `auth.users` says nothing of `users`. If `IF NOT EXISTS` makes it after all, it's in doubt.
 - `DROP … IF EXISTS` and `CREATE TABLE IF NOT EXISTS` are also unchecked if the model or a foreign key has the name in another schema, once an unchecked statement has mentioned `search_path` or may have renamed a schema. After an `EXECUTE` that may make a table, so is `DROP TABLE IF EXISTS` of any name that the model lacks. The same goes for indexes after an `EXECUTE` that may make or rename one, or a `ROLLBACK`, whose transaction's statements count as unchecked ones from then on.

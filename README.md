@@ -90,7 +90,7 @@ It copies them because a shell or `sort -V` would put `V1.1__b.sql` before `V1__
 | Blocks by default | What it is |
 |-|-|
 | `add_computed_column` | a new column that's serial or generated, or has a volatile default |
-| `rewrite_type` | any change of type other than loosening a `varchar` or a `numeric` |
+| `rewrite_type` | any change of type other than loosening a `varchar` or a `numeric`. That includes `varchar[]` to `text[]` and back, though those keep every value |
 | `relax_type_with_recheck` | loosening a column that a check uses, or an index with an expression or a `WHERE`. Also an indexed column that has a `COLLATE` |
 | `set_not_null` | without a valid `CHECK (… IS NOT NULL)` |
 | `create_index`, `add_unique` | without `CONCURRENTLY` or `USING INDEX`. Primary keys count as unique |
@@ -180,6 +180,7 @@ Only tested:
 - That what a rollback would do changes nothing in the report. This is tried on generated migrations.
 - The rest of what a statement does to the model, and that a harmless one passes. For tables, columns and building indexes, this is compared with a plain model on generated histories.
 - Which columns a check makes required. Generated checks on one column are compared with SQL's logic.
+- Which spellings name the same type. Pairs of them are compared with a list of the types in PostgreSQL's catalog.
 - The names that PostgreSQL makes up for keys, checks and indexes.
 - Blocking and required columns in an `ALTER TABLE` with several actions, and the other rules for constraints, foreign keys, dropped indexes and transactions.
 - That rewriting a new table's key draws just the warnings about other tables that a deployed one would. This is tried on generated releases, with some steps hidden or rolled back.

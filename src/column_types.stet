@@ -18,6 +18,7 @@ pub type ColumnType =
   | real
   | double
   | text(u32?)
+  | text_array(is_varchar: Bool)  // An array holds its element's type, so the two differ here.
   | other(Text)  // The checker knows nothing of this type's values, only how it's spelled.
 
 pub ColumnType is Shown {
@@ -30,6 +31,7 @@ pub ColumnType is Shown {
       :double => "double precision"
       :text(some(limit)) => "varchar({limit})"
       :text(none) => "text"
+      :text_array(is_varchar) => if is_varchar { "varchar[]" } else { "text[]" }
       :other(spelling) => spelling
     }
   }
@@ -66,6 +68,7 @@ pub fn conversion(before: ColumnType, after: ColumnType) -> Conversion {
     (:text(some(a)), :text(some(b))) if a <= b => :relaxed
     (:numeric(_), :numeric(none)) | (:text(_), :text(none)) => :relaxed
     (:numeric(_), :numeric(_)) | (:numeric(_), :integer(_)) | (:text(_), :text(_)) => :narrowed
+    (:text_array(a), :text_array(b)) if a != b => :widened
     (:real, :double) => :widened
     (:double, :real) => :narrowed
     else => if before == after { :relaxed } else { :unknown }
@@ -87,6 +90,7 @@ type Value =
   | decimal(Digits)
   | float(needs_double: Bool)
   | characters(count: Size)
+  | strings
   | opaque(type_name: Text)
 
 pub spec fn has_room_for(after: ColumnType, before: ColumnType) -> Bool {
@@ -106,6 +110,7 @@ spec fn holds(column_type: ColumnType, value: Value) -> Bool {
     (:numeric(none), :decimal(_)) | (:double, :float(_)) | (:text(none), :characters(_)) => true
     (:real, :float(needs_double)) => not needs_double
     (:text(some(limit)), :characters(count)) => count <= limit
+    (:text_array(_), :strings) => true
     (:other(name), :opaque(type_name)) => name == type_name
     else => false
   }
@@ -122,8 +127,15 @@ pub fn parse_type(edit tokens: Tokens) -> ColumnType { parse_named_type(edit tok
 
 // Also returns the name that PostgreSQL's catalog has for the type.
 pub fn parse_named_type(edit tokens: Tokens) -> (ColumnType, Text) {
+  // These keywords stand for char(1) and bit(1). In quotes they name other types.
+  needs_quotes = tokens.is_at(`"char"`) or tokens.is_at(`"bit"`)
   written = tokens.name()
-  var name = "{written}"
+  var name = if needs_quotes and written.space == "public" {
+    "\"{written.local}\""
+  } else {
+    "{written}"
+  }
+
   for word in ["precision", "varying"] {
     if tokens.eat(word) { name += " {word}" }
   }
@@ -140,8 +152,12 @@ pub fn parse_named_type(edit tokens: Tokens) -> (ColumnType, Text) {
   }
 
   base = named_type(name, sizes)
-  column_type: ColumnType = if tokens.eat("[ ]") { :other("{base}[]") } else { base }
+  column_type = if tokens.eat("[ ]") { array_of(base, usual_name(name)) } else { base }
   (column_type, catalog_name(usual_name(name)) else written.local)
+}
+
+fn array_of(element: ColumnType, usual: Str) -> ColumnType {
+  if element is :text(none) { :text_array(usual == "varchar") } else { :other("{element}[]") }
 }
 
 fn named_type(name: Str, sizes: [u32]) -> ColumnType {
