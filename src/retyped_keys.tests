@@ -1,0 +1,82 @@
+// Draws statements that change several of a small table's types at once, and compares the warnings
+// about large tables with a plain model of the foreign keys that PostgreSQL checks again.
+import ./fixtures { review_of, verdicts }
+import ./review { Verdict }
+
+const plans = """
+  create table plans (code varchar(5) primary key, name varchar(5) unique, note varchar(5));
+  alter table big add code varchar(5) references plans;
+  alter table uncounted add name varchar(5) references plans (name);
+  alter table small add code varchar(5) references plans;
+  """
+
+// `referrer` is the large table whose key refers to the column.
+table Column | referrer: Str? {
+  code       | "big"
+  name       | "uncounted"
+  note       | none
+}
+
+table Retype | sql: Str                    | rewrites: Bool {
+  same       | "varchar(5)"                | false
+  looser     | "varchar(9)"                | false
+  shorter    | "varchar(2)"                | true
+  computed   | "varchar(9) using lower(@)" | true
+}
+
+type Retypes = List<(Column, Retype)> where 1 <= it.size <= 4
+
+// PostgreSQL changes a column's type at most once in a statement.
+fn statement_of(retypes: Map<Column, Retype>) -> Text {
+  actions = retypes.map((column, to) => "alter @ type {to.sql}".replace("@", column.name))
+  "alter table plans add extra int, {actions.join(", ")}"
+}
+
+fn last_verdict(steps: Str, is_new: Bool) -> Verdict {
+  outcome = if is_new { review_of(plans + steps) } else { review_of(steps, plans) }
+  outcome.release.last()?.verdict else panic("the release has a statement")
+}
+
+fn rechecked(verdict: Verdict) -> List<Text> {
+  :risky(findings) = verdict else return []
+  findings
+    .filter(finding => finding.effect.change is :foreign_key_rechecked(_))
+    .map(finding => finding.effect.table.local)
+}
+
+test "a key is checked again just if its column's type changes and any change rewrites" (
+  drawn: Retypes,
+  is_new: Bool,
+) {
+  retypes = Map.of_pairs(drawn)
+  rewrites = retypes.any((_, to) => to.rewrites)
+  owed = retypes.keys().filter_map(column => if rewrites { column.referrer } else { none })
+  expect rechecked(last_verdict(statement_of(retypes), is_new)).join(" ") == owed.join(" ")
+}
+
+test "nor does it pass if an unchecked statement hides the rewrite" (
+  drawn: Retypes,
+  lengthened: Column,
+  is_new: Bool,
+) {
+  retypes = Map.of_pairs(drawn)
+  hidden = "do $$ begin alter table plans alter {lengthened.name} type text; end $$"
+  rewrites = retypes.any((column, to) => to.rewrites or column == lengthened)
+  if rewrites and retypes.any((column, _) => column.referrer is not none) {
+    expect last_verdict("{hidden}; {statement_of(retypes)}", is_new) is not :safe
+  }
+}
+
+test "on a new table, a doubt or a domain counts just if it may hide such a rewrite" {
+  (unknown, retype) = each(
+    ("alter table plans add a text; alter table plans alter a set storage main", "a type text"),
+    ("create domain d as text check (value > ''); alter table plans add a d", "a type d"),
+  )
+  (beside, expected) = each(
+    ("alter code type text", "unchecked"),
+    ("alter code type varchar(2)", "blocks"),
+    ("alter note type text", "safe"),
+  )
+  expect verdicts("{plans} {unknown}; alter table plans {beside}, alter {retype}")
+    .ends_with("; {expected}")
+}
