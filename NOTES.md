@@ -54,5 +54,5 @@
 - A doubt follows its column, index or constraint through renames, and lasts until that's dropped, or the statement that raised it is explained. What's added later is in doubt only if its name may already be taken: it has `IF NOT EXISTS` and a name that such a statement mentions, or it has no name and reads a column that's in doubt.
 - `CREATE INDEX IF NOT EXISTS` on an index that's in doubt is unchecked even if it's deployed, since it may have built another.
 - On a deployed table, adding a column whose type may be a domain is unchecked. So is dropping such a column's default, or giving it the same type again.
-- On a new table, doubts and domains count only for a change to the type of a column that a deployed table may refer to. After a `ROLLBACK`, or an unchecked `REFERENCES` that may join the two tables, that's any of its columns.
+- On a new table, doubts and domains count only for a change to the type of a column that a deployed table may refer to, and for the other changes of type in its statement if none is seen to rewrite the table. After a `ROLLBACK`, or an unchecked `REFERENCES` that may join the two tables, that's any of its columns.
 - An expression that's nested hundreds deep is unchecked.

@@ -94,7 +94,7 @@ It copies them because a shell or `sort -V` would put `V1.1__b.sql` before `V1__
 | `relax_type_with_recheck` | loosening a column that a check uses, or an index with an expression or a `WHERE`. Also an indexed column that has a `COLLATE` |
 | `set_not_null` | without a valid `CHECK (… IS NOT NULL)` |
 | `create_index`, `add_unique` | without `CONCURRENTLY` or `USING INDEX`. Primary keys count as unique |
-| `add_check`, `add_foreign_key` | without `NOT VALID`. A new column's `REFERENCES` counts only if something fills the column or it has a `DEFAULT`, even `NULL`. Rewriting a column counts as adding again the valid foreign keys that refer to it, even if its own table is new. The warning is about the table that has the foreign key |
+| `add_check`, `add_foreign_key` | without `NOT VALID`. A new column's `REFERENCES` counts only if something fills the column or it has a `DEFAULT`, even `NULL`. Rewriting a column counts as adding again the valid foreign keys that refer to it, even if its own table is new. If any change of type in a statement rewrites the table, each column whose type that statement changes counts as rewritten for this. The warning is about the table that has the foreign key |
 | `validate_under_lock` | `VALIDATE CONSTRAINT` after another change in the same transaction or file. Comments, grants and seed rows neither take such a lock nor end one |
 
 These don't block by default: `drop_table`, `truncate`, `rename_table`, `add_column`, `add_column_with_default`, `drop_column`, `rename_column`, `relax_type`, `set_not_null_checked`, `alter_default`, `drop_not_null`, `create_index_concurrently`, `drop_index`, `drop_index_concurrently`, `add_unique_using_index`, `add_constraint_not_valid`, `validate_constraint` and `drop_constraint`.
@@ -184,6 +184,7 @@ Only tested:
 - The names that PostgreSQL makes up for keys, checks and indexes.
 - Blocking and required columns in an `ALTER TABLE` with several actions, and the other rules for constraints, foreign keys, dropped indexes and transactions.
 - That rewriting a new table's key draws just the warnings about other tables that a deployed one would. This is tried on generated releases, with some steps hidden or rolled back.
+- Which foreign keys a statement with several changes of type checks again. This is compared with a plain model on generated statements, also with a rewrite hidden.
 - What an unchecked statement puts in doubt. Generated histories have some statements hidden in `DO` blocks or in procedures, and some rolled back, and have to lose no warning that they draw in plain sight.
 - That a table or a column which only a foreign key names isn't taken to be absent. This is tried with a key in each place where one can be written.
 - That the advised SQL draws no blocking warning from the checker itself.

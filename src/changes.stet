@@ -80,6 +80,11 @@ pub fn conversion_of(retype: TypeChange) -> Conversion {
   if retype.formula is none { conversion(retype.column.column_type, retype.to) } else { :unknown }
 }
 
+// Says whether any of one statement's changes of type rewrites its table.
+pub fn rewrites_by_type(made: [Change]) -> Bool {
+  made.any(change => change is :type_changed(retype) and conversion_of(retype) is not :relaxed)
+}
+
 // A statement that doesn't fit the schema, so that there's no telling what it does.
 pub data Mismatch { reason: Text }
 

@@ -69,6 +69,17 @@ fn Table.may_block_referrer(self, action: Action, around: Surroundings) -> Bool 
   @may_be_referred_to or not around.rechecks(name).is_empty()
 }
 
+// Loosening such a column blocks that table too if any other change of type rewrites this one.
+pub fn Surroundings.need_no_hidden_rewrite(self, made: [Change]) {
+  if rewrites_by_type(made) { return }
+  retypes = made.filter_map(change => if change is :type_changed(retype) { retype } else { none })
+  uncertain =
+    retypes.first_where(each => each.column.is_doubted or @domains.may_have(each.to)) else return
+  if retypes.all(each => @rechecks(each.column.name).is_empty()) { return }
+  if uncertain.column.is_doubted { fail doubted("column", quoted(uncertain.column.name)) }
+  fail unknown_domain(uncertain.to)
+}
+
 // Fails if something that's in doubt makes the action look less risky than it may be.
 fn Table.need_certainty(self, action: Action) {
   if @is_doubted and @skipped_drop(action) is not none {
@@ -115,9 +126,11 @@ fn Table.need_no_domain(self, action: Action, domains: Domains) {
     else => return
   }
 
-  if domains.may_have(column_type) {
-    fail Mismatch { reason: "{column_type} may be a domain, whose rules the checker doesn't know" }
-  }
+  if domains.may_have(column_type) { fail unknown_domain(column_type) }
+}
+
+fn unknown_domain(column_type: ColumnType) -> Mismatch {
+  Mismatch { reason: "{column_type} may be a domain, whose rules the checker doesn't know" }
 }
 
 // A live column that's taken to allow nulls is already the worst case.

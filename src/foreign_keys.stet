@@ -86,7 +86,9 @@ fn Schema.has_key(self, target: Reference) -> Bool {
   )
 }
 
-// Returns what these changes to one table do to the others.
+// Returns what these changes to one table do to the others. PostgreSQL adds a foreign key again
+// when its column's type changes, and reads the rows for it if any change of type rewrites the
+// table.
 fn Schema.rechecks(self, name: Name, made: [Change]) -> List<Effect> {
   claim every effect in result {
     @tables.get(effect.table)?.origin == effect.origin and tables.is_recheck(@tables, name, effect)
@@ -100,9 +102,9 @@ fn Schema.rechecks(self, name: Name, made: [Change]) -> List<Effect> {
     }
   }
 
+  if not rewrites_by_type(made) { return [] }
   made.flat_map(change => match change {
-    :type_changed(retype) if conversion_of(retype) is not :relaxed =>
-      @surroundings(name).rechecks(retype.column.name)
+    :type_changed(retype) => @surroundings(name).rechecks(retype.column.name)
     else => []
   })
 }

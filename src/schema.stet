@@ -2,7 +2,7 @@
 part absences, foreign_keys, schema_claims
 
 import ./changes {
-  Change, Effect, Index, Mismatch, Origin, conversion_of, doubted, duplicate, missing,
+  Change, Effect, Index, Mismatch, Origin, doubted, duplicate, missing, rewrites_by_type,
 }
 import ./domains { Domains }
 import ./harms { any_destructive, blocks_referrer, is_harmful, keeps_tables, needs_warning }
@@ -314,6 +314,7 @@ fn Schema.alter_table(edit self, name: Name, actions: [Action], is_locked: Bool)
 
   var table: Table = @table(name)  // A copy, in case a later action doesn't fit.
   var made = table.alter(actions, @surroundings(name))
+  @surroundings(name).need_no_hidden_rewrite(made)
   for edit change in made {
     if is_locked and change is :constraint_validated(constraint) {
       change = :validated_under_lock(constraint)

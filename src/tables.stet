@@ -3,9 +3,9 @@ part constraints, doubts
 
 import ./changes {
   Change, Column, Effect, Index, Mismatch, NewConstraint, NullCheck, Origin, TypeChange, doubted,
-  duplicate, missing,
+  duplicate, missing, rewrites_by_type,
 }
-import ./column_types { conversion }
+import ./column_types { ColumnType, conversion }
 import ./domains { Domains }
 import ./harms { is_destructive, keeps_columns, refers_to, reveals, reveals_rewrite }
 import ./names { Name, quoted }
