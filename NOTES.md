@@ -1,7 +1,7 @@
 # Notes
 
 ## Open questions about the spec
-- **Is a comment, a grant or a seed row safe on a table or a column that the checker doesn't know?** It stays unchecked, like any statement that doesn't fit the schema, even if the name is a view's or an unchecked statement made it. It may be the only sign that the name exists, and passing it would let a later `DROP … IF EXISTS` pass, against rule 5. Explaining the statement that made the table clears it.
+None.
 
 ## Rules that must always hold
 1. Outside a rollback, a statement that the checker can't parse is reported as unchecked, unless it's deployed and explained. An unchecked statement never counts as safe, even if it's accepted.
@@ -20,6 +20,7 @@
 14. Comments, grants and seed rows on my tables need no sign-off.
 15. A statement that changes or removes existing rows, or takes a right away, still needs one.
 16. A sign-off covers one statement, and never the one after it.
+17. A comment, a grant or a seed row on a name that the checker doesn't know stays unchecked, even if the name is a view's or an unchecked statement made it. It may be the only sign that the name exists.
 
 ## Other rules
 - The SQL and the built-in blocking table are those of PostgreSQL 12 and later.
