@@ -1,4 +1,5 @@
 # Reviews
+Each review is as it was written. Since then, bugs 1, 9, 10 and 11 have been fixed, though the statement with bug 1's key still passes, as README.md's limits say. A psql command, or the `\.` that ends a `COPY`'s data, is no longer joined to the statement after it. The rest is open.
 
 ## 2027-01-07, at f271a2b
 I read all of the code and its claims, and ran the built program on:
