@@ -188,7 +188,7 @@ Only tested:
 - What an unchecked statement puts in doubt. Generated histories have some statements hidden in `DO` blocks or in procedures, and some rolled back, and have to lose no warning that they draw in plain sight.
 - That a table or a column which only a foreign key names isn't taken to be absent. This is tried with a key in each place where one can be written.
 - That the advised SQL draws no blocking warning from the checker itself.
-- The whole report, the exit codes 1 and 2, and a history of 5,000 tables with an insert of a million rows, also with every gap explained and every step signed off.
+- The whole report, the exit codes 1 and 2, and a history of 5,000 tables with an insert of a million rows, also with every gap explained and every step signed off. Another such history has a missing key target, a call of a helper and a psql command for each table.
 
 Neither proved nor tested:
 - What the checker assumes about PostgreSQL's locks, types and made-up names hasn't been compared with a running server.

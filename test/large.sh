@@ -50,3 +50,24 @@ mv signed db/5002_odd.sql
 test "$(head -n 1 out)" = 'db/5001_release.sql:2: CREATE INDEX ON t1 (e)'
 test "$(tail -n 1 out)" = \
   '10,003 statements in this release: 0 risky, 0 unchecked, 2 safe, 10,001 accepted.'
+
+# A long history in which each table has a key to one that's missing, and is then given to a helper.
+mkdir helped
+awk 'BEGIN {
+  file = "helped/1.sql"
+  for (i = 1; i <= 5000; i++) {
+    if (i % 50 == 1) {
+      print "CREATE OR REPLACE FUNCTION widen(t text) RETURNS void AS $$ BEGIN" > file
+      print "EXECUTE format($q$ALTER TABLE %I ALTER a TYPE text$q$, t); END $$;" > file
+    }
+
+    print "CREATE TABLE t" i " (a varchar(5), b int REFERENCES old" i " (id));" > file
+    print "SELECT widen($$t" i "$$)\n\\g" > file
+    print "ALTER TABLE t" i " ALTER a TYPE varchar(9); DROP TABLE IF EXISTS old" i ";" > "helped/2.sql"
+  }
+}'
+
+code=0
+"$PROGRAM" helped --from 2.sql > out || code=$?
+test "$code" = 1
+test "$(tail -n 1 out)" = '10,000 statements in this release: 0 risky, 10,000 unchecked, 0 safe.'
