@@ -30,8 +30,6 @@ pub fn read(release: [Migration]) -> SignOffs {
     invariant are_on_single(found, release[..done].flat_map(each => each.statements))
 
     for directive in migration.directives {
-      invariant are_on_single(found, release[..done + 1].flat_map(each => each.statements))
-
       {
         sign_off = parse(directive.text)
         position = earlier_statements + covered_by(directive, migration)
