@@ -1,7 +1,8 @@
 # Notes
 
 ## Open questions about the spec
-None.
+- **Should a sign-off be refused for a psql command that has `\\` on its line?** psql goes back to SQL there, so `\set a 1 \\ DROP TABLE users;` runs the drop. A command is taken to run to the end of its line whatever it holds, so that's one unchecked statement, and its sign-off accepts all of it.
+- **Should an explanation be refused for a statement with a backslash that doesn't begin its line?** It's allowed, though its sign-off would be refused. It replaces all of the statement, including any other that the backslash hides.
 
 ## Rules that must always hold
 1. Outside a rollback, a statement that the checker can't parse is reported as unchecked, unless it's deployed and explained. An unchecked statement never counts as safe, even if it's accepted.
@@ -37,7 +38,7 @@ None.
 - `--from` matches a migration's path as the report prints it, or its last parts, and has to match exactly one.
 - `migcheck:accept` has no space in it, and needs one after it. A word may be repeated. Text in a string or a block comment is never a sign-off, and is never refused as one.
 - A sign-off isn't alone on its line if a block comment or a semicolon comes before it. It's inside a statement until the semicolon, the marker or the psql command that ends that statement. An up marker or a lone semicolon may come between a sign-off and its statement.
-- A psql command may follow tabs as well as spaces. A `--` on its line is part of it, and so is never a sign-off. A statement with any other backslash runs on to its usual end, and can still be explained once it's deployed.
+- A psql command may follow tabs as well as spaces. A `--` on its line is part of it, and so is never a sign-off. A statement with any other backslash runs on to its usual end.
 - The cells of `--explain` are trimmed, like those of the other CSVs. A statement in a row's `sql` that's unchecked itself is listed, on the row's line, and raises doubts.
 - A row of `--explain` for the release is ignored even if it repeats another's place, and is refused for that once its migration is deployed. Only a `line` that isn't a number, or a `file` that doesn't match exactly one migration, is refused early.
 - A row's `sql` can't swallow the rest of its file. A quote or a comment that it never closes is refused, and a down marker there begins a rollback that ends with the cell.
