@@ -1,27 +1,17 @@
 # Notes
 
-## Open questions about the spec
-- **Should a sign-off be refused for a psql command that has `\\` on its line?** psql goes back to SQL there, so `\set a 1 \\ DROP TABLE users;` runs the drop. A command is taken to run to the end of its line whatever it holds, so that's one unchecked statement, and its sign-off accepts all of it.
-- **Should an explanation be refused for a statement with a backslash that doesn't begin its line?** It's allowed, though its sign-off would be refused. It replaces all of the statement, including any other that the backslash hides.
-
 ## Rules that must always hold
-1. Outside a rollback, a statement that the checker can't parse is reported as unchecked, unless it's deployed and explained. An unchecked statement never counts as safe, even if it's accepted.
-2. Each statement is judged against the schema left by all earlier ones.
+1. Every statement outside a rollback gets a verdict, or else those that explain it do. One that the checker can't parse is reported as unchecked, unless it's deployed and explained. An unchecked statement never counts as safe, even if it's accepted.
+2. Each statement is judged against the schema left by all earlier ones. With explanations, that's as if the deployed files held their SQL.
 3. A table created in the same release never draws a blocking warning, and I'm never warned of a step that blocks only such tables.
 4. I'm always warned of a step that blocks writes to a large table, or to one whose size I didn't give.
 5. I'm always warned before data from before the release is dropped, or put in a type that can't hold it.
 6. I'm always warned when running code would lose a name that it uses, or have to fill a column that it needn't fill today.
 7. Each finding names its statement and gives a safer sequence.
 8. What a rollback would do never changes a verdict, a total or the exit code.
-9. Every statement outside a rollback gets a verdict, or else those that explain it do.
-10. A folder is checked only if its names settle the place of every migration in it, and none is left out.
-11. A release passes only if each statement is safe, or its own sign-off names all that's wrong with it.
-12. A sign-off never hides or changes a finding.
-13. With explanations, a release is judged as if the deployed files held that SQL.
-14. Comments, grants and seed rows on my tables need no sign-off.
-15. A statement that changes or removes existing rows, or takes a right away, still needs one.
-16. A sign-off covers one statement, and never the one after it.
-17. A comment, a grant or a seed row on a name that the checker doesn't know stays unchecked, even if the name is a view's or an unchecked statement made it. It may be the only sign that the name exists.
+9. A folder is checked only if its names settle the place of every migration in it, and none is left out.
+10. A release passes only if each statement is safe, or its own sign-off names all that's wrong with it. A sign-off covers one statement, never the one after it, and never hides or changes a finding.
+11. Comments, grants and seed rows on my tables need no sign-off, but a statement that changes or removes existing rows, or takes a right away, needs one. A comment, a grant or a seed row on a name that the checker doesn't know is unchecked, even if the name is a view's or an unchecked statement made it, since it may be the only sign that the name exists.
 
 ## Other rules
 - The SQL and the built-in blocking table are those of PostgreSQL 12 and later.

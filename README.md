@@ -135,7 +135,8 @@ Each of these can let a risky release pass.
 - **A check that only sometimes refuses a row passes,** such as `CHECK (a IS NOT NULL OR b IS NOT NULL) NOT VALID`. So does a step that will merely fail on old rows, such as `SET NOT NULL` on a small table's new column that got its default later.
 - **Only the statements described above raise doubts.** A call of a function that's defined elsewhere raises none, and nor does `search_path` when two schemas have the table. A function counts as defined elsewhere once its definition is explained. `CREATE TABLE IF NOT EXISTS` is taken to make a new table, even if one was given that name at run time, unless the row counts or a foreign key name it.
 - **A foreign key's target isn't checked.** Keys to tables like `auth.users` are common, so a statement with a key to a table or a column that the checker lacks is judged as if that were there.
-- **A psql command is known only by its words.** What `\i` reads or `\gexec` runs raises no doubt about a table that the statement doesn't name, and SQL on a command's own line is accepted with it.
+- **A psql command is known only by its words.** What `\i` reads or `\gexec` runs raises no doubt about a table that the statement doesn't name. A sign-off covers all of a command's line, even after `\\`, so one for `\set a 1 \\ DROP TABLE users;` accepts the drop.
+- **An explanation replaces all of a statement that has a backslash in mid-line,** including any other statement that the backslash hides.
 - **An insert's triggers aren't looked at,** and nor are its table's rules or the functions that its defaults and casts call. Seed rows pass even if one of those changes other rows.
 - **A lock ends with its file.** If your tool runs a whole release in one transaction, a `VALIDATE CONSTRAINT` in the next file blocks writes with no warning.
 - **Sign-offs and explanations are taken on trust.** `unchecked` accepts whatever the statement does, even a drop, and a wrong explanation gives a wrong schema.
@@ -194,4 +195,4 @@ Neither proved nor tested:
 - What the checker assumes about PostgreSQL's locks, types and made-up names hasn't been compared with a running server.
 - Doubts come from the words of the migrations, so they miss a change that's made by hand, by a function that's defined elsewhere, or through `search_path` to a table whose name two schemas have. They also miss a type that's redefined, and a domain that no migration creates, or whose name has no ASCII letter.
 
-The limits above and [REVIEWS.md](REVIEWS.md) list the known ways for a risky release to pass. [NOTES.md](NOTES.md) has the open questions and the finer rules.
+The limits above and [REVIEWS.md](REVIEWS.md) list the known ways for a risky release to pass. [NOTES.md](NOTES.md) has the finer rules.
