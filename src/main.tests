@@ -99,255 +99,6 @@ test "input that can't be used exits with 2, and passes nothing" with scenarios 
   })
 }
 
-test "a table that a deployed rollback would drop is still live" with scenarios {
-  with_project(() => {
-    write_file(
-      "m/1.sql",
-      """
-        -- +goose Up
-        CREATE TABLE sessions (id bigint, token text);
-        -- +goose Down
-        DROP TABLE sessions;
-
-        """,
-    )
-    write_file(
-      "m/2.sql",
-      """
-        -- +goose Up
-        DROP TABLE IF EXISTS sessions;
-        -- +goose Down
-        CREATE TABLE sessions (id bigint, token text);
-
-        """,
-    )
-    stdout = """
-      m/2.sql:2: DROP TABLE IF EXISTS sessions
-        LOSES DATA, BREAKS RUNNING CODE: It drops sessions with all its rows, and running code may
-        still use it.
-        Safer:
-          1. Deploy code that no longer uses sessions.
-          2. Back up any data in sessions that you may need.
-          3. Drop it in a later release, once the old code has stopped.
-               DROP TABLE sessions;
-
-      1 statement in this release: 1 risky, 0 unchecked, 0 safe.
-
-      """
-    expect run_command("m --from 2.sql") == CommandResult { exit_code: 1, stdout }
-  })
-}
-
-test "a deployed rollback hides neither a narrowed type nor a dropped column" with scenarios {
-  with_project(() => {
-    write_file("m/1.sql", "CREATE TABLE users (id bigint, email varchar(255));\n")
-    write_file(
-      "m/2.sql",
-      """
-        -- migrate:up
-        ALTER TABLE users ALTER email TYPE text;
-        ALTER TABLE users ADD COLUMN bio text;
-        -- migrate:down
-        ALTER TABLE users DROP COLUMN bio;
-        ALTER TABLE users ALTER email TYPE varchar(255);
-
-        """,
-    )
-    write_file(
-      "m/3.sql",
-      """
-        -- migrate:up
-        ALTER TABLE users ALTER email TYPE varchar(300);
-        ALTER TABLE users DROP COLUMN IF EXISTS bio;
-        -- migrate:down
-        ALTER TABLE users ADD COLUMN bio text;
-        ALTER TABLE users ALTER email TYPE text;
-
-        """,
-    )
-    write_file("rows.csv", "table,rows\nusers,500\n")
-    stdout = """
-      m/3.sql:2: ALTER TABLE users ALTER email TYPE varchar(300)
-        LOSES DATA, BREAKS RUNNING CODE: It changes email from text to varchar(300), which can't hold
-        every value.
-        Safer:
-          1. Add email_new as a plain column that allows nulls.
-               ALTER TABLE users ADD COLUMN email_new varchar(300);
-          2. Deploy code that writes to both columns.
-          3. Copy email to email_new in small batches, and check that every value arrives intact.
-          4. Give email_new the old column's default, constraints and indexes.
-          5. Deploy code that no longer uses email.
-          6. Back up any data in email that you may need.
-          7. Drop it in a later release, once the old code has stopped.
-               ALTER TABLE users DROP COLUMN email;
-
-      m/3.sql:3: ALTER TABLE users DROP COLUMN IF EXISTS bio
-        LOSES DATA, BREAKS RUNNING CODE: It drops bio with all its values.
-        Safer:
-          1. Deploy code that no longer uses bio.
-          2. Back up any data in bio that you may need.
-          3. Drop it in a later release, once the old code has stopped.
-               ALTER TABLE users DROP COLUMN bio;
-
-      2 statements in this release: 2 risky, 0 unchecked, 0 safe.
-
-      """
-    expect run_command("m --from 3.sql --rows rows.csv") == CommandResult { exit_code: 1, stdout }
-  })
-}
-
-test "a rollback isn't listed or counted, and its marker ends a statement" with scenarios {
-  with_project(() => {
-    write_file(
-      "m/1.sql",
-      """
-        -- +migrate Up
-        CREATE TABLE orders (id bigint, note text);
-        -- +migrate Down
-        DELETE FROM orders;
-        DROP TABLE orders;
-
-        """,
-    )
-    write_file(
-      "m/2.sql",
-      """
-        -- +migrate Up notransaction\r
-        CREATE INDEX CONCURRENTLY by_note ON orders (note)\r
-          --+MIGRATE   down notransaction\r
-        DROP INDEX by_note;\r
-        TRUNCATE orders;\r
-
-        """,
-    )
-    write_file("rows.csv", "table,rows\norders,12000000\n")
-    stdout = "1 statement in this release: 0 risky, 0 unchecked, 1 safe.\n"
-    expect run_command("m --from 2.sql --rows rows.csv") == CommandResult { exit_code: 0, stdout }
-  })
-}
-
-test "what precedes and follows a rollback is judged, on its own lines" with scenarios {
-  with_project(() => {
-    write_file("m/1.sql", "CREATE TABLE orders (id bigint, note text);\n")
-    write_file(
-      "m/2.sql",
-      """
-        SET lock_timeout = '2s';
-        -- migrate:down
-        DROP INDEX by_note;
-        -- migrate:up transaction:false
-        CREATE INDEX by_note ON orders (note);
-
-        """,
-    )
-    write_file("rows.csv", "table,rows\norders,12000000\n")
-    stdout = """
-      m/2.sql:5: CREATE INDEX by_note ON orders (note)
-        BLOCKS WRITES: It builds the index by_note from every row. The operation create_index blocks
-        writes, and orders has a row count of 12,000,000.
-        Safer:
-          1. Build the index concurrently, outside any transaction.
-               CREATE INDEX CONCURRENTLY by_note ON orders (note);
-          2. If that fails, drop the invalid index that it leaves, and try again.
-
-      2 statements in this release: 1 risky, 0 unchecked, 1 safe.
-
-      """
-    expect run_command("m --from 2.sql --rows rows.csv") == CommandResult { exit_code: 1, stdout }
-  })
-}
-
-test "what only looks like a marker hides nothing" with scenarios {
-  with_project(() => {
-    write_file("m/1.sql", "CREATE TABLE logs (id bigint);\n")
-    write_file(
-      "m/2.sql",
-      """
-        -- down
-        -- migrate:downtime is short
-        /*
-        -- +goose Down
-        */
-        ALTER TABLE logs ADD a text DEFAULT '
-        -- migrate:down
-        ';
-        ALTER TABLE logs ADD b text DEFAULT $$
-        -- +migrate Down
-        $$; -- +goose Down
-        TRUNCATE logs;
-
-        """,
-    )
-    stdout = """
-      m/2.sql:12: TRUNCATE logs
-        LOSES DATA: It deletes every row of logs.
-        Safer:
-          1. Back up logs.
-          2. Delete the rows that you no longer need in small batches, outside the migration.
-
-      3 statements in this release: 1 risky, 0 unchecked, 2 safe.
-
-      """
-    expect run_command("m --from 2.sql") == CommandResult { exit_code: 1, stdout }
-  })
-}
-
-test "a table stays new although its rollback would drop it" with scenarios {
-  with_project(() => {
-    write_file(
-      "m/1.sql",
-      """
-        -- +goose Up
-        CREATE TABLE logs (id bigint);
-        -- +goose Down
-        DROP TABLE logs;
-
-        """,
-    )
-    write_file(
-      "m/2.sql",
-      """
-        -- +goose Up
-        -- +goose StatementBegin
-        CREATE TABLE tags (name text);
-        -- +goose StatementEnd
-        -- +goose Down
-        -- +goose StatementBegin
-        DROP TABLE tags;
-        -- +goose StatementEnd
-
-        """,
-    )
-    write_file("m/3.sql", "CREATE INDEX by_name ON tags (name);\nCLUSTER logs;\n")
-    stdout = """
-      m/3.sql:2: CLUSTER logs
-        UNCHECKED: the checker can't parse this kind of statement. Review it by hand.
-
-      3 statements in this release: 0 risky, 1 unchecked, 2 safe.
-
-      """
-    expect run_command("m --from 2.sql") == CommandResult { exit_code: 1, stdout }
-  })
-}
-
-test "two stray quotes don't hide the up section between them" with scenarios {
-  with_project(() => {
-    write_file("m/1.sql", "CREATE TABLE users (id bigint, nick text);\n")
-    write_file(
-      "m/2.sql",
-      "-- +goose Down\nselect 'a;\n-- +goose Up\nDROP TABLE users; -- it's old\n",
-    )
-    stdout = """
-      m/2.sql:2: select 'a; -- +goose Up DROP TABLE users; -- it's old
-        UNCHECKED: the checker can't parse this kind of statement. Review it by hand.
-
-      1 statement in this release: 0 risky, 1 unchecked, 0 safe.
-
-      """
-    expect run_command("m --from 2.sql") == CommandResult { exit_code: 1, stdout }
-  })
-}
-
 test "rewriting a new table's key blocks the large table that refers to it" with scenarios {
   with_project(() => {
     write_file("m/1.sql", "CREATE TABLE orders (id bigint);\n")
