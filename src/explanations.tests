@@ -1,4 +1,6 @@
+import server/scenarios { CommandResult, run_command, write_file }
 import ./csv_rows { BadRow }
+import ./machine { expect_refused, refusal, with_plans }
 
 const files: [(Str, Str)] = [
   ("m/a/1.sql", "vacuum;\nbegin; analyze;\nvacuum; analyze;\ncommit;\ndrop\ntable t;"),
@@ -120,4 +122,112 @@ test "an explained history is just what it would be if the files held that SQL" 
 
   expect apply("file,line,sql\n{rows}", covered, covered.size, Policy {})
     == migrations.statements_of(rewritten)
+}
+
+test "a release is judged by what the explained statements did" with scenarios {
+  with_plans(() => {
+    write_file(
+      "m/2_fn.sql",
+      """
+        DROP FUNCTION IF EXISTS touch() CASCADE;
+        GRANT SELECT ON users TO reports;
+
+        """,
+    )
+    write_file(
+      "m/3_do.sql",
+      """
+        -- Widen email.
+        DO $$ BEGIN
+          ALTER TABLE users ALTER email TYPE text, ADD bio varchar(80);
+        END $$;
+
+        """,
+    )
+    write_file(
+      "m/4_new.sql",
+      """
+        ALTER TABLE plans ALTER name TYPE text;
+        ALTER TABLE users ALTER bio TYPE text;
+        ALTER TABLE users ALTER email TYPE varchar(300);
+        ANALYZE users;
+
+        """,
+    )
+    write_file(
+      "explain.csv",
+      """
+        file,line,sql
+        2_fn.sql,1,
+        m/3_do.sql,2,"ALTER TABLE users ALTER email TYPE text, ADD bio varchar(80)"
+        4_new.sql,4,
+
+        """,
+    )
+    stdout = """
+      m/4_new.sql:3: ALTER TABLE users ALTER email TYPE varchar(300)
+        LOSES DATA, BLOCKS WRITES, BREAKS RUNNING CODE: It changes email from text to varchar(300),
+        which can't hold every value. The operation rewrite_type blocks writes, and users has a row
+        count of 2,000,000.
+        Safer:
+          1. Add email_new as a plain column that allows nulls.
+               ALTER TABLE users ADD COLUMN email_new varchar(300);
+          2. Deploy code that writes to both columns.
+          3. Copy email to email_new in small batches, and check that every value arrives intact.
+          4. Give email_new the old column's default, constraints and indexes.
+          5. Deploy code that no longer uses email.
+          6. Back up any data in email that you may need.
+          7. Drop it in a later release, once the old code has stopped.
+               ALTER TABLE users DROP COLUMN email;
+
+      m/4_new.sql:4: ANALYZE users
+        UNCHECKED: the checker can't parse this kind of statement. Review it by hand.
+
+      4 statements in this release: 1 risky, 1 unchecked, 2 safe.
+
+      """
+    expect run_command("m --from 4_new.sql --rows rows.csv --explain explain.csv")
+      == CommandResult { exit_code: 1, stdout }
+  })
+}
+
+test "a row for a statement that was checked is refused" with scenarios {
+  with_plans(() => {
+    write_file(
+      "m/2_fn.sql",
+      """
+        DROP FUNCTION IF EXISTS touch() CASCADE;
+        GRANT SELECT ON users TO reports;
+
+        """,
+    )
+    write_file("m/3_new.sql", "DROP TABLE IF EXISTS plans;\n")
+    write_file(
+      "explain.csv",
+      """
+        file,line,sql
+        2_fn.sql,1,
+        1_init.sql,2,
+
+        """,
+    )
+    expect run_command("m --from 3_new.sql --rows rows.csv --explain explain.csv") == refusal(
+      "explain.csv: line 3: 1_init.sql:2: no statement that's deployed but unchecked begins there"
+    )
+  })
+}
+
+test "explanations that can't be read are refused" with scenarios {
+  with_plans(() => {
+    write_file("m/2_age.sql", "ALTER TABLE users ADD age smallint;")
+    command = "m --from 2_age.sql --explain"
+    expect run_command("{command} why.csv") == refusal("why.csv: no such file or folder")
+    expect run_command("{command} rows.csv")
+      == refusal("rows.csv: line 1: expected the header `file,line,sql`")
+    write_file("why.csv", "file,line,sql\n1_init.sql,1{each("", ",a,b")}\n")
+    expect run_command("{command} why.csv")
+      == refusal("why.csv: a row has a different number of cells than the header, on line 2")
+    write_file("why.csv", "file,line,sql\n1_init.sql,1,\"a\n")
+    expect_refused(run_command("{command} why.csv"), ["why.csv: ", "line 2"])
+  })
 }

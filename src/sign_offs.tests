@@ -1,3 +1,6 @@
+import server/scenarios { CommandResult, run_command, write_file }
+import ./machine { refusal, with_plans }
+
 fn read_file(contents: Str) -> SignOffs { read([Migration("a.sql", contents)]) }
 
 fn refusal_of(contents: Str) -> Text {
@@ -133,4 +136,189 @@ test "each sign-off covers just its next statement, or the release is refused" (
   }
 
   expect model.faults == []
+}
+
+test "a release whose statements are safe or accepted exits with 0" with scenarios {
+  with_plans(() => {
+    write_file(
+      "m/2_drop.sql",
+      "-- migcheck:accept loses-data, breaks-code: unused since May\n"
+        + "\n"
+        + "-- See the ticket.\n"
+        + "ALTER TABLE users DROP COLUMN nick;\n"
+        + "  --MIGCHECK:Accept Unchecked ,blocks-writes :  seed data: one row  \n"
+        + "INSERT INTO plans VALUES (1, 'pro');\n"
+        + "-- migcheck:accept blocks-writes: plans may grow\n"
+        + "CREATE INDEX plans_name ON plans (name);\n",
+    )
+    stdout = """
+      m/2_drop.sql:4: ALTER TABLE users DROP COLUMN nick
+        ACCEPTED: unused since May
+        LOSES DATA, BREAKS RUNNING CODE: It drops nick with all its values.
+        Safer:
+          1. Deploy code that no longer uses nick.
+          2. Back up any data in nick that you may need.
+          3. Drop it in a later release, once the old code has stopped.
+               ALTER TABLE users DROP COLUMN nick;
+
+      3 statements in this release: 0 risky, 0 unchecked, 2 safe, 1 accepted.
+
+      """
+    expect run_command("m --from 2_drop.sql --rows rows.csv")
+      == CommandResult { exit_code: 0, stdout }
+  })
+}
+
+test "a sign-off has to name every risk, and covers one statement" with scenarios {
+  with_plans(() => {
+    write_file(
+      "m/2_mix.sql",
+      """
+        -- migcheck:accept loses-data, unchecked: backed up
+        ALTER TABLE users DROP COLUMN nick, ADD UNIQUE (email);
+        -- migcheck:accept loses-data: only test rows
+        TRUNCATE plans; TRUNCATE users;
+
+        """,
+    )
+    stdout = """
+      m/2_mix.sql:2: ALTER TABLE users DROP COLUMN nick, ADD UNIQUE (email)
+        NOT ACCEPTED: the sign-off leaves out blocks-writes, breaks-code.
+        LOSES DATA, BREAKS RUNNING CODE: It drops nick with all its values.
+        Safer:
+          1. Deploy code that no longer uses nick.
+          2. Back up any data in nick that you may need.
+          3. Drop it in a later release, once the old code has stopped.
+               ALTER TABLE users DROP COLUMN nick;
+        BLOCKS WRITES: It adds the constraint users_email_key. The operation add_unique blocks writes,
+        and users has a row count of 2,000,000.
+        Safer:
+          1. Build the index concurrently, outside any transaction.
+               CREATE UNIQUE INDEX CONCURRENTLY users_email_key ON users (email);
+          2. If that fails, drop the invalid index that it leaves, and try again.
+          3. Turn the index into the constraint.
+               ALTER TABLE users ADD CONSTRAINT users_email_key UNIQUE USING INDEX users_email_key;
+
+      m/2_mix.sql:4: TRUNCATE plans
+        ACCEPTED: only test rows
+        LOSES DATA: It deletes every row of plans.
+        Safer:
+          1. Back up plans.
+          2. Delete the rows that you no longer need in small batches, outside the migration.
+
+      m/2_mix.sql:4: TRUNCATE users
+        LOSES DATA: It deletes every row of users.
+        Safer:
+          1. Back up users.
+          2. Delete the rows that you no longer need in small batches, outside the migration.
+
+      3 statements in this release: 2 risky, 0 unchecked, 0 safe, 1 accepted.
+
+      """
+    expect run_command("m --from 2_mix.sql --rows rows.csv")
+      == CommandResult { exit_code: 1, stdout }
+  })
+}
+
+test "an accepted statement still raises doubts" with scenarios {
+  with_plans(() => {
+    write_file(
+      "m/2_do.sql",
+      """
+        -- migcheck:accept unchecked: it only widens email
+        DO $$ BEGIN ALTER TABLE users ALTER email TYPE text; END $$;
+        -- migcheck:accept loses-data, blocks-writes, breaks-code: all fit
+        ALTER TABLE users ALTER email TYPE varchar(300);
+
+        """,
+    )
+    stdout = """
+      m/2_do.sql:2: DO $$ BEGIN ALTER TABLE users ALTER email TYPE text; END $$
+        ACCEPTED: it only widens email
+        UNCHECKED: the checker can't parse this kind of statement. Review it by hand.
+
+      m/2_do.sql:4: ALTER TABLE users ALTER email TYPE varchar(300)
+        NOT ACCEPTED: the sign-off leaves out unchecked.
+        UNCHECKED: an unchecked statement may have changed the column email. Review it by hand.
+
+      2 statements in this release: 0 risky, 1 unchecked, 0 safe, 1 accepted.
+
+      """
+    expect run_command("m --from 2_do.sql --rows rows.csv")
+      == CommandResult { exit_code: 1, stdout }
+  })
+}
+
+test "sign-offs in deployed migrations and in rollbacks are ignored" with scenarios {
+  with_plans(() => {
+    write_file(
+      "m/2_old.sql",
+      """
+        -- migcheck:accept everything
+        ALTER TABLE plans ADD price int;
+        -- migcheck:accept loses-data: left over
+
+        """,
+    )
+    write_file(
+      "m/3_new.sql",
+      """
+        -- +goose Down
+        -- migcheck:accept nonsense
+        SELECT 1;
+        -- migcheck:accept loses-data: in the rollback
+        -- +goose Up
+        TRUNCATE plans;
+
+        """,
+    )
+    stdout = """
+      m/3_new.sql:6: TRUNCATE plans
+        LOSES DATA: It deletes every row of plans.
+        Safer:
+          1. Back up plans.
+          2. Delete the rows that you no longer need in small batches, outside the migration.
+
+      1 statement in this release: 1 risky, 0 unchecked, 0 safe.
+
+      """
+    expect run_command("m --from 3_new.sql --rows rows.csv")
+      == CommandResult { exit_code: 1, stdout }
+  })
+}
+
+test "a sign-off with an unknown word is refused" with scenarios {
+  with_plans(() => {
+    write_file(
+      "m/2_drop.sql",
+      """
+        ALTER TABLE users ADD bio text;
+        -- migcheck:accept loses-data, breaks-cod: unused
+        ALTER TABLE users DROP COLUMN nick;
+
+        """,
+    )
+    expect run_command("m --from 2_drop.sql --rows rows.csv") == refusal(
+      "m/2_drop.sql:2: `breaks-cod` isn't one of a sign-off's words, which are loses-data, "
+        + "blocks-writes, breaks-code, unchecked"
+    )
+  })
+}
+
+test "a sign-off for a quote that's never closed is refused" with scenarios {
+  with_plans(() => {
+    write_file(
+      "m/2_seed.sql",
+      """
+        -- migcheck:accept unchecked: seed data
+        INSERT INTO plans VALUES (1, 'pro);
+        DROP TABLE users;
+
+        """,
+    )
+    expect run_command("m --from 2_seed.sql --rows rows.csv") == refusal(
+      "m/2_seed.sql:1: the next statement has a quote or a comment that's never closed, so it may "
+        + "hide others and can't be signed off"
+    )
+  })
 }
