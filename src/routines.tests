@@ -1,5 +1,7 @@
 // Comments, grants and seed rows.
+import server/scenarios { CommandResult, run_command, write_file }
 import ./fixtures { review_of, verdicts }
+import ./machine { refusal, with_files }
 import ./review { Verdict }
 
 test "a comment is safe, whatever the table's size" {
@@ -270,4 +272,215 @@ test "they're safe among any other steps, and change no other verdict" (
 
   mixed = review_of(script(release, true), script(deployed, true)).release
   expect mixed.map(judged => judged.verdict) == expected
+}
+
+// The first migration makes a large table, users, and a small one with many types, plans.
+fn with_priced_plans(scene: fn()) {
+  schema = """
+    CREATE TABLE users (id bigint PRIMARY KEY, email varchar(255), nick text);
+    CREATE TABLE plans (id int PRIMARY KEY, name varchar(20), price numeric(8,2), open boolean, extras jsonb, since timestamptz);
+
+    """
+  with_files(
+    [("m/1_init.sql", schema), ("rows.csv", "table,rows\nusers,2000000\nplans,12\n")],
+    scene,
+  )
+}
+
+test "comments pass without a sign-off" with scenarios {
+  with_priced_plans(() => {
+    write_file(
+      "m/2_notes.sql",
+      """
+        ALTER TABLE users ADD bio text;
+        COMMENT ON TABLE users IS 'People who''ve signed up; one row each';
+        comment on column public."users".bio is 'Shown on the profile';
+        COMMENT ON COLUMN users.nick IS NULL;
+
+        """,
+    )
+    stdout = "4 statements in this release: 0 risky, 0 unchecked, 4 safe.\n"
+    expect run_command("m --from 2_notes.sql --rows rows.csv")
+      == CommandResult { exit_code: 0, stdout }
+  })
+}
+
+test "grants pass, and aren't listed even if they're signed off" with scenarios {
+  with_priced_plans(() => {
+    write_file(
+      "m/2_rights.sql",
+      """
+        GRANT SELECT, INSERT ON users, plans TO reports, "Web App";
+        -- migcheck:accept unchecked: the admin role
+        GRANT ALL PRIVILEGES ON TABLE public.users TO admin;
+        grant update, delete, truncate, references, trigger on plans to public;
+
+        """,
+    )
+    stdout = "3 statements in this release: 0 risky, 0 unchecked, 3 safe.\n"
+    expect run_command("m --from 2_rights.sql --rows rows.csv")
+      == CommandResult { exit_code: 0, stdout }
+  })
+}
+
+test "a row for a deployed grant is refused" with scenarios {
+  with_priced_plans(() => {
+    write_file("m/2_old.sql", "GRANT SELECT ON users TO reports;\n")
+    write_file("m/3_new.sql", "ALTER TABLE users ADD bio text;\n")
+    write_file(
+      "explain.csv",
+      """
+        file,line,sql
+        2_old.sql,1,
+
+        """,
+    )
+    expect run_command("m --from 3_new.sql --rows rows.csv --explain explain.csv") == refusal(
+      "explain.csv: line 2: 2_old.sql:1: no statement that's deployed but unchecked begins there"
+    )
+  })
+}
+
+test "seed rows pass without a sign-off" with scenarios {
+  with_priced_plans(() => {
+    write_file(
+      "m/2_seed.sql",
+      """
+        INSERT INTO plans (id, name) VALUES (1, 'pro'), (2, NULL) ON CONFLICT (id) DO NOTHING;
+        INSERT INTO plans VALUES
+          (3, 'refund', -9.50, TRUE, '\{}'::jsonb, now()),
+          (4, DEFAULT, 0, false, NULL, CURRENT_TIMESTAMP);
+        insert into public.users (id, email) values (0, 'system') on conflict do nothing;
+
+        """,
+    )
+    stdout = "3 statements in this release: 0 risky, 0 unchecked, 3 safe.\n"
+    expect run_command("m --from 2_seed.sql --rows rows.csv")
+      == CommandResult { exit_code: 0, stdout }
+  })
+}
+
+test "once deployed, only the other forms are listed" with scenarios {
+  with_priced_plans(() => {
+    write_file(
+      "m/2_old.sql",
+      """
+        COMMENT ON TABLE plans IS 'What we sell';
+        GRANT SELECT ON plans TO reports;
+        INSERT INTO plans (id) VALUES (1);
+        INSERT INTO plans (id) SELECT id FROM users;
+        INSERT INTO plans (id) VALUES (1) ON CONFLICT (id) DO UPDATE SET name = NULL;
+        GRANT admin TO reports;
+
+        """,
+    )
+    write_file("m/3_new.sql", "ALTER TABLE plans ALTER name TYPE text;\n")
+    stdout = """
+      Already deployed but unchecked, so the schema may be incomplete:
+        m/2_old.sql:4: INSERT INTO plans (id) SELECT id FROM users
+        m/2_old.sql:5: INSERT INTO plans (id) VALUES (1) ON CONFLICT (id) DO UPDATE SET name = NULL
+        m/2_old.sql:6: GRANT admin TO reports
+
+      1 statement in this release: 0 risky, 0 unchecked, 1 safe.
+
+      """
+    expect run_command("m --from 3_new.sql --rows rows.csv")
+      == CommandResult { exit_code: 0, stdout }
+  })
+}
+
+test "changing rows or taking a right away is still unchecked" with scenarios {
+  with_priced_plans(() => {
+    write_file(
+      "m/2_mix.sql",
+      """
+        GRANT SELECT ON plans TO web;
+        REVOKE SELECT ON users FROM web;
+        INSERT INTO plans (id) VALUES (1);
+        UPDATE plans SET price = 0;
+        DELETE FROM users;
+
+        """,
+    )
+    stdout = """
+      m/2_mix.sql:2: REVOKE SELECT ON users FROM web
+        UNCHECKED: the checker can't parse this kind of statement. Review it by hand.
+
+      m/2_mix.sql:4: UPDATE plans SET price = 0
+        UNCHECKED: the checker can't parse this kind of statement. Review it by hand.
+
+      m/2_mix.sql:5: DELETE FROM users
+        UNCHECKED: the checker can't parse this kind of statement. Review it by hand.
+
+      5 statements in this release: 0 risky, 3 unchecked, 2 safe.
+
+      """
+    expect run_command("m --from 2_mix.sql --rows rows.csv")
+      == CommandResult { exit_code: 1, stdout }
+  })
+}
+
+test "comments, grants and seed rows make no difference to a validation" with scenarios {
+  with_priced_plans(() => {
+    write_file(
+      "m/2_checks.sql",
+      """
+        ALTER TABLE users ADD CONSTRAINT a CHECK (id >= 0) NOT VALID;
+        ALTER TABLE users ADD CONSTRAINT b CHECK (id < 9000000) NOT VALID;
+
+        """,
+    )
+    write_file(
+      "m/3_a.sql",
+      """
+        COMMENT ON TABLE users IS 'People';
+        GRANT SELECT ON users TO web;
+        INSERT INTO plans (id) VALUES (1);
+        ALTER TABLE users VALIDATE CONSTRAINT a;
+
+        """,
+    )
+    write_file(
+      "m/4_b.sql",
+      """
+        ALTER TABLE users ADD bio text;
+        COMMENT ON COLUMN users.bio IS 'About me';
+        ALTER TABLE users VALIDATE CONSTRAINT b;
+
+        """,
+    )
+    stdout = """
+      m/4_b.sql:3: ALTER TABLE users VALIDATE CONSTRAINT b
+        BLOCKS WRITES: It checks every row against b while its transaction holds another step's lock.
+        The operation validate_under_lock blocks writes, and users has a row count of 2,000,000.
+        Safer:
+          1. End this migration before the validation, so that its locks are released.
+          2. Check the old rows in a separate migration, which lets writes go on.
+               ALTER TABLE users VALIDATE CONSTRAINT b;
+
+      7 statements in this release: 1 risky, 0 unchecked, 6 safe.
+
+      """
+    expect run_command("m --from 3_a.sql --rows rows.csv") == CommandResult { exit_code: 1, stdout }
+  })
+}
+
+test "seed rows pass on a table that an explanation made" with scenarios {
+  with_priced_plans(() => {
+    write_file("m/2_old.sql", "DO $$ BEGIN CREATE TABLE tags (name text); END $$;\n")
+    write_file("m/3_new.sql", "INSERT INTO tags VALUES ('new');\n")
+    write_file(
+      "explain.csv",
+      """
+        file,line,sql
+        2_old.sql,1,CREATE TABLE tags (name text); GRANT SELECT ON tags TO web
+        3_new.sql,1,
+        3_new.sql,1,
+
+        """,
+    )
+    stdout = "1 statement in this release: 0 risky, 0 unchecked, 1 safe.\n"
+    expect run_command("m --from 3_new.sql --rows rows.csv --explain explain.csv")
+      == CommandResult { exit_code: 0, stdout }
+  })
 }
