@@ -1,3 +1,6 @@
+import server/scenarios { CommandResult, run_command, write_file }
+import ./machine { with_empty_disk }
+
 fn read_type(sql: Str) -> ColumnType {
   var input = Tokens(sql)
   column_type = parse_type(edit input)
@@ -109,4 +112,61 @@ test "text[] and varchar[] hold the same values, but char and \"char\" can't be 
   expect change("varchar[]", "text[]") == :widened and change("text[]", "varchar[]") == :widened
   expect change("char", `"char"`) == :unknown and change(`"char"`, "char") == :unknown
   expect change("text[]", each("varchar(5)[]", "text")) == :unknown
+}
+
+test "changing varchar[] to text[], or back, blocks a large table" with scenarios {
+  with_empty_disk(() => {
+    write_file(
+      "m/1.sql",
+      """
+        CREATE TABLE posts (tags character varying[], urls text[], title varchar);
+        CREATE TABLE drafts (tags varchar[]);
+
+        """,
+    )
+    write_file(
+      "m/2.sql",
+      """
+        ALTER TABLE posts ALTER tags TYPE text[];
+        ALTER TABLE posts ALTER urls TYPE varchar[];
+        ALTER TABLE posts ALTER title TYPE text;
+        ALTER TABLE drafts ALTER tags TYPE text[];
+
+        """,
+    )
+    write_file("rows.csv", "table,rows\nposts,12000000\ndrafts,40\n")
+    stdout = """
+      m/2.sql:1: ALTER TABLE posts ALTER tags TYPE text[]
+        BLOCKS WRITES: It changes tags from varchar[] to text[]. The operation rewrite_type blocks
+        writes, and posts has a row count of 12,000,000.
+        Safer:
+          1. Add tags_new as a plain column that allows nulls.
+               ALTER TABLE posts ADD COLUMN tags_new text[];
+          2. Deploy code that writes to both columns.
+          3. Copy tags to tags_new in small batches, and check that every value arrives intact.
+          4. Give tags_new the old column's default, constraints and indexes.
+          5. Deploy code that no longer uses tags.
+          6. Back up any data in tags that you may need.
+          7. Drop it in a later release, once the old code has stopped.
+               ALTER TABLE posts DROP COLUMN tags;
+
+      m/2.sql:2: ALTER TABLE posts ALTER urls TYPE varchar[]
+        BLOCKS WRITES: It changes urls from text[] to varchar[]. The operation rewrite_type blocks
+        writes, and posts has a row count of 12,000,000.
+        Safer:
+          1. Add urls_new as a plain column that allows nulls.
+               ALTER TABLE posts ADD COLUMN urls_new varchar[];
+          2. Deploy code that writes to both columns.
+          3. Copy urls to urls_new in small batches, and check that every value arrives intact.
+          4. Give urls_new the old column's default, constraints and indexes.
+          5. Deploy code that no longer uses urls.
+          6. Back up any data in urls that you may need.
+          7. Drop it in a later release, once the old code has stopped.
+               ALTER TABLE posts DROP COLUMN urls;
+
+      4 statements in this release: 2 risky, 0 unchecked, 2 safe.
+
+      """
+    expect run_command("m --from 2.sql --rows rows.csv") == CommandResult { exit_code: 1, stdout }
+  })
 }

@@ -1,5 +1,7 @@
 // Puts psql's commands, and other backslashes, in front of a statement that does harm.
+import server/scenarios { CommandResult, run_command, write_file }
 import ./fixtures { review_of, verdicts }
+import ./machine { refusal, with_empty_disk }
 import ./migrations { BadInput }
 
 table Scrap     | text: Str {
@@ -60,4 +62,105 @@ test "a rollback's command isn't judged, and its quote hides nothing" {
 test "a change that a backslash may hide raises doubts, whatever its statement begins with" {
   hidden = "delete from big returning id \\gset\nalter table big alter name type text"
   expect verdicts("alter table big alter name type varchar(30)", hidden) == "unchecked"
+}
+
+test "a sign-off for a psql command doesn't accept the next statement" with scenarios {
+  with_empty_disk(() => {
+    write_file(
+      "m/1.sql",
+      """
+          \\echo Here's the start; users
+        CREATE TABLE users (id bigint PRIMARY KEY, email varchar(255), nick text);
+
+        """,
+    )
+    write_file(
+      "m/2.sql",
+      """
+        -- migcheck:accept unchecked: stop at an error
+        \\set ON_ERROR_STOP on
+        DROP TABLE users;
+
+        """,
+    )
+    stdout = """
+      Already deployed but unchecked, so the schema may be incomplete:
+        m/1.sql:1: \\echo Here's the start; users
+
+      m/2.sql:2: \\set ON_ERROR_STOP on
+        ACCEPTED: stop at an error
+        UNCHECKED: the checker can't parse this kind of statement. Review it by hand.
+
+      m/2.sql:3: DROP TABLE users
+        LOSES DATA, BREAKS RUNNING CODE: It drops users with all its rows, and running code may still
+        use it.
+        Safer:
+          1. Deploy code that no longer uses users.
+          2. Back up any data in users that you may need.
+          3. Drop it in a later release, once the old code has stopped.
+               DROP TABLE users;
+
+      2 statements in this release: 1 risky, 0 unchecked, 0 safe, 1 accepted.
+
+      """
+    expect run_command("m --from 2.sql") == CommandResult { exit_code: 1, stdout }
+  })
+}
+
+test "a sign-off for a statement with a backslash in mid-line is refused" with scenarios {
+  with_empty_disk(() => {
+    write_file(
+      "m/1.sql",
+      "CREATE TABLE users (id bigint PRIMARY KEY, email varchar(255), nick text);\n",
+    )
+    write_file(
+      "m/2.sql",
+      """
+        -- migcheck:accept unchecked: fresh statistics
+        SELECT 'ANALYZE users' \\gexec
+        DROP TABLE users;
+
+        """,
+    )
+    expect run_command("m --from 2.sql") == refusal(
+      "m/2.sql:1: the next statement has a backslash that doesn't begin its line, so it may hide "
+        + "others and can't be signed off"
+    )
+  })
+}
+
+test "a psql command ends the statement above it, unless it's in a quote" with scenarios {
+  with_empty_disk(() => {
+    write_file(
+      "m/1.sql",
+      """
+        CREATE TABLE plans (code varchar(10) PRIMARY KEY, price int);
+        CREATE TABLE orders (code varchar(10) REFERENCES plans);
+
+        """,
+    )
+    write_file(
+      "m/2.sql",
+      """
+        -- migcheck:accept unchecked: fresh statistics
+        SELECT 'ANALYZE plans'
+        \\gexec
+        ALTER TABLE plans ALTER code TYPE varchar(20);
+        ALTER TABLE plans ALTER price TYPE bigint;
+        COMMENT ON TABLE plans IS 'See
+        \\docs';
+
+        """,
+    )
+    write_file("rows.csv", "table,rows\nplans,10\norders,12000000\n")
+    stdout = """
+      m/2.sql:2: SELECT 'ANALYZE plans' \\gexec
+        ACCEPTED: fresh statistics
+        UNCHECKED: the checker can't parse this kind of statement. Review it by hand.
+
+      4 statements in this release: 0 risky, 0 unchecked, 3 safe, 1 accepted.
+
+      """
+    expect run_command("m --from 2.sql --rows rows.csv") == CommandResult { exit_code: 0, stdout }
+  })
 }

@@ -1,4 +1,6 @@
+import server/scenarios { CommandResult, run_command, write_file }
 import ./fixtures { verdicts }
+import ./machine { with_empty_disk }
 
 fn hide(sql: Str) -> Text { "do $$ begin {sql}; end $$;" }
 
@@ -203,4 +205,42 @@ test "a domain leaves other types alone" {
     "create domain d as uuid check (value::citext > ''); create type mood as enum ('domain')"
   expect verdicts("alter table big add a {each("uuid", "citext", "mood", "дух")}", deployed)
     == "safe"
+}
+
+test "a deployed, unchecked change doesn't let a later step pass" with scenarios {
+  (created, hidden, release, doubted) = each(
+    (
+      "CREATE TABLE users (email varchar(255));",
+      "DO $$ BEGIN ALTER TABLE users ALTER email TYPE text; END $$",
+      "ALTER TABLE users ALTER email TYPE varchar(300)",
+      "column email",
+    ),
+    (
+      "CREATE TABLE orders (total int NOT NULL, note text);",
+      "ALTER TABLE orders ALTER total DROP NOT NULL, ALTER note SET STORAGE EXTERNAL",
+      "ALTER TABLE orders ALTER total SET NOT NULL",
+      "column total",
+    ),
+    (
+      "CREATE TABLE orders (user_id int, status text); CREATE INDEX orders_user ON orders (user_id);",
+      "ALTER INDEX orders_user RENAME TO old_one",
+      "CREATE INDEX IF NOT EXISTS orders_user ON orders (user_id, status)",
+      "index orders_user",
+    ),
+  )
+  with_empty_disk(() => {
+    write_file("m/1.sql", "{created}\n{hidden}")
+    write_file("m/2.sql", release)
+    stdout = """
+      Already deployed but unchecked, so the schema may be incomplete:
+        m/1.sql:2: {hidden}
+
+      m/2.sql:1: {release}
+        UNCHECKED: an unchecked statement may have changed the {doubted}. Review it by hand.
+
+      1 statement in this release: 0 risky, 1 unchecked, 0 safe.
+
+      """
+    expect run_command("m --from 2.sql") == CommandResult { exit_code: 1, stdout }
+  })
 }

@@ -1,5 +1,7 @@
+import server/scenarios { CommandResult, run_command, write_file }
 import ./explanations
 import ./fixtures { verdicts }
+import ./machine { with_empty_disk }
 import ./migrations { Migration }
 import ./policy { Policy }
 import ./review
@@ -53,4 +55,40 @@ test "a helper whose definition is explained counts as defined elsewhere" {
   deployed = explanations.apply("file,line,sql\n{rows}", history, 1, Policy {})
   outcome = review.check_release(deployed, Migration("2.sql", relax).statements, Policy {})
   expect outcome.passes() == passes
+}
+
+test "a helper that's defined before its table doesn't let values be rounded" with scenarios {
+  with_empty_disk(() => {
+    write_file(
+      "m/1.sql",
+      """
+        CREATE FUNCTION widen(t text) RETURNS void LANGUAGE plpgsql AS
+          $$ BEGIN EXECUTE format('ALTER TABLE %I ALTER total TYPE numeric(12,4)', t); END $$;
+        CREATE TABLE orders (total numeric(10,2));
+        SELECT widen('orders');
+        CREATE TABLE refunds (total numeric(10,2));
+
+        """,
+    )
+    write_file(
+      "m/2.sql",
+      """
+        ALTER TABLE refunds ALTER total TYPE numeric(14,2);
+        ALTER TABLE orders ALTER total TYPE numeric(14,2);
+
+        """,
+    )
+    stdout = """
+      Already deployed but unchecked, so the schema may be incomplete:
+        m/1.sql:1: CREATE FUNCTION widen(t text) RETURNS void LANGUAGE plpgsql AS $$ BEGIN EXECUTE format('ALTER TABLE %I ALTER total TYPE numeric(12,4)', t); END $$
+        m/1.sql:4: SELECT widen('orders')
+
+      m/2.sql:2: ALTER TABLE orders ALTER total TYPE numeric(14,2)
+        UNCHECKED: an unchecked statement may have changed the column total. Review it by hand.
+
+      2 statements in this release: 0 risky, 1 unchecked, 1 safe.
+
+      """
+    expect run_command("m --from 2.sql") == CommandResult { exit_code: 1, stdout }
+  })
 }

@@ -1,6 +1,8 @@
 // Draws histories whose foreign keys name tables and columns that the migrations may never make.
 // Those are in the database all the same, so no step may pass by taking them to be absent.
+import server/scenarios { CommandResult, run_command, write_file }
 import ./fixtures { review_of, verdicts }
+import ./machine { with_empty_disk }
 
 // `@` is what the key refers to.
 table Form     | sql: Str {
@@ -70,4 +72,54 @@ test "a key to what the checker had at that point leaves its absence certain" {
 test "a key's table may be in another schema than it seems" {
   deployed = "set search_path = app; create table t (a int references accounts)"
   expect verdicts("drop table if exists app.accounts", deployed) == "unchecked"
+}
+
+test "a table that's known only from a foreign key isn't dropped unannounced" with scenarios {
+  with_empty_disk(() => {
+    write_file("m/1.sql", "CREATE TABLE profiles (account_id int REFERENCES accounts (id));\n")
+    write_file(
+      "m/2.sql",
+      """
+        CREATE TABLE notes (user_id uuid REFERENCES auth.users);
+        DROP TABLE IF EXISTS drafts;
+        DROP TABLE IF EXISTS accounts CASCADE;
+
+        """,
+    )
+    stdout = """
+      m/2.sql:3: DROP TABLE IF EXISTS accounts CASCADE
+        UNCHECKED: accounts may exist, going by the row counts, a foreign key or an unchecked
+        statement. Review it by hand.
+
+      3 statements in this release: 0 risky, 1 unchecked, 2 safe.
+
+      """
+    expect run_command("m --from 2.sql") == CommandResult { exit_code: 1, stdout }
+  })
+}
+
+test "a table that's known only from a foreign key isn't taken to be new" with scenarios {
+  with_empty_disk(() => {
+    write_file("m/1.sql", "CREATE TABLE profiles (account_id int REFERENCES accounts (id));\n")
+    write_file(
+      "m/2.sql",
+      """
+        CREATE TABLE IF NOT EXISTS accounts (id int, email text);
+        ALTER TABLE accounts DROP email;
+
+        """,
+    )
+    stdout = """
+      m/2.sql:1: CREATE TABLE IF NOT EXISTS accounts (id int, email text)
+        UNCHECKED: accounts may exist, going by the row counts, a foreign key or an unchecked
+        statement. Review it by hand.
+
+      m/2.sql:2: ALTER TABLE accounts DROP email
+        UNCHECKED: the earlier statements leave no table accounts. Review it by hand.
+
+      2 statements in this release: 0 risky, 2 unchecked, 0 safe.
+
+      """
+    expect run_command("m --from 2.sql") == CommandResult { exit_code: 1, stdout }
+  })
 }

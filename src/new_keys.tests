@@ -1,7 +1,9 @@
 // Draws releases in which other tables refer to a new one, and expects each of those tables to get
 // the warnings that it would if the new one were deployed and small.
+import server/scenarios { CommandResult, run_command, write_file }
 import ./fixtures { verdicts }
 import ./lexer { split_statements }
+import ./machine { with_empty_disk }
 import ./policy { Policy }
 import ./review { Finding, Verdict }
 
@@ -105,4 +107,37 @@ test "a foreign key's drop that's rolled back doesn't let the rewrite pass" {
     alter table t alter a type bigint
     """
   expect verdicts(release).ends_with("unchecked")
+}
+
+test "rewriting a new table's key blocks the large table that refers to it" with scenarios {
+  with_empty_disk(() => {
+    write_file("m/1.sql", "CREATE TABLE orders (id bigint);\n")
+    write_file(
+      "m/2.sql",
+      """
+        CREATE TABLE coupons (id int PRIMARY KEY);
+        ALTER TABLE orders ADD coupon_id int REFERENCES coupons;
+        ALTER TABLE coupons ALTER id TYPE bigint;
+
+        """,
+    )
+    write_file("m/meta/journal.json", "\{}\n")
+    write_file("rows.csv", "table,rows\norders,12000000\n")
+    stdout = """
+      m/2.sql:3: ALTER TABLE coupons ALTER id TYPE bigint
+        BLOCKS WRITES: It rewrites the column that orders_coupon_id_fkey refers to, so every row of
+        orders is checked again. The operation add_foreign_key blocks writes, and orders has a row
+        count of 12,000,000.
+        Safer:
+          1. Drop the foreign key before the change.
+               ALTER TABLE orders DROP CONSTRAINT orders_coupon_id_fkey;
+          2. Add it again after the change, with NOT VALID.
+          3. Check the old rows in a separate migration, which lets writes go on.
+               ALTER TABLE orders VALIDATE CONSTRAINT orders_coupon_id_fkey;
+
+      3 statements in this release: 1 risky, 0 unchecked, 2 safe.
+
+      """
+    expect run_command("m --from 2.sql --rows rows.csv") == CommandResult { exit_code: 1, stdout }
+  })
 }

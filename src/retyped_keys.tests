@@ -1,6 +1,8 @@
 // Draws statements that change several of a small table's types at once, and compares the warnings
 // about large tables with a plain model of the foreign keys that PostgreSQL checks again.
+import server/scenarios { CommandResult, run_command, write_file }
 import ./fixtures { review_of, verdicts }
+import ./machine { with_empty_disk }
 import ./review { Verdict }
 
 const plans = """
@@ -79,4 +81,38 @@ test "on a new table, a doubt or a domain counts just if it may hide such a rewr
   )
   expect verdicts("{plans} {unknown}; alter table plans {beside}, alter {retype}")
     .ends_with("; {expected}")
+}
+
+test "loosening a key beside a rewrite blocks the large table that refers to it" with scenarios {
+  with_empty_disk(() => {
+    write_file(
+      "m/1.sql",
+      """
+        CREATE TABLE plans (code varchar(10) PRIMARY KEY, price int);
+        CREATE TABLE orders (code varchar(10) REFERENCES plans);
+
+        """,
+    )
+    write_file(
+      "m/2.sql",
+      "ALTER TABLE plans ALTER code TYPE varchar(20), ALTER price TYPE bigint;\n",
+    )
+    write_file("rows.csv", "table,rows\nplans,10\norders,12000000\n")
+    stdout = """
+      m/2.sql:1: ALTER TABLE plans ALTER code TYPE varchar(20), ALTER price TYPE bigint
+        BLOCKS WRITES: It rewrites the column that orders_code_fkey refers to, so every row of orders
+        is checked again. The operation add_foreign_key blocks writes, and orders has a row count of
+        12,000,000.
+        Safer:
+          1. Drop the foreign key before the change.
+               ALTER TABLE orders DROP CONSTRAINT orders_code_fkey;
+          2. Add it again after the change, with NOT VALID.
+          3. Check the old rows in a separate migration, which lets writes go on.
+               ALTER TABLE orders VALIDATE CONSTRAINT orders_code_fkey;
+
+      1 statement in this release: 1 risky, 0 unchecked, 0 safe.
+
+      """
+    expect run_command("m --from 2.sql --rows rows.csv") == CommandResult { exit_code: 1, stdout }
+  })
 }
