@@ -164,3 +164,49 @@ test "a psql command ends the statement above it, unless it's in a quote" with s
     expect run_command("m --from 2.sql --rows rows.csv") == CommandResult { exit_code: 0, stdout }
   })
 }
+
+test "a sign-off finds its statement past commands, lone semicolons and rollbacks" with scenarios {
+  with_empty_disk(() => {
+    write_file(
+      "m/1.sql",
+      "CREATE TABLE users (id bigint PRIMARY KEY, email varchar(255), nick text);\n",
+    )
+    write_file(
+      "m/2.sql",
+      """
+        \\timing on
+        BEGIN;; COMMIT
+        -- +goose Down
+        \\echo undo
+        DROP TABLE users;
+        -- +goose Up
+        -- migcheck:accept unchecked: fresh statistics
+        ;
+        -- +goose Up
+        \\set a 1 \\\\ ANALYZE users;
+        -- migcheck:accept loses-data: only test rows
+        TRUNCATE users
+
+        """,
+    )
+    stdout = """
+      m/2.sql:1: \\timing on
+        UNCHECKED: the checker can't parse this kind of statement. Review it by hand.
+
+      m/2.sql:10: \\set a 1 \\\\ ANALYZE users;
+        ACCEPTED: fresh statistics
+        UNCHECKED: the checker can't parse this kind of statement. Review it by hand.
+
+      m/2.sql:12: TRUNCATE users
+        ACCEPTED: only test rows
+        LOSES DATA: It deletes every row of users.
+        Safer:
+          1. Back up users.
+          2. Delete the rows that you no longer need in small batches, outside the migration.
+
+      5 statements in this release: 0 risky, 1 unchecked, 2 safe, 2 accepted.
+
+      """
+    expect run_command("m --from 2.sql") == CommandResult { exit_code: 1, stdout }
+  })
+}

@@ -1,6 +1,6 @@
 import server/scenarios { CommandResult, run_command, write_file }
 import ./csv_rows { BadRow }
-import ./machine { expect_refused, refusal, with_plans }
+import ./machine { expect_refused, refusal, with_empty_disk, with_plans }
 
 const files: [(Str, Str)] = [
   ("m/a/1.sql", "vacuum;\nbegin; analyze;\nvacuum; analyze;\ncommit;\ndrop\ntable t;"),
@@ -229,5 +229,27 @@ test "explanations that can't be read are refused" with scenarios {
       == refusal("why.csv: a row has a different number of cells than the header, on line 2")
     write_file("why.csv", "file,line,sql\n1_init.sql,1,\"a\n")
     expect_refused(run_command("{command} why.csv"), ["why.csv: ", "line 2"])
+  })
+}
+
+test "an explanation replaces all of a statement with a backslash in mid-line" with scenarios {
+  with_empty_disk(() => {
+    write_file(
+      "m/1.sql",
+      """
+        CREATE TABLE users (id bigint PRIMARY KEY, email varchar(255), nick text);
+        SELECT now() AS began \\gset
+        ALTER TABLE users ALTER email TYPE varchar(280);
+
+        """,
+    )
+    write_file("m/2.sql", "ALTER TABLE users ALTER email TYPE varchar(300);\n")
+    write_file(
+      "explain.csv",
+      "file,line,sql\n1.sql,2,ALTER TABLE users ALTER email TYPE varchar(280)\n",
+    )
+    stdout = "1 statement in this release: 0 risky, 0 unchecked, 1 safe.\n"
+    expect run_command("m --from 2.sql --explain explain.csv")
+      == CommandResult { exit_code: 0, stdout }
   })
 }

@@ -1,6 +1,8 @@
 // An index or a constraint with no name gets one from PostgreSQL, and a later statement finds it by
 // that. These tests expect the checker to know it by the same name, and by no other.
+import server/scenarios { CommandResult, run_command, write_file }
 import ./fixtures { verdicts }
+import ./machine { with_empty_disk }
 
 test "an index is named after all of its keys" {
   (keys, name) = each(
@@ -69,4 +71,54 @@ test "a made-up name is the first that's free in its schema" (moves: List<Move>)
   })
 
   expect verdicts(drops.join(";"), deployed) == own.map((_, each) => each.verdict).join("; ")
+}
+
+test "a release finds the checks, keys and indexes that were deployed with no name" with scenarios {
+  with_empty_disk(() => {
+    write_file(
+      "m/1.sql",
+      """
+        CREATE TABLE users (id bigint PRIMARY KEY, email varchar(255), nick text);
+        ALTER TABLE users ADD CHECK (email IS NOT NULL), ADD UNIQUE (email);
+        CREATE INDEX ON users (lower(nick));
+
+        """,
+    )
+    write_file(
+      "m/2.sql",
+      """
+        ALTER TABLE users ALTER email SET NOT NULL;
+        ALTER TABLE users ALTER nick SET NOT NULL;
+        DROP INDEX users_lower_idx;
+        ALTER TABLE users DROP CONSTRAINT users_email_key;
+
+        """,
+    )
+    write_file("rows.csv", "table,rows\nusers,2000000\n")
+    stdout = """
+      m/2.sql:2: ALTER TABLE users ALTER nick SET NOT NULL
+        BLOCKS WRITES, BREAKS RUNNING CODE: It makes nick required, so a null there is refused. The
+        operation set_not_null blocks writes, and users has a row count of 2,000,000.
+        Safer:
+          1. Deploy code that always writes a value to nick.
+          2. Fill in nick where it's null, in small batches.
+          3. Enforce the rule for new writes only.
+               ALTER TABLE users ADD CONSTRAINT nick_required CHECK (nick IS NOT NULL) NOT VALID;
+          4. Check the old rows in a separate migration, which lets writes go on.
+               ALTER TABLE users VALIDATE CONSTRAINT nick_required;
+          5. Set NOT NULL, which the valid check makes quick.
+               ALTER TABLE users ALTER COLUMN nick SET NOT NULL;
+
+      m/2.sql:4: ALTER TABLE users DROP CONSTRAINT users_email_key
+        BREAKS RUNNING CODE: It drops the constraint users_email_key.
+        Safer:
+          1. Deploy code that doesn't rely on users_email_key, as an ON CONFLICT clause may.
+          2. Drop it in a later release, once the old code has stopped.
+               ALTER TABLE users DROP CONSTRAINT users_email_key;
+
+      4 statements in this release: 2 risky, 0 unchecked, 2 safe.
+
+      """
+    expect run_command("m --from 2.sql --rows rows.csv") == CommandResult { exit_code: 1, stdout }
+  })
 }

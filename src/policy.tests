@@ -1,4 +1,6 @@
+import server/scenarios { CommandResult, run_command, write_file }
 import ./csv_rows { BadRow }
+import ./machine { with_empty_disk }
 
 const users = Name { local: "users" }
 
@@ -35,4 +37,99 @@ test "a bad blocking table is refused, with its line" {
     line: 3,
     ..,
   }
+}
+
+test "the supplied limit and blocking table decide the findings and the advice" with scenarios {
+  with_empty_disk(() => {
+    write_file(
+      "m/1.sql",
+      """
+        CREATE TABLE users (id bigint PRIMARY KEY, email varchar(255), nick text);
+        CREATE TABLE plans (id int);
+
+        """,
+    )
+    write_file(
+      "m/2.sql",
+      """
+        ALTER TABLE users ADD token uuid DEFAULT gen_random_uuid();
+        ALTER TABLE plans ADD token uuid DEFAULT gen_random_uuid();
+        CREATE INDEX ON users (nick);
+
+        """,
+    )
+    write_file("rows.csv", "table,rows\nusers,500\nplans,499\n")
+    write_file("blocking.csv", "operation,blocks_writes\nadd_column,yes\ncreate_index,no\n")
+    stdout = """
+      m/2.sql:1: ALTER TABLE users ADD token uuid DEFAULT gen_random_uuid()
+        BLOCKS WRITES: It adds token, and gives every row a value. The operation add_computed_column
+        blocks writes, and users has a row count of 500.
+        Safer:
+          1. Add token as a plain column that allows nulls. By your table this blocks too, so use a
+             maintenance window.
+               ALTER TABLE users ADD COLUMN token uuid;
+          2. Set the default, which only new rows get.
+               ALTER TABLE users ALTER COLUMN token SET DEFAULT gen_random_uuid();
+          3. Fill in token where it's null, in small batches.
+
+      3 statements in this release: 1 risky, 0 unchecked, 2 safe.
+
+      """
+    expect run_command("m --from 2.sql --rows rows.csv --blocking blocking.csv --large 500")
+      == CommandResult { exit_code: 1, stdout }
+  })
+}
+
+test "a row count follows its table through a rename, and leaves its old name" with scenarios {
+  with_empty_disk(() => {
+    write_file(
+      "m/1.sql",
+      "CREATE TABLE users (id bigint PRIMARY KEY, email varchar(255), nick text);\n",
+    )
+    write_file(
+      "m/2.sql",
+      """
+        ALTER TABLE users RENAME TO people;
+        CREATE TABLE users (id bigint);
+        CREATE INDEX ON users (id);
+        CREATE INDEX ON people (email);
+        ALTER TABLE people RENAME nick TO alias;
+
+        """,
+    )
+    write_file("rows.csv", "table,rows\nusers,2000000\n")
+    stdout = """
+      m/2.sql:1: ALTER TABLE users RENAME TO people
+        BREAKS RUNNING CODE: It renames users to people, and running code knows only the old name.
+        Safer:
+          1. In one transaction, rename users and create a view of people under the old name.
+          2. Deploy code that uses people.
+          3. Drop the view in a later release, once the old code has stopped.
+
+      m/2.sql:4: CREATE INDEX ON people (email)
+        BLOCKS WRITES: It builds the index people_email_idx from every row. The operation create_index
+        blocks writes, and people has a row count of 2,000,000.
+        Safer:
+          1. Build the index concurrently, outside any transaction.
+               CREATE INDEX CONCURRENTLY people_email_idx ON people (email);
+          2. If that fails, drop the invalid index that it leaves, and try again.
+
+      m/2.sql:5: ALTER TABLE people RENAME nick TO alias
+        BREAKS RUNNING CODE: It renames nick to alias.
+        Safer:
+          1. Add alias as a plain column that allows nulls.
+               ALTER TABLE people ADD COLUMN alias text;
+          2. Deploy code that writes to both columns.
+          3. Copy nick to alias in small batches, and check that every value arrives intact.
+          4. Give alias the old column's default, constraints and indexes.
+          5. Deploy code that no longer uses nick.
+          6. Back up any data in nick that you may need.
+          7. Drop it in a later release, once the old code has stopped.
+               ALTER TABLE people DROP COLUMN nick;
+
+      5 statements in this release: 3 risky, 0 unchecked, 2 safe.
+
+      """
+    expect run_command("m --from 2.sql --rows rows.csv") == CommandResult { exit_code: 1, stdout }
+  })
 }

@@ -116,3 +116,39 @@ test "loosening a key beside a rewrite blocks the large table that refers to it"
     expect run_command("m --from 2.sql --rows rows.csv") == CommandResult { exit_code: 1, stdout }
   })
 }
+
+test "a doubt on a new table counts just beside a change to a key that's referred to"
+    with scenarios {
+  with_empty_disk(() => {
+    write_file(
+      "m/1.sql",
+      "CREATE TABLE users (id bigint PRIMARY KEY, email varchar(255), nick text);\n",
+    )
+    write_file(
+      "m/2.sql",
+      """
+        CREATE TABLE teams (code varchar(5) PRIMARY KEY, name varchar(5), note varchar(5));
+        ALTER TABLE users ADD team varchar(5) REFERENCES teams;
+        -- migcheck:accept unchecked: only a longer name
+        DO $$ BEGIN ALTER TABLE teams ALTER name TYPE text; END $$;
+        ALTER TABLE teams ALTER code TYPE varchar(7), ALTER note TYPE varchar(9);
+        ALTER TABLE teams ALTER note TYPE varchar(2);
+        ALTER TABLE teams ALTER code TYPE varchar(9), ALTER name TYPE varchar(9);
+
+        """,
+    )
+    write_file("rows.csv", "table,rows\nusers,2000000\n")
+    stdout = """
+      m/2.sql:4: DO $$ BEGIN ALTER TABLE teams ALTER name TYPE text; END $$
+        ACCEPTED: only a longer name
+        UNCHECKED: the checker can't parse this kind of statement. Review it by hand.
+
+      m/2.sql:7: ALTER TABLE teams ALTER code TYPE varchar(9), ALTER name TYPE varchar(9)
+        UNCHECKED: an unchecked statement may have changed the column name. Review it by hand.
+
+      6 statements in this release: 0 risky, 1 unchecked, 4 safe, 1 accepted.
+
+      """
+    expect run_command("m --from 2.sql --rows rows.csv") == CommandResult { exit_code: 1, stdout }
+  })
+}
