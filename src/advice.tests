@@ -1,9 +1,8 @@
-import ./fixtures { review_of, verdicts }
+import ./fixtures { last_verdict, review_of, verdicts }
 
 // Returns the SQL that's advised in place of the release's last statement.
 fn advised(release: Str, deployed: Str = "") -> List<Text> {
-  some(:risky(findings)) =
-    review_of(release, deployed).release.last()?.verdict else panic("it's risky")
+  :risky(findings) = last_verdict(review_of(release, deployed)) else panic("it's risky")
   findings.flat_map(finding => safer_sequence(finding.effect)).filter_map(step => step.command?.sql)
 }
 

@@ -1,15 +1,14 @@
 import server/scenarios { CommandResult, run_command, write_file }
+import ./disguises { hide }
 import ./fixtures { verdicts }
 import ./machine { with_empty_disk }
-
-fn hide(sql: Str) -> Text { "do $$ begin {sql}; end $$;" }
 
 const relax = "alter table big alter name type varchar(30)"
 
 test "a doubt stops what rests on it, and nothing else" {
   hidden = hide("alter table big alter name type text")
   expect verdicts(relax, hidden) == "unchecked"
-  expect verdicts("{hidden}{relax}") == "unchecked; unchecked"
+  expect verdicts("{hidden}; {relax}") == "unchecked; unchecked"
   expect verdicts("alter table big add if not exists name text", hidden) == "unchecked"
   expect verdicts("alter table small alter name type text", hidden) == "safe"
   expect verdicts("alter table big alter id set not null, add a int", hidden) == "safe"
@@ -44,15 +43,15 @@ test "a table that may have been replaced is doubted whole" {
 test "a doubt follows renames, and ends with its column" {
   hidden = hide("alter table big alter name type text")
   moved = "alter table big rename name to title; alter table big rename to large"
-  expect verdicts("alter table large alter title type text", hidden + moved) == "unchecked"
-  expect verdicts(relax, "{hidden} alter table big drop name, add name varchar(9)") == "safe"
+  expect verdicts("alter table large alter title type text", "{hidden}; {moved}") == "unchecked"
+  expect verdicts(relax, "{hidden}; alter table big drop name, add name varchar(9)") == "safe"
 }
 
 test "a check that may be gone isn't trusted to keep nulls out, but a later one is" {
   check = "alter table big add constraint c check (name is not null);"
   set = "alter table big alter name set not null"
   expect verdicts(set, check + hide("alter table big drop constraint c")) == "unchecked"
-  expect verdicts(set, hide("alter table big alter name type text") + check) == "safe"
+  expect verdicts(set, hide("alter table big alter name type text") + "; {check}") == "safe"
 }
 
 test "a name is doubted however it's spelled" {
@@ -81,7 +80,8 @@ test "a key with no name may not get the one that the model gives it" {
 }
 
 test "nor may an index on an expression, whichever column that reads" {
-  deployed = hide("create unique index on big (lower(name))") + "create index on big (lower(plan))"
+  deployed =
+    hide("create unique index on big (lower(name))") + "; create index on big (lower(plan))"
   expect verdicts("drop index big_lower_idx", deployed) == "unchecked"
 }
 
@@ -100,7 +100,7 @@ test "what IF NOT EXISTS may have found already there is in doubt" {
     == "safe; unchecked"
   expect verdicts(
     "alter table t alter a type varchar(9)",
-    "{hidden} create table if not exists t (a varchar(5))",
+    "{hidden}; create table if not exists t (a varchar(5))",
   ) == "unchecked"
   expect verdicts(
     "alter table big add if not exists a text; alter table big drop a",
@@ -116,10 +116,10 @@ test "an unchecked statement may hold a lock through a validation" {
 
 test "a table that the release may have swapped isn't taken to be small or new" {
   swap = hide("drop table small; alter table big rename to small")
-  expect verdicts("{swap} create index on small (id)") == "unchecked; unchecked"
+  expect verdicts("{swap}; create index on small (id)") == "unchecked; unchecked"
   expect verdicts("create index on small (id)", swap) == "safe"
   created = "create table t (id int);"
-  expect verdicts(created + hide("drop table t; alter table big rename to t") + "drop table t")
+  expect verdicts(created + hide("drop table t; alter table big rename to t") + "; drop table t")
     == "safe; unchecked; unchecked"
   expect verdicts("{created} alter table t rename constraint c to d; create index on t (id)")
     == "safe; unchecked; safe"

@@ -1,5 +1,6 @@
 import server/scenarios { CommandResult, run_command, write_file }
 import ./csv_rows { BadRow }
+import ./disguises { hide }
 import ./machine { expect_refused, refusal, with_empty_disk, with_plans }
 
 const files: [(Str, Str)] = [
@@ -87,7 +88,7 @@ table Move | sql: Str {
 
 // What a file has in place of a row's SQL. Each is unchecked, for a different reason.
 table Cover | sql: Str {
-  block     | "do $$ begin alter table t drop a; drop table u; end $$"
+  block     | hide("alter table t drop a; drop table u")
   misfit    | "drop table absent"
 }
 

@@ -27,6 +27,15 @@ pub fn review_of(release: Str, deployed: Str = "", blocking: Str = "") -> Review
   )
 }
 
+// This is for tests that have a schema and row counts of their own.
+pub fn review_from_scratch(deployed: Str, release: Str, rules: Policy = Policy {}) -> Review {
+  review.check_release(split_statements("1", deployed), split_statements("2", release), rules)
+}
+
+pub fn last_verdict(outcome: Review) -> Verdict {
+  outcome.release.last()?.verdict else panic("the release has a statement")
+}
+
 pub fn summary(verdict: Verdict) -> Text {
   findings = match verdict {
     :safe => return "safe"

@@ -1,5 +1,6 @@
 import server/scenarios { CommandResult, run_command, write_file }
 import ./explanations
+import ./disguises { hide }
 import ./fixtures { verdicts }
 import ./machine { with_empty_disk }
 import ./migrations { Migration }
@@ -14,8 +15,8 @@ const relax = "alter table t alter a type varchar(9)"
 test "a helper's doubts are raised where it's named, however it's defined and spelled" {
   kind = each("function", "OR REPLACE PROCEDURE", "/* (it) */ or replace\nfunction -- is\n")
   name = each("widen", "app.Create_It", `"Widen It"`, "расширить", "w".repeat(70))
-  definition = each("@", "do $$ begin @; end $$").replace("@", "create {kind} {name} () {body}")
-  call = each("select @()", "do $$ begin call @(); end $$", "update small set id = @()")
+  definition = each("@", hide("@")).replace("@", "create {kind} {name} () {body}")
+  call = each("select @()", hide("call @()"), "update small set id = @()")
   expect verdicts(relax, "{definition}; {create}") == "safe"
   expect verdicts(relax, "{definition}; {create} {call.replace("@", name)}") == "unchecked"
 }

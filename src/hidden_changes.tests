@@ -1,10 +1,9 @@
 // Hides some of a history's statements in DO blocks or in helpers, adds others that are rolled
 // back, and expects that to hide no warning. The same history in plain sight says what they should
 // be.
-import ./fixtures { summary }
-import ./lexer { split_statements }
-import ./policy { Policy }
-import ./review { Verdict }
+import ./disguises { Disguise, Script, hide }
+import ./fixtures { last_verdict, review_from_scratch, summary }
+import ./review { Review }
 
 const start = """
   create table t (a varchar(5) not null default 'x', b varchar(5), constraint c check (b is not null));
@@ -62,60 +61,32 @@ fn all_moves() -> List<Text> {
     + other_moves.map(sql => "{sql}")
 }
 
-type Disguise = plain | hidden | rolled_back | called
 type Step { move: u8, disguise: Disguise }
 type History = List<Step> where it.size <= 6
 
-// The same statements, as the database runs them and as the checker gets them.
-// The helpers that it calls are defined before any table is.
-type Migration { plain: Text = "", disguised: Text = "", helpers: Text = "" }
-
-fn Migration.add(edit self, sql: Str, disguise: Disguise) {
-  if disguise is not :rolled_back { @plain += "{sql};" }
-  helper = "helper_{moves.find(sql) else panic("it's one of the moves")}()"
-  if disguise is :called {
-    @helpers += "create procedure {helper} as $$ begin {sql}; end $$;"
-  }
-
-  @disguised += match disguise {
-    :plain => "{sql};"
-    :hidden => "do $$ begin {sql}; end $$;"
-    :rolled_back => "commit; begin; {sql}; rollback;"
-    :called => "call {helper};"
-  }
-}
-
-fn verdicts_of(deployed: Str, release: Str, helpers: Str = "") -> List<Verdict> {
-  outcome = review.check_release(
-    split_statements("1", helpers + start + deployed),
-    split_statements("2", release),
-    Policy {},
-  )
-  outcome.release.map(judged => judged.verdict)
-}
-
-fn last_verdict(deployed: Str, release: Str, helpers: Str = "") -> Verdict {
-  verdicts_of(deployed, release, helpers).last() else panic("the release has a statement")
+fn reviewed(deployed: Str, release: Str, helpers: Str = "") -> Review {
+  review_from_scratch(helpers + start + deployed, release)
 }
 
 // Leaves out the steps that the database would refuse.
-fn migration_of(steps: [Step], after: Str) -> Migration {
-  var migration = Migration {}
+fn script_of(steps: [Step], after: Str) -> Script {
+  var script = Script {}
   for step in steps {
-    sql = moves[step.move % moves.size]
-    fits = verdicts_of(after, migration.plain + sql).all(verdict => verdict is not :unchecked(_))
-    if fits { migration.add(sql, step.disguise) }
+    move = step.move % moves.size
+    judged = reviewed(after, script.plain + moves[move]).release
+    fits = judged.all(each => each.verdict is not :unchecked(_))
+    if fits { script.add(moves[move], step.disguise, move) }
   }
 
-  migration
+  script
 }
 
-fn expect_no_warning_lost(deployed: Migration, release: Migration) {
+fn expect_no_warning_lost(deployed: Script, release: Script) {
+  helpers = deployed.helpers + release.helpers
   for sql in moves {
-    owed = last_verdict(deployed.plain, release.plain + sql)
+    owed = last_verdict(reviewed(deployed.plain, release.plain + sql))
     if owed is not :risky(_) { continue }
-    given =
-      last_verdict(deployed.disguised, release.disguised + sql, deployed.helpers + release.helpers)
+    given = last_verdict(reviewed(deployed.disguised, release.disguised + sql, helpers))
     if given is :unchecked(_) { continue }
     lost = summary(owed).words().filter(warning => not summary(given).contains(warning))
     expect lost.map(each => "{deployed.disguised} | {release.disguised} {sql}: {each}") == []
@@ -126,15 +97,15 @@ test "hiding any one change hides no warning" {
   set_time_limit(120s)
   disguise = each(Disguise.hidden, Disguise.rolled_back, Disguise.called)
   for move in 0..moves.size {
-    hidden = migration_of([Step { move: u8(move), disguise }], "")
-    expect_no_warning_lost(hidden, Migration {})
+    hidden = script_of([Step { move: u8(move), disguise }], "")
+    expect_no_warning_lost(hidden, Script {})
   }
 }
 
 test "hiding changes in a history hides no warning" (earlier: History, later: History) {
   set_time_limit(120s)
-  deployed = migration_of(earlier, "")
-  expect_no_warning_lost(deployed, migration_of(later, deployed.plain))
+  deployed = script_of(earlier, "")
+  expect_no_warning_lost(deployed, script_of(later, deployed.plain))
 }
 
 test "no drop passes because a name was put together at run time" {
@@ -149,7 +120,7 @@ test "no drop passes because a name was put together at run time" {
   )
   built =
     each("format('{made.replace("@", "made_%s")}', n)", "'{made.replace("@", "made_' || n || '")}'")
-  expect last_verdict("do $$ begin execute {built}; end $$", drop) is :unchecked(_)
+  expect last_verdict(reviewed(hide("execute {built}"), drop)) is :unchecked(_)
 }
 
 test "no step passes because its table is in another schema than it seems" {
@@ -165,13 +136,13 @@ test "no step passes because its table is in another schema than it seems" {
     "drop index if exists app.k",
     "create table if not exists app.w (a int); create index on app.w (a)",
   )
-  expect last_verdict(deployed, sql) is :unchecked(_)
+  expect last_verdict(reviewed(deployed, sql)) is :unchecked(_)
 }
 
 test "what those can't have made is still taken to be absent" {
-  partition = "do $$ begin execute format('create table %I partition of p default', n); end $$"
-  expect last_verdict(partition, each("drop index if exists z", "alter table u drop if exists z"))
-    is :safe
-  expect last_verdict("set search_path = app", "drop table if exists app.z") is :safe
-  expect last_verdict("", "create table if not exists app.u (a int)") is :safe
+  partition = hide("execute format('create table %I partition of p default', n)")
+  drop = each("drop index if exists z", "alter table u drop if exists z")
+  expect last_verdict(reviewed(partition, drop)) is :safe
+  expect last_verdict(reviewed("set search_path = app", "drop table if exists app.z")) is :safe
+  expect last_verdict(reviewed("", "create table if not exists app.u (a int)")) is :safe
 }

@@ -1,11 +1,11 @@
 // Draws releases in which other tables refer to a new one, and expects each of those tables to get
 // the warnings that it would if the new one were deployed and small.
 import server/scenarios { CommandResult, run_command, write_file }
-import ./fixtures { verdicts }
-import ./lexer { split_statements }
+import ./disguises { Disguise, Script, hide }
+import ./fixtures { last_verdict, review_from_scratch, verdicts }
 import ./machine { with_empty_disk }
 import ./policy { Policy }
-import ./review { Finding, Verdict }
+import ./review { Finding, Review, Verdict }
 
 const history = "create table big (a int, b text); create table small (a int, b text);"
 const coupons = """
@@ -42,16 +42,11 @@ const retypes: [Str] = [
   "alter table offers alter id type bigint",
 ]
 
-type Disguise = plain | hidden | rolled_back
 type Steps = List<(Move, Referrer, Disguise)> where it.size <= 6
 
-fn last_verdict(deployed: Str, release: Str) -> Verdict {
-  outcome = review.check_release(
-    split_statements("1", history + deployed),
-    split_statements("2", release),
-    Policy { rows: policy.parse_row_counts("table,rows\nsmall,0\ncoupons,0\nuses,0") },
-  )
-  outcome.release.last()?.verdict else panic("the release has a statement")
+fn reviewed(deployed: Str, release: Str, helpers: Str = "") -> Review {
+  rules = Policy { rows: policy.parse_row_counts("table,rows\nsmall,0\ncoupons,0\nuses,0") }
+  review_from_scratch(helpers + history + deployed, release, rules)
 }
 
 fn findings(verdict: Verdict) -> List<Finding> {
@@ -59,32 +54,29 @@ fn findings(verdict: Verdict) -> List<Finding> {
 }
 
 test "a new table's key draws the warnings about others that a deployed one would" (steps: Steps) {
-  var plain = "", disguised = ""
-  for (move, referrer, disguise) in steps {
+  var script = Script {}
+  for at, (move, referrer, disguise) in steps {
     sql = move.sql.replace("@", referrer.sql)
-    if last_verdict(coupons, plain + sql) is :unchecked(_) { continue }  // It doesn't fit.
-    if disguise is not :rolled_back { plain += "{sql};" }
-    disguised += match disguise {
-      :plain => "{sql};"
-      :hidden => "do $$ begin {sql}; end $$;"
-      :rolled_back => "commit; begin; {sql}; rollback;"
-    }
+    fits = last_verdict(reviewed(coupons, script.plain + sql)) is not :unchecked(_)
+    if fits { script.add(sql, disguise, at) }
   }
 
   for retype in retypes {
-    owed = findings(last_verdict(coupons, plain + retype))
+    owed = findings(last_verdict(reviewed(coupons, script.plain + retype)))
       .filter(finding => finding.effect.table.local == "big")
-    expect findings(last_verdict("", coupons + plain + retype)) == owed
+    expect findings(last_verdict(reviewed("", coupons + script.plain + retype))) == owed
 
     // Nor does it pass when the checker can't see all of those steps.
-    expect owed.is_empty() or last_verdict("", coupons + disguised + retype) is not :safe
+    expect owed.is_empty()
+      or last_verdict(reviewed("", coupons + script.disguised + retype, script.helpers))
+        is not :safe
   }
 }
 
 test "a key that may be rewritten is unchecked just if a deployed table may refer to it" {
   (referrer, expected) = each(("big", "unchecked"), ("uses", "safe"))
   refer = "alter table {referrer} add constraint f foreign key (name) references t"
-  lengthen = "do $$ begin alter table t alter a type text; end $$"
+  lengthen = hide("alter table t alter a type text")
   (column_type, steps, to) = each(
     ("varchar(5)", "{refer}; {lengthen}", "varchar(9)"),
     ("varchar(5)", "{refer} match full", "varchar(2)"),

@@ -1,3 +1,4 @@
+import ./disguises { hide }
 import ./fixtures { policy_with, review_of }
 
 fn report_on(release: Str, deployed: Str = "", blocking: Str = "") -> Text {
@@ -132,7 +133,7 @@ table Move  | sql: Str {
   add_check | "alter table big add constraint c check (id > 0) not valid"
   validate  | "alter table big validate constraint c"
   commit    | "commit"
-  hidden    | "do $$ begin alter table big alter name type text; end $$"
+  hidden    | hide("alter table big alter name type text")
 }
 
 // Each word of a sign-off, and the label that the report has for it.

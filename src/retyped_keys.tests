@@ -1,9 +1,10 @@
 // Draws statements that change several of a small table's types at once, and compares the warnings
 // about large tables with a plain model of the foreign keys that PostgreSQL checks again.
 import server/scenarios { CommandResult, run_command, write_file }
-import ./fixtures { review_of, verdicts }
+import ./disguises { hide }
+import ./fixtures { last_verdict, review_of, verdicts }
 import ./machine { with_empty_disk }
-import ./review { Verdict }
+import ./review { Review, Verdict }
 
 const plans = """
   create table plans (code varchar(5) primary key, name varchar(5) unique, note varchar(5));
@@ -34,9 +35,8 @@ fn statement_of(retypes: Map<Column, Retype>) -> Text {
   "alter table plans add extra int, {actions.join(", ")}"
 }
 
-fn last_verdict(steps: Str, is_new: Bool) -> Verdict {
-  outcome = if is_new { review_of(plans + steps) } else { review_of(steps, plans) }
-  outcome.release.last()?.verdict else panic("the release has a statement")
+fn reviewed(steps: Str, is_new: Bool) -> Review {
+  if is_new { review_of(plans + steps) } else { review_of(steps, plans) }
 }
 
 fn rechecked(verdict: Verdict) -> List<Text> {
@@ -53,7 +53,8 @@ test "a key is checked again just if its column's type changes and any change re
   retypes = Map.of_pairs(drawn)
   rewrites = retypes.any((_, to) => to.rewrites)
   owed = retypes.keys().filter_map(column => if rewrites { column.referrer } else { none })
-  expect rechecked(last_verdict(statement_of(retypes), is_new)).join(" ") == owed.join(" ")
+  expect rechecked(last_verdict(reviewed(statement_of(retypes), is_new))).join(" ")
+    == owed.join(" ")
 }
 
 test "nor does it pass if an unchecked statement hides the rewrite" (
@@ -62,10 +63,10 @@ test "nor does it pass if an unchecked statement hides the rewrite" (
   is_new: Bool,
 ) {
   retypes = Map.of_pairs(drawn)
-  hidden = "do $$ begin alter table plans alter {lengthened.name} type text; end $$"
+  hidden = hide("alter table plans alter {lengthened.name} type text")
   rewrites = retypes.any((column, to) => to.rewrites or column == lengthened)
   if rewrites and retypes.any((column, _) => column.referrer is not none) {
-    expect last_verdict("{hidden}; {statement_of(retypes)}", is_new) is not :safe
+    expect last_verdict(reviewed("{hidden}; {statement_of(retypes)}", is_new)) is not :safe
   }
 }
 

@@ -1,3 +1,4 @@
+import ./disguises { hide }
 import ./fixtures { review_of, verdicts }
 
 test "drops lose data, whatever the row count" {
@@ -320,7 +321,7 @@ test "what the checker can't follow about a session is unchecked" {
 }
 
 test "IF EXISTS isn't trusted about what an unchecked statement may have made" {
-  hidden = "create table Copy as select 1; do $$ begin alter table big add note text; end $$"
+  hidden = "create table Copy as select 1; " + hide("alter table big add note text")
   expect verdicts("drop table if exists copy", hidden) == "unchecked"
   expect verdicts("alter table big drop if exists note", hidden) == "unchecked"
   expect verdicts("create table if not exists copy (a int); create index on copy (a)", hidden)

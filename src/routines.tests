@@ -1,5 +1,6 @@
 // Comments, grants and seed rows.
 import server/scenarios { CommandResult, run_command, write_file }
+import ./disguises { hide }
 import ./fixtures { review_of, verdicts }
 import ./machine { refusal, with_files }
 import ./review { Verdict }
@@ -183,8 +184,8 @@ test "each meets the schema that the earlier statements left" {
 }
 
 test "no doubt about a table makes one less safe" {
-  hidden = each("alter table big alter id type text", "alter table small rename to big")
-  expect verdicts("do $$ begin {hidden}; end $$; {each_routine()}") == "unchecked; safe"
+  hidden = hide(each("alter table big alter id type text", "alter table small rename to big"))
+  expect verdicts("{hidden}; {each_routine()}") == "unchecked; safe"
 }
 
 test "none takes a lock or ends one" {
@@ -235,7 +236,7 @@ table Step | sql: Str {
   drop     | "alter table big drop constraint if exists c"
   index    | "create index concurrently on big (name)"
   relax    | "alter table big alter name type text"
-  hidden   | "do $$ begin alter table big alter name type text; end $$"
+  hidden   | hide("alter table big alter name type text")
   begin    | "begin"
   commit   | "commit"
   rollback | "rollback"
