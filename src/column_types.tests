@@ -37,7 +37,7 @@ test "a smaller type is narrowed" {
   expect change("double precision", "real") == :narrowed
 }
 
-test "nothing is assumed of other changes" {
+test "a change between types that can't be compared is unknown" {
   expect change(each("text", "timestamp", "int[]"), each("int", "date", "real")) == :unknown
 }
 

@@ -79,7 +79,7 @@ test "a key with no name may not get the one that the model gives it" {
     == "blocks; unchecked"
 }
 
-test "nor may an index on an expression, whichever column that reads" {
+test "an unnamed index on any column's expression may not get the name that the model gives it" {
   deployed =
     hide("create unique index on big (lower(name))") + "; create index on big (lower(plan))"
   expect verdicts("drop index big_lower_idx", deployed) == "unchecked"
@@ -139,7 +139,7 @@ test "a statement that can change tables without naming them puts them all in do
   expect verdicts("alter table big add a int; create index on small (id)", deployed) == "safe; safe"
 }
 
-test "a statement that only looks like one of those leaves no doubt" {
+test "a statement that only seems to change tables without naming them leaves no doubt" {
   deployed = each(
     hide("execute format('create table %I partition of t default', p)"),
     hide(

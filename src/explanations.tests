@@ -192,7 +192,7 @@ test "a release is judged by what the explained statements did" with scenarios {
   })
 }
 
-test "a row for a statement that was checked is refused" with scenarios {
+test "an explanation of a statement that was checked is refused" with scenarios {
   with_plans(() => {
     write_file(
       "m/2_fn.sql",

@@ -33,7 +33,7 @@ test "a column is required only if a null in it fails the whole condition" {
   ).required.is_empty()
 }
 
-test "nonsense is refused" {
+test "an expression that's malformed or too deep is refused" {
   expect parse(each("", "1 +", "(1", "a b", "(select 1)", "a is")) fails tokens.Unparsed { .. }
   expect parse("(".repeat(10_000)) fails TooDeep {}
 }

@@ -31,7 +31,7 @@ test "a generated column goes, with its indexes, just when one that it reads is 
   expect verdicts("create index if not exists i on big (id)", deployed) == expected
 }
 
-test "dropping it along with its source isn't a mistake" {
+test "a generated column may be dropped along with a column that it reads" {
   deployed = "alter table big add a int, add b int, add {stored}"
   expect verdicts(
     "alter table big {each("drop a, drop g", "drop g, drop a", "drop a, drop b")}",

@@ -139,7 +139,7 @@ test "no step passes because its table is in another schema than it seems" {
   expect last_verdict(reviewed(deployed, sql)) is :unchecked(_)
 }
 
-test "what those can't have made is still taken to be absent" {
+test "a name that an EXECUTE or a search_path can't account for is taken to be absent" {
   partition = hide("execute format('create table %I partition of p default', n)")
   drop = each("drop index if exists z", "alter table u drop if exists z")
   expect last_verdict(reviewed(partition, drop)) is :safe

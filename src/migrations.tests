@@ -20,7 +20,7 @@ test "names that differ first in a number are in its order, wherever it is" (a: 
   expect sorts_to("{prefix}{first}_z.sql {prefix}{second}_a.sql")
 }
 
-test "other files and down migrations are left out" {
+test "a folder's down files, and those that aren't SQL, are left out" {
   expect in_order(["README.md", "1.down.sql", "down.sql", "1.up.sql", "2_markdown.sql"])
     == ["1.up.sql", "2_markdown.sql"]
 }

@@ -9,7 +9,7 @@ fn added(sql: Str) -> ColumnDefinition? {
   if (try action("ADD COLUMN {sql}")) is :add_column(column, _) { column } else { none }
 }
 
-test "statements about whole tables" {
+test "statements about whole tables are parsed" {
   expect parse("create table if not exists t ()") == :parsed(:create_table(t, [], true))
   expect parse("CREATE TABLE t (a int, b text)") is :parsed(:create_table(_, [_, _], false))
   expect parse("DROP TABLE IF EXISTS t, T CASCADE") == :parsed(:drop_tables([t, t], true))
@@ -18,7 +18,7 @@ test "statements about whole tables" {
     == :parsed(:rename_table(Name { space: "s", local: "a" }, Name { space: "s", local: "b" }))
 }
 
-test "changes to a column" {
+test "changes to a column are parsed" {
   expect action("DROP COLUMN IF EXISTS a") == :drop_column("a", true)
   expect action(each("RENAME a TO b", "RENAME COLUMN a TO b")) == :rename_column("a", "b")
   expect action("ALTER a SET NOT NULL") == :set_not_null("a")
@@ -31,7 +31,7 @@ test "changes to a column" {
     == :set_type("a", :text(none), formula)
 }
 
-test "a new column's default" {
+test "a new column's default is parsed" {
   expect added("a text {each("DEFAULT '' NOT NULL", "NOT NULL DEFAULT ''")}") == ColumnDefinition {
     name: "a",
     column_type: :text(none),

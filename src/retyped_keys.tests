@@ -57,7 +57,7 @@ test "a key is checked again just if its column's type changes and any change re
     == owed.join(" ")
 }
 
-test "nor does it pass if an unchecked statement hides the rewrite" (
+test "a change to a key's type doesn't pass if an unchecked statement hides a rewrite" (
   drawn: Retypes,
   lengthened: Column,
   is_new: Bool,
@@ -70,7 +70,7 @@ test "nor does it pass if an unchecked statement hides the rewrite" (
   }
 }
 
-test "on a new table, a doubt or a domain counts just if it may hide such a rewrite" {
+test "on a new table, a doubt or a domain counts just if it may hide a key's rewrite" {
   (unknown, retype) = each(
     ("alter table plans add a text; alter table plans alter a set storage main", "a type text"),
     ("create domain d as text check (value > ''); alter table plans add a d", "a type d"),

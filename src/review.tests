@@ -276,7 +276,7 @@ test "a check for nulls makes a column required" {
     == "breaks"
 }
 
-test "a check makes a column required in other words too" {
+test "a check can make a column required without saying IS NOT NULL" {
   condition = each("not (name is null)", "coalesce(name, '') <> ''")
   expect verdicts("alter table big add check ({condition}) not valid") == "breaks"
 }

@@ -242,7 +242,7 @@ test "a quote may close on the marker's own line" {
     == "unchecked"
 }
 
-test "a rollback's quote may hold any other line, and a quote elsewhere may hold a marker" {
+test "a quote may hold any line, unless that's an up marker and the quote is in a rollback" {
   quote = each(Quote.all)
   line = each("-- +goose Down", "-- +goose Upgrade", "a -- +goose Up", "--- migrate:up")
   quoted = "{quote.opens}-- +goose Up\n{line}\n{quote.closes}"

@@ -1,4 +1,4 @@
-// Comments, grants and seed rows.
+// The three safe forms: comments, grants and seed rows.
 import server/scenarios { CommandResult, run_command, write_file }
 import ./disguises { hide }
 import ./fixtures { review_of, verdicts }
@@ -51,7 +51,7 @@ test "a seed row's value may be a literal, with or without a cast" {
   expect verdicts("insert into big values ({literal}{cast}, {literal}{cast})") == "safe"
 }
 
-test "or the default, or the time" {
+test "a seed row's value may be the default or the time" {
   value = each("DEFAULT", "now()", "NOW ( )", "current_timestamp")
   expect verdicts("insert into big values ({value})") == "safe"
 }
@@ -90,17 +90,17 @@ const other_values: [Str] = [
   "(select 1)",
 ]
 
-test "any other value is unchecked" {
+test "an insert with a value other than a literal, the default or the time is unchecked" {
   expect verdicts("insert into big values (1), ({each(other_values)})") == "unchecked"
 }
 
-test "a row may leave out the last columns, but can't have more values than there are" {
+test "a seed row may leave out the last columns, but can't have more values than there are" {
   expect verdicts("insert into big values {each("(1)", "(1, 2, 3)")}") == "safe"
   expect review_of("insert into big values (1, 2, 3, 4)").release[0].verdict
     == :unchecked("a row has more values than big has columns")
 }
 
-test "any other form is reported as it always was" {
+test "SQL that's nearly a comment, a grant or a seed row is unchecked" {
   sql = each(
     "comment on index big is 'a'",
     "comment on constraint c on big is 'a'",
@@ -158,14 +158,14 @@ const routines: [Str] = [
 
 fn each_routine(table: Str = "big") -> Text { each(routines).replace("@", table) }
 
-test "one on a table that the schema lacks is unchecked, and shows that the table may exist" {
+test "a safe form is unchecked on a table that the schema lacks, and shows that it may exist" {
   sql = each_routine("ghost")
   expect review_of(sql).release[0].verdict
     == :unchecked("the earlier statements leave no table ghost")
   expect verdicts("drop table if exists ghost", sql) == "unchecked"
 }
 
-test "so is one on a column that it lacks" {
+test "a safe form is unchecked on a column that the schema lacks, and shows that it may exist" {
   sql = each(
     "comment on column big.ghost is 'a'",
     "insert into big (id, ghost) values (1, 2)",
@@ -176,19 +176,19 @@ test "so is one on a column that it lacks" {
   expect verdicts("alter table big drop if exists ghost", sql) == "unchecked"
 }
 
-test "each meets the schema that the earlier statements left" {
+test "a safe form meets the schema that the earlier statements left" {
   sql = each_routine("t")
   expect verdicts("create table t (id int); {sql}; drop table t; {sql}")
     == "safe; safe; safe; unchecked"
   expect verdicts("alter table big rename to t; {sql}") == "breaks; safe"
 }
 
-test "no doubt about a table makes one less safe" {
+test "a safe form passes on a table that's in doubt" {
   hidden = hide(each("alter table big alter id type text", "alter table small rename to big"))
   expect verdicts("{hidden}; {each_routine()}") == "unchecked; safe"
 }
 
-test "none takes a lock or ends one" {
+test "a safe form neither takes a lock nor ends one" {
   sql = each_routine()
   add = "alter table big add constraint c check (id > 0) not valid"
   validate = "alter table big validate constraint c"
@@ -216,7 +216,7 @@ const harms: [Str] = [
   "(select purge())",
 ]
 
-test "a change to rows or rights never passes, wherever it's put in one of them" {
+test "a change to rows or rights never passes, wherever it's put in a safe form" {
   form = each(longest_forms)
   expect review_of(form).passes()
   words = form.words().list()
@@ -260,7 +260,7 @@ fn script(steps: Steps, has_routines: Bool) -> Text {
   sql
 }
 
-test "they're safe among any other steps, and change no other verdict" (
+test "safe forms pass among any other steps, and change no other verdict" (
   deployed: Steps,
   release: Steps,
 ) {
@@ -324,7 +324,7 @@ test "grants pass, and aren't listed even if they're signed off" with scenarios 
   })
 }
 
-test "a row for a deployed grant is refused" with scenarios {
+test "an explanation of a deployed grant is refused" with scenarios {
   with_priced_plans(() => {
     write_file("m/2_old.sql", "GRANT SELECT ON users TO reports;\n")
     write_file("m/3_new.sql", "ALTER TABLE users ADD bio text;\n")
@@ -361,7 +361,7 @@ test "seed rows pass without a sign-off" with scenarios {
   })
 }
 
-test "once deployed, only the other forms are listed" with scenarios {
+test "deployed grants and inserts are listed only if they aren't safe forms" with scenarios {
   with_priced_plans(() => {
     write_file(
       "m/2_old.sql",

@@ -10,13 +10,13 @@ fn refusal_of(contents: Str) -> Text {
 
 const signed = "-- migcheck:accept unchecked: seen"
 
-test "letter case and spaces don't matter, and the reason is the rest of the line" {
+test "a sign-off's case and spaces don't matter, and its reason is the rest of the line" {
   text = "\t--MIGCHECK:Accept\tUnchecked ,loses-DATA,unchecked :  It's: a, b; -- c \u{a0}\r\none"
   expect read_file(text)[0]
     == SignOff { concerns: [:unchecked, :loses_data, :unchecked], reason: "It's: a, b; -- c" }
 }
 
-test "any other comment that begins with migcheck: is refused" {
+test "a comment that begins with migcheck: and isn't a sign-off is refused" {
   (text, problem) = each(
     ("", "expected a sign-off"),
     ("ignore unchecked: seen", "expected a sign-off"),
