@@ -4,7 +4,7 @@ import ./constraint_parser { is_at_constraint, parse_constraint }
 import ./expressions { parse_expression, parse_value }
 import ./lexer { Section, Source }
 import ./names { Name }
-import ./routine_parser { parse_routine }
+import ./safe_form_parser { parse_safe_form }
 import ./syntax { Action, ColumnDefinition, Fill, IndexDefinition, Statement }
 import ./tokens { Tokens, Unparsed }
 
@@ -55,7 +55,7 @@ fn parse_statement(edit input: Tokens) -> Statement {
   if input.eat_any(["begin transaction", "begin", "start transaction"]) { return :begin }
   if input.eat_any(["commit transaction", "commit"]) { return :commit }
   if input.eat_any(["set local", "set"]) { return parse_setting(edit input) }
-  if parse_routine(edit input) is some(routine) { return :routine(routine) }
+  if parse_safe_form(edit input) is some(form) { return :safe_form(form) }
   fail Unparsed { reason: "the checker can't parse this kind of statement" }
 }
 

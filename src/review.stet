@@ -74,8 +74,8 @@ pub fn check_release(
   claim warns_of_harm(at_release(deployed, rules), release, rules, result.release)
 
   // A comment, a grant or a seed row is safe if it fits the schema, and is otherwise unchecked.
-  claim passes_routines(Schema(), deployed, rules, result.deployed)
-  claim passes_routines(at_release(deployed, rules), release, rules, result.release)
+  claim passes_safe_forms(Schema(), deployed, rules, result.deployed)
+  claim passes_safe_forms(at_release(deployed, rules), release, rules, result.release)
 
   var model = Schema()
   history = judge_all(edit model, deployed, rules)
@@ -135,7 +135,7 @@ fn judge_all(edit model: Schema, sources: [Source], rules: Policy) -> List<Judge
   claim is_judged_from(old model, sources, rules, result)
   claim spares_new_tables(old model, sources, rules, result)
   claim warns_of_harm(old model, sources, rules, result)
-  claim passes_routines(old model, sources, rules, result)
+  claim passes_safe_forms(old model, sources, rules, result)
   claim every name: Name {
     if (old model).origin_of(name) is :new and never_renames_to(sources, name) {
       stays_new(old model, sources, rules, name)
@@ -168,7 +168,11 @@ fn judge_all(edit model: Schema, sources: [Source], rules: Policy) -> List<Judge
     }
 
     invariant every at in 0..done {
-      is_safe_if_routine(left_by(old model, sources[..at], rules), sources[at], judged[at].verdict)
+      is_safe_if_form_fits(
+        left_by(old model, sources[..at], rules),
+        sources[at],
+        judged[at].verdict,
+      )
     }
 
     invariant every name: Name {
@@ -191,7 +195,7 @@ fn judge(edit model: Schema, source: Source, rules: Policy) -> Verdict {
 
   claim is_spared(old model, source, result)
   claim is_warned(old model, source, rules, result)
-  claim is_safe_if_routine(old model, source, result)
+  claim is_safe_if_form_fits(old model, source, result)
   claim if at_most_blocks(result) { keeps_tables(old model, model) }
 
   // A table becomes live only by the renaming of one that was, whether or not this is unchecked.

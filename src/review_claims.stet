@@ -81,15 +81,20 @@ spec fn is_warned(model: Schema, source: Source, rules: Policy, verdict: Verdict
   verdict is not :safe or not needs_warning(model, statement, rules)
 }
 
-spec fn passes_routines(start: Schema, sources: [Source], rules: Policy, judged: [Judged]) -> Bool {
+spec fn passes_safe_forms(
+  start: Schema,
+  sources: [Source],
+  rules: Policy,
+  judged: [Judged],
+) -> Bool {
   judged.size == sources.size and every at, source in sources {
-    is_safe_if_routine(left_by(start, sources[..at], rules), source, judged[at].verdict)
+    is_safe_if_form_fits(left_by(start, sources[..at], rules), source, judged[at].verdict)
   }
 }
 
-spec fn is_safe_if_routine(model: Schema, source: Source, verdict: Verdict) -> Bool {
-  :parsed(:routine(routine)) = parse_source(source) else return true
-  if model.fits(routine) { verdict is :safe } else { verdict is :unchecked(_) }
+spec fn is_safe_if_form_fits(model: Schema, source: Source, verdict: Verdict) -> Bool {
+  :parsed(:safe_form(form)) = parse_source(source) else return true
+  if model.fits(form) { verdict is :safe } else { verdict is :unchecked(_) }
 }
 
 spec fn stays_new(start: Schema, sources: [Source], rules: Policy, name: Name) -> Bool {

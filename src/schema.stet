@@ -12,7 +12,7 @@ import ./names { Name }
 import ./policy { Policy }
 import ./reach { Reach, undoes_transaction }
 import ./risks { assess }
-import ./syntax { Action, ConstraintDefinition, IndexDefinition, Reference, Routine, Statement }
+import ./syntax { Action, ConstraintDefinition, IndexDefinition, Reference, SafeForm, Statement }
 import ./tables { Surroundings, Table }
 import ./unseen { Unseen }
 
@@ -124,9 +124,9 @@ pub fn Schema.apply(edit self, statement: Statement) -> List<Effect> {
   claim if succeeds { shows_risks(old self, statement, result) }
 
   // A comment, a grant or a seed row has no effect, and neither takes a lock nor ends one.
-  claim if statement is :routine(routine) {
+  claim if statement is :safe_form(form) {
     identical(self, old self)
-      and if (old self).fits(routine) { succeeds and result.is_empty() } else { fails }
+      and if (old self).fits(form) { succeeds and result.is_empty() } else { fails }
   }
 
   if @has_begun and is_concurrent(statement) {
@@ -162,7 +162,7 @@ fn is_concurrent(statement: Statement) -> Bool {
 // Even a quick change takes a lock that holds up writes until its transaction ends.
 fn takes_lock(statement: Statement) -> Bool {
   match statement {
-    :begin | :commit | :set_timeout | :routine(_) => false
+    :begin | :commit | :set_timeout | :safe_form(_) => false
     :alter_table(_, actions) => actions.any(action => action is not :validate_constraint(_))
     else => not is_concurrent(statement)
   }
@@ -185,9 +185,9 @@ fn Schema.carry_out(edit self, statement: Statement, is_locked: Bool) -> List<Ef
 
   claim if succeeds { keeps_tables(old self, self) or any_destructive(result) }
   claim if succeeds { shows_risks(old self, statement, result) }
-  claim if statement is :routine(routine) {
+  claim if statement is :safe_form(form) {
     identical(self, old self)
-      and if (old self).fits(routine) { succeeds and result.is_empty() } else { fails }
+      and if (old self).fits(form) { succeeds and result.is_empty() } else { fails }
   }
 
   match statement {
@@ -203,8 +203,8 @@ fn Schema.carry_out(edit self, statement: Statement, is_locked: Bool) -> List<Ef
     :create_index(definition) => @create_index(definition)
     :drop_indexes(dropped, if_exists, concurrently) =>
       @drop_indexes(dropped, if_exists, concurrently)
-    :routine(routine) => {
-      @need_fit(routine)
+    :safe_form(form) => {
+      @need_fit(form)
       []
     }
   }
@@ -212,8 +212,8 @@ fn Schema.carry_out(edit self, statement: Statement, is_locked: Bool) -> List<Ef
 
 // A name that the model lacks leaves the statement unchecked, so that no later IF EXISTS takes that
 // name to be absent.
-fn Schema.need_fit(self, routine: Routine) {
-  match routine {
+fn Schema.need_fit(self, form: SafeForm) {
+  match form {
     :comment(name, column) => {
       table = @table_of_any_origin(name)
       if column is some(commented) { table.need_columns([commented]) }

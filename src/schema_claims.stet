@@ -16,7 +16,7 @@ pub spec fn Schema.origin_of(self, name: Name) -> Origin { @tables.get(name)?.or
 // release.
 pub spec fn Schema.is_all_new(self, statement: Statement) -> Bool {
   match statement {
-    :begin | :commit | :set_timeout | :routine(_) | :create_table(_, _, _) => true
+    :begin | :commit | :set_timeout | :safe_form(_) | :create_table(_, _, _) => true
     :drop_tables(named, _) | :truncate(named) => every name in named { @origin_of(name) is :new }
     :rename_table(name, _) | :alter_table(name, _) => @origin_of(name) is :new
     :create_index(definition) => @origin_of(definition.table) is :new
@@ -39,8 +39,8 @@ spec fn Schema.is_recheck_by(self, name: Name, actions: [Action], effect: Effect
 }
 
 // Says that the model has every table and column that's named, and a column for each value.
-pub spec fn Schema.fits(self, routine: Routine) -> Bool {
-  match routine {
+pub spec fn Schema.fits(self, form: SafeForm) -> Bool {
+  match form {
     :comment(name, none) => @tables.has(name)
     :comment(name, some(column)) => @tables.get(name) is some(table) and table.columns.has(column)
     :grant(named) => every name in named { @tables.has(name) }

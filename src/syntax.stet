@@ -13,10 +13,11 @@ pub type Statement =
   | begin
   | commit
   | set_timeout
-  | routine(Routine)
+  | safe_form(SafeForm)
 
-// A statement that leaves the schema and the existing rows alone, and lets writes go on.
-pub type Routine =
+// A statement that's safe on any table that it fits, since it leaves the schema and the existing
+// rows alone, and lets writes go on.
+pub type SafeForm =
   | comment(table: Name, column: Text?)
   | grant(tables: List<Name>)
   | seed(table: Name, columns: List<Text>, values_per_row: Int)  // Every column that it names.

@@ -1,35 +1,35 @@
 // Parses the statements that are safe on any table. Only a few exact forms of each are read.
 import ./column_types { parse_type }
 import ./names { Name }
-import ./syntax { Routine }
+import ./syntax { SafeForm }
 import ./tokens { Tokens, Unparsed }
 
 // Returns none for any other form, which is then a kind of statement that the checker can't parse.
-pub fn parse_routine(edit input: Tokens) -> Routine? {
+pub fn parse_safe_form(edit input: Tokens) -> SafeForm? {
   {
-    routine = parse_form(edit input)
+    form = parse_form(edit input)
     input.need_end()
-    routine
+    form
   } catch Unparsed(_) {
     none
   }
 }
 
-fn parse_form(edit input: Tokens) -> Routine {
+fn parse_form(edit input: Tokens) -> SafeForm {
   if input.eat("comment on") { return parse_comment(edit input) }
   if input.eat("grant") { return parse_grant(edit input) }
   if input.eat("insert into") { return parse_seed(edit input) }
   fail input.unexpected()
 }
 
-fn parse_comment(edit input: Tokens) -> Routine {
+fn parse_comment(edit input: Tokens) -> SafeForm {
   comment = parse_comment_target(edit input)
   input.need("is")
   if not input.eat_kind(:string) { input.need("null") }
   comment
 }
 
-fn parse_comment_target(edit input: Tokens) -> Routine {
+fn parse_comment_target(edit input: Tokens) -> SafeForm {
   if input.eat("table") { return :comment(input.name(), none) }
   input.need("column")
   first = input.identifier()
@@ -43,7 +43,7 @@ const table_privileges: [Str] = [
   "select", "insert", "update", "delete", "truncate", "references", "trigger", "maintain",
 ]
 
-fn parse_grant(edit input: Tokens) -> Routine {
+fn parse_grant(edit input: Tokens) -> SafeForm {
   if not input.eat_any(["all privileges", "all"]) {
     loop {
       if not input.eat_any(table_privileges) { fail input.unexpected() }
@@ -61,7 +61,7 @@ fn parse_grant(edit input: Tokens) -> Routine {
   }
 }
 
-fn parse_seed(edit input: Tokens) -> Routine {
+fn parse_seed(edit input: Tokens) -> SafeForm {
   table = input.name()
   var columns = parse_optional_columns(edit input)
   input.need("values")

@@ -149,17 +149,17 @@ test "SQL that's nearly a comment, a grant or a seed row is unchecked" {
 }
 
 // Each fits any table that has an `id`.
-const routines: [Str] = [
+const forms: [Str] = [
   "comment on table @ is 'a'",
   "comment on column @.id is null",
   "grant all on @ to web",
   "insert into @ values (1)",
 ]
 
-fn each_routine(table: Str = "big") -> Text { each(routines).replace("@", table) }
+fn each_form(table: Str = "big") -> Text { each(forms).replace("@", table) }
 
 test "a safe form is unchecked on a table that the schema lacks, and shows that it may exist" {
-  sql = each_routine("ghost")
+  sql = each_form("ghost")
   expect review_of(sql).release[0].verdict
     == :unchecked("the earlier statements leave no table ghost")
   expect verdicts("drop table if exists ghost", sql) == "unchecked"
@@ -177,7 +177,7 @@ test "a safe form is unchecked on a column that the schema lacks, and shows that
 }
 
 test "a safe form meets the schema that the earlier statements left" {
-  sql = each_routine("t")
+  sql = each_form("t")
   expect verdicts("create table t (id int); {sql}; drop table t; {sql}")
     == "safe; safe; safe; unchecked"
   expect verdicts("alter table big rename to t; {sql}") == "breaks; safe"
@@ -185,11 +185,11 @@ test "a safe form meets the schema that the earlier statements left" {
 
 test "a safe form passes on a table that's in doubt" {
   hidden = hide(each("alter table big alter id type text", "alter table small rename to big"))
-  expect verdicts("{hidden}; {each_routine()}") == "unchecked; safe"
+  expect verdicts("{hidden}; {each_form()}") == "unchecked; safe"
 }
 
 test "a safe form neither takes a lock nor ends one" {
-  sql = each_routine()
+  sql = each_form()
   add = "alter table big add constraint c check (id > 0) not valid"
   validate = "alter table big validate constraint c"
   expect verdicts("{sql}; {validate}", add) == "safe; safe"
@@ -242,16 +242,14 @@ table Step | sql: Str {
   rollback | "rollback"
 }
 
-// Each step comes after the routines that these numbers pick.
+// Each step comes after the safe forms that these numbers pick.
 type Steps = List<(List<u8>, Step)> where it.size <= 8
 
-fn script(steps: Steps, has_routines: Bool) -> Text {
+fn script(steps: Steps, has_forms: Bool) -> Text {
   var sql = ""
   for (picks, step) in steps {
-    if has_routines {
-      for pick in picks {
-        sql += "{routines[pick % routines.size].replace("@", "big")};"
-      }
+    if has_forms {
+      for pick in picks { sql += "{forms[pick % forms.size].replace("@", "big")};" }
     }
 
     sql += "{step.sql};"
