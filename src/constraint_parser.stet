@@ -1,6 +1,6 @@
 // Parses a constraint, on a table or in a column's definition.
 import ./expressions { parse_expression }
-import ./names { quoted }
+import ./names
 import ./syntax { Condition, ConstraintDefinition, Reference }
 import ./tokens { Tokens }
 
@@ -46,22 +46,12 @@ fn parse_check(edit input: Tokens) -> ConstraintDefinition {
 fn parse_key(edit input: Tokens, column: Str?) -> ConstraintDefinition {
   is_primary = not input.eat("unique")
   if is_primary { input.need("primary key") }
-  kind = if is_primary { "PRIMARY KEY" } else { "UNIQUE" }
   if column is none and input.eat("using index") {
-    index = input.identifier()
-    return ConstraintDefinition {
-      rule: :unique(is_primary, index),
-      columns: [],
-      sql: "{kind} USING INDEX {quoted(index)}",
-    }
+    return ConstraintDefinition { rule: :unique(is_primary, input.identifier()), columns: [] }
   }
 
   columns: List<Text> = if column is some(name) { [name] } else { input.column_list() }
-  ConstraintDefinition {
-    rule: :unique(is_primary, none),
-    columns,
-    sql: "{kind} {names.quoted_list(columns)}",
-  }
+  ConstraintDefinition { rule: :unique(is_primary, none), columns }
 }
 
 fn parse_foreign_key(edit input: Tokens, column: Str?) -> ConstraintDefinition {

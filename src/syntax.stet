@@ -73,8 +73,10 @@ pub data ConstraintDefinition {
   is_valid: Bool = true,             // false after NOT VALID
   is_inline: Bool = false,           // whether it's part of a column's definition
   is_on_empty_column: Bool = false,  // whether that column has no DEFAULT, not even NULL
-  sql: Text,                         // as it would follow ADD CONSTRAINT and a name
   timing: Text = "",                 // DEFERRABLE and the like
+  // A check or a foreign key, as it would follow ADD CONSTRAINT and a name. A unique key leaves
+  // this empty, since the advice never adds one as it was written.
+  sql: Text = "",
 }
 
 pub type Rule =
