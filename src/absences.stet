@@ -31,7 +31,7 @@ fn Schema.may_have_table(self, name: Name) -> Bool {
 }
 
 fn Schema.may_have(self, name: Str) -> Bool {
-  @unseen.may_have(name) or @redefined.may_have_generated(name)
+  @unseen.mentions(name) or @redefined.may_generate(name)
 }
 
 fn Schema.may_have_relation(self, local: Str) -> Bool {
@@ -42,6 +42,6 @@ fn Schema.may_have_relation(self, local: Str) -> Bool {
 
 // The model may have a table or an index, but in the wrong space.
 fn Schema.may_be_misplaced(self) -> Bool {
-  @unseen.may_have("search_path")
-    or ["alter", "schema", "rename"].all(word => @redefined.may_have(word))
+  @unseen.mentions("search_path")
+    or ["alter", "schema", "rename"].all(word => @redefined.mentions(word))
 }

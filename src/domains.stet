@@ -1,7 +1,7 @@
 // The types that unchecked statements may have defined as domains. A domain's checks, default and
 // NOT NULL apply to its columns, and the checker doesn't know them.
 import ./column_types { ColumnType }
-import ./unseen { words_in }
+import ./words { words_in }
 
 pub type Domains { words: Set<Text> = Set() }
 

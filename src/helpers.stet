@@ -1,15 +1,14 @@
 // The functions and procedures that unchecked statements define. One of them may run wherever it's
 // named, and then changes the tables that are there by that time.
 import ./lexer { Source, first_tokens }
-import ./names { max_name_bytes }
 import ./reach { Reach }
-import ./unseen { words_in }
+import ./words { Words, as_name, words_in }
 
 // Each is kept under the first word of its name, which is "" if that has no ASCII letter or digit.
 pub type Helpers { by_word: Map<Text, Helper> = Map() }
 
 // This covers all the definitions of a name, since a later one may be an overload.
-type Helper { words: Set<Text> = Set(), reaches: List<Frozen<Reach>> = [] }
+type Helper { words: Words = Words(), reaches: List<Frozen<Reach>> = [] }
 
 pub fn Helpers.new() -> Helpers { Helpers {} }
 
@@ -18,10 +17,10 @@ pub fn Helpers.add_from(edit self, source: Source) {
   defined = names_defined(lower_case)
   if defined.is_empty() { return }
 
-  words = Set.of(keys_in(lower_case))
+  words = Words.of(words_in(lower_case))
   reach = Reach.of(source).map(found => Frozen.of(found))
   for name in defined {
-    edit helper = @by_word.get_or_insert(keys_in(name).first() else "", Helper {})
+    edit helper = @by_word.get_or_insert(as_name(words_in(name).first() else ""), Helper {})
     helper.words.add_all(words)
     if reach is some(found) { helper.reaches.push_unique(found) }
   }
@@ -31,23 +30,21 @@ pub fn Helpers.add_from(edit self, source: Source) {
 pub fn Helpers.named_in(self, sql: Str) -> List<Frozen<Reach>> {
   if @by_word.is_empty() { return [] }
 
-  var pending = keys_in(sql.lower_ascii()), visited = Set<Text>(), reaches = List<Frozen<Reach>>()
+  lower_case = sql.lower_ascii()
+  var pending = words_in(lower_case), visited = Set<Text>(), reaches = List<Frozen<Reach>>()
   pending.push("")  // There's no telling whether such a name is there.
   while pending.pop() is some(word) {
-    helper = @by_word.get(word) else continue
-    if visited.has(word) { continue }
-    visited.add(word)
+    name = as_name(word)
+    helper = @by_word.get(name) else continue
+    if visited.has(name) { continue }
+    visited.add(name)
     reaches += helper.reaches
-    for each in helper.words {
+    for each in helper.words.all {
       if @by_word.has(each) { pending.push(each) }
     }
   }
 
   reaches
-}
-
-fn keys_in(lower_case: Str) -> List<Text> {
-  words_in(lower_case).map(word => "{word.first_bytes(max_name_bytes)}")
 }
 
 // A statement that renames a helper defines the new name, by way of the old one.

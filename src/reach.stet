@@ -1,11 +1,11 @@
 // What an unchecked statement may have changed. The checker can't parse it, so it goes by its
 // words, and errs on the side of too much.
 import ./lexer { Source }
-import ./unseen { Unseen, words_in }
+import ./words { Words, words_in }
 
 pub type Reach {
-  names: Unseen,
-  new_names: Unseen,  // those that it may have moved a table to
+  names: Words,
+  new_names: Words,  // those that it may have moved a table to
   pub readonly mentions_indexes: Bool,
   // whether it may have put another table in the place of one that it names
   pub readonly replaces_tables: Bool,
@@ -25,8 +25,8 @@ pub fn Reach.of(source: Source) -> Reach? {
 
   first_new_name = if words.has("schema") { 0 } else { words.find("rename") else words.size }
   Reach {
-    names: Unseen.of(words),
-    new_names: Unseen.of(words[first_new_name..]),
+    names: Words.of(words),
+    new_names: Words.of(words[first_new_name..]),
     mentions_indexes: words.has("index"),
     replaces_tables: may_replace_tables(words),
     is_unbounded,
@@ -35,10 +35,10 @@ pub fn Reach.of(source: Source) -> Reach? {
 }
 
 pub fn Reach.may_rename_to(self, name: Str) -> Bool {
-  @replaces_tables and @new_names.may_have(name)
+  @replaces_tables and @new_names.mentions(name)
 }
 
-pub fn Reach.mentions(self, name: Str) -> Bool { @names.may_have(name) }
+pub fn Reach.mentions(self, name: Str) -> Bool { @names.mentions(name) }
 
 pub fn Reach.may_involve(self, table: Str) -> Bool { @is_unbounded or @mentions(table) }
 

@@ -14,12 +14,12 @@ import ./reach { Reach, undoes_transaction }
 import ./risks { assess }
 import ./syntax { Action, ConstraintDefinition, IndexDefinition, Reference, SafeForm, Statement }
 import ./tables { Surroundings, Table }
-import ./unseen { Unseen }
+import ./words { Words }
 
 pub type Schema {
   pub readonly tables: Map<Name, Table> = Map(),
-  unseen: Unseen = Unseen(),
-  redefined: Unseen = Unseen(),  // just the names in unchecked statements that may change a table
+  unseen: Words = Words(),
+  redefined: Words = Words(),  // just the names in unchecked statements that may change a table
   domains: Domains = Domains(),
   helpers: Helpers = Helpers(),
   // the tables that foreign keys named while the model lacked them, with the columns that they
@@ -42,7 +42,7 @@ pub fn Schema.begin_release(edit self, counted: [Name]) {
 
   @is_in_release = true
   for name in counted {
-    if not @tables.has(name) { @unseen.add_names_in(name.local) }
+    if not @tables.has(name) { @unseen.add_from(name.local) }
   }
 
   for name, edit table in @tables { table.mark_live(name) }
@@ -70,10 +70,10 @@ pub fn Schema.note_unchecked(edit self, source: Source) {
 fn Schema.doubt(edit self, source: Source) {
   claim every name: Name { @origin_of(name) == (old self).origin_of(name) }
 
-  @unseen.add_names_in(source.sql)
+  @unseen.add_from(source.sql)
   @domains.add_from(source.sql)
   reach = Reach.of(source) else return
-  @redefined.add_names_in(source.sql)
+  @redefined.add_from(source.sql)
   if reach.runs_built_sql {
     @may_lack_tables = true
     if reach.is_unbounded { @may_lack_keys = true }
@@ -256,7 +256,7 @@ fn Schema.create_table(edit self, name: Name, contents: [Action], if_missing: Bo
 
   _ = table.alter(contents, @surroundings(name))
   for _, edit constraint in table.constraints { constraint.is_valid = true }  // It has no rows.
-  if if_missing and (@unseen.may_have(name.local) or @implied_tables.has(name)) {
+  if if_missing and (@unseen.mentions(name.local) or @implied_tables.has(name)) {
     table.doubt_all()
   }
 
@@ -376,10 +376,9 @@ fn Schema.create_index(edit self, definition: IndexDefinition) -> List<Effect> {
 
   // The name may belong to an index that the model lacks.
   is_doubted = if definition.name is none {
-    @table(table).doubts_any(keys + included)
-      or (not is_plain and @redefined.may_have_generated(name))
+    @table(table).doubts_any(keys + included) or (not is_plain and @redefined.may_generate(name))
   } else {
-    definition.if_missing and (@redefined.may_have(name) or @redefined.may_have_generated(name))
+    definition.if_missing and (@redefined.mentions(name) or @redefined.may_generate(name))
   }
 
   @tables[table].indexes[name] = Index {

@@ -11,7 +11,7 @@ import ./harms { is_destructive, keeps_columns, refers_to, reveals, reveals_rewr
 import ./names { Name, quoted }
 import ./reach { Reach }
 import ./syntax { Action, ColumnDefinition, ConstraintDefinition, Fill, Rule }
-import ./unseen { Unseen }
+import ./words { Words }
 
 pub data Table {
   local_name: Text,
@@ -30,7 +30,7 @@ pub data Table {
 pub data Surroundings {
   name: Name,
   tables: read Map<Name, Table>,
-  redefined: read Unseen,  // the names that unchecked statements may have given to columns
+  redefined: read Words,  // the names that unchecked statements may have given to columns
   domains: read Domains,
 }
 
@@ -175,7 +175,7 @@ fn Table.apply(edit self, action: Action, around: Surroundings) -> Change? {
       if if_missing and @columns.has(definition.name) { return none }
       name = definition.name
       may_exist = if_missing
-        and (@is_doubted or @implied_columns.has(name) or around.redefined.may_have(name))
+        and (@is_doubted or @implied_columns.has(name) or around.redefined.mentions(name))
       @add_column(definition, is_doubted: may_exist)
     }
     :drop_column(name, _) => @drop_column(name)
