@@ -73,8 +73,9 @@ fn Table.may_block_referrer(self, action: Action, around: Surroundings) -> Bool 
 pub fn Surroundings.need_no_hidden_rewrite(self, made: [Change]) {
   if rewrites_by_type(made) { return }
   retypes = made.filter_map(change => if change is :type_changed(retype) { retype } else { none })
-  uncertain =
-    retypes.first_where(each => each.column.is_doubted or @domains.may_have(each.to)) else return
+  uncertain = retypes.first_where(
+    each => each.column.is_doubted or @unknowns.domains.may_have(each.to)
+  ) else return
   if retypes.all(each => @rechecks(each.column.name).is_empty()) { return }
   if uncertain.column.is_doubted { fail doubted("column", quoted(uncertain.column.name)) }
   fail unknown_domain(uncertain.to)

@@ -15,7 +15,7 @@ fn Schema.note_targets(edit self, actions: [Action]) {
     if edit @tables.get(target.table) is some(table) {
       table.implied_columns.extend(target.columns.filter(name => not table.columns.has(name)))
     } else {
-      @implied_tables.get_or_insert(target.table, Set()).extend(target.columns)
+      @unknowns.note_target(target)
     }
   }
 }

@@ -1,12 +1,10 @@
 // The model of the whole database, as each statement leaves it.
-part absences, foreign_keys, schema_claims
+part foreign_keys, schema_claims
 
 import ./changes {
   Change, Effect, Index, Mismatch, Origin, doubted, duplicate, missing, rewrites_by_type,
 }
-import ./domains { Domains }
 import ./harms { any_destructive, blocks_referrer, is_harmful, keeps_tables, needs_warning }
-import ./helpers { Helpers }
 import ./lexer { Source }
 import ./names { Name }
 import ./policy { Policy }
@@ -14,20 +12,11 @@ import ./reach { Reach, undoes_transaction }
 import ./risks { assess }
 import ./syntax { Action, ConstraintDefinition, IndexDefinition, Reference, SafeForm, Statement }
 import ./tables { Surroundings, Table }
-import ./words { Words }
+import ./unknowns { Unknowns }
 
 pub type Schema {
   pub readonly tables: Map<Name, Table> = Map(),
-  unseen: Words = Words(),
-  redefined: Words = Words(),  // just the names in unchecked statements that may change a table
-  domains: Domains = Domains(),
-  helpers: Helpers = Helpers(),
-  // the tables that foreign keys named while the model lacked them, with the columns that they
-  // named
-  implied_tables: Map<Name, Set<Text>> = Map(),
-  // whether there may be tables, or indexes and keys, whose names no statement spells out
-  may_lack_tables: Bool = false,
-  may_lack_keys: Bool = false,
+  unknowns: Unknowns = Unknowns(),
   is_in_release: Bool = false,
   has_begun: Bool = false,  // whether a BEGIN is open
   holds_lock: Bool = false,
@@ -42,7 +31,7 @@ pub fn Schema.begin_release(edit self, counted: [Name]) {
 
   @is_in_release = true
   for name in counted {
-    if not @tables.has(name) { @unseen.add_from(name.local) }
+    if not @tables.has(name) { @unknowns.note_counted(name) }
   }
 
   for name, edit table in @tables { table.mark_live(name) }
@@ -53,14 +42,14 @@ pub fn Schema.note_unchecked(edit self, source: Source) {
 
   @holds_lock = true
   @doubt(source)
-  for reach in @helpers.named_in(source.sql) { @doubt_tables(reach) }
-  @helpers.add_from(source)
+  for reach in @unknowns.helpers.named_in(source.sql) { @doubt_tables(reach) }
+  @unknowns.note_helpers(source)
   if not undoes_transaction(source.sql) { return }
 
   for undone in replace(edit @uncommitted, []) { @doubt(undone) }
 
   // A drop that's undone brings back indexes and constraints that it didn't name, on any table.
-  @may_lack_keys = true
+  @unknowns.note_unnamed_keys()
   for _, edit table in @tables {
     table.doubt_all()
     table.may_be_referred_to = true
@@ -70,16 +59,9 @@ pub fn Schema.note_unchecked(edit self, source: Source) {
 fn Schema.doubt(edit self, source: Source) {
   claim every name: Name { @origin_of(name) == (old self).origin_of(name) }
 
-  @unseen.add_from(source.sql)
-  @domains.add_from(source.sql)
-  reach = Reach.of(source) else return
-  @redefined.add_from(source.sql)
-  if reach.runs_built_sql {
-    @may_lack_tables = true
-    if reach.is_unbounded { @may_lack_keys = true }
-  }
-
-  @doubt_tables(reach)
+  reach = Reach.of(source)
+  @unknowns.note_unchecked(source.sql, reach)
+  if reach is some(found) { @doubt_tables(found) }
 }
 
 fn Schema.doubt_tables(edit self, reach: Reach) {
@@ -152,6 +134,34 @@ pub fn Schema.apply(edit self, statement: Statement) -> List<Effect> {
 
   if statement is :begin { @has_begun = true }
   effects
+}
+
+// Returns a name whose absence makes the statement look harmless, and isn't certain.
+fn Schema.uncertain_absence(self, statement: Statement) -> Text? {
+  match statement {
+    :create_table(name, _, true)
+      if not @tables.has(name) and @unknowns.may_find_table(name, @tables) => name.local
+    :drop_tables(named, true) => named.first_where(
+      name => not @tables.has(name) and @unknowns.may_drop_table(name, @tables)
+    )?.local
+    :drop_indexes(named, true, _) => named.first_where(
+      name => @owner_of(name) is none and @unknowns.may_drop_index(name, @tables)
+    )?.local
+    :alter_table(name, actions) if @tables.has(name) =>
+      actions.filter_map(action => @uncertain_drop(@tables[name], action)).first()
+    else => none
+  }
+}
+
+fn Schema.uncertain_drop(self, table: Table, action: Action) -> Text? {
+  dropped = try table.skipped_drop(action)
+  may_exist = if action is :drop_column(_, _) {
+    @unknowns.may_drop_column(table, dropped)
+  } else {
+    @unknowns.may_drop_constraint(dropped)
+  }
+
+  if may_exist { dropped } else { none }
 }
 
 fn is_concurrent(statement: Statement) -> Bool {
@@ -240,7 +250,7 @@ fn Schema.table(self, name: Name) -> read Table {
 }
 
 fn Schema.surroundings(self, name: Name) -> Surroundings {
-  Surroundings { name, tables: @tables, redefined: @redefined, domains: @domains }
+  Surroundings { name, tables: @tables, unknowns: @unknowns }
 }
 
 fn Schema.effect(self, name: Name, change: Change) -> Effect {
@@ -249,16 +259,11 @@ fn Schema.effect(self, name: Name, change: Change) -> Effect {
 
 fn Schema.create_table(edit self, name: Name, contents: [Action], if_missing: Bool) {
   if @tables.has(name) { fail duplicate("table", "{name}") }
-  var table = Table {
-    local_name: name.local,
-    implied_columns: @implied_tables.get(name) else Set(),
-  }
+  var table = Table { local_name: name.local, implied_columns: @unknowns.implied_columns(name) }
 
   _ = table.alter(contents, @surroundings(name))
   for _, edit constraint in table.constraints { constraint.is_valid = true }  // It has no rows.
-  if if_missing and (@unseen.mentions(name.local) or @implied_tables.has(name)) {
-    table.doubt_all()
-  }
+  if if_missing and @unknowns.doubts_new_table(name) { table.doubt_all() }
 
   @tables[name] = table
 }
@@ -374,13 +379,7 @@ fn Schema.create_index(edit self, definition: IndexDefinition) -> List<Effect> {
 
   @table(table).need_columns(keys + computed_from + included)
 
-  // The name may belong to an index that the model lacks.
-  is_doubted = if definition.name is none {
-    @table(table).doubts_any(keys + included) or (not is_plain and @redefined.may_generate(name))
-  } else {
-    definition.if_missing and (@redefined.mentions(name) or @redefined.may_generate(name))
-  }
-
+  is_doubted = @unknowns.doubts_new_index(@table(table), definition, name)
   @tables[table].indexes[name] = Index {
     name,
     is_unique,

@@ -11,7 +11,7 @@ import ./harms { is_destructive, keeps_columns, refers_to, reveals, reveals_rewr
 import ./names { Name, quoted }
 import ./reach { Reach }
 import ./syntax { Action, ColumnDefinition, ConstraintDefinition, Fill, Rule }
-import ./words { Words }
+import ./unknowns { Unknowns }
 
 pub data Table {
   local_name: Text,
@@ -27,12 +27,7 @@ pub data Table {
 }
 
 // What a change to the table with this name has to know about the rest of the database.
-pub data Surroundings {
-  name: Name,
-  tables: read Map<Name, Table>,
-  redefined: read Words,  // the names that unchecked statements may have given to columns
-  domains: read Domains,
-}
+pub data Surroundings { name: Name, tables: read Map<Name, Table>, unknowns: read Unknowns }
 
 pub fn Table.mark_live(edit self, name: Name) {
   claim is_marked_live(old self, self, name)
@@ -166,16 +161,14 @@ fn Table.apply(edit self, action: Action, around: Surroundings) -> Change? {
 
   if @origin is :live(_) or @may_block_referrer(action, around) {
     @need_certainty(action)
-    @need_no_domain(action, around.domains)
+    @need_no_domain(action, around.unknowns.domains)
   }
 
   if @skipped_drop(action) is not none { return none }
   match action {
     :add_column(definition, if_missing) => {
       if if_missing and @columns.has(definition.name) { return none }
-      name = definition.name
-      may_exist = if_missing
-        and (@is_doubted or @implied_columns.has(name) or around.redefined.mentions(name))
+      may_exist = if_missing and around.unknowns.doubts_new_column(self, definition.name)
       @add_column(definition, is_doubted: may_exist)
     }
     :drop_column(name, _) => @drop_column(name)
