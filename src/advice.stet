@@ -53,7 +53,7 @@ pub fn safer_sequence(effect: Effect) -> List<Step> {
       manual("End this migration before the validation, so that its locks are released."),
       validate(table, name),
     ]
-    :foreign_key_rechecked(name) => [
+    :foreign_key_revalidated(name) => [
       run(
         "Drop the foreign key before the change.",
         :drop_constraint,

@@ -55,7 +55,8 @@ pub type Change =
   | constraint_validated(name: Text)
   | validated_under_lock(name: Text)
   | constraint_dropped(name: Text, index: Index?)
-  | foreign_key_rechecked(name: Text)  // The column that it refers to was rewritten.
+  // The column that it refers to changed type, in a statement that rewrote that column's table.
+  | foreign_key_revalidated(name: Text)
 
 // Whether a CHECK already keeps nulls out of a column.
 pub type NullCheck = absent | new_rows_only | all_rows
@@ -78,11 +79,6 @@ pub data TypeChange {
 // A formula can do anything to the values.
 pub fn conversion_of(retype: TypeChange) -> Conversion {
   if retype.formula is none { conversion(retype.column.column_type, retype.to) } else { :unknown }
-}
-
-// Says whether any of one statement's changes of type rewrites its table.
-pub fn rewrites_by_type(made: [Change]) -> Bool {
-  made.any(change => change is :type_changed(retype) and conversion_of(retype) is not :relaxed)
 }
 
 // A statement that doesn't fit the schema, so that there's no telling what it does.

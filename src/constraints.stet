@@ -114,67 +114,6 @@ fn Surroundings.uses(self, name: Str) -> Bool {
   @tables.any((other, table) => table.uses(name) and other.space == @name.space and other != @name)
 }
 
-// When a column is rewritten, the live tables whose foreign keys refer to it are locked and read.
-pub fn Surroundings.rechecks(self, column: Str) -> List<Effect> {
-  claim every effect in result {
-    @tables.get(effect.table)?.origin == effect.origin and is_recheck(@tables, @name, effect)
-  }
-
-  claim every owner, table in @tables {
-    if refers_to(@tables, owner, @name, column) {
-      any effect in result { effect.origin == table.origin }
-    }
-  }
-
-  is_primary = @tables.get(@name)?.primary_key().has(column) == true
-  var effects = List<Effect>()
-  for owner, table in @tables {
-    invariant every done, other in @tables {
-      if not _rest.has(done) and refers_to(@tables, done, @name, column) {
-        any effect in effects { effect.origin == other.origin }
-      }
-    }
-
-    if table.origin is :new { continue }
-    spec earlier = effects
-    for key, constraint in table.constraints {
-      invariant every effect in earlier { effects.has(effect) }
-      invariant every done, each in table.constraints {
-        if not _rest.has(done)
-            and owner != @name
-            and each.is_valid
-            and each.rule is :foreign_key(to)
-            and to.table == @name
-            and (to.columns.has(column) or (to.columns.is_empty() and is_primary)) {
-          any effect in effects { effect.origin == table.origin }
-        }
-      }
-
-      :foreign_key(target) = constraint.rule else continue
-      refers = target.table == @name
-        and (target.columns.has(column) or (target.columns.is_empty() and is_primary))
-      if refers and owner != @name and (constraint.is_valid or constraint.is_doubted) {
-        effects.push(Effect {
-          table: owner,
-          origin: table.origin,
-          change: :foreign_key_rechecked(key),
-        })
-      }
-    }
-  }
-
-  effects
-}
-
-// Says that the effect checks again a foreign key that its table has to the table `name`.
-pub spec fn is_recheck(all: Map<Name, Table>, name: Name, effect: Effect) -> Bool {
-  effect.change is :foreign_key_rechecked(key)
-    and all.get(effect.table) is some(table)
-    and table.constraints.get(key) is some(constraint)
-    and constraint.rule is :foreign_key(target)
-    and target.table == name
-}
-
 fn Table.validate_constraint(edit self, name: Str) -> Change? {
   edit constraint = @constraints.get(name) else fail missing("constraint", quoted(name))
   if constraint.is_valid { return none }

@@ -63,24 +63,6 @@ pub fn Table.doubts_any(self, columns: [Text]) -> Bool {
   columns.any(name => @columns.get(name)?.is_doubted == true)
 }
 
-// A new table has nothing to lose, but a change of type may block a live table that refers to it.
-fn Table.may_block_referrer(self, action: Action, around: Surroundings) -> Bool {
-  :set_type(name, _, _) = action else return false
-  @may_be_referred_to or not around.rechecks(name).is_empty()
-}
-
-// Loosening such a column blocks that table too if any other change of type rewrites this one.
-pub fn Surroundings.need_no_hidden_rewrite(self, made: [Change]) {
-  if rewrites_by_type(made) { return }
-  retypes = made.filter_map(change => if change is :type_changed(retype) { retype } else { none })
-  uncertain = retypes.first_where(
-    each => each.column.is_doubted or @unknowns.domains.may_have(each.to)
-  ) else return
-  if retypes.all(each => @rechecks(each.column.name).is_empty()) { return }
-  if uncertain.column.is_doubted { fail doubted("column", quoted(uncertain.column.name)) }
-  fail unknown_domain(uncertain.to)
-}
-
 // Fails if something that's in doubt makes the action look less risky than it may be.
 fn Table.need_certainty(self, action: Action) {
   if @is_doubted and @skipped_drop(action) is not none {

@@ -85,26 +85,3 @@ fn Schema.has_key(self, target: Reference) -> Bool {
     (_, index) => index.is_unique and index.keys.sorted() == target.columns.sorted()
   )
 }
-
-// Returns what these changes to one table do to the others. PostgreSQL adds a foreign key again
-// when its column's type changes, and reads the rows for it if any change of type rewrites the
-// table.
-fn Schema.rechecks(self, name: Name, made: [Change]) -> List<Effect> {
-  claim every effect in result {
-    @tables.get(effect.table)?.origin == effect.origin and tables.is_recheck(@tables, name, effect)
-  }
-
-  claim result.is_empty() or any change in made { change is :type_changed(_) }
-  claim every action: Action, rules: Policy {
-    if blocks_referrer(self, name, action, rules)
-        and harms.reveals_rewrite(made, @tables[name], action, @surroundings(name)) {
-      any_risky(result, rules)
-    }
-  }
-
-  if not rewrites_by_type(made) { return [] }
-  made.flat_map(change => match change {
-    :type_changed(retype) => @surroundings(name).rechecks(retype.column.name)
-    else => []
-  })
-}

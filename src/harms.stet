@@ -54,7 +54,7 @@ pub spec fn needs_warning(model: Schema, statement: Statement, rules: Policy) ->
       and not (definition.if_missing and may_skip(model, definition))
       and blocks_large(model.origin_of(definition.table), :create_index, rules)
     :alter_table(name, [action]) => model.tables.get(name) is some(table)
-      and (is_harmful(table, action, rules) or blocks_referrer(model, name, action, rules))
+      and (is_harmful(table, action, rules) or blocks_referrer(model.tables, name, action, rules))
     else => false
   }
 }
@@ -68,12 +68,16 @@ pub spec fn is_harmful(table: Table, action: Action, rules: Policy) -> Bool {
 
 // Says that the action may rewrite a column, of a new table or a live one, that another table's
 // valid foreign key refers to, and that the other table is large.
-pub spec fn blocks_referrer(model: Schema, name: Name, action: Action, rules: Policy) -> Bool {
-  table = model.tables.get(name) else return false
+pub spec fn blocks_referrer(
+  all: Map<Name, Table>,
+  name: Name,
+  action: Action,
+  rules: Policy,
+) -> Bool {
+  table = all.get(name) else return false
   column = rewritten_column(table, action) else return false
-  any owner, other in model.tables {
-    refers_to(model.tables, owner, name, column)
-      and blocks_large(other.origin, :add_foreign_key, rules)
+  any owner, other in all {
+    refers_to(all, owner, name, column) and blocks_large(other.origin, :add_foreign_key, rules)
   }
 }
 

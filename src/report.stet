@@ -115,7 +115,7 @@ fn describe(effect: Effect) -> Text {
     :validated_under_lock(name) =>
       "It checks every row against {quoted(name)} while its transaction holds another step's lock."
     :constraint_dropped(name, _) => "It drops the constraint {quoted(name)}."
-    :foreign_key_rechecked(name) => "It rewrites the column that {quoted(name)} refers to, so every row of {table} is checked again."
+    :foreign_key_revalidated(name) => "It rewrites the column that {quoted(name)} refers to, so every row of {table} is checked again."
     :not_null_dropped => "It lets a column be null."
     :default_changed => "It changes a column's default."
     :required_default_dropped(column) => "It drops the default of {quoted(column.name)}, which is required, so an insert that leaves it out fails."

@@ -39,10 +39,10 @@ fn reviewed(steps: Str, is_new: Bool) -> Review {
   if is_new { review_of(plans + steps) } else { review_of(steps, plans) }
 }
 
-fn rechecked(verdict: Verdict) -> List<Text> {
+fn revalidated(verdict: Verdict) -> List<Text> {
   :risky(findings) = verdict else return []
   findings
-    .filter(finding => finding.effect.change is :foreign_key_rechecked(_))
+    .filter(finding => finding.effect.change is :foreign_key_revalidated(_))
     .map(finding => finding.effect.table.local)
 }
 
@@ -53,7 +53,7 @@ test "a key is checked again just if its column's type changes and any change re
   retypes = Map.of_pairs(drawn)
   rewrites = retypes.any((_, to) => to.rewrites)
   owed = retypes.keys().filter_map(column => if rewrites { column.referrer } else { none })
-  expect rechecked(last_verdict(reviewed(statement_of(retypes), is_new))).join(" ")
+  expect revalidated(last_verdict(reviewed(statement_of(retypes), is_new))).join(" ")
     == owed.join(" ")
 }
 

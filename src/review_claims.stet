@@ -64,7 +64,7 @@ spec fn spares_new_tables(
 spec fn is_spared(model: Schema, source: Source, verdict: Verdict) -> Bool {
   if parse_source(source) is :parsed(statement) and model.is_all_new(statement) {
     :risky(findings) = verdict else return true
-    every finding in findings { model.is_recheck(statement, finding.effect) }
+    every finding in findings { model.is_revalidation(statement, finding.effect) }
   } else {
     true
   }

@@ -72,7 +72,7 @@ pub fn operation_of(change: Change) -> Operation {
     :constraint_validated(_) => :validate_constraint
     :validated_under_lock(_) => :validate_under_lock
     :constraint_dropped(_, _) => :drop_constraint
-    :foreign_key_rechecked(_) => :add_foreign_key
+    :foreign_key_revalidated(_) => :add_foreign_key
   }
 }
 
@@ -95,7 +95,7 @@ fn loses_data(change: Change) -> Bool {
       false
     :index_created(_, _) | :index_dropped(_, _) => false
     :constraint_added(_) | :constraint_dropped(_, _) => false
-    :constraint_validated(_) | :validated_under_lock(_) | :foreign_key_rechecked(_) => false
+    :constraint_validated(_) | :validated_under_lock(_) | :foreign_key_revalidated(_) => false
   }
 }
 
@@ -109,7 +109,7 @@ pub fn breaks_code(change: Change) -> Bool {
       retype.column.is_live and conversion_of(retype) is not :relaxed | :widened
     :not_null_set(column, check) => check is :absent and may_get_null(column)
     :constraint_added(added) => added.newly_required.any(column => may_get_null(column))
-    :constraint_validated(_) | :validated_under_lock(_) | :foreign_key_rechecked(_) => false
+    :constraint_validated(_) | :validated_under_lock(_) | :foreign_key_revalidated(_) => false
     :constraint_dropped(_, index) => index?.is_live == true
     :index_dropped(index, _) => index.is_live and index.is_unique  // ON CONFLICT needs it.
     :table_emptied | :not_null_dropped | :default_changed | :index_created(_, _) => false

@@ -1,9 +1,7 @@
 // The model of the whole database, as each statement leaves it.
 part foreign_keys, schema_claims
 
-import ./changes {
-  Change, Effect, Index, Mismatch, Origin, doubted, duplicate, missing, rewrites_by_type,
-}
+import ./changes { Change, Effect, Index, Mismatch, Origin, doubted, duplicate, missing }
 import ./harms { any_destructive, blocks_referrer, is_harmful, keeps_tables, needs_warning }
 import ./lexer { Source }
 import ./names { Name }
@@ -98,7 +96,7 @@ pub fn Schema.apply(edit self, statement: Statement) -> List<Effect> {
 
   claim if succeeds and (old self).is_all_new(statement) {
     every effect in result {
-      effect.origin is :new or (old self).is_recheck(statement, effect)
+      effect.origin is :new or (old self).is_revalidation(statement, effect)
     }
   }
 
@@ -189,7 +187,7 @@ fn Schema.carry_out(edit self, statement: Statement, is_locked: Bool) -> List<Ef
 
   claim if succeeds and (old self).is_all_new(statement) {
     every effect in result {
-      effect.origin is :new or (old self).is_recheck(statement, effect)
+      effect.origin is :new or (old self).is_revalidation(statement, effect)
     }
   }
 
@@ -301,7 +299,7 @@ fn Schema.alter_table(edit self, name: Name, actions: [Action], is_locked: Bool)
   claim if succeeds { is_reported(old self, self, result) } else { identical(self, old self) }
   claim if succeeds and (old self).origin_of(name) is :new {
     every effect in result {
-      effect.origin is :new or (old self).is_recheck_by(name, actions, effect)
+      effect.origin is :new or (old self).is_revalidation_by(name, actions, effect)
     }
   }
 
@@ -313,21 +311,21 @@ fn Schema.alter_table(edit self, name: Name, actions: [Action], is_locked: Bool)
 
   claim if succeeds and actions is [action] {
     every rules: Policy {
-      if blocks_referrer(old self, name, action, rules) { any_risky(result, rules) }
+      if blocks_referrer(old @tables, name, action, rules) { any_risky(result, rules) }
     }
   }
 
   var table: Table = @table(name)  // A copy, in case a later action doesn't fit.
   var made = table.alter(actions, @surroundings(name))
-  @surroundings(name).need_no_hidden_rewrite(made)
   for edit change in made {
     if is_locked and change is :constraint_validated(constraint) {
       change = :validated_under_lock(constraint)
     }
   }
 
+  @surroundings(name).need_no_hidden_rewrite(made)
   var effects = made.map(change => Effect { table: name, origin: table.origin, change })
-  effects += @rechecks(name, made)
+  effects += @surroundings(name).revalidations(made)
   @tables[name] = table
   effects
 }

@@ -30,12 +30,12 @@ pub spec fn Schema.is_all_new(self, statement: Statement) -> Bool {
 
 // The one way that such a statement can touch a live table: it changes a column's type, and the
 // live table's foreign key to the new one is checked again.
-pub spec fn Schema.is_recheck(self, statement: Statement, effect: Effect) -> Bool {
-  statement is :alter_table(name, actions) and @is_recheck_by(name, actions, effect)
+pub spec fn Schema.is_revalidation(self, statement: Statement, effect: Effect) -> Bool {
+  statement is :alter_table(name, actions) and @is_revalidation_by(name, actions, effect)
 }
 
-spec fn Schema.is_recheck_by(self, name: Name, actions: [Action], effect: Effect) -> Bool {
-  tables.sets_type(actions) and tables.is_recheck(@tables, name, effect)
+spec fn Schema.is_revalidation_by(self, name: Name, actions: [Action], effect: Effect) -> Bool {
+  tables.sets_type(actions) and tables.is_revalidation(@tables, name, effect)
 }
 
 // Says that the model has every table and column that's named, and a column for each value.

@@ -1,15 +1,19 @@
 // The model of one table.
-part constraints, doubts
+part constraints, doubts, revalidation
 
 import ./changes {
-  Change, Column, Effect, Index, Mismatch, NewConstraint, NullCheck, Origin, TypeChange, doubted,
-  duplicate, missing, rewrites_by_type,
+  Change, Column, Effect, Index, Mismatch, NewConstraint, NullCheck, Origin, TypeChange,
+  conversion_of, doubted, duplicate, missing,
 }
 import ./column_types { ColumnType, conversion }
 import ./domains { Domains }
-import ./harms { is_destructive, keeps_columns, refers_to, reveals, reveals_rewrite }
+import ./harms {
+  blocks_referrer, is_destructive, keeps_columns, refers_to, reveals, reveals_rewrite,
+}
 import ./names { Name, quoted }
+import ./policy { Policy }
 import ./reach { Reach }
+import ./schema { any_risky }
 import ./syntax { Action, ColumnDefinition, ConstraintDefinition, Fill, Rule }
 import ./unknowns { Unknowns }
 
