@@ -7,58 +7,54 @@ const directive_prefix = "migcheck:"
 pub data Directive { line: Int, text: Text, placement: Placement }
 
 pub type Placement =
-  | above(statement: Size)  // The next statement's position in what `split_statements` returns.
+  | above(statement: Size)  // The next statement's position among those that `split_file` returns.
   | mid_line
   | in_statement
   | dangling  // No statement follows before a down marker or the end of the file.
 
-// Leaves out those in a rollback.
-pub fn find_directives(contents: Str) -> List<Directive> {
+// Leaves out those in a rollback. There's an extent for each of the text's statements, in order.
+fn find_directives(text: Str, extents: [Extent]) -> List<Directive> {
   // Most files have none, and needn't be cut into tokens again.
-  if not holds_prefix(contents) { return [] }
+  if not holds_prefix(text) { return [] }
 
-  text = contents.trim_prefix("\u{feff}")
   lines = scan.LineIndex.new(text)
-  var input = scan.new(text), section = Section.up, is_in_statement = false, statements_begun = 0
-  var found = List<Directive>(), first_waiting = 0
+  var input = scan.new(text), section = Section.up
+  var found = List<Directive>(), waiting = List<(Int, Str)>()
   loop {
     gap_start = input.offset()
     next = next_token(edit input, section)
+    gap_end = next?.start else text.size
     if section is :up {
-      for (offset, rest) in directives_in_gap(text[gap_start..next?.start else text.size]) {
-        start = gap_start + offset
-        placement = placement_so_far(begins_line(text, start), is_in_statement)
+      for (offset, rest) in directives_in_gap(text[gap_start..gap_end]) {
+        waiting.push((gap_start + offset, rest))
+      }
+    }
+
+    if next is none or next?.kind == :marker(:rollback) {
+      for (start, rest) in replace(edit waiting, []) {
+        placement = placement_of(text, start, extents, limit: gap_end)
         found.push(Directive { line: lines.line_at(start), text: rest, placement })
       }
     }
 
     token = next else return found
     section = token.next_section(section)
-    if section is :rollback {
-      first_waiting = found.size
-    } else if not is_in_statement and not token.ends_statement() {
-      for edit directive in found[first_waiting..] {
-        if directive.placement is :dangling { directive.placement = :above(statements_begun) }
-      }
-
-      first_waiting = found.size
-      statements_begun += 1
-    }
-
-    is_in_statement = not token.ends_statement() and token.kind is not :command
   }
+}
+
+// `limit` is where the next down marker is, or else the end of the text.
+fn placement_of(text: Str, start: Int, extents: [Extent], limit: Int) -> Placement {
+  if not begins_line(text, start) { return :mid_line }
+  at = extents.partition_point(each => each.end <= start)
+  next = extents.get(at) else return :dangling
+  if next.start < start { return :in_statement }
+  if next.start < limit { :above(at) } else { :dangling }
 }
 
 // This goes from colon to colon, which is quicker than putting a large file in lower case.
 fn holds_prefix(text: Str) -> Bool {
   name = directive_prefix.trim_suffix(":")
   text.split(':').any(piece => piece.last_bytes(name.size).equals_no_case_ascii(name))
-}
-
-table placement_so_far(is_alone: Bool, is_in_statement: Bool) -> Placement {
-  false | _     => :mid_line
-  true  | true  => :in_statement
-  true  | false => :dangling
 }
 
 // Returns each one's offset and text. The gap between two tokens has only spaces and comments.

@@ -1,5 +1,5 @@
 // Cuts SQL into tokens, and a migration file into the statements that deploying it runs.
-part directives, lexer_claims
+part directives, lexer_claims, statements
 
 import scan
 
@@ -21,24 +21,9 @@ pub data Token { kind: TokenKind, text: Str, start: Size }
 
 pub fn Token.end(self) -> Int { @start + @text.size }
 
-fn Token.ends_statement(self) -> Bool { @text == ";" or @kind is :marker(_) }
-
 fn Token.next_section(self, section: Section) -> Section {
   if @kind is :marker(begun) { begun } else { section }
 }
-
-// One statement as it was written, without its semicolon or the comments around it.
-pub data Source {
-  file: Text,
-  line: Int,
-  sql: Text,
-  opens_file: Bool,
-  section: Section = :up,
-  is_unclosed: Bool = false,    // whether it has a quote or a comment that counts as never closed
-  has_backslash: Bool = false,  // one that's outside quotes, comments and commands
-}
-
-pub fn Source.may_hide_others(self) -> Bool { @is_unclosed or @has_backslash }
 
 const digits = ascii_set("0123456789")
 const spaces = ascii_set(" \t\r\n\u{c}")
@@ -69,59 +54,6 @@ pub fn first_tokens(sql: Str, count: Int) -> List<Token> {
   var input = scan.new(sql), tokens = List<Token>()
   while tokens.size < count and next_token(edit input, :up) is some(token) { tokens.push(token) }
   tokens
-}
-
-// Leaves out the statements in a rollback, so that nothing later can judge or count them.
-pub fn split_statements(file: Str, contents: Str) -> List<Source> {
-  claim {
-    whole = contents.trim_prefix("\u{feff}")
-    spell_all(result, statements_in(tokens_from(scan.new(whole), :up), :up), whole)
-  }
-
-  text = contents.trim_prefix("\u{feff}")
-  lines = scan.LineIndex.new(text)
-  var input = scan.new(text), sources = List<Source>(), section = Section.up
-  spec all = statements_in(tokens_from(input, :up), :up)
-  spec var done: [[Token]] = []
-  var next = next_token(edit input, section)
-  while next is some(first) {
-    invariant spell_all(sources, done, text)
-    invariant all == done + statements_in(with_next(next, input, section), section)
-
-    spec ahead = with_next(next, input, section)
-    section = first.next_section(section)
-    next = next_token(edit input, section)
-    if first.ends_statement() { continue }
-    var last = first, has_backslash = first.kind is :backslash
-    spec var size = 1
-    while last.kind is not :command and next is some(token) and not token.ends_statement() {
-      invariant 1 <= size <= ahead.size
-        and ahead[size..] == with_next(next, input, section)
-        and ahead[size - 1] == last
-      invariant 1 + size_after(first, ahead[1..]) == size + size_after(last, ahead[size..])
-      invariant has_backslash == any each in ahead[..size] { each.kind is :backslash }
-
-      spec size += 1
-      last = token
-      if token.kind is :backslash { has_backslash = true }
-      next = next_token(edit input, section)
-    }
-
-    // What's never closed may hide an up section, so it's kept for the parser to refuse.
-    if section is :rollback and last.kind is not :unclosed { continue }
-    spec done += [ahead[..size]]
-    sources.push(Source {
-      file,
-      line: lines.line_at(first.start),
-      sql: text[first.start..last.end()],
-      opens_file: sources.is_empty(),
-      section,
-      is_unclosed: last.kind is :unclosed,
-      has_backslash,
-    })
-  }
-
-  sources
 }
 
 fn next_token(edit input: scan.Scanner, section: Section) -> Token? {

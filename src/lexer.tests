@@ -43,12 +43,14 @@ test "statements that are joined split back the same" (statements: List<(Piece, 
   expect split(written.join(";")) == written
 }
 
-fn placements(text: Str) -> List<Placement> { find_directives(text).map(found => found.placement) }
+fn directives_in(text: Str) -> List<Directive> { split_file("a.sql", text).1 }
+
+fn placements(text: Str) -> List<Placement> { directives_in(text).map(found => found.placement) }
 
 test "a directive knows its line, its text and the next statement" {
   text =
     "\u{feff}-- migcheck:a\r\none; two;\n \t--MigCheck: B \n/* x */ -- y\n;\n-- +goose Up\nthree"
-  expect find_directives(text) == [
+  expect directives_in(text) == [
     Directive { line: 1, text: "a", placement: :above(0) },
     Directive { line: 3, text: " B ", placement: :above(2) },
   ]

@@ -134,6 +134,11 @@ spec fn spells(source: Source, statement: [Token], text: Str) -> Bool {
     and source.has_backslash == any token in statement { token.kind is :backslash }
 }
 
+spec fn are_statements_of(sources: [Source], contents: Str) -> Bool {
+  whole = contents.trim_prefix("\u{feff}")
+  spell_all(sources, statements_in(tokens_from(scan.new(whole), :up), :up), whole)
+}
+
 spec fn spell_all(sources: [Source], statements: [[Token]], text: Str) -> Bool {
   sources.size == statements.size
     and every at, source in sources { spells(source, statements[at], text) }

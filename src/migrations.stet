@@ -6,11 +6,8 @@ import ./lexer { Directive, Source }
 pub data Migration { path: Text, statements: List<Source>, directives: List<Directive> }
 
 pub fn Migration.new(path: Str, contents: Str) -> Migration {
-  Migration {
-    path,
-    statements: lexer.split_statements(path, contents),
-    directives: lexer.find_directives(contents),
-  }
+  (statements, directives) = lexer.split_file(path, contents)
+  Migration { path, statements, directives }
 }
 
 pub data BadInput { problem: Text }
