@@ -130,21 +130,73 @@ A marker is a `--` comment that's alone on its line. Letter case and the space a
 A rollback runs from a down marker to the next up marker or the end of its file. Its statements aren't judged, listed or counted, whether they're deployed or in the release. All else counts, including what precedes the first marker. A statement with a quote or a comment that's never closed is reported as unchecked even in a rollback, since it may hide an up section. A quote of any kind, or a block comment, that opens in a rollback counts as never closed if it holds a line which would be an up marker. Its statement is then unchecked from its first word to the end of the file.
 
 ## Limits
-Each of these can let a risky release pass.
-- **No other rollbacks are recognized.** A `-- down` section or a file named `2_down.sql` is judged as if it ran, since `5_scale_down.sql` must be judged. Once it's deployed, a later `DROP TABLE IF EXISTS` may seem to have nothing to drop.
-- **A check that only sometimes refuses a row passes,** such as `CHECK (a IS NOT NULL OR b IS NOT NULL) NOT VALID`. So does a step that will merely fail on old rows, such as `SET NOT NULL` on a small table's new column that got its default later.
-- **Only the statements described above raise doubts.** A call of a function that's defined elsewhere raises none, and nor does `search_path` when two schemas have the table. A function counts as defined elsewhere once its definition is explained. `CREATE TABLE IF NOT EXISTS` is taken to make a new table, even if one was given that name at run time, unless the row counts or a foreign key name it.
-- **A foreign key's target isn't checked.** Keys to tables like `auth.users` are common, so a statement with a key to a table or a column that the checker lacks is judged as if that were there.
-- **A psql command is known only by its words.** What `\i` reads or `\gexec` runs raises no doubt about a table that the statement doesn't name. A sign-off covers all of a command's line, even after `\\`, so one for `\set a 1 \\ DROP TABLE users;` accepts the drop.
-- **An explanation replaces all of a statement that has a backslash in mid-line,** including any other statement that the backslash hides.
-- **An insert's triggers aren't looked at,** and nor are its table's rules or the functions that its defaults and casts call. Seed rows pass even if one of those changes other rows.
-- **A lock ends with its file.** If your tool runs a whole release in one transaction, a `VALIDATE CONSTRAINT` in the next file blocks writes with no warning.
-- **Sign-offs and explanations are taken on trust.** `unchecked` accepts whatever the statement does, even a drop, and a wrong explanation gives a wrong schema.
-- **Names with the same number go by the rest of the name.** So `2_a.sql` is taken to be deployed before `2_b.sql`, and after other text than a `V`, `m1.1_b.sql` before `m1_a.sql`.
-- **A shell's `V*.sql` puts `V1.1__b.sql` before `V1__a.sql`,** and that order isn't refused. Name their folder instead.
+These are the known ways in which the checker gets things wrong. What they say about PostgreSQL hasn't been tried on a running server.
 
-This one can only stop a check:
-- **A link that leads out of a folder is refused,** even if it's just a linked `README.md`. The checker may read only what its command line names, so it can't tell such a link from a subfolder of migrations.
+### What can let a risky release pass
+**Files and their order**
+- Names with the same number go by the rest of the name. So `2_a.sql` is taken to be deployed before `2_b.sql`, even if it was merged later, and after other text than a `V`, `m1.1_b.sql` before `m1_a.sql`.
+- A title that begins with a digit is read as part of the version, so `3.1_fix.sql` comes before `3_2fa.sql`.
+- A shell's `V*.sql` puts `V1.1__b.sql` before `V1__a.sql`, and that order isn't refused. Name their folder instead.
+- If you name several folders, all of an earlier one counts as deployed, even its newest migrations.
+- A folder's other files are skipped in silence, even numbered ones such as `3_c.pgsql` or goose's `4_d.go`.
+
+**Rollbacks**
+- Only the markers above are recognized. A `-- down` section or a file named `2_down.sql` is judged as if it ran, since `5_scale_down.sql` must be judged. Once it's deployed, a later `DROP TABLE IF EXISTS` may seem to have nothing to drop.
+- Prose can begin a rollback. Even in a goose file, `-- migrate:down is not possible here` hides the statements below it.
+
+**Sign-offs, explanations and psql commands**
+- Sign-offs and explanations are taken on trust. `unchecked` accepts whatever the statement does, even a drop that no finding mentions, and a wrong explanation gives a wrong schema.
+- A sign-off covers all of a psql command's line, even after `\\`. So one for `\set a 1 \\ DROP TABLE users;` accepts the drop.
+- An explanation replaces all of a statement that has a backslash in mid-line, including any other statement that it hides.
+- A psql command is known only by its words. What `\i` reads or `\gexec` runs raises no doubt about a table that the statement doesn't name.
+
+**Changes that the checker can't see**
+- Doubts come only from the words of the migrations. They miss a change that's made by hand, or by a function that's defined elsewhere. A function counts as defined elsewhere once its definition is explained.
+- They also miss a type that's redefined, and a domain that no migration creates, or whose name has no ASCII letter or is longer than 63 bytes.
+- `search_path` raises no doubt when two schemas have the table. One that's set outside the migrations isn't allowed for at all, so `DROP TABLE IF EXISTS users` passes if only `app.users` is known.
+- `CREATE TABLE IF NOT EXISTS` is taken to make a new table, even if one was given that name at run time, unless the row counts or a foreign key name it.
+- A table that's known only from the row counts is taken to have no indexes, so `DROP INDEX IF EXISTS` of its unique one passes.
+- A generated column that went with an unchecked `DROP COLUMN … CASCADE` is taken to be still there, so adding it back with `IF NOT EXISTS` passes.
+- If a release drops a table, creates it again and then has a `ROLLBACK`, the deployed table is taken to be new. Emptying it or building an index on it then passes.
+
+**Foreign keys**
+- A key's target isn't checked. Keys to tables like `auth.users` are common, so a statement with a key to a table or a column that the checker lacks is judged as if that were there.
+- Changing a column's type can block a large table that refers to it, with no warning, in three cases:
+  - The key came from an unchecked statement, such as one with `MATCH SIMPLE`, and the change is signed off for its other risks.
+  - The column's table is new, and the checker lacks the table that refers to it, as it does a partitioned one.
+  - The table that refers to it was dropped by an unchecked statement, and made again with `IF NOT EXISTS`.
+
+**Constraints and defaults that break running code**
+- A check that only sometimes refuses a row passes, such as `CHECK (a IS NOT NULL OR b IS NOT NULL) NOT VALID`. That's so even if it refuses every insert by running code, as when both columns are new, or when its `OR id < 1000` spares only old rows.
+- A check that makes two columns required at once can pass, such as `num_nulls(a, b) = 0` or `coalesce(a <> b, false)`.
+- A default that its own constraint refuses passes, such as `DEFAULT ''` with `CHECK (a <> '') NOT VALID`, or a constant one with `UNIQUE` on a small table.
+- Dropping a default passes even if a required generated column relies on it.
+- Making a unique key deferrable passes, though `ON CONFLICT` on that key then fails.
+- PostgreSQL 18's names for `NOT NULL` aren't known. After `DROP CONSTRAINT IF EXISTS t_c_not_null`, a `SET NOT NULL` on `c` passes.
+
+**Rows**
+- A step that will merely fail on old rows passes, such as `SET NOT NULL` on a small table's new column that got its default later.
+- Copied data isn't followed. Once an `UPDATE` has moved values to a new column, narrowing that column isn't seen to lose them.
+- A new table is taken to be empty, even once it's filled. Adding a foreign key from it passes, though that blocks the other table while it reads every row.
+- Child tables aren't followed, so a change of type on an empty parent passes even if it rewrites a large child.
+- An insert's triggers aren't looked at, and nor are its table's rules or the functions that its defaults and casts call. Seed rows pass even if one of those changes other rows.
+
+**Locks**
+- A lock is taken to end with its file. If your tool runs a whole release in one transaction, a `VALIDATE CONSTRAINT` in the next file blocks writes with no warning.
+- A quick change holds its table's lock through a later slow step on another table in the same transaction. The finding names only the slow step's table.
+
+### False alarms
+- `VALIDATE CONSTRAINT` is flagged even if the change before it only created a table, or was a `DROP TABLE IF EXISTS` with nothing to drop.
+- Some seed rows are unchecked: those with a cast such as `::int[][]`, `::int[3]` or `::interval day`, or a string such as `N'x'` or `U&'x'`. So are a comment whose text goes on in a second pair of quotes, and a grant `TO CURRENT_USER`.
+- A link that leads out of a folder is refused, even if it's just a linked `README.md`. The checker may read only what its command line names, so it can't tell such a link from a subfolder of migrations.
+
+### Faulty advice
+Read the advised SQL before you run it.
+- An advised column may differ from the one that you asked for. It loses its `COLLATE`, and `float(24)` becomes `double precision(24)`, which isn't a type.
+- Some keywords lose their quotes, such as `"left"`, `"full"` and `"binary"`, which is a syntax error.
+- A tab or a line end in a string is replaced with U+FFFD, so an advised check may enforce another rule.
+- If a primary key's column has a `NOT VALID` check against nulls, the advice ends with a statement that blocks, and may be the very one that was flagged. Validate the check first.
+- The advice for dropping a primary key's column begins with `DROP NOT NULL`, which PostgreSQL refuses while the key is there.
 
 ## What's proved, and what's tested
 The proofs are about runs that finish, and take the parser's reading of a statement as given. They're also about *the model*, which is the checker's picture of the schema, and not about your database. So they don't protect a table that the model lacks, or wrongly takes to be new.
@@ -193,6 +245,6 @@ Only tested:
 
 Neither proved nor tested:
 - What the checker assumes about PostgreSQL's locks, types and made-up names hasn't been compared with a running server.
-- Doubts come from the words of the migrations, so they miss a change that's made by hand, by a function that's defined elsewhere, or through `search_path` to a table whose name two schemas have. They also miss a type that's redefined, and a domain that no migration creates, or whose name has no ASCII letter.
+- Doubts are a guess from a statement's words, and the [limits](#limits) say what they're known to miss.
 
-The limits above and [REVIEWS.md](REVIEWS.md) list the known ways for a risky release to pass. [NOTES.md](NOTES.md) has the finer rules.
+[NOTES.md](NOTES.md) has the finer rules.
