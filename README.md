@@ -1,11 +1,16 @@
 # migcheck
 
-Reads PostgreSQL migrations in order, tracks the schema, and flags the steps of a release that would lose data, block writes to a large table, or break code that's still running. It never connects to a database.
+migcheck tells you, before a release, which of its PostgreSQL migrations could take your site down. It flags each step that would lose data, block writes to a large table, or break code that's still running, and it describes a safer way to make the same change. It works out your schema by reading the migrations in order, and never connects to a database.
+
+The first three sections cover everyday use. After them come [the fine print](#the-fine-print), the checker's [limits](#limits), and [what's proved and what's tested](#whats-proved-and-whats-tested).
+
+## Checking a release
+Give it every migration so far, as folders of `.sql` files or as files in order. Name the release's first migration with `--from`, and the ones before it are taken to be *deployed* already. This builds the program and checks the example in this repository:
 
     stet build
     tmp/main example/migrations --from 2_coupons.sql --rows example/rows.csv
 
-The report begins:
+The report begins with this finding:
 
     example/migrations/2_coupons.sql:5: CREATE INDEX orders_by_coupon ON orders (coupon_id)
       BLOCKS WRITES: It builds the index orders_by_coupon from every row. The operation create_index
@@ -15,17 +20,34 @@ The report begins:
              CREATE INDEX CONCURRENTLY orders_by_coupon ON orders (coupon_id);
         2. If that fails, drop the invalid index that it leaves, and try again.
 
-Give it every migration so far, as files in order or as folders of `.sql` files.
+It ends with a statement that the checker doesn't understand, and the totals:
 
-| Option | Meaning |
+    example/migrations/3_tidy_users.sql:4: UPDATE users SET email = lower(email)
+      UNCHECKED: the checker can't parse this kind of statement. Review it by hand.
+
+    8 statements in this release: 4 risky, 1 unchecked, 3 safe.
+
+Each statement of the release gets one of three verdicts:
+- A **safe** statement is one in which the checker found no risk. It's counted, but isn't listed.
+- A **risky** statement is listed with what could go wrong, and a safer sequence of steps.
+- An **unchecked** statement is one that the checker can't judge, so you have to. It may be SQL that the checker doesn't read, or it may not fit the schema, or it may depend on what an earlier unchecked statement did.
+
+To get a release through, rewrite each listed statement, or review it and [sign it off](#signing-off-a-step). The command exits with 0 if every statement of the release is safe or accepted by a sign-off, and with 1 otherwise. If it refuses its input, it exits with 2, prints no report, and says why on standard error.
+
+| Option | What it gives |
 |-|-|
-| `--from NAME` | Required. The release's first migration. Those before it are already deployed. |
-| `--rows PATH` | A CSV with the header `table,rows`. A table that isn't listed is taken to be large. |
-| `--large N` | How many rows make a table large. The default is 100000. |
-| `--blocking PATH` | A CSV with the header `operation,blocks_writes` and rows such as `drop_index,yes`. It overrides the defaults below. |
-| `--explain PATH` | A CSV with the header `file,line,sql`. It says what deployed, unchecked statements [really did](#explaining-a-deployed-statement). |
+| `--from NAME` | This is the release's first migration, and is required. |
+| `--rows PATH` | This CSV has the header `table,rows`, and rows such as `orders,12000000`. A table that isn't listed is taken to be large. |
+| `--large N` | A table is large if it has at least this many rows. The default is 100000. |
+| `--blocking PATH` | This CSV has the header `operation,blocks_writes`, and rows such as `drop_index,yes`. It overrides [which operations block writes](#which-operations-block-writes). |
+| `--explain PATH` | This CSV has the header `file,line,sql`. It says what deployed, unchecked statements [really did](#explaining-a-deployed-statement). |
 
-It exits with 0 if every statement of the release is safe or accepted, and 1 if any other is risky or unchecked. If it refuses its input, it exits with 2, prints no report, and says why on standard error.
+## What it flags
+- A step **loses data** if it drops a table or a column, empties a table with `TRUNCATE`, or changes a column to a type that may not keep every value.
+- A step **breaks running code** if it drops or renames a table or a column, gives a column a narrower or different kind of type, makes a column required with nothing to fill it, or drops a unique key.
+- A step **blocks writes** if it holds up a large table while it works through the rows. Building an index without `CONCURRENTLY` does that, and so do most changes of type and most new constraints.
+
+A table that's created in the same release has no data or running code yet, so you can change it freely. The exception is a change of type that would block a deployed table with a foreign key to it.
 
 ## Signing off a step
 Once you've reviewed a statement by hand, say so in a `--` comment that's alone on its line:
@@ -33,9 +55,9 @@ Once you've reviewed a statement by hand, say so in a `--` comment that's alone 
     -- migcheck:accept loses-data, breaks-code: unused since May
     ALTER TABLE users DROP COLUMN nick;
 
-The words are `loses-data`, `blocks-writes`, `breaks-code` and `unchecked`, and the reason is the rest of the line. Letter case and the space around the words don't matter. A sign-off covers just the next statement, and other comments may come between.
+Name what you accept, from `loses-data`, `blocks-writes`, `breaks-code` and `unchecked`, and then give your reason. A sign-off covers just the next statement.
 
-A risky statement is accepted if its sign-off names every risk of all its findings, and an unchecked one if it names `unchecked`. Spare words do no harm, and a safe statement stays safe and unlisted. An accepted statement is still reported in full, and has its own total:
+A risky statement is *accepted* if its sign-off names every risk of all its findings, and an unchecked one is accepted if it names `unchecked`. An accepted statement is still reported in full, and has its own total:
 
     db/2_drop.sql:2: ALTER TABLE users DROP COLUMN nick
       ACCEPTED: unused since May
@@ -44,18 +66,48 @@ A risky statement is accepted if its sign-off names every risk of all its findin
 
     1 statement in this release: 0 risky, 0 unchecked, 0 safe, 1 accepted.
 
-If words are missing, that line is like `NOT ACCEPTED: the sign-off leaves out breaks-code.`, and the statement counts as if it were unsigned. Either way, it changes the schema, takes locks and raises doubts as usual.
+If the sign-off misses a risk, the report has a line such as `NOT ACCEPTED: the sign-off leaves out breaks-code.`, and the statement counts as if it were unsigned.
 
-These are refused, by their `path:line`:
-- any other `--` comment that begins with `migcheck:`, such as one with an unknown word, no reason, or SQL before it
-- a sign-off inside a statement, a second for one statement, and one with no statement before the next down marker or the end of its file
-- a sign-off for a statement with a quote or a comment that's never closed, since that may hide others
-- for the same reason, a sign-off for a statement with a backslash that's outside quotes, comments and [psql commands](#the-sql-that-it-reads), as in `SELECT … \gexec` on one line
+## The fine print
+### Which operations block writes
+These operations block writes unless `--blocking` says otherwise.
 
-In rollbacks and deployed migrations, all such comments are ignored.
+| Operation | What counts as it |
+|-|-|
+| `add_computed_column` | a new column that's serial or generated, or has a volatile default |
+| `rewrite_type` | any change of type other than loosening a `varchar` or a `numeric`. That includes `varchar[]` to `text[]` and back, though those keep every value |
+| `relax_type_with_recheck` | loosening a column that a check uses, or an index with an expression or a `WHERE`, and loosening an indexed column that has a `COLLATE` |
+| `set_not_null` | `SET NOT NULL` without a valid `CHECK (… IS NOT NULL)` |
+| `create_index`, `add_unique` | an index or a unique key that's added without `CONCURRENTLY` or `USING INDEX`. Primary keys count as unique |
+| `add_check`, `add_foreign_key` | a check or a foreign key that's added without `NOT VALID`. A new column's `REFERENCES` counts only if something fills the column or it has a `DEFAULT`, even `NULL` |
+| `validate_under_lock` | `VALIDATE CONSTRAINT` after another change in the same transaction or file. Comments, grants and seed rows neither take such a lock nor end one |
 
-## Explaining a deployed statement
-A deployed, unchecked statement can leave later steps unchecked for good. To say what it really did, without editing its file, give `--explain` a CSV like this:
+A change of type can also block another table. Rewriting a column counts as `add_foreign_key` for each valid foreign key that refers to it, even if the column's own table is new. If any change of type in a statement rewrites the table, each column whose type that statement changes counts as rewritten for this. The warning is about the table that has the foreign key.
+
+These operations don't block by default: `drop_table`, `truncate`, `rename_table`, `add_column`, `add_column_with_default`, `drop_column`, `rename_column`, `relax_type`, `set_not_null_checked`, `alter_default`, `drop_not_null`, `create_index_concurrently`, `drop_index`, `drop_index_concurrently`, `add_unique_using_index`, `add_constraint_not_valid`, `validate_constraint` and `drop_constraint`.
+
+### The SQL that it reads
+It reads the common forms of `CREATE TABLE`, `DROP TABLE`, `TRUNCATE`, `CREATE INDEX`, `DROP INDEX`, `BEGIN`, `COMMIT`, `SET lock_timeout` and `SET statement_timeout`. With `ALTER TABLE` it reads renames, adding and dropping columns and constraints, `VALIDATE CONSTRAINT`, and changes to a column's type, default and `NOT NULL`.
+
+It also reads three *safe forms*. They're safe whatever the table's size, so they need no sign-off and aren't listed, even once they're deployed. The earlier statements must have left the tables and columns that they name.
+
+1. A **comment** is like `COMMENT ON TABLE users IS 'text'` or `COMMENT ON COLUMN users.nick IS 'text'`. Its text may be `NULL`.
+2. A **grant** is like `GRANT SELECT, INSERT ON users, plans TO reports, web`. It may have any table privileges or `ALL [PRIVILEGES]`, and an optional `TABLE` after `ON`.
+3. **Seed rows** are like `INSERT INTO plans (id, name) VALUES (1, 'pro'), (2, NULL)`, with or without the columns. A value is a number, a string, `TRUE`, `FALSE`, `NULL`, a cast of one of those by `::`, `DEFAULT`, `now()` or `CURRENT_TIMESTAMP`. It may end with `ON CONFLICT DO NOTHING`, with or without columns after `CONFLICT`.
+
+Anything else is unchecked, including `INSERT … SELECT`, `DO UPDATE`, `UPDATE`, `DELETE` and `REVOKE`. So is a statement that doesn't fit the schema.
+
+Outside quotes and comments, a backslash that begins a line, after any spaces, begins a psql command. That runs to the end of the line, whatever quotes or semicolons it holds, and its statement ends there and is unchecked. So an unfinished `SELECT` and the `\gexec` below it are one statement.
+
+### What an unchecked statement leaves in doubt
+The checker can't know what an unchecked statement did, so it goes by its words. If they could alter a table or an index, then the columns, indexes and constraints that they name are *in doubt* from then on. A later step is unchecked too if something in doubt makes it look less risky than it may be, such as loosening a type that may have changed, or `SET NOT NULL` on a column that may allow nulls again. Other steps are judged as usual.
+
+An unchecked statement that names a function or a procedure which an earlier statement defines also raises the doubts that the definition would raise in its place.
+
+A table or a column that a foreign key names, and that the checker lacks at that point, may exist, as when the migrations began after the database did. So dropping it with `IF EXISTS` is unchecked, and so is `CREATE TABLE IF NOT EXISTS` of it.
+
+### Explaining a deployed statement
+The report lists any deployed statements that are unchecked. They don't fail the check by themselves, but their doubts can leave later steps unchecked for good. To say what one really did, without editing its file, give `--explain` a CSV like this:
 
     file,line,sql
     2_fn.sql,1,
@@ -68,8 +120,19 @@ A row is refused, by its `file:line`, if:
 - the report without `--explain` doesn't list exactly one statement on that line as deployed but unchecked
 - that statement, or the row's `sql`, has a quote or a comment that's never closed
 
-## The order of the migrations
-It refuses to guess where a migration goes. It then exits with 2, prints no report, and says how to go on.
+### The rules for sign-offs
+The reason is the rest of the line. Letter case and the space around the words don't matter, and other comments may come between a sign-off and its statement. Spare words do no harm, and a safe statement stays safe and unlisted. Whether or not a statement is accepted, it changes the schema, takes locks and raises doubts as usual.
+
+The checker refuses these, and gives their `path:line`:
+- any other `--` comment that begins with `migcheck:`, such as one with an unknown word, no reason, or SQL before it
+- a sign-off inside a statement, a second for one statement, and one with no statement before the next down marker or the end of its file
+- a sign-off for a statement with a quote or a comment that's never closed, since that may hide others
+- for the same reason, a sign-off for a statement with a backslash that's outside quotes, comments and [psql commands](#the-sql-that-it-reads), as in `SELECT … \gexec` on one line
+
+In [rollbacks](#rollbacks) and deployed migrations, all such comments are ignored.
+
+### The order of the migrations
+The checker refuses to guess where a migration goes. It then exits with 2, prints no report, and says how to go on.
 
 - **A folder** is sorted by the numbers in its migrations' names. If it has several, every name must hold a number, and all must have the same text before their first one. A lone `V` or `v` counts as no text. So `hotfix.sql` beside `1_init.sql` is refused.
 - **A subfolder** that has a migration, at any depth, is refused. So is one that can't be read, and any link that leads out of the folder, since either may hide one. Other subfolders are skipped.
@@ -82,41 +145,7 @@ A Flyway folder is refused if it has `R__` or `U` files. This checks just its `V
 
 It copies them because a shell or `sort -V` would put `V1.1__b.sql` before `V1__a.sql`. If some are in subfolders, add those to the `cp`.
 
-## What it flags
-- **Loses data:** dropping a table or a column, `TRUNCATE`, and a change of type that may not keep every value.
-- **Breaks running code:** dropping or renaming a table or a column, a narrower or different kind of type, a column that becomes required with nothing to fill it, and dropping a unique key.
-- **Blocks writes:** a blocking operation on a large table.
-
-| Blocks by default | What it is |
-|-|-|
-| `add_computed_column` | a new column that's serial or generated, or has a volatile default |
-| `rewrite_type` | any change of type other than loosening a `varchar` or a `numeric`. That includes `varchar[]` to `text[]` and back, though those keep every value |
-| `relax_type_with_recheck` | loosening a column that a check uses, or an index with an expression or a `WHERE`. Also an indexed column that has a `COLLATE` |
-| `set_not_null` | without a valid `CHECK (… IS NOT NULL)` |
-| `create_index`, `add_unique` | without `CONCURRENTLY` or `USING INDEX`. Primary keys count as unique |
-| `add_check`, `add_foreign_key` | without `NOT VALID`. A new column's `REFERENCES` counts only if something fills the column or it has a `DEFAULT`, even `NULL`. Rewriting a column counts as adding again the valid foreign keys that refer to it, even if its own table is new. If any change of type in a statement rewrites the table, each column whose type that statement changes counts as rewritten for this. The warning is about the table that has the foreign key |
-| `validate_under_lock` | `VALIDATE CONSTRAINT` after another change in the same transaction or file. Comments, grants and seed rows neither take such a lock nor end one |
-
-These don't block by default: `drop_table`, `truncate`, `rename_table`, `add_column`, `add_column_with_default`, `drop_column`, `rename_column`, `relax_type`, `set_not_null_checked`, `alter_default`, `drop_not_null`, `create_index_concurrently`, `drop_index`, `drop_index_concurrently`, `add_unique_using_index`, `add_constraint_not_valid`, `validate_constraint` and `drop_constraint`.
-
-## The SQL that it reads
-It reads the common forms of `CREATE TABLE`, `DROP TABLE`, `TRUNCATE`, `CREATE INDEX`, `DROP INDEX`, `BEGIN`, `COMMIT`, `SET lock_timeout` and `SET statement_timeout`. With `ALTER TABLE` it reads renames, adding and dropping columns and constraints, `VALIDATE CONSTRAINT`, and changes to a column's type, default and `NOT NULL`.
-
-These three forms are safe whatever the table's size, so they need no sign-off and aren't listed, even once they're deployed. The earlier statements must have left the tables and columns that they name.
-
-1. **Comments:** `COMMENT ON TABLE users IS 'text'` and `COMMENT ON COLUMN users.nick IS 'text'`, also with `NULL` for the text.
-2. **Grants:** `GRANT SELECT, INSERT ON users, plans TO reports, web`, with any table privileges or `ALL [PRIVILEGES]`, and an optional `TABLE` after `ON`.
-3. **Seed rows:** `INSERT INTO plans (id, name) VALUES (1, 'pro'), (2, NULL)`, with or without the columns. A value is a number, a string, `TRUE`, `FALSE`, `NULL`, a cast of one of those by `::`, `DEFAULT`, `now()` or `CURRENT_TIMESTAMP`. It may end with `ON CONFLICT DO NOTHING`, with or without columns after `CONFLICT`.
-
-Anything else, including `INSERT … SELECT`, `DO UPDATE`, `UPDATE`, `DELETE` and `REVOKE`, is reported as unchecked, and so is a statement that doesn't fit the schema. The checker can't know what such a statement did, so it goes by its words. If they could alter a table or an index, then the columns, indexes and constraints that they name are *in doubt* from then on. A later step is unchecked too if something in doubt makes it look less risky than it may be, such as loosening a type that may have changed, or `SET NOT NULL` on a column that may allow nulls again. Other steps are judged as usual.
-
-An unchecked statement that names a function or a procedure which an earlier statement defines also raises the doubts that the definition would raise in its place.
-
-Outside quotes and comments, a backslash that begins a line, after any spaces, begins a psql command. That runs to the end of the line, whatever quotes or semicolons it holds, and its statement ends there and is unchecked. So an unfinished `SELECT` and the `\gexec` below it are one statement.
-
-A table or a column that a foreign key names, and that the checker lacks at that point, may exist, as when the migrations began after the database did. So dropping it with `IF EXISTS` is unchecked, and so is `CREATE TABLE IF NOT EXISTS` of it.
-
-## Rollbacks
+### Rollbacks
 A migration may keep its rollback in the same file, under these markers:
 
 | Tool | Up | Down |
@@ -137,11 +166,11 @@ These are the known ways in which the checker gets things wrong. What they say a
 - Names with the same number go by the rest of the name. So `2_a.sql` is taken to be deployed before `2_b.sql`, even if it was merged later, and after other text than a `V`, `m1.1_b.sql` before `m1_a.sql`.
 - A title that begins with a digit is read as part of the version, so `3.1_fix.sql` comes before `3_2fa.sql`.
 - A shell's `V*.sql` puts `V1.1__b.sql` before `V1__a.sql`, and that order isn't refused. Name their folder instead.
-- If you name several folders, all of an earlier one counts as deployed, even its newest migrations.
+- If you name several folders, all those before the one that `--from` is in count as deployed, even their newest migrations.
 - A folder's other files are skipped in silence, even numbered ones such as `3_c.pgsql` or goose's `4_d.go`.
 
 **Rollbacks**
-- Only the markers above are recognized. A `-- down` section or a file named `2_down.sql` is judged as if it ran, since `5_scale_down.sql` must be judged. Once it's deployed, a later `DROP TABLE IF EXISTS` may seem to have nothing to drop.
+- Only the markers under [Rollbacks](#rollbacks) are recognized. A `-- down` section or a file named `2_down.sql` is judged as if it ran, since `5_scale_down.sql` must be judged. Once it's deployed, a later `DROP TABLE IF EXISTS` may seem to have nothing to drop.
 - Prose can begin a rollback. Even in a goose file, `-- migrate:down is not possible here` hides the statements below it.
 
 **Sign-offs, explanations and psql commands**
@@ -199,9 +228,11 @@ Read the advised SQL before you run it.
 - The advice for dropping a primary key's column begins with `DROP NOT NULL`, which PostgreSQL refuses while the key is there.
 
 ## What's proved, and what's tested
+It's proved that every statement which the checker reads in a release gets a verdict, and that the release passes only if each one is safe, or you've signed off all that was found wrong with it. It's also proved that, apart from what you sign off, a release that passes keeps every deployed table and column that the checker knows of, with room for all of its values. Reading your files and their SQL is mostly only tested, and so are doubts and many of the rules for blocking and for required columns. Nothing has been compared with a running PostgreSQL.
+
+### Proved
 The proofs are about runs that finish, and take the parser's reading of a statement as given. They're also about *the model*, which is the checker's picture of the schema, and not about your database. So they don't protect a table that the model lacks, or wrongly takes to be new.
 
-Proved:
 - **No text is lost.** A file's tokens are all of its text but spaces and comments. Its statements are exactly those tokens that are outside a rollback, cut at semicolons and markers, and after psql commands. All that's kept of a rollback is a statement with a quote or a comment that counts as never closed. Where a quote or a command ends, which backslashes begin commands, and which comments are markers, is only tested. So is the rule that a rollback's quote or comment can't hide an up marker.
 - **Every statement gets a verdict.** One that the parser refuses is unchecked. The files are divided at `--from` with none left out, and a check exits with 0 only if each of the release's statements is safe or accepted.
 - **A risky or unchecked statement is accepted just if its sign-off names all that the checker found wrong with it.** The verdicts and findings are those that the release would get unsigned, so an unchecked statement never becomes safe. No sign-off is kept for a statement with a quote or a comment that's never closed, or with a backslash outside quotes, comments and commands. Reading a sign-off, and finding the statement that it belongs to, is only tested.
@@ -221,7 +252,9 @@ Proved:
 - **Nor is an `ALTER TABLE` with one action that rewrites a column which another large, deployed table refers to** by a valid foreign key in the model, unless `--blocking` allows `add_foreign_key`. The column's own table may be new or small. That the model keeps each column under its own name is only tested.
 - Every finding has a safer sequence, and the lines for a statement that isn't safe begin by naming it.
 
-Only tested:
+### Only tested
+Tests check each of the following, but no proof does.
+
 - That a step which isn't safe is reported with *all* of its risks. A sign-off has to name only those that are reported.
 - Finding, ordering, refusing and reading the files, and passing their statements on to the check. This is tried on generated folders and command lines.
 - Reading the CSVs, what the parser makes of a statement, and that it refuses one that's never closed.
@@ -243,8 +276,8 @@ Only tested:
 - That the advised SQL draws no blocking warning from the checker itself.
 - The whole report, the exit codes 1 and 2, and a history of 5,000 tables with an insert of a million rows, also with every gap explained and every step signed off. Another such history has a missing key target, a call of a helper and a psql command for each table.
 
-Neither proved nor tested:
+### Neither proved nor tested
 - What the checker assumes about PostgreSQL's locks, types and made-up names hasn't been compared with a running server.
 - Doubts are a guess from a statement's words, and the [limits](#limits) say what they're known to miss.
 
-[NOTES.md](NOTES.md) has the finer rules.
+[NOTES.md](NOTES.md) has the rules that must always hold, and the finer ones that this page leaves out.
